@@ -1,0 +1,13 @@
+# Notes
+
+## Open questions about the spec
+- **What if several of a family's rules match a car?** The first one wins, and the overlap isn't reported. A rule can list several parts, and a part that's fitted whatever else is fitted gets a family of its own.
+- **Which combinations with no valid part are reported?** Those that a car in the schedule has. Nothing says which of the others could be ordered, and a wide family has too many to list.
+
+## Rules that must always hold
+1. The demand that I'm given for any day is what I'd get by working out each of that day's cars separately.
+2. Moving a car to another day never changes how many of any part I need overall.
+3. Once I've edited a rule, no answer from the old rule is ever used again, and the other families keep theirs.
+4. If a car has no valid part in some family, I'm told which family, which options and which orders.
+5. A family's rules are evaluated only once for each combination of the options that they examine.
+6. An order or an edit that's refused changes nothing.
