@@ -1,0 +1,143 @@
+// Reads parts rules from text. README.md describes the format.
+import scan { ParseError, Scanner }
+
+// Options are numbered in the order that they were declared, and a number is never reused.
+pub type OptionId = Size
+pub type Options = Map<Text, OptionId>
+
+// An `else` rule has the condition `all_of([])`, which every car meets.
+pub type Condition =
+  | option(OptionId)
+  | unless(Condition)
+  | all_of(List<Condition>)
+  | any_of(List<Condition>)
+
+pub type Quantity = u32 where it >= 1
+pub data Usage { part: Text, quantity: Quantity }
+
+// A car gets the parts of the first rule in each family whose condition it meets.
+pub data Rule { condition: Condition, parts: List<Usage> }
+
+pub data Rulebook { options: Options, families: Map<Text, List<Rule>> }
+
+const name_bytes =
+  ascii_set_where(c => c is 'a'..='z' | 'A'..='Z' | '0'..='9' | '_' | '-' | '.' | '/')
+
+const reserved_words: List<Text> = ["and", "or", "not", "else"]
+
+// This keeps the parser, and all that walks a Condition, well within the stack.
+const max_nesting = 100
+
+// The text may use the options that are already declared, and the result has those too.
+pub fn parse(text: Str, declared: Options = Options()) -> Rulebook fails ParseError {
+  var input = scan.new(text.trim_prefix("\u{feff}"), scan.Comments { line: "#" })
+  var book = Rulebook { options: declared, families: Map() }
+  while input.skip_to_token() is not none {
+    if input.eat_keyword("options", name_bytes) {
+      parse_options(edit input, edit book.options)
+    } else if input.eat_keyword("family", name_bytes) {
+      (name, at) = parse_name(edit input, "a family's name")
+      if book.families.has(name) {
+        fail input.error_at(at, "the family {name} is defined twice")
+      }
+
+      book.families[name] = parse_rules(edit input, book.options)
+    } else {
+      fail input.error("expected `options` or `family`")
+    }
+  }
+
+  book
+}
+
+// Returns the name and its offset in the text.
+fn parse_name(edit input: Scanner, expected: Str) -> (Text, Size) {
+  _ = input.skip_to_token()
+  at = input.offset()
+  name: Text = input.eat_word(name_bytes)
+  if name.is_empty() or reserved_words.has(name) { fail input.error_at(at, "expected {expected}") }
+  (name, at)
+}
+
+fn parse_options(edit input: Scanner, edit options: Options) {
+  loop {
+    (name, _) = parse_name(edit input, "an option")
+    if not options.has(name) { options[name] = options.size }
+    if not input.eat_token(",") { return }
+  }
+}
+
+fn parse_rules(edit input: Scanner, options: Options) -> List<Rule> {
+  input.expect_token("\{")
+  var rules = List<Rule>()
+  while not input.eat_token("}") {
+    if input.eat_keyword("else", name_bytes) {
+      rules.push(Rule { condition: :all_of([]), parts: parse_parts(edit input) })
+
+      // A rule after this one could never apply.
+      if not input.eat_token("}") { fail input.error("expected `}` after the `else` rule") }
+      break
+    }
+
+    condition = parse_condition(edit input, options) catch TooDeep(_) {
+      fail input.error("parentheses are nested more than {max_nesting} deep")
+    }
+
+    rules.push(Rule { condition, parts: parse_parts(edit input) })
+  }
+
+  rules
+}
+
+fn parse_parts(edit input: Scanner) -> List<Usage> {
+  input.expect_token("=>")
+  var parts = List<Usage>()
+  if input.eat_keyword("nothing", name_bytes) { return parts }
+  loop {
+    quantity = parse_quantity(edit input)
+    (part, _) = parse_name(edit input, "a part")
+    parts.push(Usage { part, quantity })
+    if not input.eat_token(",") { return parts }
+  }
+}
+
+fn parse_quantity(edit input: Scanner) -> Quantity {
+  _ = input.skip_to_token()
+  at = input.offset()
+  if input.eat_word(name_bytes).to_int() is some(number) and 1 <= number <= u32.max_value() {
+    return u32(number)
+  }
+
+  fail input.error_at(at, "expected a quantity from 1 to {u32.max_value()}")
+}
+
+// `not` binds tighter than `and`, and `and` tighter than `or`.
+fn parse_condition(edit input: Scanner, options: Options) -> Condition {
+  max_depth max_nesting + 1
+
+  var alternatives = List<Condition>(), terms = List<Condition>()
+  loop {
+    terms.push(parse_term(edit input, options))
+    if input.eat_keyword("and", name_bytes) { continue }
+    alternatives.push(if terms.size == 1 { terms.remove(0) } else { :all_of(terms.take()) })
+    if not input.eat_keyword("or", name_bytes) { break }
+  }
+
+  if alternatives.size == 1 { alternatives.remove(0) } else { :any_of(alternatives) }
+}
+
+fn parse_term(edit input: Scanner, options: Options) -> Condition {
+  var is_negated = false
+  while input.eat_keyword("not", name_bytes) { is_negated = not is_negated }
+
+  term: Condition = if input.eat_token("(") {
+    inner = parse_condition(edit input, options)
+    input.expect_token(")")
+    inner
+  } else {
+    (name, at) = parse_name(edit input, "an option")
+    :option(options.get(name) else fail input.error_at(at, "the option {name} isn't declared"))
+  }
+
+  if is_negated { :unless(term) } else { term }
+}
