@@ -1,0 +1,84 @@
+// Finds the rule that each family chooses for a car.
+import bitset { BitSet }
+import hint
+import ./answers { Answers }
+import ./decision { Choice, Decision }
+import ./keys { Squeezer, words_for }
+import ./rules { Quantity, Rule }
+
+// Every choice of every family has a slot, in which cars are counted. A family's slots are side by
+// side, with one for each rule and then one for the cars that match none.
+pub type Slot = u32
+
+// A family's rules never change, so its answers can't go stale. An edit makes a new Family.
+pub type Family {
+  pub readonly name: Text,
+  pub readonly rules: List<Rule>,
+  pub readonly decision: Decision,
+  pub readonly answers: Answers,
+  pub readonly evaluations: Int = 0,
+}
+
+pub fn Family.new(take name: Text, take rules: List<Rule>) -> Family {
+  decision = Decision.new(rules)
+  Family { name, rules, answers: Answers.new(decision.examined.size), decision }
+}
+
+pub fn Family.slot_count(self) -> Size { @rules.size + 1 }
+
+pub fn Family.key_words(self) -> Size { words_for(@decision.examined.size) }
+
+inline fn Family.choose(edit self, key: [u64]) -> Choice { @answers.get(key) else @evaluate(key) }
+
+fn Family.evaluate(edit self, key: [u64]) -> Choice {
+  hint.no_inline()
+
+  choice = @decision.choose(key)
+  @answers.put(key, choice)
+  @evaluations += 1
+  choice
+}
+
+// Each car that's counted in this slot needs this many of some part.
+pub data Source { slot: Slot, quantity: Quantity }
+
+pub type Catalog {
+  pub readonly families: List<Family>,
+  pub readonly slot_count: Size,
+  pub readonly sources: Map<Text, List<Source>>,  // For each part, in order of name.
+  squeezer: Squeezer,
+  chosen: List<Slot>,
+}
+
+pub fn Catalog.new(take families: List<Family>) -> Catalog {
+  var squeezer = Squeezer.new(), sources = Map<Text, List<Source>>(), slot_count: Size = 0
+  for family in families {
+    squeezer.add_family(family.decision.examined)
+    for choice, rule in family.rules {
+      for usage in rule.parts {
+        source = Source { slot: u32(slot_count + choice), quantity: usage.quantity }
+        sources.get_or_insert(usage.part, []).push(source)
+      }
+    }
+
+    slot_count += family.slot_count()
+  }
+
+  by_part = Map.of_pairs(sources.into_list().sorted_by(entry => entry.0[..]))
+  chosen = List.filled(families.size, u32(0))
+  Catalog { families, slot_count, sources: by_part, squeezer, chosen }
+}
+
+// Returns the car's slot in each family.
+pub fn Catalog.classify(edit self, car: BitSet) -> edit [Slot] {
+  @squeezer.squeeze(car)
+  var key_at = 0, first_slot: Slot = 0
+  for position, edit family in @families {
+    key_end = key_at + family.key_words()
+    @chosen[position] = first_slot + family.choose(@squeezer.keys[key_at..key_end])
+    key_at = key_end
+    first_slot += u32(family.slot_count())
+  }
+
+  @chosen
+}
