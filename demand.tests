@@ -1,0 +1,75 @@
+const seats_and_roof = """
+  options sport, leather, sunroof
+  family seats \{
+    sport and leather => 2 SPORT-SEAT, 8 BOLT
+    not sport => 2 PLAIN-SEAT
+  }
+  family roof \{
+    sunroof => 1 GLASS, 4 BOLT
+    else => nothing
+  }
+  """
+
+// Order D has no valid seats.
+fn small_plant() -> Plant {
+  var plant = Plant.new(seats_and_roof)
+  plant.add_order("A", 1, ["sport", "leather", "sunroof"])
+  plant.add_order("B", 1, [])
+  plant.add_order("C", 2, ["leather"])
+  plant.add_order("D", 3, ["sunroof", "sport"])
+  plant
+}
+
+fn listed(amounts: Map<Text, Int>) -> Text {
+  amounts.map((name, amount) => "{amount} {name}").join(", ")
+}
+
+test "a day's demand adds up its cars' parts, across families" {
+  plant = small_plant()
+  expect listed(plant.demand_on(1).parts) == "12 BOLT, 1 GLASS, 2 PLAIN-SEAT, 2 SPORT-SEAT"
+  expect listed(plant.demand_on(2).parts) == "2 PLAIN-SEAT"
+  expect plant.demand_on(9) == Demand { parts: Map(), missing: Map() }
+}
+
+test "a range of days includes both of its ends" {
+  plant = small_plant()
+  expect listed(plant.demand_between(2, 3).parts) == "4 BOLT, 1 GLASS, 2 PLAIN-SEAT"
+  expect plant.demand_between(1, 3) == plant.total_demand()
+  expect plant.demand_between(3, 1).parts.is_empty()
+}
+
+test "a car with no valid part in one family is counted as missing, and gets its other parts" {
+  plant = small_plant()
+  expect listed(plant.demand_on(3).missing) == "1 seats"
+  expect listed(plant.demand_on(3).parts) == "4 BOLT, 1 GLASS"
+  expect plant.demand_between(1, 2).missing.is_empty()
+}
+
+test "a part that's not needed is told apart from one that doesn't exist" {
+  plant = small_plant()
+  expect plant.quantity_on(1, "BOLT") == 12
+  expect plant.quantity_on(2, "BOLT") == 0 and plant.quantity_on(9, "BOLT") == 0
+  expect plant.quantity_on(1, "BLOT") is none
+}
+
+test "an order that's refused changes nothing" {
+  var plant = small_plant()
+  expect plant.add_order("A", 5, []) fails :duplicate_order("A")
+  expect plant.add_order("E", 5, ["sport", "spoiler"]) fails :unknown_option("spoiler")
+  expect plant.total_demand() == small_plant().total_demand()
+  plant.add_order("E", 5, [])
+}
+
+test "the most distant days and the largest quantities are exact" {
+  var plant = Plant.new("options a family f \{ a => 4294967295 P, 1 P }")
+  plant.add_order("first", Int.min_value(), ["a", "a"])
+  plant.add_order("last", Int.max_value(), ["a"])
+  expect listed(plant.total_demand().parts) == "8589934592 P"
+  expect plant.quantity_on(Int.max_value(), "P") == 4_294_967_296
+}
+
+test "a plant with no rules needs no parts" {
+  var plant = Plant.new("")
+  plant.add_order("A", 0, [])
+  expect plant.total_demand() == Demand { parts: Map(), missing: Map() }
+}

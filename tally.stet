@@ -1,0 +1,43 @@
+// Counts each day's cars by slot. Quantities of parts are worked out from these counts when they're
+// asked for, so an order costs the same to add or move however many parts its rules list.
+import ./catalog { Slot }
+
+// A day's counts are side by side, since a car changes one count in every family.
+type DayCounts { cars: Size, by_slot: List<u32> }
+
+// Only days that have cars are kept.
+pub type Tally { slot_count: Size, days: Map<Int, DayCounts> }
+
+pub fn Tally.new(slot_count: Size) -> Tally { Tally { slot_count, days: Map() } }
+
+pub fn Tally.add_car(edit self, day: Int, slots: [Slot]) {
+  @open(day)
+  edit counts = @days[day]
+  counts.cars += 1
+  increment(edit counts.by_slot, slots)
+}
+
+fn Tally.open(edit self, day: Int) {
+  if not @days.has(day) {
+    @days[day] = DayCounts { cars: 0, by_slot: List.filled(@slot_count, u32(0)) }
+  }
+}
+
+fn increment(edit counts: [u32], slots: [Slot]) {
+  for slot in slots { counts[slot] += 1 }
+}
+
+// Returns none if the day has no cars.
+pub fn Tally.counts_on(self, day: Int) -> [u32]? { (try @days.get(day)).by_slot }
+
+// Adds up the counts from the first day to the last, including both.
+pub fn Tally.counts_between(self, first: Int, last: Int) -> List<Int> {
+  var totals = List.filled(@slot_count, 0)
+  for day, counts in @days {
+    if first <= day <= last {
+      for slot, count in counts.by_slot { totals[slot] += count }
+    }
+  }
+
+  totals
+}
