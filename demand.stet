@@ -17,12 +17,13 @@ pub type Day = Int
 // Says what's wrong with a text of rules, and at which line and column.
 pub type RulesError = scan.ParseError
 
-pub type OrderError = duplicate_order(Text) | unknown_option(Text)
+pub type OrderError = duplicate_order(Text) | unknown_order(Text) | unknown_option(Text)
 
 OrderError is Shown {
   fn text(self) -> Text {
     match self {
       :duplicate_order(id) => "the order {id} is already scheduled"
+      :unknown_order(id) => "the order {id} isn't scheduled"
       :unknown_option(name) => "the option {name} isn't declared"
     }
   }
@@ -56,6 +57,24 @@ pub fn Plant.add_order(edit self, id: Str, day: Day, options: [Str]) fails Order
   @tally.add_car(day, @catalog.classify(fitted))
   @orders[id] = Order { day, options: fitted }
 }
+
+// Takes the same time however many orders there are, and evaluates no rules.
+pub fn Plant.move_order(edit self, id: Str, day: Day) fails OrderError {
+  edit order = @orders.get(id) else fail :unknown_order(id)
+  if order.day == day { return }
+
+  // Storing each order's slots would take kilobytes a car, so they're looked up again.
+  @tally.move_car(order.day, day, @catalog.classify(order.options))
+  order.day = day
+}
+
+pub fn Plant.remove_order(edit self, id: Str) fails OrderError {
+  order = @orders.swap_remove(id) else fail :unknown_order(id)
+  @tally.remove_car(order.day, @catalog.classify(order.options))
+}
+
+// Returns none if the order isn't scheduled.
+pub fn Plant.day_of(self, id: Str) -> Day? { @orders.get(id)?.day }
 
 // Returns how many of one part a day needs, or none if no rule names that part. This is much
 // quicker than asking for the whole day's demand.

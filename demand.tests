@@ -56,6 +56,9 @@ test "an order that's refused changes nothing" {
   var plant = small_plant()
   expect plant.add_order("A", 5, []) fails :duplicate_order("A")
   expect plant.add_order("E", 5, ["sport", "spoiler"]) fails :unknown_option("spoiler")
+  expect plant.move_order("E", 5) fails :unknown_order("E")
+  expect plant.remove_order("E") fails :unknown_order("E")
+  expect plant.day_of("A") == 1 and plant.day_of("E") is none
   expect plant.total_demand() == small_plant().total_demand()
   plant.add_order("E", 5, [])
 }
@@ -72,4 +75,26 @@ test "a plant with no rules needs no parts" {
   var plant = Plant.new("")
   plant.add_order("A", 0, [])
   expect plant.total_demand() == Demand { parts: Map(), missing: Map() }
+}
+
+test "a car takes its parts along when it moves" {
+  var plant = small_plant()
+  plant.move_order("A", 2)
+  expect plant.day_of("A") == 2
+  expect listed(plant.demand_on(1).parts) == "2 PLAIN-SEAT"
+  expect listed(plant.demand_on(2).parts) == "12 BOLT, 1 GLASS, 2 PLAIN-SEAT, 2 SPORT-SEAT"
+}
+
+test "a move to the same day, a busy day or an empty one leaves the total as it was" {
+  var plant = small_plant()
+  plant.move_order(each("A", "C", "D"), each(-1..5))
+  expect plant.total_demand() == small_plant().total_demand()
+}
+
+test "a removed car needs nothing, and its id can be used again" {
+  var plant = small_plant()
+  plant.remove_order("A")
+  expect listed(plant.demand_on(1).parts) == "2 PLAIN-SEAT"
+  plant.add_order("A", 1, [])
+  expect listed(plant.demand_on(1).parts) == "4 PLAIN-SEAT"
 }

@@ -17,9 +17,41 @@ pub fn Tally.add_car(edit self, day: Int, slots: [Slot]) {
   increment(edit counts.by_slot, slots)
 }
 
+// The slots have to be those that the car was counted in.
+pub fn Tally.remove_car(edit self, day: Int, slots: [Slot]) {
+  edit counts = @days[day]
+  counts.cars -= 1
+  for slot in slots { counts.by_slot[slot] -= 1 }
+  @close_if_empty(day)
+}
+
+pub fn Tally.move_car(edit self, old_day: Int, new_day: Int, slots: [Slot]) {
+  require old_day != new_day
+
+  @open(new_day)
+  @days.edit_two(old_day, new_day, (source, target) => {
+    source.cars -= 1
+    target.cars += 1
+    transfer(edit source.by_slot, edit target.by_slot, slots)
+  })
+
+  @close_if_empty(old_day)
+}
+
 fn Tally.open(edit self, day: Int) {
   if not @days.has(day) {
     @days[day] = DayCounts { cars: 0, by_slot: List.filled(@slot_count, u32(0)) }
+  }
+}
+
+fn Tally.close_if_empty(edit self, day: Int) {
+  if @days[day].cars == 0 { @days.swap_remove(day) }
+}
+
+fn transfer(edit source: [u32], edit target: [u32], slots: [Slot]) {
+  for slot in slots {
+    source[slot] -= 1
+    target[slot] += 1
   }
 }
 
