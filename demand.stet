@@ -8,7 +8,8 @@ pub module
 import bitset { BitSet }
 import scan
 import ./catalog { Catalog, Family }
-import ./rules { Options }
+import ./keys { Squeezer }
+import ./rules { OptionId, Options }
 import ./tally { Tally }
 
 // Days are numbered however the caller likes, as long as a later day has a higher number.
@@ -34,6 +35,10 @@ pub data Demand {
   parts: Map<Text, Int>,    // How many of each part are needed.
   missing: Map<Text, Int>,  // How many cars have no valid part in each family.
 }
+
+// A combination of options for which none of a family's rules gives a part. Each option that the
+// family examines is either in `fitted` or in `absent`. All three lists are in order of name.
+pub data Gap { family: Text, fitted: List<Text>, absent: List<Text>, orders: List<Text> }
 
 type Order { day: Day, options: BitSet }
 
@@ -109,4 +114,53 @@ fn Plant.missing_by_family(self, counts: [Int]) -> Map<Text, Int> {
   }
 
   Map.of_pairs(missing.sorted())
+}
+
+// Lists the combinations with no valid part that scheduled cars have, in order of family and then
+// of their first order. If there are any, this looks at every order.
+pub fn Plant.gaps(self) -> List<Gap> {
+  missing = @missing_by_family(@tally.counts_between(Int.min_value(), Int.max_value()))
+  if missing.is_empty() { return [] }
+
+  var families = List<read Family>(), squeezer = Squeezer.new()
+  for family in @catalog.families {
+    if missing.has(family.name) {
+      families.push(family)
+      squeezer.add_family(family.decision.examined)
+    }
+  }
+
+  var orders_by_key = List.filled(families.size, Map<List<u64>, List<Text>>())
+  for id, order in @orders {
+    squeezer.squeeze(order.options)
+    var key_at = 0
+    for position, family in families {
+      key = squeezer.keys[key_at..key_at + family.key_words()]
+      choice = family.answers.get(key) else panic("every scheduled car has been classified")
+      if choice == family.decision.no_match {
+        orders_by_key[position].get_or_insert(key, []).push(id)
+      }
+
+      key_at += key.size
+    }
+  }
+
+  var gaps = List<Gap>()
+  for position, family in families {
+    for key, orders in orders_by_key[position] {
+      (fitted, absent) = keys.expand(key, family.decision.examined)
+      gaps.push(Gap {
+        family: family.name,
+        fitted: @names_of(fitted),
+        absent: @names_of(absent),
+        orders: orders.sorted(),
+      })
+    }
+  }
+
+  gaps.sorted_by(gap => (gap.family[..], gap.orders[0][..]))
+}
+
+fn Plant.names_of(self, options: [OptionId]) -> List<Text> {
+  options.map(option => copy @options.key_at(option)).sorted()
 }

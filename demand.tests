@@ -98,3 +98,29 @@ test "a removed car needs nothing, and its id can be used again" {
   plant.add_order("A", 1, [])
   expect listed(plant.demand_on(1).parts) == "4 PLAIN-SEAT"
 }
+
+test "cars that differ only in other options share one gap" {
+  var plant = small_plant()
+  plant.add_order("AA", 7, ["sport"])
+  expect plant.gaps()
+    == [Gap { family: "seats", fitted: ["sport"], absent: ["leather"], orders: ["AA", "D"] }]
+}
+
+test "a gap is reported for as long as a scheduled car has it" {
+  var plant = small_plant()
+  plant.move_order("D", 1)
+  expect plant.gaps().size == 1 and listed(plant.demand_on(1).missing) == "1 seats"
+  plant.remove_order("D")
+  expect plant.gaps().is_empty() and plant.total_demand().missing.is_empty()
+}
+
+test "each family and each combination has its own gap" {
+  var plant = Plant.new("options b, a family wheels \{ a and b => 4 W } family horn \{}")
+  plant.add_order("2", 0, ["a"])
+  plant.add_order("1", 0, [])
+  expect plant.gaps() == [
+    Gap { family: "horn", fitted: [], absent: [], orders: ["1", "2"] },
+    Gap { family: "wheels", fitted: [], absent: ["a", "b"], orders: ["1"] },
+    Gap { family: "wheels", fitted: ["a"], absent: ["b"], orders: ["2"] },
+  ]
+}
