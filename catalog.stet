@@ -69,6 +69,33 @@ pub fn Catalog.new(take families: List<Family>) -> Catalog {
   Catalog { families, slot_count, sources: by_part, squeezer, chosen }
 }
 
+pub data SlotRange { start: Size, end: Size }
+
+// Drops the named families, and puts the added ones after those that are left. Returns the old
+// slots of the families that are left, which have now closed up.
+pub fn Catalog.replace_families(
+  edit self,
+  dropped: Set<Text>,
+  take added: Catalog,
+) -> List<SlotRange> {
+  var families = List<Family>(), kept = [SlotRange { start: 0, end: 0 }].list(), start: Size = 0
+  for family in @families.take() {
+    end = start + family.slot_count()
+    if dropped.has(family.name) {
+      kept.push(SlotRange { start: end, end })
+    } else {
+      kept[kept.size - 1].end = end
+      families.push(family)
+    }
+
+    start = end
+  }
+
+  families.append(take added.families)
+  self = Catalog.new(families)
+  kept
+}
+
 // Returns the car's slot in each family.
 pub fn Catalog.classify(edit self, car: BitSet) -> edit [Slot] {
   @squeezer.squeeze(car)

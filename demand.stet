@@ -9,7 +9,7 @@ import bitset { BitSet }
 import scan
 import ./catalog { Catalog, Family }
 import ./keys { Squeezer }
-import ./rules { OptionId, Options }
+import ./rules { OptionId, Options, Rule }
 import ./tally { Tally }
 
 // Days are numbered however the caller likes, as long as a later day has a higher number.
@@ -30,6 +30,12 @@ OrderError is Shown {
   }
 }
 
+pub data UnknownFamily { name: Text }
+
+UnknownFamily is Shown {
+  fn text(self) -> Text { "there's no family named {@name}" }
+}
+
 // Both Maps are in order of name, and leave out zeros.
 pub data Demand {
   parts: Map<Text, Int>,    // How many of each part are needed.
@@ -40,15 +46,55 @@ pub data Demand {
 // family examines is either in `fitted` or in `absent`. All three lists are in order of name.
 pub data Gap { family: Text, fitted: List<Text>, absent: List<Text>, orders: List<Text> }
 
+pub type TableKind = direct | hashed
+
+pub data FamilyInfo {
+  name: Text,
+  examined: List<Text>,  // The options that make up its key, in order of name.
+  table_kind: TableKind,
+  evaluations: Int,  // How often its rules have been evaluated since they last changed.
+}
+
 type Order { day: Day, options: BitSet }
 
 pub type Plant { options: Options, catalog: Catalog, orders: Map<Text, Order>, tally: Tally }
 
 // Returns a plant with these rules and no orders.
 pub fn Plant.new(rules_text: Str) -> Plant fails RulesError {
-  book = rules.parse(rules_text)
-  catalog = Catalog.new(book.families.map((name, rules) => Family.new(name, rules)))
-  Plant { options: book.options, tally: Tally.new(catalog.slot_count), catalog, orders: Map() }
+  var plant = Plant { options: Map(), catalog: Catalog.new([]), orders: Map(), tally: Tally.new(0) }
+  plant.edit_rules(rules_text)
+  plant
+}
+
+// Declares the text's options, and gives each of its families the rules that it has there. A family
+// that's new or different starts with no answers, and every order is classified in it again. All
+// other families stay as they are, whether or not the text repeats them.
+pub fn Plant.edit_rules(edit self, rules_text: Str) fails RulesError {
+  var book = rules.parse(rules_text, @options)
+  for family in @catalog.families {
+    if book.families.get(family.name) is some(rules) and rules == family.rules {
+      book.families.swap_remove(family.name)
+    }
+  }
+
+  @options = book.options
+  if book.families.is_empty() { return }
+  @replace_families(Set.of(book.families.keys()), book.families)
+}
+
+pub fn Plant.remove_family(edit self, name: Str) fails UnknownFamily {
+  if not @catalog.families.any(family => family.name == name) { fail UnknownFamily { name } }
+  @replace_families(Set.of([copy name]), Map())
+}
+
+fn Plant.replace_families(edit self, dropped: Set<Text>, added: Map<Text, List<Rule>>) {
+  // The new families are counted by themselves, so that the work doesn't depend on the others.
+  var catalog = Catalog.new(added.map((name, rules) => Family.new(name, rules)))
+  var tally = Tally.new(catalog.slot_count)
+  for _, order in @orders { tally.add_car(order.day, catalog.classify(order.options)) }
+
+  kept = @catalog.replace_families(dropped, catalog)
+  @tally.replace_slots(kept, tally)
 }
 
 // Schedules a car that has these options and no others.
@@ -159,6 +205,21 @@ pub fn Plant.gaps(self) -> List<Gap> {
   }
 
   gaps.sorted_by(gap => (gap.family[..], gap.orders[0][..]))
+}
+
+// Describes each family, in order of name.
+pub fn Plant.families(self) -> List<FamilyInfo> {
+  infos = @catalog.families.map(family => FamilyInfo {
+    name: family.name,
+    examined: @names_of(family.decision.examined),
+    table_kind: match family.answers {
+      :direct(_) => :direct
+      :hashed(_) => :hashed
+    },
+    evaluations: family.evaluations,
+  })
+
+  infos.sorted_by(info => info.name[..])
 }
 
 fn Plant.names_of(self, options: [OptionId]) -> List<Text> {

@@ -124,3 +124,59 @@ test "each family and each combination has its own gap" {
     Gap { family: "wheels", fitted: ["a"], absent: ["b"], orders: ["2"] },
   ]
 }
+
+test "a family says which options it examines, and how often its rules were evaluated" {
+  expect small_plant().families() == [
+    FamilyInfo { name: "roof", examined: ["sunroof"], table_kind: :direct, evaluations: 2 },
+    FamilyInfo {
+      name: "seats",
+      examined: ["leather", "sport"],
+      table_kind: :direct,
+      evaluations: 4,
+    },
+  ]
+}
+
+test "an edit applies to the cars that are already scheduled, and can close a gap" {
+  var plant = small_plant()
+  plant.edit_rules("family seats \{ not sport => 2 PLAIN-SEAT  else => 2 BUCKET }")
+  expect listed(plant.demand_on(1).parts) == "4 BOLT, 2 BUCKET, 1 GLASS, 2 PLAIN-SEAT"
+  expect plant.quantity_on(1, "SPORT-SEAT") is none
+  expect plant.gaps().is_empty()
+  plant.move_order("D", 2)
+  expect listed(plant.demand_on(2).parts) == "4 BOLT, 2 BUCKET, 1 GLASS, 2 PLAIN-SEAT"
+}
+
+test "an edit discards only the answers of the families that it changes" {
+  var plant = small_plant()
+  for id in ["A", "B", "C"] { plant.remove_order(id) }
+  plant.edit_rules(seats_and_roof)
+  expect plant.families().map(info => info.evaluations) == [2, 4]
+
+  // This keeps the same key, so an old answer would still look usable.
+  plant.edit_rules(seats_and_roof.replace("sport and leather", "sport and not leather"))
+  expect plant.families().map(info => info.evaluations) == [2, 1]
+  plant.add_order("A", 1, ["sport", "leather"])
+  expect plant.gaps().map(gap => gap.orders) == [["A"]]
+}
+
+test "cars that were ordered before an option was declared don't have it" {
+  var plant = small_plant()
+  plant.edit_rules("options tow family hitch \{ tow => 1 HITCH  else => 1 COVER }")
+  plant.add_order("E", 1, ["tow"])
+  expect plant.quantity_on(1, "HITCH") == 1 and plant.quantity_on(1, "COVER") == 2
+}
+
+test "a removed family needs no parts and has no gaps" {
+  var plant = small_plant()
+  plant.remove_family("seats")
+  expect listed(plant.total_demand().parts) == "8 BOLT, 2 GLASS" and plant.gaps().is_empty()
+  expect plant.remove_family("seats") fails UnknownFamily { name: "seats" }
+}
+
+test "an edit with a mistake anywhere in it changes nothing" {
+  var plant = small_plant()
+  edit_text = "options tow family roof \{}\nfamily seats \{ sprot => 2 BUCKET }"
+  expect plant.edit_rules(edit_text) fails RulesError { line: 2, column: 16, .. }
+  expect plant == small_plant()
+}

@@ -1,6 +1,6 @@
 // Counts each day's cars by slot. Quantities of parts are worked out from these counts when they're
 // asked for, so an order costs the same to add or move however many parts its rules list.
-import ./catalog { Slot }
+import ./catalog { Slot, SlotRange }
 
 // A day's counts are side by side, since a car changes one count in every family.
 type DayCounts { cars: Size, by_slot: List<u32> }
@@ -57,6 +57,18 @@ fn transfer(edit source: [u32], edit target: [u32], slots: [Slot]) {
 
 fn increment(edit counts: [u32], slots: [Slot]) {
   for slot in slots { counts[slot] += 1 }
+}
+
+// Keeps only some slots, and puts those of another tally of the same cars after them.
+pub fn Tally.replace_slots(edit self, kept: [SlotRange], added: Tally) {
+  @slot_count = kept.sum(range => range.end - range.start) + added.slot_count
+  for day, edit counts in @days {
+    var by_slot = List<u32>()
+    by_slot.reserve_exact(@slot_count)
+    for range in kept { by_slot.extend(counts.by_slot[range.start..range.end]) }
+    by_slot.extend(added.days[day].by_slot)
+    counts.by_slot = by_slot
+  }
 }
 
 // Returns none if the day has no cars.
