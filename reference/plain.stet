@@ -1,0 +1,80 @@
+// The slow and obvious way to calculate demand, which evaluates every rule for every order. The
+// tests and the benchmark compare the package with it, so it must never use the package's code.
+//
+// Options and parts are numbers here, and are written as O1, P1 and so on.
+
+pub type Test = has(Size) | lacks(Size) | both(Test, Test) | either(Test, Test) | opposite(Test)
+
+// A rule with no test is an `else`. Each part is a number and a quantity.
+pub data Rule { test: Test?, parts: List<(Size, Int)> }
+
+pub data Order { day: Int, has_option: List<Bool> }
+
+pub data Schedule { families: Map<Text, List<Rule>> = Map(), orders: Map<Text, Order> = Map() }
+
+pub fn Order.passes(self, test: Test) -> Bool {
+  match test {
+    :has(option) => @has_option[option]
+    :lacks(option) => not @has_option[option]
+    :both(a, b) => @passes(a) and @passes(b)
+    :either(a, b) => @passes(a) or @passes(b)
+    :opposite(a) => not @passes(a)
+  }
+}
+
+pub fn Order.rule_in(self, rules: [Rule]) -> read Rule? {
+  from rules
+
+  rules.first_where(rule => if rule.test is some(test) { @passes(test) } else { true })
+}
+
+pub fn Order.option_names(self) -> List<Text> {
+  var names = List<Text>()
+  for option, is_fitted in @has_option {
+    if is_fitted { names.push("O{option}") }
+  }
+
+  names
+}
+
+// Returns the quantity of each part, and the number of cars with no valid part in each family.
+pub fn Schedule.demand(self, first: Int, last: Int) -> (Map<Text, Int>, Map<Text, Int>) {
+  var parts = Map<Size, Int>(), missing = Map<Text, Int>()
+  for _, order in @orders {
+    if not first <= order.day <= last { continue }
+    for name, rules in @families {
+      if order.rule_in(rules) is some(rule) {
+        for (part, quantity) in rule.parts { parts.get_or_insert(part, 0) += quantity }
+      } else {
+        missing.increment(name)
+      }
+    }
+  }
+
+  (Map.of(parts.into_list(), ((part, quantity)) => ("P{part}", quantity)), missing)
+}
+
+pub fn options_text(option_count: Size) -> Text {
+  "options {List.filled_by(option_count, option => "O{option}").join(", ")}\n"
+}
+
+pub fn family_text(name: Str, rules: [Rule]) -> Text {
+  var text = "family {name} \{\n"
+  for rule in rules {
+    condition = if rule.test is some(test) { test_text(test) } else { "else" }
+    parts = rule.parts.map(((part, quantity)) => "{quantity} P{part}").join(", ")
+    text.add("  {condition} => {if parts.is_empty() { "nothing" } else { parts }}\n")
+  }
+
+  text + "}\n"
+}
+
+fn test_text(test: Test) -> Text {
+  match test {
+    :has(option) => "O{option}"
+    :lacks(option) => "not O{option}"
+    :both(a, b) => "({test_text(a)} and {test_text(b)})"
+    :either(a, b) => "({test_text(a)} or {test_text(b)})"
+    :opposite(a) => "not {test_text(a)}"
+  }
+}

@@ -1,0 +1,191 @@
+// Runs a Plant and the plain version through the same steps, and compares all that they report.
+import demand { Demand, Plant }
+import random { Rng }
+import ../reference/made_up { Range }
+import ../reference/plain { Order, Schedule, Test }
+
+const range = Range { option_count: 150, part_count: 12 }
+const day_count = 3
+
+// These are on both sides of each width at which a key is stored differently.
+const widths: List<Size> = [0, 1, 3, 12, 13, 64, 65, 130]
+
+// There are few orders and families, so that steps often name the same one.
+type OrderNumber = Int where 0 <= it < 12
+type FamilyNumber = Int where 0 <= it < 8
+type Width = Int where 0 <= it < 8
+type DayNumber = Int where 0 <= it < day_count
+
+type Step =
+  | add(OrderNumber, DayNumber)
+  | add_near_twin(OrderNumber, OrderNumber)
+  | move(OrderNumber, DayNumber)
+  | remove(OrderNumber)
+  | rewrite(FamilyNumber, Width, Bool)
+  | rewrite_two(FamilyNumber, FamilyNumber)
+  | reverse_rules(FamilyNumber)
+  | remove_family(FamilyNumber)
+
+type Steps = List<Step> where it.size <= 20
+
+type Both { plant: Plant, schedule: Schedule, rng: Rng }
+
+fn Both.new(seed: Int) -> Both {
+  plant = Plant.new(plain.options_text(range.option_count))
+  var both = Both { plant, schedule: Schedule {}, rng: random.new(seed) }
+  for number in 0..8 { both.apply(:rewrite(number, number, number == 3)) }
+  for number in 0..6 { both.apply(:add(number, number % day_count)) }
+  both
+}
+
+fn Both.apply(edit self, step: Step) {
+  match step {
+    :add(number, day) => {
+      take_rate = [0.02, 0.3, 0.9][number % 3]
+      @add("car{number}", range.order(edit @rng, day, take_rate))
+    }
+    :add_near_twin(number, other) => {
+      var order = copy (@schedule.orders.get("car{other}") else return)
+      option = @rng.below(range.option_count)
+      order.has_option[option] = not order.has_option[option]
+      @add("car{number}", order)
+    }
+    :move(number, day) => @move("car{number}", day)
+    :remove(number) => if @schedule.orders.swap_remove("car{number}") is none {
+      expect @plant.remove_order("car{number}") fails :unknown_order(_)
+    } else {
+      @plant.remove_order("car{number}")
+    }
+    :rewrite(number, width, has_else) => {
+      @schedule.families["F{number}"] = range.family(edit @rng, widths[width], has_else)
+      @plant.edit_rules(plain.family_text("F{number}", @schedule.families["F{number}"]))
+    }
+    :rewrite_two(a, b) => {
+      for number in [a, b] {
+        @schedule.families["F{number}"] = range.family(edit @rng, 5, false)
+      }
+
+      @send_all_rules()
+    }
+    // This keeps the keys and changes their answers, so it shows any answer that wasn't discarded.
+    :reverse_rules(number) => if edit @schedule.families.get("F{number}") is some(rules) {
+      rules.retain(rule => rule.test is not none)
+      rules.reverse()
+      @send_all_rules()
+    }
+    :remove_family(number) => if @schedule.families.swap_remove("F{number}") is none {
+      expect @plant.remove_family("F{number}") fails demand.UnknownFamily { .. }
+    } else {
+      @plant.remove_family("F{number}")
+    }
+  }
+}
+
+fn Both.send_all_rules(edit self) {
+  @plant.edit_rules(
+    @schedule.families.map((name, rules) => plain.family_text(name, rules)).join("")
+  )
+}
+
+fn Both.add(edit self, id: Str, order: Order) {
+  names = order.option_names()
+  if @schedule.orders.has(id) {
+    expect @plant.add_order(id, order.day, names) fails :duplicate_order(_)
+  } else {
+    @plant.add_order(id, order.day, names)
+    @schedule.orders[id] = order
+  }
+}
+
+fn Both.move(edit self, id: Str, day: Int) {
+  total = @plant.total_demand()
+  families = @plant.families()
+  if edit @schedule.orders.get(id) is some(order) {
+    order.day = day
+    @plant.move_order(id, day)
+  } else {
+    expect @plant.move_order(id, day) fails :unknown_order(_)
+  }
+
+  expect @plant.total_demand() == total
+  expect @plant.families() == families  // So no rule was evaluated.
+}
+
+fn Both.expect_same_demand(self) {
+  for day in 0..day_count {
+    (parts, missing) = @schedule.demand(day, day)
+    expect @plant.demand_on(day) == Demand { parts, missing }
+    for part, quantity in parts { expect @plant.quantity_on(day, part) == quantity }
+  }
+
+  (parts, missing) = @schedule.demand(1, day_count)
+  expect @plant.demand_between(1, day_count) == Demand { parts, missing }
+}
+
+fn options_in(test: Test) -> List<Size> {
+  match test {
+    :has(option) | :lacks(option) => [option]
+    :both(a, b) | :either(a, b) => options_in(a) + options_in(b)
+    :opposite(a) => options_in(a)
+  }
+}
+
+// Returns the names of the options in these rules that the order has, and of those that it lacks.
+fn combination(order: Order, rules: [plain.Rule]) -> (List<Text>, List<Text>) {
+  options = Set.of(rules.filter_map(rule => rule.test).flat_map(options_in)).keys()
+  fitted = options.filter(option => order.has_option[option]).map(option => "O{option}")
+  absent = options.filter(option => not order.has_option[option]).map(option => "O{option}")
+  (fitted.sorted(), absent.sorted())
+}
+
+fn Both.expect_same_gaps(self) {
+  var expected = Map<(Text, List<Text>, List<Text>), List<Text>>()
+  for name, rules in @schedule.families {
+    for id in @schedule.orders.keys().sorted() {
+      order = @schedule.orders[id]
+      if order.rule_in(rules) is not none { continue }
+      (fitted, absent) = combination(order, rules)
+      expected.get_or_insert((name, fitted, absent), []).push(id)
+    }
+  }
+
+  gaps = @plant.gaps()
+  expect gaps.size == expected.size
+  expect Map.of(gaps, gap => ((gap.family, gap.fitted, gap.absent), gap.orders)) == expected
+}
+
+test "demand and gaps are those of evaluating every order separately" (seed: Int, steps: Steps) {
+  var both = Both.new(seed)
+  for step in steps {
+    both.apply(step)
+    both.expect_same_demand()
+  }
+
+  both.expect_same_gaps()
+}
+
+test "a long run, in which the hash tables grow, agrees too" {
+  var both = Both.new(each(1, 2))
+  for number in 0..150 {
+    both.add("extra{number}", range.order(edit both.rng, number % day_count, 0.1))
+  }
+
+  // No order has been removed yet, so every key that was evaluated is still in use.
+  for info in both.plant.families() {
+    rules = both.schedule.families[info.name]
+    combinations = both.schedule.orders.map((_, order) => combination(order, rules))
+    expect info.evaluations == Set.of(combinations).size
+    expect info.table_kind == if info.examined.size <= 12 { :direct } else { :hashed }
+  }
+
+  for family in 0..8 {
+    both.apply(:reverse_rules(family))
+    for _ in 0..10 {
+      both.move("extra{both.rng.below(150)}", both.rng.below(day_count))
+    }
+
+    both.expect_same_demand()
+  }
+
+  both.expect_same_gaps()
+}
