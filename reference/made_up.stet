@@ -22,6 +22,8 @@ fn Range.parts(self, edit rng: Rng) -> List<(Size, Int)> {
 }
 
 fn test_of(edit rng: Rng, options: [Size]) -> Test {
+  claim terminates
+
   if options.size == 1 {
     return if rng.chance(0.7) { :has(options[0]) } else { :lacks(options[0]) }
   }
