@@ -27,6 +27,11 @@ pub inline fn Answers.get(self, key: [u64]) -> Choice? {
   if stored == 0 { none } else { stored - 1 }
 }
 
+// Starts to fetch the memory that `get` will read, if the table may be too large for the cache.
+pub inline fn Answers.prefetch(self, key: [u64]) {
+  if self is :hashed(flat) { flat.words.prefetch(flat.home(key) * (flat.key_words + 1)) }
+}
+
 pub fn Answers.put(edit self, key: [u64], choice: Choice) {
   match edit self {
     :direct(array) => array[Int(key[0])] = choice + 1
@@ -44,11 +49,14 @@ fn FlatTable.new(key_words: Size, capacity: Size) -> FlatTable {
   FlatTable { words: List.filled(capacity * (key_words + 1), u64(0)), key_words, capacity }
 }
 
+// Returns the slot where the search for a key starts.
+inline fn FlatTable.home(self, key: [u64]) -> Int { Int(hash(key) >> 1) & (@capacity - 1) }
+
 // Returns where the key's slot starts in `words`, or else the empty slot where it belongs.
 inline fn FlatTable.find(self, key: [u64]) -> Size {
   require key.size == @key_words
 
-  var slot = Int(hash(key) >> 1) & (@capacity - 1)
+  var slot = @home(key)
   loop {
     at = slot * (@key_words + 1)
     if @words[at] == 0 or same_words(@words[at + 1..at + 1 + key.size], key) { return at }

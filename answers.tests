@@ -45,7 +45,7 @@ test "thousands of similar keys are all kept, and don't pile up in one place" {
   for number in 0..4096 {
     key = spread_key(number, key_bits)
     slot = flat.find(key) / (flat.key_words + 1)
-    extra_probes += (slot - Int(hash(key) >> 1)).floor_mod(flat.capacity)
+    extra_probes += (slot - flat.home(key)).floor_mod(flat.capacity)
   }
 
   // A random hash would give half an extra probe for each key.

@@ -42,18 +42,31 @@ fn Family.evaluate(edit self, key: [u64]) -> Choice {
 // Each car that's counted in this slot needs this many of some part.
 pub data Source { slot: Slot, quantity: Quantity }
 
+// Where to find a family, its key and its slots.
+type Place { family: u32, key_start: u32, key_end: u32, first_slot: Slot }
+
+inline fn Place.key_in(self, keys: [u64]) -> [u64] { keys[@key_start..@key_end] }
+
 pub type Catalog {
   pub readonly families: List<Family>,
   pub readonly slot_count: Size,
   pub readonly sources: Map<Text, List<Source>>,  // For each part, in order of name.
   squeezer: Squeezer,
+  direct: List<Place>,
+  hashed: List<Place>,
   chosen: List<Slot>,
 }
 
 pub fn Catalog.new(take families: List<Family>) -> Catalog {
   var squeezer = Squeezer.new(), sources = Map<Text, List<Source>>(), slot_count: Size = 0
-  for family in families {
+  var direct = List<Place>(), hashed = List<Place>()
+  for position, family in families {
+    key_start = u32(squeezer.keys.size)
     squeezer.add_family(family.decision.examined)
+    key_end = u32(squeezer.keys.size)
+    place = Place { family: u32(position), key_start, key_end, first_slot: u32(slot_count) }
+    if family.answers is :direct(_) { direct.push(place) } else { hashed.push(place) }
+
     for choice, rule in family.rules {
       for usage in rule.parts {
         source = Source { slot: u32(slot_count + choice), quantity: usage.quantity }
@@ -66,7 +79,7 @@ pub fn Catalog.new(take families: List<Family>) -> Catalog {
 
   by_part = Map.of_pairs(sources.into_list().sorted_by(entry => entry.0[..]))
   chosen = List.filled(families.size, u32(0))
-  Catalog { families, slot_count, sources: by_part, squeezer, chosen }
+  Catalog { families, slot_count, sources: by_part, squeezer, direct, hashed, chosen }
 }
 
 pub data SlotRange { start: Size, end: Size }
@@ -99,13 +112,20 @@ pub fn Catalog.replace_families(
 // Returns the car's slot in each family.
 pub fn Catalog.classify(edit self, car: BitSet) -> edit [Slot] {
   @squeezer.squeeze(car)
-  var key_at = 0, first_slot: Slot = 0
-  for position, edit family in @families {
-    key_end = key_at + family.key_words()
-    @chosen[position] = first_slot + family.choose(@squeezer.keys[key_at..key_end])
-    key_at = key_end
-    first_slot += u32(family.slot_count())
+
+  // A hash table's slot is seldom in the cache. Asking for all of them first lets the waits overlap
+  // each other and the work on the direct arrays.
+  for place in @hashed {
+    @families[place.family].answers.prefetch(place.key_in(@squeezer.keys))
   }
 
+  choose_slots(edit @families, @direct, @squeezer.keys, edit @chosen)
+  choose_slots(edit @families, @hashed, @squeezer.keys, edit @chosen)
   @chosen
+}
+
+fn choose_slots(edit families: [Family], places: [Place], keys: [u64], edit chosen: [Slot]) {
+  for place in places {
+    chosen[place.family] = place.first_slot + families[place.family].choose(place.key_in(keys))
+  }
 }
