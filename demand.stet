@@ -70,6 +70,8 @@ pub fn Plant.new(rules_text: Str) -> Plant fails RulesError {
 // that's new or different starts with no answers, and every order is classified in it again. All
 // other families stay as they are, whether or not the text repeats them.
 pub fn Plant.edit_rules(edit self, rules_text: Str) fails RulesError {
+  claim if fails { identical(self, old self) }
+
   var book = rules.parse(rules_text, @options)
   for family in @catalog.families {
     if book.families.get(family.name) is some(rules) and rules == family.rules {
@@ -83,6 +85,8 @@ pub fn Plant.edit_rules(edit self, rules_text: Str) fails RulesError {
 }
 
 pub fn Plant.remove_family(edit self, name: Str) fails UnknownFamily {
+  claim if fails { identical(self, old self) }
+
   if not @catalog.families.any(family => family.name == name) { fail UnknownFamily { name } }
   @replace_families(Set.of([copy name]), Map())
 }
@@ -99,6 +103,9 @@ fn Plant.replace_families(edit self, dropped: Set<Text>, added: Map<Text, List<R
 
 // Schedules a car that has these options and no others.
 pub fn Plant.add_order(edit self, id: Str, day: Day, options: [Str]) fails OrderError {
+  claim fails == ((old self).day_of(id) is not none or options.any(name => not @options.has(name)))
+  claim if fails { identical(self, old self) } else { @day_of(id) == day }
+
   if @orders.has(id) { fail :duplicate_order(id) }
   var fitted = BitSet.new()
   for name in options {
@@ -111,6 +118,16 @@ pub fn Plant.add_order(edit self, id: Str, day: Day, options: [Str]) fails Order
 
 // Takes the same time however many orders there are, and evaluates no rules.
 pub fn Plant.move_order(edit self, id: Str, day: Day) fails OrderError {
+  claim fails == ((old self).day_of(id) is none)
+  claim if fails { identical(self, old self) } else { @day_of(id) == day }
+  claim every other: Text {
+    other == id or identical(@orders.get(other), (old @orders).get(other))
+  }
+
+  // The total demand is worked out from just these two things.
+  claim every slot: Size { @tally.total(slot) == (old @tally).total(slot) }
+  claim identical(@catalog.sources, old @catalog.sources)
+
   edit order = @orders.get(id) else fail :unknown_order(id)
   if order.day == day { return }
 
@@ -120,6 +137,9 @@ pub fn Plant.move_order(edit self, id: Str, day: Day) fails OrderError {
 }
 
 pub fn Plant.remove_order(edit self, id: Str) fails OrderError {
+  claim fails == ((old self).day_of(id) is none)
+  claim if fails { identical(self, old self) } else { @day_of(id) is none }
+
   order = @orders.swap_remove(id) else fail :unknown_order(id)
   @tally.remove_car(order.day, @catalog.classify(order.options))
 }

@@ -28,6 +28,8 @@ pub fn Tally.remove_car(edit self, day: Int, slots: [Slot]) {
 pub fn Tally.move_car(edit self, old_day: Int, new_day: Int, slots: [Slot]) {
   require old_day != new_day
 
+  claim every slot: Size { @total(slot) == (old self).total(slot) }
+
   @open(new_day)
   @days.edit_two(old_day, new_day, (source, target) => {
     source.cars -= 1
@@ -39,17 +41,35 @@ pub fn Tally.move_car(edit self, old_day: Int, new_day: Int, slots: [Slot]) {
 }
 
 fn Tally.open(edit self, day: Int) {
+  claim every slot: Size { @total(slot) == (old self).total(slot) }
+
   if not @days.has(day) {
     @days[day] = DayCounts { cars: 0, by_slot: List.filled(@slot_count, u32(0)) }
   }
 }
 
 fn Tally.close_if_empty(edit self, day: Int) {
-  if @days[day].cars == 0 { @days.swap_remove(day) }
+  claim every slot: Size { @total(slot) == (old self).total(slot) }
+
+  if @days[day].cars > 0 { return }
+
+  // A count that was left behind would otherwise vanish from the totals unnoticed.
+  if @days[day].by_slot.any(count => count != 0) { panic("a day with no cars needs no parts") }
+  @days.swap_remove(day)
 }
 
 fn transfer(edit source: [u32], edit target: [u32], slots: [Slot]) {
+  claim every slot: Size {
+    count_in(source, slot) + count_in(target, slot)
+      == count_in(old source, slot) + count_in(old target, slot)
+  }
+
   for slot in slots {
+    invariant every other: Size {
+      count_in(source, other) + count_in(target, other)
+        == count_in(old source, other) + count_in(old target, other)
+    }
+
     source[slot] -= 1
     target[slot] += 1
   }
@@ -84,4 +104,13 @@ pub fn Tally.counts_between(self, first: Int, last: Int) -> List<Int> {
   }
 
   totals
+}
+
+// How many cars are counted in a slot, over all days.
+pub spec fn Tally.total(self, slot: Size) -> Int {
+  @days.values().sum(counts => count_in(counts.by_slot, slot))
+}
+
+spec fn count_in(counts: [u32], slot: Size) -> Int {
+  if slot < counts.size { counts[slot] } else { 0 }
 }

@@ -22,6 +22,7 @@ fn Range.parts(self, edit rng: Rng) -> List<(Size, Int)> {
 }
 
 fn test_of(edit rng: Rng, options: [Size]) -> Test {
+  // allow(deep-input): a rule has at most four options.
   claim terminates
 
   if options.size == 1 {
