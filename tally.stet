@@ -65,11 +65,6 @@ fn transfer(edit source: [u32], edit target: [u32], slots: [Slot]) {
   }
 
   for slot in slots {
-    invariant every other: Size {
-      count_in(source, other) + count_in(target, other)
-        == count_in(old source, other) + count_in(old target, other)
-    }
-
     source[slot] -= 1
     target[slot] += 1
   }

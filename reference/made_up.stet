@@ -22,7 +22,6 @@ fn Range.parts(self, edit rng: Rng) -> List<(Size, Int)> {
 }
 
 fn test_of(edit rng: Rng, options: [Size]) -> Test {
-  // allow(deep-input): a rule has at most four options.
   claim terminates
 
   if options.size == 1 {
@@ -30,6 +29,8 @@ fn test_of(edit rng: Rng, options: [Size]) -> Test {
   }
 
   split = rng.between(1, options.size - 1)
+
+  // allow(deep-input): a rule has at most four options.
   a = test_of(edit rng, options[..split])
   b = test_of(edit rng, options[split..])
   match rng.below(8) {
