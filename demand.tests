@@ -180,3 +180,26 @@ test "an edit with a mistake anywhere in it changes nothing" {
   expect plant.edit_rules(edit_text) fails RulesError { line: 2, column: 16, .. }
   expect plant == small_plant()
 }
+
+test "one family can have more options and rules than 16 bits could number" {
+  set_time_limit(120s)
+
+  names = List.filled_by(70_000, number => "O{number}")
+  rules_text = names.map(name => "{name} => 1 FOR-{name}").join("\n")
+  var plant = Plant.new("options {names.join(", ")} family huge \{ {rules_text} }")
+  plant.add_order("last", 0, ["O69999"])
+  plant.add_order("none", 0, [])
+  plant.move_order("last", 1)
+  expect listed(plant.demand_on(1).parts) == "1 FOR-O69999"
+  expect plant.gaps().map(gap => gap.absent.size) == [70_000]
+
+  plant.edit_rules("family huge \{ {names.join(" or ")} => 1 ANY }")
+  expect listed(plant.demand_on(1).parts) == "1 ANY"
+}
+
+test "a refusal names what was refused" {
+  expect "{OrderError.duplicate_order("A")}" == "the order A is already scheduled"
+  expect "{OrderError.unknown_order("A")}" == "the order A isn't scheduled"
+  expect "{OrderError.unknown_option("tow")}" == "the option tow isn't declared"
+  expect "{UnknownFamily { name: "roof" }}" == "there's no family named roof"
+}
