@@ -1,6 +1,5 @@
 // Finds the rule that each family chooses for a car.
 import bitset { BitSet }
-import hint
 import ./answers { Answers }
 import ./decision { Choice, Decision }
 import ./keys { Squeezer, words_for }
@@ -31,8 +30,6 @@ pub fn Family.key_words(self) -> Size { words_for(@decision.examined.size) }
 inline fn Family.choose(edit self, key: [u64]) -> Choice { @answers.get(key) else @evaluate(key) }
 
 fn Family.evaluate(edit self, key: [u64]) -> Choice {
-  hint.no_inline()
-
   choice = @decision.choose(key)
   @answers.put(key, choice)
   @evaluations += 1
