@@ -11,3 +11,14 @@
 4. If a car has no valid part in some family, I'm told which family, which options and which orders.
 5. A family's rules are evaluated only once for each combination of the options that they examine.
 6. An order or an edit that's refused changes nothing.
+
+## Other rules
+- A car with no valid part in one family is still scheduled, and its other parts are counted.
+- `else` has to be a family's last rule. A family with no rules has no valid part for any car.
+- `and`, `or`, `not` and `else` can't be names.
+- An option may be declared again, or listed twice in an order. A part that's listed twice is added up. A family that's defined twice in one text is refused.
+- An option can't be undeclared, and the cars that were ordered before it was declared don't have it.
+- A family examines every option that its rules name, even one that can't change the answer.
+- A change to spacing or comments isn't an edit, but a change to just a quantity or a part is.
+- A range of days includes both ends, and is empty if the first is after the last.
+- Parts, families, options and orders are listed in byte order of their names.
