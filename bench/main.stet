@@ -1,76 +1,136 @@
-// Times a year's schedule at a large plant, and checks two days of it against the plain version.
-// An argument sets the number of days, of which each has 1,000 cars.
-import demand { Demand, Plant }
-import random { Rng }
-import ../reference/made_up { Range }
+// Times a year at a large plant, and checks two of its days against the plain version. The times go
+// to standard error, and a checksum of every answer goes to standard output, so that `stet profile`
+// can compare two builds. An argument sets the number of days, and the rest scales with it.
+import demand { Demand, Gap, Plant }
+import io
 import ../reference/plain { Schedule }
-
-const range = Range { option_count: 1000, part_count: 10_000 }
-const family_count = 2000
-const cars_per_day = 1000
-const take_rate = 0.15
+import ./year { Year, family_count }
 
 // The plain version keeps only the cars that are on the days before this one.
 const checked_days = 2
 
-data Mismatch { after: Text, day: Int }
+// A round of the scheduler's work is 100 moves, and whatever else is due.
+const rounds_per_day = 20
 
-// Most families examine a few options. One in twenty needs a hash table, and a few, like a wiring
-// harness, examine so many that hardly any two cars share a key.
-fn width_of(family: Int, edit rng: Rng) -> Size {
-  if family % 500 == 499 {
-    rng.between(65, 100)
-  } else if family % 20 == 19 {
-    rng.between(13, 24)
+data Mismatch { day: Int }
+
+type Job { calls: Int = 0, time: Duration = 0s }
+
+// Times only the package's calls, and not the making of their arguments.
+type Meter { jobs: Map<Text, Job> = Map() }
+
+fn Meter.time<E>(edit self, label: Str, calls: Int, work: fn() fails E) fails E {
+  start = Clock.monotonic()
+  work()
+  time = Clock.monotonic() - start
+  edit job = @jobs.get_or_insert(label, Job {})
+  job.calls += calls
+  job.time += time
+}
+
+fn Meter.report(self) {
+  var total = 0s
+  for label, job in @jobs {
+    each_call = (job.time.float_seconds() * 1e6 / F64(job.calls)).to_fixed(2).pad_start(10)
+    calls = "{job.calls}".pad_start(7)
+    print_time("{label.pad_end(28)}{calls} x {each_call} us", job.time)
+    total += job.time
+  }
+
+  print_time("total", total)
+}
+
+fn print_time(label: Str, time: Duration) {
+  io.print_error("{label.pad_end(52)}{"{time.ms()}".pad_start(7)} ms")
+}
+
+type Checksum { value: u64 = 0 }
+
+fn Checksum.add(edit self, number: Int) { @value = @value.rotate_left(7) +% u64.wrap(number) }
+
+fn Checksum.add_demand(edit self, demand: Demand) {
+  for _, quantity in demand.parts { @add(quantity) }
+  for _, cars in demand.missing { @add(cars) }
+}
+
+fn Checksum.add_gaps(edit self, gaps: [Gap]) {
+  for gap in gaps {
+    @add(gap.fitted.size)
+    for id in gap.orders { @add(id[id.size - 1]) }
+  }
+}
+
+fn add_orders(edit plant: Plant, year: Year, edit meter: Meter) {
+  for batch in year.orders.chunks(100) {
+    cars = batch.map(order => (order.id(), order.day, year.option_names(order)))
+    meter.time("add an order", cars.size, () => {
+      for (id, day, options) in cars { plant.add_order(id, day, options) }
+    })
+  }
+}
+
+fn move_orders(edit plant: Plant, edit year: Year, edit meter: Meter) {
+  moves = List.filled_by(100, _ => year.move_any_order())
+  meter.time("move an order", moves.size, () => {
+    for (id, day) in moves { plant.move_order(id, day) }
+  })
+
+  for _ in 0..4 {
+    (removed, added) = year.replace_any_order()
+    (id, options) = (added.id(), year.option_names(added))
+    meter.time("remove an order, add another", 1, () => {
+      plant.remove_order(removed)
+      plant.add_order(id, added.day, options)
+    })
+  }
+}
+
+fn read_demand(plant: Plant, edit year: Year, round: Int, edit meter: Meter, edit sum: Checksum) {
+  day = year.any_day()
+  meter.time("all parts on one day", 1, () => sum.add_demand(plant.demand_on(day)))
+
+  reads = List.filled_by(20, _ => (year.any_day(), year.any_part()))
+  meter.time("one part on one day", reads.size, () => {
+    for (read_day, part) in reads { sum.add(plant.quantity_on(read_day, part) else -1) }
+  })
+
+  if round % 50 == 0 {
+    meter.time("all parts on 20 days", 1, () => sum.add_demand(plant.demand_between(day, day + 19)))
+  } else if round % 50 == 25 {
+    meter.time("all parts on all days", 1, () => sum.add_demand(plant.total_demand()))
+  }
+}
+
+fn edit_rules(
+  edit plant: Plant,
+  edit year: Year,
+  count: Int,
+  edit meter: Meter,
+  edit sum: Checksum,
+) {
+  family = year.rewrite_any_family()
+  if count % 10 == 0 {
+    whole = year.rules_text()
+    meter.time("edit a family, in the file", 1, () => plant.edit_rules(whole))
   } else {
-    rng.between(1, rng.between(2, 12))
+    meter.time("edit a family", 1, () => plant.edit_rules(family))
+  }
+
+  if count % 5 == 0 {
+    meter.time("list the gaps", 1, () => sum.add_gaps(plant.gaps()))
   }
 }
 
-// Each car has a generator of its own, so that it can be made again and needn't be kept.
-fn car(number: Int, day: Int) -> plain.Order {
-  var rng = random.stream(1, number)
-  range.order(edit rng, day, take_rate)
-}
-
-fn report(label: Str, time: Duration, count: Int) {
-  each_call = (time.float_seconds() * 1e6 / F64(count)).to_fixed(2)
-  Console.print("{label.pad_end(36)}{each_call.pad_start(12)} us")
-}
-
-fn measure<E>(label: Str, count: Int, work: fn(Int) fails E) fails E {
-  start = Clock.monotonic()
-  for round in 0..count { work(round) }
-  report(label, Clock.monotonic() - start, count)
-}
-
-fn add_orders(edit plant: Plant, day_count: Int) {
-  var time = 0s
-  for number in 0..day_count * cars_per_day {
-    day = number / cars_per_day
-    names = car(number, day).option_names()
-    start = Clock.monotonic()
-    plant.add_order("{number}", day, names)
-    time += Clock.monotonic() - start
+fn compare_with_plain(plant: Plant, year: Year) {
+  var schedule = Schedule { families: year.families }
+  for order in year.orders {
+    if order.day < checked_days { schedule.orders[order.id()] = year.car(order) }
   }
 
-  report("add an order", time, day_count * cars_per_day)
-}
-
-fn compare(plant: Plant, edit schedule: Schedule, order_count: Int, after: Str) {
-  schedule.orders.clear()
-  for number in 0..order_count {
-    day = plant.day_of("{number}") else panic("no order is removed")
-    if day < checked_days { schedule.orders["{number}"] = car(number, day) }
-  }
-
-  start = Clock.monotonic()
   for day in 0..checked_days {
     (parts, missing) = schedule.demand(day, day)
-    if plant.demand_on(day) != (Demand { parts, missing }) { fail Mismatch { after, day } }
+    if plant.demand_on(day) != (Demand { parts, missing }) { fail Mismatch { day } }
   }
-
-  report("plain: one order, after {after}", Clock.monotonic() - start, schedule.orders.size)
 }
 
 fn main() -> u8 {
@@ -80,49 +140,22 @@ fn main() -> u8 {
     return 2
   }
 
-  var rng = random.new(1), schedule = Schedule {}, text = plain.options_text(range.option_count)
-  for family in 0..family_count {
-    width = width_of(family, edit rng)
-    schedule.families["F{family}"] = range.family(edit rng, width, family % 400 != 7)
-    text.add(plain.family_text("F{family}", schedule.families["F{family}"]))
+  var year = Year.new(day_count), meter = Meter {}, sum = Checksum {}, plant = Plant.new("")
+  text = year.rules_text()
+  meter.time("read the rules", 1, () => plant.edit_rules(text))
+  add_orders(edit plant, year, edit meter)
+  for round in 1..=day_count * rounds_per_day {
+    move_orders(edit plant, edit year, edit meter)
+    read_demand(plant, edit year, round, edit meter, edit sum)
+    if round % 50 == 0 {
+      edit_rules(edit plant, edit year, round / 50, edit meter, edit sum)
+    }
   }
 
-  order_count = day_count * cars_per_day
-  Console.print("{order_count} orders, {family_count} families, {range.option_count} options")
-  var plant = Plant.new("")
-  measure("read the rules", 1, _ => plant.edit_rules(text))
-  add_orders(edit plant, day_count)
+  meter.report()
+  compare_with_plain(plant, year)
   evaluations = plant.families().sum(info => info.evaluations)
-  Console.print("{evaluations} evaluations in place of {order_count * family_count}")
-
-  total = plant.total_demand()
-  measure("move an order", 100_000, _ => {
-    plant.move_order("{rng.below(order_count)}", rng.below(day_count))
-  })
-
-  if plant.total_demand() != total { fail Mismatch { after: "moves", day: 0 } }
-  compare(plant, edit schedule, order_count, "moves")
-
-  var found = 0
-  parts = total.parts.keys()
-  measure("one part on one day", 100_000, round => {
-    found += plant.quantity_on(rng.below(day_count), parts[round % parts.size]) else 0
-  })
-
-  measure(
-    "all parts on one day",
-    200,
-    round => found += plant.demand_on(round % day_count).parts.size,
-  )
-  measure("all parts on all days", 20, _ => found += plant.total_demand().parts.size)
-  measure("list the gaps", 3, _ => found += plant.gaps().size)
-  measure("edit a family", 20, round => {
-    name = "F{round}"
-    schedule.families[name] = range.family(edit rng, width_of(round, edit rng), true)
-    plant.edit_rules(plain.family_text(name, schedule.families[name]))
-  })
-
-  compare(plant, edit schedule, order_count, "edits")
-  Console.print("agrees with the plain version (checksum {found})")
+  Console.print("{evaluations} evaluations for {year.orders.size} cars in {family_count} families")
+  Console.print("agrees with the plain version (checksum {sum.value.hex(16)})")
   0
 }
