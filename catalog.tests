@@ -1,5 +1,14 @@
+import ./choices { Choices }
+
 fn catalog_of(text: Str) -> Catalog {
-  Catalog.new(rules.parse(text).families.map((name, rules) => Family.new(name, rules)))
+  var choices = Choices.new(), catalog = Catalog.new()
+  families = rules.parse(text).families.map((name, rules) => {
+    decision = Decision.new(rules)
+    (copy name, Family.new(rules, decision, choices.take_field(decision.choice_count)))
+  })
+
+  catalog.replace([], families, choices.blank_record())
+  catalog
 }
 
 const seats_and_roof = """
@@ -14,23 +23,15 @@ const seats_and_roof = """
   }
   """
 
-test "a car gets one slot in each family" {
+test "a car gets one choice in each family" {
   var catalog = catalog_of(seats_and_roof)
-  expect catalog.slot_count == 6
-  expect catalog.classify(BitSet.of([0, 1, 2])) == [0, 3]
-  expect catalog.classify(BitSet.of([])) == [1, 4]
-  expect catalog.classify(BitSet.of([0])) == [2, 4]
-}
-
-test "a part is traced to every slot that needs it" {
-  catalog = catalog_of(seats_and_roof)
-  expect catalog.sources.keys() == ["BOLT", "GLASS", "PLAIN-SEAT", "SPORT-SEAT"]
-  expect catalog.sources["BOLT"]
-    == [Source { slot: 0, quantity: 8 }, Source { slot: 3, quantity: 4 }]
+  expect catalog.classify(BitSet.of([0, 1, 2])).lanes[0][..2] == [0, 0]
+  expect catalog.classify(BitSet.of([])).lanes[0][..2] == [1, 1]
+  expect catalog.classify(BitSet.of([0])).lanes[0][..2] == [2, 1]
 }
 
 test "rules are evaluated once for each key, even one that matches nothing" {
   var catalog = catalog_of(seats_and_roof)
   for bits in 0..64 { _ = catalog.classify(BitSet.of_words([u64(bits)])) }
-  expect catalog.families.map(family => family.evaluations) == [4, 2]
+  expect catalog.families.map((_, family) => family.evaluations) == [4, 2]
 }

@@ -29,6 +29,8 @@ pub type Place = lane(u32) | loose(u32)
 
 pub data Field { place: Place, bits: u8, first_slot: Slot }
 
+pub fn Field.value_count(self) -> Size { 1 << @bits }
+
 pub fn Field.slot(self, choice: Choice) -> Slot {
   @first_slot + choice * (if @place is :lane(_) { lane_count } else { 1 })
 }
@@ -199,6 +201,15 @@ pub fn Choices.rewrite(edit self, field: Field, by_car: [Choice]) {
         word = (word & others) | (u64(by_car[car]) << loose.shift)
       }
     }
+  }
+}
+
+// Gives the counts of this many cars the slots of any new fields. Every car has a zero in a new
+// group, even in the lanes that aren't in use yet.
+pub fn Choices.extend_counts(self, edit counts: List<u32>, cars: u32) {
+  counts.reserve_exact(@slot_count() - counts.size)
+  for row in @rows[counts.size / lane_count..] {
+    counts.grow_by(lane_count, if row is :group(_, 0) { cars } else { 0 })
   }
 }
 

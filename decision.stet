@@ -16,6 +16,7 @@ type Branch { key_bit: u32, next: [Step; 2] }
 pub type Decision {
   pub readonly examined: List<OptionId>,
   pub readonly no_match: Choice,
+  pub readonly choice_count: Size,  // This leaves out `no_match` if the last rule is an `else`.
   branches: List<Branch>,
   start: Step,
 }
@@ -28,7 +29,9 @@ pub fn Decision.new(rules: [Rule]) -> Decision {
 
   // Compiling backward means that each branch's targets exist before it does.
   no_match = u32(rules.size)
-  var decision = Decision { examined, no_match, branches: [], start: no_match }
+  has_else = rules.last()?.condition is some(:all_of([]))
+  choice_count = rules.size + Int(not has_else)
+  var decision = Decision { examined, no_match, choice_count, branches: [], start: no_match }
   for position, rule in reverse rules {
     decision.start = decision.compile(rule.condition, u32(position), decision.start)
   }
@@ -65,6 +68,8 @@ fn Decision.compile(edit self, condition: Condition, if_met: Step, if_not: Step)
     }
   }
 }
+
+pub fn Decision.may_have_gaps(self) -> Bool { @no_match < @choice_count }
 
 // Evaluates the rules.
 pub fn Decision.choose(self, key: [u64]) -> Choice {

@@ -7,7 +7,10 @@ pub module
 
 import bitset { BitSet }
 import scan
+import ./bill { Bill, Line }
 import ./catalog { Catalog, Family }
+import ./choices { Car }
+import ./decision { Decision }
 import ./keys { Squeezer }
 import ./rules { OptionId, Options, Rule }
 import ./tally { Tally }
@@ -55,13 +58,24 @@ pub data FamilyInfo {
   evaluations: Int,  // How often its rules have been evaluated since they last changed.
 }
 
-type Order { day: Day, options: BitSet }
+type Order { car: Car, options: BitSet }
 
-pub type Plant { options: Options, catalog: Catalog, orders: Map<Text, Order>, tally: Tally }
+pub type Plant {
+  options: Options = Map(),
+  catalog: Catalog = Catalog.new(),
+  orders: Map<Text, Order> = Map(),
+  tally: Tally = Tally.new(),
+  parts: Bill = Bill.new(),
+  // Has a line for each family, in the slot for cars that match no rule.
+  missing: Bill = Bill.new(),
+}
+
+// With more sources than this, it's quicker to count a whole day than to count each one's slot.
+const max_sources_to_count = 64
 
 // Returns a plant with these rules and no orders.
 pub fn Plant.new(rules_text: Str) -> Plant fails RulesError {
-  var plant = Plant { options: Map(), catalog: Catalog.new([]), orders: Map(), tally: Tally.new(0) }
+  var plant = Plant {}
   plant.edit_rules(rules_text)
   plant
 }
@@ -70,41 +84,74 @@ pub fn Plant.new(rules_text: Str) -> Plant fails RulesError {
 // that's new or different starts with no answers, and every order is classified in it again. All
 // other families stay as they are, whether or not the text repeats them.
 pub fn Plant.edit_rules(edit self, rules_text: Str) fails RulesError {
-  claim if fails { identical(self, old self) }
+  tested claim if fails { identical(self, old self) }
 
   var book = rules.parse(rules_text, @options)
-  for family in @catalog.families {
-    if book.families.get(family.name) is some(rules) and rules == family.rules {
-      book.families.swap_remove(family.name)
-    }
-  }
-
+  book.families.retain((name, rules) => @catalog.families.get(name)?.rules != rules)
   @options = book.options
   if book.families.is_empty() { return }
-  @replace_families(Set.of(book.families.keys()), book.families)
+  @replace_families(book.families.keys().filter(name => @catalog.families.has(name)), book.families)
 }
 
 pub fn Plant.remove_family(edit self, name: Str) fails UnknownFamily {
-  claim if fails { identical(self, old self) }
+  tested claim if fails { identical(self, old self) }
 
-  if not @catalog.families.any(family => family.name == name) { fail UnknownFamily { name } }
-  @replace_families(Set.of([copy name]), Map())
+  if not @catalog.families.has(name) { fail UnknownFamily { name } }
+  @replace_families([copy name], Map())
 }
 
-fn Plant.replace_families(edit self, dropped: Set<Text>, added: Map<Text, List<Rule>>) {
-  // The new families are counted by themselves, so that the work doesn't depend on the others.
-  var catalog = Catalog.new(added.map((name, rules) => Family.new(name, rules)))
-  var tally = Tally.new(catalog.slot_count)
-  for _, order in @orders { tally.add_car(order.day, catalog.classify(order.options)) }
+fn Plant.replace_families(edit self, dropped: [Text], take added: Map<Text, List<Rule>>) {
+  var dropped_slots = BitSet.new()
+  for name in dropped {
+    family = @catalog.families[name]
+    for choice in 0..family.decision.choice_count {
+      dropped_slots.add(family.field.slot(u32(choice)))
+    }
 
-  kept = @catalog.replace_families(dropped, catalog)
-  @tally.replace_slots(kept, tally)
+    @tally.give_back(family.field)
+  }
+
+  // The widest fields go first, so that narrower ones fill the space that's left beside them.
+  var compiled = List<(Text, Decision, List<Rule>)>()
+  for (name, rules) in take added.into_list() { compiled.push((name, Decision.new(rules), rules)) }
+  compiled.sort_by(((_, it, _)) => (-choices.bits_for(it.choice_count), -it.examined.size))
+
+  var families = List<(Text, Family)>(), parts = List<Line>(), missing = List<Line>()
+  for (name, decision, rules) in take compiled {
+    field = @tally.take_field(decision.choice_count)
+    for choice, rule in rules {
+      slot = field.slot(u32(choice))
+      for usage in rule.parts {
+        parts.push(Line { name: usage.part, slot, quantity: usage.quantity })
+      }
+    }
+
+    if decision.may_have_gaps() {
+      missing.push(Line { name, slot: field.slot(decision.no_match), quantity: 1 })
+    }
+
+    var family = Family.new(rules, decision, field), squeezer = Squeezer.new()
+    squeezer.add_family(family.decision.examined)
+    var by_car = List.filled(@tally.car_count(), u32(0))
+    for _, order in @orders {
+      squeezer.squeeze(order.options)
+      by_car[order.car] = family.choose(squeezer.keys)
+    }
+
+    @tally.rewrite(field, by_car)
+    families.push((name, family))
+  }
+
+  @parts.replace(dropped_slots, parts)
+  @missing.replace(dropped_slots, missing)
+  @catalog.replace(dropped, families, @tally.blank_record())
 }
 
 // Schedules a car that has these options and no others.
 pub fn Plant.add_order(edit self, id: Str, day: Day, options: [Str]) fails OrderError {
-  claim fails == ((old self).day_of(id) is not none or options.any(name => not @options.has(name)))
-  claim if fails { identical(self, old self) } else { @day_of(id) == day }
+  tested claim fails
+    == ((old self).day_of(id) is not none or options.any(name => not @options.has(name)))
+  tested claim if fails { identical(self, old self) } else { @day_of(id) == day }
 
   if @orders.has(id) { fail :duplicate_order(id) }
   var fitted = BitSet.new()
@@ -112,46 +159,45 @@ pub fn Plant.add_order(edit self, id: Str, day: Day, options: [Str]) fails Order
     fitted.add(@options.get(name) else fail :unknown_option(name))
   }
 
-  @tally.add_car(day, @catalog.classify(fitted))
-  @orders[id] = Order { day, options: fitted }
+  car = @tally.add_car(day, @catalog.classify(fitted))
+  @orders[id] = Order { car, options: fitted }
 }
 
 // Takes the same time however many orders there are, and evaluates no rules.
 pub fn Plant.move_order(edit self, id: Str, day: Day) fails OrderError {
-  claim fails == ((old self).day_of(id) is none)
-  claim if fails { identical(self, old self) } else { @day_of(id) == day }
-  claim every other: Text {
-    other == id or identical(@orders.get(other), (old @orders).get(other))
-  }
+  tested claim fails == ((old self).day_of(id) is none)
+  tested claim if fails { identical(self, old self) } else { @day_of(id) == day }
+  tested claim every other: Text { other == id or @day_of(other) == (old self).day_of(other) }
+  tested claim identical(@orders, old @orders)
 
   // The total demand is worked out from just these two things.
-  claim every slot: Size { @tally.total(slot) == (old @tally).total(slot) }
-  claim identical(@catalog.sources, old @catalog.sources)
+  tested claim every slot: Size { @tally.total(slot) == (old @tally).total(slot) }
+  tested claim identical(@parts, old @parts)
 
-  edit order = @orders.get(id) else fail :unknown_order(id)
-  if order.day == day { return }
-
-  // Storing each order's slots would take kilobytes a car, so they're looked up again.
-  @tally.move_car(order.day, day, @catalog.classify(order.options))
-  order.day = day
+  order = @orders.get(id) else fail :unknown_order(id)
+  @tally.move_car(order.car, day)
 }
 
 pub fn Plant.remove_order(edit self, id: Str) fails OrderError {
-  claim fails == ((old self).day_of(id) is none)
-  claim if fails { identical(self, old self) } else { @day_of(id) is none }
+  tested claim fails == ((old self).day_of(id) is none)
+  tested claim if fails { identical(self, old self) } else { @day_of(id) is none }
 
   order = @orders.swap_remove(id) else fail :unknown_order(id)
-  @tally.remove_car(order.day, @catalog.classify(order.options))
+  @tally.remove_car(order.car)
 }
 
 // Returns none if the order isn't scheduled.
-pub fn Plant.day_of(self, id: Str) -> Day? { @orders.get(id)?.day }
+pub fn Plant.day_of(self, id: Str) -> Day? { @tally.day_of((try @orders.get(id)).car) }
 
 // Returns how many of one part a day needs, or none if no rule names that part. This is much
 // quicker than asking for the whole day's demand.
 pub fn Plant.quantity_on(self, day: Day, part: Str) -> Int? {
-  sources = try @catalog.sources.get(part)
-  counts = @tally.counts_on(day) else return 0
+  sources = try @parts.sources_of(part)
+  if sources.size <= max_sources_to_count {
+    return sources.sum(source => @tally.count_on(day, source.slot) * source.quantity)
+  }
+
+  counts = @tally.counts_between(day, day)
   sources.sum(source => Int(counts[source.slot]) * source.quantity)
 }
 
@@ -162,38 +208,19 @@ pub fn Plant.total_demand(self) -> Demand { @demand_between(Int.min_value(), Int
 // Returns the demand from the first day to the last, including both.
 pub fn Plant.demand_between(self, first: Day, last: Day) -> Demand {
   counts = @tally.counts_between(first, last)
-  var parts = Map<Text, Int>()
-  for part, sources in @catalog.sources {
-    quantity = sources.sum(source => counts[source.slot] * source.quantity)
-    if quantity > 0 { parts[part] = quantity }
-  }
-
-  Demand { parts, missing: @missing_by_family(counts) }
-}
-
-fn Plant.missing_by_family(self, counts: [Int]) -> Map<Text, Int> {
-  var missing = List<(Text, Int)>(), first_slot = 0
-  for family in @catalog.families {
-    cars = counts[first_slot + family.decision.no_match]
-    if cars > 0 { missing.push((family.name, cars)) }
-    first_slot += family.slot_count()
-  }
-
-  Map.of_pairs(missing.sorted())
+  Demand { parts: @parts.quantities(counts), missing: @missing.quantities(counts) }
 }
 
 // Lists the combinations with no valid part that scheduled cars have, in order of family and then
 // of their first order. If there are any, this looks at every order.
 pub fn Plant.gaps(self) -> List<Gap> {
-  missing = @missing_by_family(@tally.counts_between(Int.min_value(), Int.max_value()))
+  missing = @missing.quantities(@tally.counts_between(Int.min_value(), Int.max_value()))
   if missing.is_empty() { return [] }
 
   var families = List<read Family>(), squeezer = Squeezer.new()
-  for family in @catalog.families {
-    if missing.has(family.name) {
-      families.push(family)
-      squeezer.add_family(family.decision.examined)
-    }
+  for name, _ in missing {
+    families.push(@catalog.families[name])
+    squeezer.add_family(@catalog.families[name].decision.examined)
   }
 
   var orders_by_key = List.filled(families.size, Map<List<u64>, List<Text>>())
@@ -216,7 +243,7 @@ pub fn Plant.gaps(self) -> List<Gap> {
     for key, orders in orders_by_key[position] {
       (fitted, absent) = keys.expand(key, family.decision.examined)
       gaps.push(Gap {
-        family: family.name,
+        family: missing.key_at(position),
         fitted: @names_of(fitted),
         absent: @names_of(absent),
         orders: orders.sorted(),
@@ -229,8 +256,8 @@ pub fn Plant.gaps(self) -> List<Gap> {
 
 // Describes each family, in order of name.
 pub fn Plant.families(self) -> List<FamilyInfo> {
-  infos = @catalog.families.map(family => FamilyInfo {
-    name: family.name,
+  infos = @catalog.families.map((name, family) => FamilyInfo {
+    name,
     examined: @names_of(family.decision.examined),
     table_kind: match family.answers {
       :direct(_) => :direct

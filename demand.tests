@@ -77,6 +77,24 @@ test "a plant with no rules needs no parts" {
   expect plant.total_demand() == Demand { parts: Map(), missing: Map() }
 }
 
+test "cars that were scheduled before there were any families are counted in the first one" {
+  var plant = Plant.new("options a")
+  for number in 0..100 { plant.add_order("{number}", 1, ["a"]) }
+  plant.edit_rules("family f \{ a => 1 P }")
+  expect plant.quantity_on(1, "P") == 100 and listed(plant.total_demand().parts) == "100 P"
+  for number in 0..100 { plant.move_order("{number}", 2) }
+  expect plant.quantity_on(1, "P") == 0 and listed(plant.demand_on(2).parts) == "100 P"
+}
+
+test "a part that many rules call for is added up over them all" {
+  family_count = each(max_sources_to_count, max_sources_to_count + 1)
+  families = List.filled_by(family_count, number => "family f{number} \{ a => 2 BOLT }")
+  var plant = Plant.new("options a {families.join(" ")}")
+  plant.add_order("A", 1, ["a"])
+  plant.add_order("B", 1, [])
+  expect plant.quantity_on(1, "BOLT") == family_count * 2 and plant.quantity_on(2, "BOLT") == 0
+}
+
 test "a car takes its parts along when it moves" {
   var plant = small_plant()
   plant.move_order("A", 2)

@@ -1,111 +1,205 @@
 // Counts each day's cars by slot. Quantities of parts are worked out from these counts when they're
 // asked for, so an order costs the same to add or move however many parts its rules list.
-import ./catalog { Slot, SlotRange }
+//
+// A day's counts take far more memory than a car's record, so a move only notes the car in both
+// days. A day settles a whole batch of notes in one pass, and a read adds in those that are
+// waiting.
+import ./choices { Car, Choices, Field, Record, Slot, max_batch }
+import ./decision { Choice }
 
-// A day's counts are side by side, since a car changes one count in every family.
-type DayCounts { cars: Size, by_slot: List<u32> }
-
-// Only days that have cars are kept.
-pub type Tally { slot_count: Size, days: Map<Int, DayCounts> }
-
-pub fn Tally.new(slot_count: Size) -> Tally { Tally { slot_count, days: Map() } }
-
-pub fn Tally.add_car(edit self, day: Int, slots: [Slot]) {
-  @open(day)
-  edit counts = @days[day]
-  counts.cars += 1
-  increment(edit counts.by_slot, slots)
+// The counts of some cars are `settled`, plus the cars in `added`, less those in `removed`.
+// `settled` is empty until it's first needed, so a day with few cars takes little memory.
+type Ledger {
+  cars: Size = 0,
+  settled: List<u32> = [],
+  added: List<Car> = [],
+  removed: List<Car> = [],
 }
 
-// The slots have to be those that the car was counted in.
-pub fn Tally.remove_car(edit self, day: Int, slots: [Slot]) {
-  edit counts = @days[day]
-  counts.cars -= 1
-  for slot in slots { counts.by_slot[slot] -= 1 }
-  @close_if_empty(day)
+// The position of a day's ledger. A car that has been removed is on `no_day`.
+type DayNumber = u32
+const no_day: DayNumber = 0
+
+type Day { day: Int = 0, ledger: Ledger = Ledger {} }
+
+pub type Tally {
+  choices: Choices = Choices.new(),
+  days: List<Day> = [Day {}],
+  numbers: Map<Int, DayNumber> = Map(),  // Only days that have cars are kept.
+  spare_numbers: List<DayNumber> = [],
+  all_days: Ledger = Ledger {},
+  day_of_car: List<DayNumber> = [],
+  retired: List<Car> = [],  // Cars that were removed, but whose records a ledger may still need.
+  spare_cars: List<Car> = [],
 }
 
-pub fn Tally.move_car(edit self, old_day: Int, new_day: Int, slots: [Slot]) {
-  require old_day != new_day
+pub fn Tally.new() -> Tally { Tally {} }
 
-  claim every slot: Size { @total(slot) == (old self).total(slot) }
+// Returns one more than the highest number that a car has had.
+pub fn Tally.car_count(self) -> Size { @day_of_car.size }
 
-  @open(new_day)
-  @days.edit_two(old_day, new_day, (source, target) => {
-    source.cars -= 1
-    target.cars += 1
-    transfer(edit source.by_slot, edit target.by_slot, slots)
-  })
+pub fn Tally.day_of(self, car: Car) -> Int { @days[@day_of_car[car]].day }
 
-  @close_if_empty(old_day)
+pub fn Tally.blank_record(self) -> Record { @choices.blank_record() }
+
+pub fn Tally.add_car(edit self, day: Int, record: Record) -> Car {
+  car = @spare_cars.pop() else {
+    @day_of_car.push(no_day)
+    u32(@day_of_car.size - 1)
+  }
+
+  @choices.store(car, record)
+  @all_days.add(car, @choices)
+  @enter(car, day)
+  car
 }
 
-fn Tally.open(edit self, day: Int) {
-  claim every slot: Size { @total(slot) == (old self).total(slot) }
+pub fn Tally.move_car(edit self, car: Car, day: Int) {
+  tested claim every slot: Size { @total(slot) == (old self).total(slot) }
 
-  if not @days.has(day) {
-    @days[day] = DayCounts { cars: 0, by_slot: List.filled(@slot_count, u32(0)) }
+  if @day_of(car) == day { return }
+  @leave(car)
+  @enter(car, day)
+}
+
+pub fn Tally.remove_car(edit self, car: Car) {
+  @leave(car)
+  @all_days.remove(car, @choices)
+  @retired.push(car)
+
+  // Waiting for a share of the cars spreads the cost of visiting every day.
+  if @retired.size > @car_count() / 64 {
+    for edit day in @days { day.ledger.settle(@choices) }
+    @all_days.settle(@choices)
+    @spare_cars.append(@retired.take())
   }
 }
 
-fn Tally.close_if_empty(edit self, day: Int) {
-  claim every slot: Size { @total(slot) == (old self).total(slot) }
+fn Tally.enter(edit self, car: Car, day: Int) {
+  number = @numbers.get(day) else @open(day)
+  @days[number].ledger.add(car, @choices)
+  @day_of_car[car] = number
+}
 
-  if @days[day].cars > 0 { return }
+fn Tally.open(edit self, day: Int) -> DayNumber {
+  number = @spare_numbers.pop() else {
+    @days.push(Day {})
+    u32(@days.size - 1)
+  }
+
+  @days[number].day = day
+  @numbers[day] = number
+  number
+}
+
+fn Tally.leave(edit self, car: Car) {
+  number = replace(edit @day_of_car[car], no_day)
+  edit day = @days[number]
+  day.ledger.remove(car, @choices)
+  if day.ledger.cars > 0 { return }
 
   // A count that was left behind would otherwise vanish from the totals unnoticed.
-  if @days[day].by_slot.any(count => count != 0) { panic("a day with no cars needs no parts") }
-  @days.swap_remove(day)
+  day.ledger.settle(@choices)
+  if (day.ledger.settled.max() else 0) > 0 { panic("a day with no cars needs no parts") }
+  day.ledger = Ledger {}
+  @numbers.swap_remove(day.day)
+  @spare_numbers.push(number)
 }
 
-fn transfer(edit source: [u32], edit target: [u32], slots: [Slot]) {
-  claim every slot: Size {
-    count_in(source, slot) + count_in(target, slot)
-      == count_in(old source, slot) + count_in(old target, slot)
+inline fn Ledger.add(edit self, car: Car, choices: Choices) {
+  @cars += 1
+  @added.push(car)
+  if @waiting() == max_batch { @settle(choices) }
+}
+
+inline fn Ledger.remove(edit self, car: Car, choices: Choices) {
+  @cars -= 1
+  @removed.push(car)
+  if @waiting() == max_batch { @settle(choices) }
+}
+
+fn Ledger.waiting(self) -> Size { @added.size + @removed.size }
+
+fn Ledger.settle(edit self, choices: Choices) {
+  if @waiting() == 0 { return }
+  if @settled.is_empty() { @settled = List.filled(choices.slot_count(), u32(0)) }
+  choices.count(@added, @removed, edit @settled)
+  @added.clear()
+  @removed.clear()
+}
+
+// Returns a field for a family that has this many choices. It has to be rewritten before its slots
+// are read.
+pub fn Tally.take_field(edit self, choice_count: Size) -> Field {
+  @choices.take_field(choice_count)
+}
+
+pub fn Tally.give_back(edit self, field: Field) { @choices.give_back(field) }
+
+// Stores each car's choice in a field, and counts that field again on every day.
+pub fn Tally.rewrite(edit self, field: Field, by_car: [Choice]) {
+  require by_car.size == @car_count()
+
+  @choices.rewrite(field, by_car)
+  values = field.value_count()
+  var counts = List.filled(@days.size * values, u32(0)), totals = List.filled(values, u32(0))
+  for car, number in @day_of_car { counts[number * values + by_car[car]] += 1 }
+
+  for _, number in @numbers {
+    edit day_counts = counts.chunk(number, values)
+    for choice, count in day_counts { totals[choice] += count }
+    @days[number].ledger.rewrite(field, by_car, edit day_counts, @choices)
   }
 
-  for slot in slots {
-    source[slot] -= 1
-    target[slot] += 1
-  }
+  @all_days.rewrite(field, by_car, edit totals, @choices)
 }
 
-fn increment(edit counts: [u32], slots: [Slot]) {
-  for slot in slots { counts[slot] += 1 }
+// Sets a field's settled counts so that, with the cars that are waiting, they come to `counts`.
+fn Ledger.rewrite(edit self, field: Field, by_car: [Choice], edit counts: [u32], choices: Choices) {
+  settled_cars = @cars + @removed.size - @added.size
+  if @settled.is_empty() and settled_cars == 0 { return }
+  for car in @removed { counts[by_car[car]] += 1 }
+  for car in @added { counts[by_car[car]] -= 1 }
+
+  choices.extend_counts(edit @settled, u32(settled_cars))
+  for choice, count in counts { @settled[field.slot(u32(choice))] = count }
 }
 
-// Keeps only some slots, and puts those of another tally of the same cars after them.
-pub fn Tally.replace_slots(edit self, kept: [SlotRange], added: Tally) {
-  @slot_count = kept.sum(range => range.end - range.start) + added.slot_count
-  for day, edit counts in @days {
-    var by_slot = List<u32>()
-    by_slot.reserve_exact(@slot_count)
-    for range in kept { by_slot.extend(counts.by_slot[range.start..range.end]) }
-    by_slot.extend(added.days[day].by_slot)
-    counts.by_slot = by_slot
-  }
+// Returns how many of a day's cars are counted in one slot.
+pub fn Tally.count_on(self, day: Int, slot: Slot) -> Int {
+  @days[@numbers.get(day) else return 0].ledger.count_in(slot, @choices)
 }
 
-// Returns none if the day has no cars.
-pub fn Tally.counts_on(self, day: Int) -> [u32]? { (try @days.get(day)).by_slot }
+fn Ledger.count_in(self, slot: Slot, choices: Choices) -> Int {
+  settled = if @settled.is_empty() { 0 } else { Int(@settled[slot]) }
+  settled + choices.count_in(slot, @added) - choices.count_in(slot, @removed)
+}
 
 // Adds up the counts from the first day to the last, including both.
-pub fn Tally.counts_between(self, first: Int, last: Int) -> List<Int> {
-  var totals = List.filled(@slot_count, 0)
-  for day, counts in @days {
-    if first <= day <= last {
-      for slot, count in counts.by_slot { totals[slot] += count }
+pub fn Tally.counts_between(self, first: Int, last: Int) -> List<u32> {
+  var totals = List.filled(@choices.slot_count(), u32(0))
+  if first == last {
+    if @numbers.get(first) is some(number) { @days[number].ledger.add_to(edit totals, @choices) }
+  } else if @numbers.all((day, _) => first <= day <= last) {
+    @all_days.add_to(edit totals, @choices)
+  } else {
+    for day, number in @numbers {
+      if first <= day <= last { @days[number].ledger.add_to(edit totals, @choices) }
     }
   }
 
   totals
 }
 
-// How many cars are counted in a slot, over all days.
-pub spec fn Tally.total(self, slot: Size) -> Int {
-  @days.values().sum(counts => count_in(counts.by_slot, slot))
+simd fn Ledger.add_to(self, edit totals: [u32], choices: Choices) {
+  require @settled.size <= totals.size
+
+  for slot, count in @settled { totals[slot] += count }
+  if @waiting() > 0 { choices.count(@added, @removed, edit totals) }
 }
 
-spec fn count_in(counts: [u32], slot: Size) -> Int {
-  if slot < counts.size { counts[slot] } else { 0 }
+// How many cars are counted in a slot, added up day by day.
+pub spec fn Tally.total(self, slot: Size) -> Int {
+  if slot >= @choices.slot_count() { return 0 }
+  @days.sum(day => day.ledger.count_in(u32(slot), @choices))
 }

@@ -1,10 +1,65 @@
+import random
+
+// A tally with one field of four values, whose slots these tests read.
+type Small { tally: Tally, field: Field }
+
+fn Small.new() -> Small {
+  var tally = Tally.new()
+  field = tally.take_field(4)
+  Small { tally, field }
+}
+
+fn Small.add(edit self, day: Int, choice: Choice) -> Car {
+  var record = @tally.blank_record()
+  record.set(@field.place, choice)
+  @tally.add_car(day, record)
+}
+
+fn Small.counts(self, first: Int, last: Int) -> List<u32> {
+  counts = @tally.counts_between(first, last)
+  List.filled_by(4, choice => counts[@field.slot(u32(choice))])
+}
+
 test "a day is forgotten when its last car leaves" {
-  var tally = Tally.new(3)
-  tally.add_car(0, [0, 2])
-  tally.add_car(0, [1, 2])
-  for day in 0..100 { tally.move_car(day, day + 1, [0, 2]) }
-  expect tally.days.keys().sorted() == [0, 100]
-  tally.remove_car(0, [1, 2])
-  expect tally.days.keys() == [100]
-  expect tally.counts_between(0, 100) == [1, 0, 1]
+  var small = Small.new()
+  moving = small.add(0, 0)
+  staying = small.add(0, 1)
+  for day in 0..100 { small.tally.move_car(moving, day + 1) }
+  expect small.tally.numbers.keys().sorted() == [0, 100]
+  small.tally.remove_car(staying)
+  expect small.tally.numbers.keys() == [100] and small.tally.days.size == 3
+  expect small.counts(0, 100) == [1, 0, 0, 0]
+}
+
+test "counts are right however many cars are waiting, and as records are used again" {
+  var small = Small.new(), rng = random.new(each(1, 2)), cars = Map<Car, (Int, Choice)>()
+  for step in 0..1500 {
+    (day, choice) = (rng.below(3), u32(rng.below(4)))
+    if cars.size < 200 {
+      cars[small.add(day, choice)] = (day, choice)
+    } else if step % 50 == 0 {
+      by_car = List.filled_by(small.tally.car_count(), _ => u32(rng.below(4)))
+      small.tally.rewrite(small.field, by_car)
+      for car, edit entry in cars { entry.1 = by_car[car] }
+    } else {
+      car = cars.key_at(rng.below(cars.size))
+      if step % 5 == 0 {
+        small.tally.remove_car(car)
+        cars.swap_remove(car)
+      } else {
+        small.tally.move_car(car, day)
+        cars[car].0 = day
+      }
+    }
+
+    for last in day..3 {
+      expected = cars.count((_, (on, chosen)) => day <= on <= last and chosen == choice)
+      expect small.counts(day, last)[choice] == expected
+      if last == day {
+        expect small.tally.count_on(day, small.field.slot(choice)) == expected
+      }
+    }
+  }
+
+  expect small.tally.car_count() <= 204
 }
