@@ -2,109 +2,156 @@
 import ./decision { Choice }
 import ./keys { words_for }
 
-// An array for keys of this width takes 16 KB, and a plant may have thousands of families.
-const max_direct_bits = 12
+// An array for keys of this width has 4,096 items, and a plant may have thousands of families.
+pub const max_direct_bits = 12
 
-const first_capacity = 16
+const first_capacity_bits = 4
+const golden_ratio: u64 = 0x9e37_79b9_7f4a_7c15
 
-// Both kinds of table store a choice plus one, so that zero can mean that there's none yet.
-pub type Answers = direct(List<u32>) | hashed(FlatTable)
+// In every kind of table, zero means that there's no answer yet.
+pub type Answers = direct(List<u32>) | short(ShortTable) | long(LongTable)
 
-pub fn Answers.new(key_bits: Size) -> Answers {
+pub fn Answers.new(key_bits: Size, choice_count: Size) -> Answers {
+  value_bits = u64(choice_count).bit_width()
   if key_bits <= max_direct_bits {
     :direct(List.filled(1 << key_bits, u32(0)))
+  } else if key_bits + value_bits <= 32 and key_bits < 32 {
+    :short(ShortTable { key_bits })
   } else {
-    :hashed(FlatTable.new(words_for(key_bits), first_capacity))
+    :long(LongTable { key_words: words_for(key_bits) })
   }
 }
 
-pub inline fn Answers.get(self, key: [u64]) -> Choice? {
+pub inline fn Answers.get(self, key: [u32]) -> Choice? {
   stored = match self {
-    :direct(array) => array[Int(key[0])]
-    :hashed(flat) => u32(flat.words[flat.find(key)])
+    :direct(array) => array[key[0]]
+    :short(flat) => flat.slots[flat.find(key[0])] >> flat.key_bits
+    :long(flat) => flat.get(key)
   }
 
   if stored == 0 { none } else { stored - 1 }
 }
 
 // Starts to fetch the memory that `get` will read, if the table may be too large for the cache.
-pub inline fn Answers.prefetch(self, key: [u64]) {
-  if self is :hashed(flat) { flat.words.prefetch(flat.home(key) * (flat.key_words + 1)) }
-}
-
-pub fn Answers.put(edit self, key: [u64], choice: Choice) {
-  match edit self {
-    :direct(array) => array[Int(key[0])] = choice + 1
-    :hashed(flat) => flat.put(key, u64(choice + 1))
+pub inline fn Answers.prefetch(self, key: [u32]) {
+  match self {
+    :direct(_) => {}
+    :short(flat) => flat.slots.prefetch(flat.home(key[0]))
+    :long(flat) => flat.slots.prefetch(flat.home(hash(key)))
   }
 }
 
-// A hash table with linear probing, which is never more than half full. Each slot is a value and
-// then its whole key, side by side in `words`, so that a lookup usually reads one cache line.
-pub type FlatTable { words: List<u64>, key_words: Size, capacity: Size, used: Size = 0 }
-
-fn FlatTable.new(key_words: Size, capacity: Size) -> FlatTable {
-  require capacity.is_power_of_two()
-
-  FlatTable { words: List.filled(capacity * (key_words + 1), u64(0)), key_words, capacity }
+// The key mustn't have an answer already.
+pub fn Answers.put(edit self, key: [u32], choice: Choice) {
+  match edit self {
+    :direct(array) => array[key[0]] = choice + 1
+    :short(flat) => flat.put(key[0], choice + 1)
+    :long(flat) => flat.put(key, choice + 1)
+  }
 }
 
-// Returns the slot where the search for a key starts.
-inline fn FlatTable.home(self, key: [u64]) -> Int { Int(hash(key) >> 1) & (@capacity - 1) }
+// A hash table with linear probing, which is never more than half full. A slot has a whole key in
+// its low bits, and the value above that.
+pub type ShortTable {
+  key_bits: Size where it < 32,
+  capacity_bits: Int where 1 <= it <= 32 = first_capacity_bits,
+  slots: List<u32> = List.filled(1 << first_capacity_bits, u32(0)),
+  used: Size = 0,
+}
 
-// Returns where the key's slot starts in `words`, or else the empty slot where it belongs.
-inline fn FlatTable.find(self, key: [u64]) -> Size {
+// Returns the slot where the search for a key starts. Keys often differ in just a few bits, and the
+// top of the product depends on them all.
+inline fn ShortTable.home(self, key: u32) -> Size {
+  Int((u64(key) *% golden_ratio) >> (64 - @capacity_bits))
+}
+
+inline fn ShortTable.key_in(self, slot: u32) -> u32 { slot & ((u32(1) << @key_bits) - 1) }
+
+// Returns the key's slot, or else the empty slot where it belongs.
+inline fn ShortTable.find(self, key: u32) -> Size {
+  var at = @home(key)
+  while @key_in(@slots[at]) != key and @slots[at] != 0 { at = (at + 1) & (@slots.size - 1) }
+  at
+}
+
+fn ShortTable.put(edit self, key: u32, value: u32) {
+  if @used * 2 >= @slots.size {
+    @capacity_bits += 1
+    for slot in replace(edit @slots, List.filled(1 << @capacity_bits, u32(0))) {
+      if slot != 0 { @slots[@find(@key_in(slot))] = slot }
+    }
+  }
+
+  @slots[@find(key)] = (value << @key_bits) | key
+  @used += 1
+}
+
+// A hash table with linear probing for keys of any width, which is at most three quarters full.
+// Most such keys are new when they're looked up, so the slots are kept small, and a search reads a
+// key only if it's likely to match.
+//
+// `entries` has each key and then its value. A slot has an entry's number, counting from 1, in its
+// low `capacity_bits`, and some bits of the key's hash above that.
+pub type LongTable {
+  key_words: Size,
+  capacity_bits: Int where 1 <= it <= 32 = first_capacity_bits,
+  slots: List<u32> = List.filled(1 << first_capacity_bits, u32(0)),
+  entries: List<u32> = [],
+  used: u32 = 0,
+}
+
+inline fn LongTable.home(self, key_hash: u64) -> Size { Int(key_hash >> (64 - @capacity_bits)) }
+
+inline fn LongTable.tag(self, key_hash: u64) -> u32 { u32.wrap((key_hash >> 8) <<% @capacity_bits) }
+
+// Returns zero if the key isn't there.
+fn LongTable.get(self, key: [u32]) -> u32 {
+  key_hash = hash(key)
+  var at = @home(key_hash)
+  while @slots[at] != 0 {
+    number = @slots[at] ^ @tag(key_hash)
+    if number < @slots.size {
+      entry = @entries.chunk(number - 1, @key_words + 1)
+      if entry[..@key_words] == key { return entry[@key_words] }
+    }
+
+    at = (at + 1) & (@slots.size - 1)
+  }
+
+  0
+}
+
+fn LongTable.put(edit self, key: [u32], value: u32) {
   require key.size == @key_words
 
-  var slot = @home(key)
-  loop {
-    at = slot * (@key_words + 1)
-    if @words[at] == 0 or same_words(@words[at + 1..at + 1 + key.size], key) { return at }
-    slot = (slot + 1) & (@capacity - 1)
-  }
-}
-
-fn FlatTable.put(edit self, key: [u64], value: u64) {
-  if @used * 2 >= @capacity { @grow() }
-  @store(key, value)
-}
-
-fn FlatTable.store(edit self, key: [u64], value: u64) {
-  at = @find(key)
-  if @words[at] == 0 { @used += 1 }
-  @words[at] = value
-  @words[at + 1..at + 1 + key.size].copy_from(key)
-}
-
-fn FlatTable.grow(edit self) {
-  var larger = FlatTable.new(@key_words, @capacity * 2)
-  for slot in @words.chunks(@key_words + 1) {
-    if slot[0] != 0 { larger.store(slot[1..], slot[0]) }
+  if Int(@used) * 4 >= @slots.size * 3 {
+    @capacity_bits += 1
+    @slots = List.filled(1 << @capacity_bits, u32(0))
+    for number in 1..=@used {
+      @link(hash(@entries.chunk(number - 1, @key_words + 1)[..@key_words]), u32(number))
+    }
   }
 
-  self = larger
+  for word in key { @entries.push(word) }
+  @entries.push(value)
+  @used += 1
+  @link(hash(key), @used)
 }
 
-// Keys are nearly always one word, for which this is faster than the call that `==` makes.
-inline fn same_words(a: [u64], b: [u64]) -> Bool {
-  require a.size == b.size
-
-  for at in 0..a.size {
-    if a[at] != b[at] { return false }
-  }
-
-  true
+inline fn LongTable.link(edit self, key_hash: u64, number: u32) {
+  var at = @home(key_hash)
+  while @slots[at] != 0 { at = (at + 1) & (@slots.size - 1) }
+  @slots[at] = @tag(key_hash) | number
 }
 
-// Keys often differ in just a few high bits. Folding the two halves of a 128-bit product together
-// carries those down to the low bits, which choose the slot.
-inline fn hash(key: [u64]) -> u64 {
-  golden_ratio: u64 = 0x9e37_79b9_7f4a_7c15
+// Folding the high half of each product onto the low half lets every bit of the key affect them
+// all.
+inline fn hash(key: [u32]) -> u64 {
   var state = golden_ratio
   for word in key {
-    mixed = state ^ word
-    state = mixed.mul_high(golden_ratio) ^ (mixed *% golden_ratio)
+    product = (state ^ word) *% golden_ratio
+    state = product ^ (product >> 32)
   }
 
-  state
+  state *% golden_ratio
 }

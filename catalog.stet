@@ -16,16 +16,21 @@ pub type Family {
 }
 
 pub fn Family.new(take rules: List<Rule>, take decision: Decision, field: Field) -> Family {
-  Family { rules, answers: Answers.new(decision.examined.size), decision, field }
+  Family {
+    rules,
+    answers: Answers.new(decision.examined.size, decision.choice_count),
+    decision,
+    field,
+  }
 }
 
 pub fn Family.key_words(self) -> Size { words_for(@decision.examined.size) }
 
-pub inline fn Family.choose(edit self, key: [u64]) -> Choice {
+pub inline fn Family.choose(edit self, key: [u32]) -> Choice {
   @answers.get(key) else @evaluate(key)
 }
 
-fn Family.evaluate(edit self, key: [u64]) -> Choice {
+fn Family.evaluate(edit self, key: [u32]) -> Choice {
   choice = @decision.choose(key)
   @answers.put(key, choice)
   @evaluations += 1
@@ -35,7 +40,7 @@ fn Family.evaluate(edit self, key: [u64]) -> Choice {
 // Where to find a family and its key.
 type Place { family: u32, key_start: u32, key_end: u32 }
 
-inline fn Place.key_in(self, keys: [u64]) -> [u64] { keys[@key_start..@key_end] }
+inline fn Place.key_in(self, keys: [u32]) -> [u32] { keys[@key_start..@key_end] }
 
 pub type Catalog {
   pub readonly families: Map<Text, Family> = Map(),
@@ -85,7 +90,7 @@ pub fn Catalog.classify(edit self, car: BitSet) -> edit Record {
   @record
 }
 
-fn choose_all(edit families: Map<Text, Family>, places: [Place], keys: [u64], edit record: Record) {
+fn choose_all(edit families: Map<Text, Family>, places: [Place], keys: [u32], edit record: Record) {
   for place in places {
     edit family = families.value_at(place.family)
     choice = family.choose(place.key_in(keys))

@@ -72,11 +72,11 @@ fn Decision.compile(edit self, condition: Condition, if_met: Step, if_not: Step)
 pub fn Decision.may_have_gaps(self) -> Bool { @no_match < @choice_count }
 
 // Evaluates the rules.
-pub fn Decision.choose(self, key: [u64]) -> Choice {
+pub fn Decision.choose(self, key: [u32]) -> Choice {
   var step = @start
   while step > @no_match {
     branch = @branches[step - @no_match - 1]
-    step = branch.next[Int((key[branch.key_bit >> 6] >> (branch.key_bit & 63)) & 1)]
+    step = branch.next[Int((key[branch.key_bit >> 5] >> (branch.key_bit & 31)) & 1)]
   }
 
   step

@@ -9,7 +9,7 @@ test "a family examines only the options that it names, once each" {
 
 test "the first rule that matches wins" {
   decision = compiled("b and d => 1 BOTH  b => 1 B  d => 1 D")
-  expect [0, 1, 2, 3].map(key => decision.choose([u64(key)])) == [decision.no_match, 1, 2, 0]
+  expect [0, 1, 2, 3].map(key => decision.choose([u32(key)])) == [decision.no_match, 1, 2, 0]
 }
 
 test "a family with no rules matches nothing, and `else` matches everything" {
@@ -28,13 +28,13 @@ fn is_met(condition: Condition, car: [OptionId]) -> Bool {
 
 test "compiled rules choose what the written ones do" (
   conditions: List<Condition>,
-  bits: [u64; 4],
+  bits: [u32; 8],
 ) {
   decision = Decision.new(conditions.map(condition => Rule { condition, parts: [] }))
-  key = List.filled_by(decision.examined.size / 64 + 1, word => bits[word % 4])
+  key = List.filled_by(decision.examined.size / 32 + 1, word => bits[word % 8])
   var car = List<OptionId>()
   for bit, option in decision.examined {
-    if (key[bit / 64] >> (bit % 64)) % 2 == 1 { car.push(option) }
+    if (key[bit / 32] >> (bit % 32)) % 2 == 1 { car.push(option) }
   }
 
   expected = conditions.find_where(condition => is_met(condition, car)) else conditions.size

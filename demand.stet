@@ -223,7 +223,7 @@ pub fn Plant.gaps(self) -> List<Gap> {
     squeezer.add_family(@catalog.families[name].decision.examined)
   }
 
-  var orders_by_key = List.filled(families.size, Map<List<u64>, List<Text>>())
+  var orders_by_key = List.filled(families.size, Map<List<u32>, List<Text>>())
   for id, order in @orders {
     squeezer.squeeze(order.options)
     var key_at = 0
@@ -261,7 +261,7 @@ pub fn Plant.families(self) -> List<FamilyInfo> {
     examined: @names_of(family.decision.examined),
     table_kind: match family.answers {
       :direct(_) => :direct
-      :hashed(_) => :hashed
+      :short(_) | :long(_) => :hashed
     },
     evaluations: family.evaluations,
   })

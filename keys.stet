@@ -8,12 +8,12 @@ import masks
 import ./rules { OptionId }
 
 // A family that examines nothing still has a key, which is always zero.
-pub fn words_for(key_bits: Size) -> Size { max(1, key_bits.ceil_div(64)) }
+pub fn words_for(key_bits: Size) -> Size { max(1, key_bits.ceil_div(32)) }
 
 pub type Squeezer {
   wanted: BitSet = BitSet.new(),      // The options that any of the families examines.
   targets: List<List<u32>> = [],      // For each option, the bits of `keys` that it sets.
-  pub readonly keys: List<u64> = [],  // Every family's key, in the order that they were added.
+  pub readonly keys: List<u32> = [],  // Every family's key, in the order that they were added.
 }
 
 pub fn Squeezer.new() -> Squeezer { Squeezer {} }
@@ -23,7 +23,7 @@ pub fn Squeezer.add_family(edit self, examined: [OptionId]) {
   for key_bit, option in examined {
     @wanted.add(option)
     @targets.grow_to(option + 1, [])
-    @targets[option].push(u32(@keys.size * 64 + key_bit))
+    @targets[option].push(u32(@keys.size * 32 + key_bit))
   }
 
   @keys.grow_by(words_for(examined.size), 0)
@@ -45,15 +45,15 @@ pub fn Squeezer.squeeze(edit self, car: BitSet) {
   }
 }
 
-fn set_bits(edit words: [u64], bits: [u32]) {
-  for bit in bits { words[bit >> 6] |= u64(1) << (bit & 63) }
+fn set_bits(edit words: [u32], bits: [u32]) {
+  for bit in bits { words[bit >> 5] |= u32(1) << (bit & 31) }
 }
 
 // Returns the options that a key's car has, and those that it lacks.
-pub fn expand(key: [u64], examined: [OptionId]) -> (List<OptionId>, List<OptionId>) {
+pub fn expand(key: [u32], examined: [OptionId]) -> (List<OptionId>, List<OptionId>) {
   var fitted = List<OptionId>(), absent = List<OptionId>()
   for key_bit, option in examined {
-    is_set = ((key[key_bit / 64] >> (key_bit % 64)) & 1) == 1
+    is_set = ((key[key_bit / 32] >> (key_bit % 32)) & 1) == 1
     if is_set { fitted.push(option) } else { absent.push(option) }
   }
 

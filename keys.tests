@@ -1,10 +1,10 @@
 test words_for {
-  0   => 1
-  1   => 1
-  64  => 1
-  65  => 2
-  128 => 2
-  129 => 3
+  0  => 1
+  1  => 1
+  32 => 1
+  33 => 2
+  64 => 2
+  65 => 3
 }
 
 test "scattered options are packed into the low bits of each family's key" {
@@ -18,12 +18,12 @@ test "scattered options are packed into the low bits of each family's key" {
   expect squeezer.keys == [0b010, 0, 1]
 }
 
-test "a key goes on into a second word at its 65th option" {
+test "a key goes on into a second word at its 33rd option" {
   var squeezer = Squeezer.new()
-  squeezer.add_family(List.filled_by(65, bit => Size(bit * 3)))
-  squeezer.add_family([192])
-  squeezer.squeeze(BitSet.of([189, 192]))
-  expect squeezer.keys == [1 << 63, 1, 1]
+  squeezer.add_family(List.filled_by(33, bit => Size(bit * 3)))
+  squeezer.add_family([96])
+  squeezer.squeeze(BitSet.of([93, 96]))
+  expect squeezer.keys == [1 << 31, 1, 1]
 }
 
 test "a key keeps exactly the options that its family examines" (
