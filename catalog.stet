@@ -3,7 +3,7 @@ import bitset { BitSet }
 import ./answers { Answers }
 import ./choices { Field, Record }
 import ./decision { Choice, Decision }
-import ./keys { Squeezer, words_for }
+import ./keys { Squeezer }
 import ./rules { Rule }
 
 // A family's rules never change, so its answers can't go stale. An edit makes a new Family.
@@ -23,8 +23,6 @@ pub fn Family.new(take rules: List<Rule>, take decision: Decision, field: Field)
     field,
   }
 }
-
-pub fn Family.key_words(self) -> Size { words_for(@decision.examined.size) }
 
 pub inline fn Family.choose(edit self, key: [u32]) -> Choice {
   @answers.get(key) else @evaluate(key)

@@ -11,7 +11,8 @@ import ./bill { Bill, Line }
 import ./catalog { Catalog, Family }
 import ./choices { Car }
 import ./decision { Decision }
-import ./keys { Squeezer }
+import ./fittings { Fittings }
+import ./keys
 import ./rules { OptionId, Options, Rule }
 import ./tally { Tally }
 
@@ -58,12 +59,11 @@ pub data FamilyInfo {
   evaluations: Int,  // How often its rules have been evaluated since they last changed.
 }
 
-type Order { car: Car, options: BitSet }
-
 pub type Plant {
   options: Options = Map(),
   catalog: Catalog = Catalog.new(),
-  orders: Map<Text, Order> = Map(),
+  orders: Map<Text, Car> = Map(),
+  fittings: Fittings = Fittings.new(),
   tally: Tally = Tally.new(),
   parts: Bill = Bill.new(),
   // Has a line for each family, in the slot for cars that match no rule.
@@ -130,14 +130,9 @@ fn Plant.replace_families(edit self, dropped: [Text], take added: Map<Text, List
       missing.push(Line { name, slot: field.slot(decision.no_match), quantity: 1 })
     }
 
-    var family = Family.new(rules, decision, field), squeezer = Squeezer.new()
-    squeezer.add_family(family.decision.examined)
+    var family = Family.new(rules, decision, field)
     var by_car = List.filled(@tally.car_count(), u32(0))
-    for _, order in @orders {
-      squeezer.squeeze(order.options)
-      by_car[order.car] = family.choose(squeezer.keys)
-    }
-
+    @fittings.each_key(decision.examined, (car, key) => by_car[car] = family.choose(key))
     @tally.rewrite(field, by_car)
     families.push((name, family))
   }
@@ -154,13 +149,10 @@ pub fn Plant.add_order(edit self, id: Str, day: Day, options: [Str]) fails Order
   tested claim if fails { identical(self, old self) } else { @day_of(id) == day }
 
   if @orders.has(id) { fail :duplicate_order(id) }
-  var fitted = BitSet.new()
-  for name in options {
-    fitted.add(@options.get(name) else fail :unknown_option(name))
-  }
-
-  car = @tally.add_car(day, @catalog.classify(fitted))
-  @orders[id] = Order { car, options: fitted }
+  fitted = options.map(name => u32(@options.get(name) else fail OrderError.unknown_option(name)))
+  car = @tally.add_car(day, @catalog.classify(BitSet.of(fitted.map(option => Size(option)))))
+  @fittings.add(car, fitted)
+  @orders[id] = car
 }
 
 // Takes the same time however many orders there are, and evaluates no rules.
@@ -174,20 +166,21 @@ pub fn Plant.move_order(edit self, id: Str, day: Day) fails OrderError {
   tested claim every slot: Size { @tally.total(slot) == (old @tally).total(slot) }
   tested claim identical(@parts, old @parts)
 
-  order = @orders.get(id) else fail :unknown_order(id)
-  @tally.move_car(order.car, day)
+  car = @orders.get(id) else fail :unknown_order(id)
+  @tally.move_car(car, day)
 }
 
 pub fn Plant.remove_order(edit self, id: Str) fails OrderError {
   tested claim fails == ((old self).day_of(id) is none)
   tested claim if fails { identical(self, old self) } else { @day_of(id) is none }
 
-  order = @orders.swap_remove(id) else fail :unknown_order(id)
-  @tally.remove_car(order.car)
+  car = @orders.swap_remove(id) else fail :unknown_order(id)
+  @fittings.remove(car)
+  @tally.remove_car(car)
 }
 
 // Returns none if the order isn't scheduled.
-pub fn Plant.day_of(self, id: Str) -> Day? { @tally.day_of((try @orders.get(id)).car) }
+pub fn Plant.day_of(self, id: Str) -> Day? { @tally.day_of(try @orders.get(id)) }
 
 // Returns how many of one part a day needs, or none if no rule names that part. This is much
 // quicker than asking for the whole day's demand.
@@ -217,41 +210,31 @@ pub fn Plant.gaps(self) -> List<Gap> {
   missing = @missing.quantities(@tally.counts_between(Int.min_value(), Int.max_value()))
   if missing.is_empty() { return [] }
 
-  var families = List<read Family>(), squeezer = Squeezer.new()
-  for name, _ in missing {
-    families.push(@catalog.families[name])
-    squeezer.add_family(@catalog.families[name].decision.examined)
-  }
+  var ids = List<Str>.filled(@tally.car_count(), "")
+  for id, car in @orders { ids[car] = id }
+  missing.keys().flat_map(name => @gaps_in(name, ids))
+}
 
-  var orders_by_key = List.filled(families.size, Map<List<u32>, List<Text>>())
-  for id, order in @orders {
-    squeezer.squeeze(order.options)
-    var key_at = 0
-    for position, family in families {
-      key = squeezer.keys[key_at..key_at + family.key_words()]
-      choice = family.answers.get(key) else panic("every scheduled car has been classified")
-      if choice == family.decision.no_match {
-        orders_by_key[position].get_or_insert(key, []).push(id)
-      }
-
-      key_at += key.size
-    }
-  }
+fn Plant.gaps_in(self, name: Str, ids: [Str]) -> List<Gap> {
+  family = @catalog.families[name]
+  var orders_by_key = Map<List<u32>, List<Text>>()
+  @fittings.each_key(family.decision.examined, (car, key) => {
+    choice = family.answers.get(key) else panic("every scheduled car has been classified")
+    if choice == family.decision.no_match { orders_by_key.get_or_insert(key, []).push(ids[car]) }
+  })
 
   var gaps = List<Gap>()
-  for position, family in families {
-    for key, orders in orders_by_key[position] {
-      (fitted, absent) = keys.expand(key, family.decision.examined)
-      gaps.push(Gap {
-        family: missing.key_at(position),
-        fitted: @names_of(fitted),
-        absent: @names_of(absent),
-        orders: orders.sorted(),
-      })
-    }
+  for (key, orders) in take orders_by_key.into_list() {
+    (fitted, absent) = keys.expand(key, family.decision.examined)
+    gaps.push(Gap {
+      family: name,
+      fitted: @names_of(fitted),
+      absent: @names_of(absent),
+      orders: orders.sorted(),
+    })
   }
 
-  gaps.sorted_by(gap => (gap.family[..], gap.orders[0][..]))
+  gaps.sorted_by(gap => gap.orders[0][..])
 }
 
 // Describes each family, in order of name.
