@@ -1,10 +1,9 @@
 // Finds the rule that each family chooses for a car.
-import bitset { BitSet }
 import ./answers { Answers }
 import ./choices { Field, Record }
 import ./decision { Choice, Decision }
-import ./keys { Squeezer }
-import ./rules { Rule }
+import ./keys { OptionSet, WideSqueezer, words_for }
+import ./rules { OptionId, Rule }
 
 // A family's rules never change, so its answers can't go stale. An edit makes a new Family.
 pub type Family {
@@ -42,7 +41,7 @@ inline fn Place.key_in(self, keys: [u32]) -> [u32] { keys[@key_start..@key_end] 
 
 pub type Catalog {
   pub readonly families: Map<Text, Family> = Map(),
-  squeezer: Squeezer = Squeezer.new(),
+  squeezer: WideSqueezer = WideSqueezer.new([]),
   direct: List<Place> = [],
   hashed: List<Place> = [],
   record: Record = Record {},
@@ -61,20 +60,23 @@ pub fn Catalog.replace(
   for (name, family) in take added { @families.put(name, family) }
 
   @record = blank
-  @squeezer = Squeezer.new()
+  var layouts = List<[OptionId]>(), key_start: u32 = 0
   @direct.clear()
   @hashed.clear()
   for position in 0..@families.size {
     family = @families.value_at(position)
-    key_start = u32(@squeezer.keys.size)
-    @squeezer.add_family(family.decision.examined)
-    place = Place { family: u32(position), key_start, key_end: u32(@squeezer.keys.size) }
+    layouts.push(family.decision.examined)
+    key_end = u32(key_start + words_for(family.decision.examined.size))
+    place = Place { family: u32(position), key_start, key_end }
+    key_start = key_end
     if family.answers is :direct(_) { @direct.push(place) } else { @hashed.push(place) }
   }
+
+  @squeezer = WideSqueezer.new(layouts)
 }
 
 // Returns the car's choice in each family.
-pub fn Catalog.classify(edit self, car: BitSet) -> edit Record {
+pub fn Catalog.classify(edit self, car: OptionSet) -> edit Record {
   @squeezer.squeeze(car)
 
   // A hash table's slot is seldom in the cache. Asking for all of them first lets the waits overlap

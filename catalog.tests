@@ -25,13 +25,17 @@ const seats_and_roof = """
 
 test "a car gets one choice in each family" {
   var catalog = catalog_of(seats_and_roof)
-  expect catalog.classify(BitSet.of([0, 1, 2])).lanes[0][..2] == [0, 0]
-  expect catalog.classify(BitSet.of([])).lanes[0][..2] == [1, 1]
-  expect catalog.classify(BitSet.of([0])).lanes[0][..2] == [2, 1]
+  expect catalog.classify(OptionSet.of([0, 1, 2], 3)).lanes[0][..2] == [0, 0]
+  expect catalog.classify(OptionSet.of([], 3)).lanes[0][..2] == [1, 1]
+  expect catalog.classify(OptionSet.of([0], 3)).lanes[0][..2] == [2, 1]
 }
 
 test "rules are evaluated once for each key, even one that matches nothing" {
   var catalog = catalog_of(seats_and_roof)
-  for bits in 0..64 { _ = catalog.classify(BitSet.of_words([u64(bits)])) }
+  for bits in 0..64 {
+    options = List.filled_by(6, option => u32(option)).filter(option => (bits >> option) & 1 == 1)
+    _ = catalog.classify(OptionSet.of(options, 6))
+  }
+
   expect catalog.families.map((_, family) => family.evaluations) == [4, 2]
 }

@@ -12,7 +12,7 @@ import ./catalog { Catalog, Family }
 import ./choices { Car }
 import ./decision { Decision }
 import ./fittings { Fittings }
-import ./keys
+import ./keys { OptionSet }
 import ./rules { OptionId, Options, Rule }
 import ./tally { Tally }
 
@@ -59,10 +59,12 @@ pub data FamilyInfo {
   evaluations: Int,  // How often its rules have been evaluated since they last changed.
 }
 
+type Order { day: Day, car: Car }
+
 pub type Plant {
   options: Options = Map(),
   catalog: Catalog = Catalog.new(),
-  orders: Map<Text, Car> = Map(),
+  orders: Map<Text, Order> = Map(),
   fittings: Fittings = Fittings.new(),
   tally: Tally = Tally.new(),
   parts: Bill = Bill.new(),
@@ -150,37 +152,40 @@ pub fn Plant.add_order(edit self, id: Str, day: Day, options: [Str]) fails Order
 
   if @orders.has(id) { fail :duplicate_order(id) }
   fitted = options.map(name => u32(@options.get(name) else fail OrderError.unknown_option(name)))
-  car = @tally.add_car(day, @catalog.classify(BitSet.of(fitted.map(option => Size(option)))))
+  car = @tally.add_car(day, @catalog.classify(OptionSet.of(fitted, @options.size)))
   @fittings.add(car, fitted)
-  @orders[id] = car
+  @orders[id] = Order { day, car }
 }
 
 // Takes the same time however many orders there are, and evaluates no rules.
 pub fn Plant.move_order(edit self, id: Str, day: Day) fails OrderError {
   tested claim fails == ((old self).day_of(id) is none)
   tested claim if fails { identical(self, old self) } else { @day_of(id) == day }
-  tested claim every other: Text { other == id or @day_of(other) == (old self).day_of(other) }
-  tested claim identical(@orders, old @orders)
+  tested claim every other: Text {
+    other == id or identical(@orders.get(other), (old @orders).get(other))
+  }
 
   // The total demand is worked out from just these two things.
   tested claim every slot: Size { @tally.total(slot) == (old @tally).total(slot) }
   tested claim identical(@parts, old @parts)
 
-  car = @orders.get(id) else fail :unknown_order(id)
-  @tally.move_car(car, day)
+  edit order = @orders.get(id) else fail :unknown_order(id)
+  if order.day == day { return }
+  @tally.move_car(order.car, day)
+  order.day = day
 }
 
 pub fn Plant.remove_order(edit self, id: Str) fails OrderError {
   tested claim fails == ((old self).day_of(id) is none)
   tested claim if fails { identical(self, old self) } else { @day_of(id) is none }
 
-  car = @orders.swap_remove(id) else fail :unknown_order(id)
-  @fittings.remove(car)
-  @tally.remove_car(car)
+  order = @orders.swap_remove(id) else fail :unknown_order(id)
+  @fittings.remove(order.car)
+  @tally.remove_car(order.car)
 }
 
 // Returns none if the order isn't scheduled.
-pub fn Plant.day_of(self, id: Str) -> Day? { @tally.day_of(try @orders.get(id)) }
+pub fn Plant.day_of(self, id: Str) -> Day? { @orders.get(id)?.day }
 
 // Returns how many of one part a day needs, or none if no rule names that part. This is much
 // quicker than asking for the whole day's demand.
@@ -211,7 +216,7 @@ pub fn Plant.gaps(self) -> List<Gap> {
   if missing.is_empty() { return [] }
 
   var ids = List<Str>.filled(@tally.car_count(), "")
-  for id, car in @orders { ids[car] = id }
+  for id, order in @orders { ids[order.car] = id }
   missing.keys().flat_map(name => @gaps_in(name, ids))
 }
 

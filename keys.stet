@@ -1,52 +1,96 @@
-// Squeezes a car's options into one short key for each of many families.
+// Squeezes a car's options into keys, 64 bytes of them at a time.
 //
-// Gathering each family's bits would visit every option that it examines. A car lacks most options,
-// so this goes the other way: it starts with keys of zeros, and scatters each option that the car
-// has to the families that examine it.
-import bitset { BitSet }
-import masks
+// The options of a car fit in a few vectors, from which one shuffle picks a byte for each of 64
+// lanes. So a step finds one bit of 64 keys, with no branches.
+import ./choices { Lanes, lane_count }
 import ./rules { OptionId }
 
 // A family that examines nothing still has a key, which is always zero.
 pub fn words_for(key_bits: Size) -> Size { max(1, key_bits.ceil_div(32)) }
 
-pub type Squeezer {
-  wanted: BitSet = BitSet.new(),      // The options that any of the families examines.
-  targets: List<List<u32>> = [],      // For each option, the bits of `keys` that it sets.
-  pub readonly keys: List<u32> = [],  // Every family's key, in the order that they were added.
-}
+// A page has a bit for each of 1,024 options.
+const page_options = 1024
+type Page = [Lanes; 2]
 
-pub fn Squeezer.new() -> Squeezer { Squeezer {} }
+pub type OptionSet { pages: List<Page> }
 
-// Makes room for one more key, whose bit i stands for `examined[i]`.
-pub fn Squeezer.add_family(edit self, examined: [OptionId]) {
-  for key_bit, option in examined {
-    @wanted.add(option)
-    @targets.grow_to(option + 1, [])
-    @targets[option].push(u32(@keys.size * 32 + key_bit))
+// Each of the options has to be less than `option_count`.
+pub fn OptionSet.of(options: [u32], option_count: Size) -> OptionSet {
+  var pages = List.filled(option_count.ceil_div(page_options), [[u8(0); lane_count]; 2])
+  for option in options {
+    pages[option / page_options][option / 512 % 2][option / 8 % 64] |= u8(1) << (option % 8)
   }
 
-  @keys.grow_by(words_for(examined.size), 0)
+  OptionSet { pages }
+}
+
+// Sets `key_bit` in each lane for which that byte of the page has a bit of that mask. A byte's low
+// six bits choose its place, and its top bit chooses which half of the page that's in.
+type Step { bytes: Lanes, masks: Lanes, page: u32, key_bit: u8 }
+
+pub type Squeezer { steps: List<Step> }
+
+// Bit i of each lane's byte stands for that lane's option i.
+pub fn Squeezer.new(lanes: [[OptionId]]) -> Squeezer {
+  require lanes.size <= lane_count, lanes.all(options => options.size <= 8)
+
+  var steps = Map<(u32, u8), Step>()
+  for lane, options in lanes {
+    for at, option in options {
+      (page, key_bit) = (u32(option / page_options), u8(1) << at)
+      edit step = steps.get_or_insert_by((page, key_bit), () => {
+        Step { bytes: [0; lane_count], masks: [0; lane_count], page, key_bit }
+      })
+
+      step.bytes[lane] = u8(option / 8 % 64 + option / 512 % 2 * 128)
+      step.masks[lane] = u8(1) << (option % 8)
+    }
+  }
+
+  Squeezer { steps: steps.values() }
+}
+
+pub inline fn Squeezer.squeeze(self, car: OptionSet) -> Lanes {
+  var keys = [u8(0); lane_count]
+  for step in @steps {
+    var low = car.pages[step.page][0], high = car.pages[step.page][1]
+    var from_low = [u8(0); lane_count], from_high = [u8(0); lane_count]
+    for k in 0..lane_count { from_low[k] = low[step.bytes[k] & 63] }
+    for k in 0..lane_count { from_high[k] = high[step.bytes[k] & 63] }
+    for k in 0..lane_count {
+      byte = if step.bytes[k] >= 128 { from_high[k] } else { from_low[k] }
+      keys[k] |= if byte & step.masks[k] != 0 { step.key_bit } else { 0 }
+    }
+  }
+
+  keys
+}
+
+// Squeezes a car into keys of any width, which follow one another as whole words.
+pub type WideSqueezer { blocks: List<Squeezer>, pub readonly keys: List<u32> }
+
+const words_per_block = lane_count / 4
+
+// Bit i of each key stands for that family's option i.
+pub fn WideSqueezer.new(families: [[OptionId]]) -> WideSqueezer {
+  var lanes = List<[OptionId]>()
+  for examined in families {
+    for byte in 0..words_for(examined.size) * 4 {
+      lanes.push(examined[min(byte * 8, examined.size)..].first_items(8))
+    }
+  }
+
+  blocks = lanes.chunks(lane_count).map(Squeezer.new)
+  WideSqueezer { keys: List.filled(blocks.size * words_per_block, u32(0)), blocks }
 }
 
 // Sets `keys` to this car's.
-pub fn Squeezer.squeeze(edit self, car: BitSet) {
-  @keys.fill(0)
-  fitted = car.key()
-  wanted = @wanted.key()
-
-  // Past the end of either set there are only zeros.
-  for word in 0..min(fitted.size, wanted.size) {
-    var remaining = fitted[word] & wanted[word]
-    while remaining != 0 {
-      set_bits(edit @keys, @targets[word * 64 + masks.first_set_bit(remaining)])
-      remaining = masks.clear_first_set_bit(remaining)
-    }
+pub simd fn WideSqueezer.squeeze(edit self, car: OptionSet) {
+  for number, block in @blocks {
+    bytes = block.squeeze(car)
+    edit words = @keys.chunk(number, words_per_block)
+    for k in 0..words_per_block { words[k] = bytes.load_le32(k * 4) }
   }
-}
-
-fn set_bits(edit words: [u32], bits: [u32]) {
-  for bit in bits { words[bit >> 5] |= u32(1) << (bit & 31) }
 }
 
 // Returns the options that a key's car has, and those that it lacks.

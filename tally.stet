@@ -38,8 +38,6 @@ pub fn Tally.new() -> Tally { Tally {} }
 // Returns one more than the highest number that a car has had.
 pub fn Tally.car_count(self) -> Size { @day_of_car.size }
 
-pub fn Tally.day_of(self, car: Car) -> Int { @days[@day_of_car[car]].day }
-
 pub fn Tally.blank_record(self) -> Record { @choices.blank_record() }
 
 pub fn Tally.add_car(edit self, day: Int, record: Record) -> Car {
@@ -57,7 +55,6 @@ pub fn Tally.add_car(edit self, day: Int, record: Record) -> Car {
 pub fn Tally.move_car(edit self, car: Car, day: Int) {
   tested claim every slot: Size { @total(slot) == (old self).total(slot) }
 
-  if @day_of(car) == day { return }
   @leave(car)
   @enter(car, day)
 }
