@@ -1,7 +1,12 @@
 // Finds the rule that each family chooses for a car.
+//
+// Nearly every family has a narrow key and few rules, and its direct array is in the bank for its
+// field's group. The others have tables of their own, and are looked up one at a time.
 import ./answers { Answers }
-import ./choices { Field, Record }
+import ./bank { Bank, Member }
+import ./choices { Car, Field, Place, Record, lane_count }
 import ./decision { Choice, Decision }
+import ./fittings { Fittings }
 import ./keys { OptionSet, WideSqueezer, words_for }
 import ./rules { OptionId, Rule }
 
@@ -10,40 +15,54 @@ pub type Family {
   pub readonly rules: List<Rule>,
   pub readonly decision: Decision,
   pub readonly field: Field,
-  pub readonly answers: Answers,
   pub readonly evaluations: Int = 0,
+  answers: Answers?,  // This is none once they've moved to a bank.
 }
 
 pub fn Family.new(take rules: List<Rule>, take decision: Decision, field: Field) -> Family {
-  Family {
-    rules,
-    answers: Answers.new(decision.examined.size, decision.choice_count),
-    decision,
-    field,
-  }
+  answers = Answers.new(decision.examined.size, decision.choice_count)
+  Family { rules, decision, field, answers }
 }
 
-pub inline fn Family.choose(edit self, key: [u32]) -> Choice {
-  @answers.get(key) else @evaluate(key)
+pub fn Family.is_direct(self) -> Bool { @answers is none or @answers is some(:direct(_)) }
+
+// Returns the lane where its array belongs, or none if it keeps its own table.
+fn Family.bank_lane(self) -> u32? {
+  if @field.place is :lane(lane) and @is_direct() { lane } else { none }
 }
 
 fn Family.evaluate(edit self, key: [u32]) -> Choice {
+  @evaluations += 1
+  @decision.choose(key)
+}
+
+inline fn Family.choose(edit self, key: [u32]) -> Choice {
+  edit answers = @answers else panic("a family in a bank is looked up there")
+  if answers.get(key) is some(choice) { return choice }
   choice = @decision.choose(key)
-  @answers.put(key, choice)
+  answers.put(key, choice)
   @evaluations += 1
   choice
 }
 
-// Where to find a family and its key.
-type Place { family: u32, key_start: u32, key_end: u32 }
+// Returns each car's choice in a family that's not yet in a catalog, or zero for a spare number.
+pub fn Family.classify_all(edit self, cars: Fittings, car_count: Size) -> List<Choice> {
+  var by_car = List.filled(car_count, u32(0))
+  cars.each_key(copy @decision.examined, (car, key) => by_car[car] = @choose(key))
+  by_car
+}
 
-inline fn Place.key_in(self, keys: [u32]) -> [u32] { keys[@key_start..@key_end] }
+// Where to find a family that has its own table, its key and its field.
+type Loner { family: u32, key_start: u32, key_end: u32, place: Place }
+
+inline fn Loner.key_in(self, keys: [u32]) -> [u32] { keys[@key_start..@key_end] }
 
 pub type Catalog {
   pub readonly families: Map<Text, Family> = Map(),
-  squeezer: WideSqueezer = WideSqueezer.new([]),
-  direct: List<Place> = [],
-  hashed: List<Place> = [],
+  banks: List<Bank?> = [],  // For each group of fields.
+  family_in_lane: List<u32> = [],
+  loners: List<Loner> = [],
+  squeezer: WideSqueezer = WideSqueezer.new([]),  // For the loners.
   record: Record = Record {},
 }
 
@@ -56,20 +75,69 @@ pub fn Catalog.replace(
   take added: List<(Text, Family)>,
   take blank: Record,
 ) {
-  for name in dropped { @families.swap_remove(name) }
-  for (name, family) in take added { @families.put(name, family) }
+  var changed_lanes = dropped.filter_map(name => @families.swap_remove(name)?.bank_lane())
+  for (name, family) in take added {
+    if family.bank_lane() is some(lane) { changed_lanes.push(lane) }
+    @families.put(name, family)
+  }
 
   @record = blank
-  var layouts = List<[OptionId]>(), key_start: u32 = 0
-  @direct.clear()
-  @hashed.clear()
+  @banks.grow_to(@record.lanes.size, none)
+  @family_in_lane.grow_to(@banks.size * lane_count, 0)
+  var members = List.filled(@banks.size, List<Size>()), loners = List<Size>()
   for position in 0..@families.size {
+    if @families.value_at(position).bank_lane() is some(lane) {
+      @family_in_lane[lane] = u32(position)
+      members[lane / lane_count].push(position)
+    } else {
+      loners.push(position)
+    }
+  }
+
+  for group in Set.of(changed_lanes.map(lane => lane / lane_count)) {
+    @banks[group] = @make_bank(members[group])
+    for position in members[group] { @families.value_at(position).answers = none }
+  }
+
+  @list_loners(loners)
+}
+
+// Copies these families' arrays, whether they have their own or are in a bank already.
+fn Catalog.make_bank(self, positions: [Size]) -> Bank? {
+  if positions.is_empty() { return none }
+  arrays = positions.map(position => @array_of(@families.value_at(position)))
+  Bank.new(List.filled_by(positions.size, at => {
+    family = @families.value_at(positions[at])
+    lane = family.bank_lane() else panic("only these families are members")
+    Member { lane: lane % lane_count, examined: family.decision.examined, answers: arrays[at] }
+  }))
+}
+
+fn Catalog.array_of(self, family: Family) -> List<u8> {
+  if family.answers is some(:direct(array)) {
+    return array.map(stored => if stored == 0 { bank.unknown } else { u8(stored - 1) })
+  }
+
+  @banked_answers(family).list()
+}
+
+fn Catalog.banked_answers(self, family: Family) -> [u8] {
+  from self
+
+  lane = family.bank_lane() else panic("its answers are in a bank")
+  home = @banks[lane / lane_count] else panic("a group with a member has a bank")
+  home.answers_of(lane % lane_count, family.decision.examined.size)
+}
+
+fn Catalog.list_loners(edit self, positions: [Size]) {
+  var layouts = List<[OptionId]>(), key_start: u32 = 0
+  @loners.clear()
+  for position in positions {
     family = @families.value_at(position)
     layouts.push(family.decision.examined)
     key_end = u32(key_start + words_for(family.decision.examined.size))
-    place = Place { family: u32(position), key_start, key_end }
+    @loners.push(Loner { family: u32(position), key_start, key_end, place: family.field.place })
     key_start = key_end
-    if family.answers is :direct(_) { @direct.push(place) } else { @hashed.push(place) }
   }
 
   @squeezer = WideSqueezer.new(layouts)
@@ -77,23 +145,45 @@ pub fn Catalog.replace(
 
 // Returns the car's choice in each family.
 pub fn Catalog.classify(edit self, car: OptionSet) -> edit Record {
-  @squeezer.squeeze(car)
-
   // A hash table's slot is seldom in the cache. Asking for all of them first lets the waits overlap
-  // each other and the work on the direct arrays.
-  for place in @hashed {
-    @families.value_at(place.family).answers.prefetch(place.key_in(@squeezer.keys))
+  // each other and the work on the banks.
+  @squeezer.squeeze(car)
+  for loner in @loners {
+    if @families.value_at(loner.family).answers is some(answers) {
+      answers.prefetch(loner.key_in(@squeezer.keys))
+    }
   }
 
-  choose_all(edit @families, @direct, @squeezer.keys, edit @record)
-  choose_all(edit @families, @hashed, @squeezer.keys, edit @record)
+  @choose_in_banks(car)
+  for loner in @loners {
+    choice = @families.value_at(loner.family).choose(loner.key_in(@squeezer.keys))
+    @record.set(loner.place, choice)
+  }
+
   @record
 }
 
-fn choose_all(edit families: Map<Text, Family>, places: [Place], keys: [u32], edit record: Record) {
-  for place in places {
-    edit family = families.value_at(place.family)
-    choice = family.choose(place.key_in(keys))
-    record.set(family.field.place, choice)
+simd fn Catalog.choose_in_banks(edit self, car: OptionSet) {
+  for group, edit entry in @banks {
+    if edit entry is some(home) {
+      @record.lanes[group] = home.choose(car, (lane, key) => {
+        @families.value_at(@family_in_lane[group * lane_count + lane]).evaluate([key])
+      })
+    }
+  }
+}
+
+// Visits each car that matches none of a family's rules, with its key.
+pub inline fn Catalog.each_gap(self, family: Family, cars: Fittings, visit: fn(Car, [u32])) {
+  no_match = family.decision.no_match
+  if family.answers is some(answers) {
+    cars.each_key(family.decision.examined, (car, key) => {
+      if answers.get(key) == no_match { visit(car, key) }
+    })
+  } else {
+    array = @banked_answers(family)
+    cars.each_key(family.decision.examined, (car, key) => {
+      if array[key[0]] == no_match { visit(car, key) }
+    })
   }
 }

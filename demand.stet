@@ -133,9 +133,7 @@ fn Plant.replace_families(edit self, dropped: [Text], take added: Map<Text, List
     }
 
     var family = Family.new(rules, decision, field)
-    var by_car = List.filled(@tally.car_count(), u32(0))
-    @fittings.each_key(decision.examined, (car, key) => by_car[car] = family.choose(key))
-    @tally.rewrite(field, by_car)
+    @tally.rewrite(field, family.classify_all(@fittings, @tally.car_count()))
     families.push((name, family))
   }
 
@@ -223,9 +221,8 @@ pub fn Plant.gaps(self) -> List<Gap> {
 fn Plant.gaps_in(self, name: Str, ids: [Str]) -> List<Gap> {
   family = @catalog.families[name]
   var orders_by_key = Map<List<u32>, List<Text>>()
-  @fittings.each_key(family.decision.examined, (car, key) => {
-    choice = family.answers.get(key) else panic("every scheduled car has been classified")
-    if choice == family.decision.no_match { orders_by_key.get_or_insert(key, []).push(ids[car]) }
+  @catalog.each_gap(family, @fittings, (car, key) => {
+    orders_by_key.get_or_insert(key, []).push(ids[car])
   })
 
   var gaps = List<Gap>()
@@ -247,10 +244,7 @@ pub fn Plant.families(self) -> List<FamilyInfo> {
   infos = @catalog.families.map((name, family) => FamilyInfo {
     name,
     examined: @names_of(family.decision.examined),
-    table_kind: match family.answers {
-      :direct(_) => :direct
-      :short(_) | :long(_) => :hashed
-    },
+    table_kind: if family.is_direct() { :direct } else { :hashed },
     evaluations: family.evaluations,
   })
 
