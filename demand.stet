@@ -13,6 +13,7 @@ import ./choices { Car }
 import ./decision { Decision }
 import ./fittings { Fittings }
 import ./keys { OptionSet }
+import ./option_index { OptionIndex }
 import ./rules { OptionId, Options, Rule }
 import ./tally { Tally }
 
@@ -63,6 +64,7 @@ type Order { day: Day, car: Car }
 
 pub type Plant {
   options: Options = Map(),
+  option_index: OptionIndex = OptionIndex.new(Map()),
   catalog: Catalog = Catalog.new(),
   orders: Map<Text, Order> = Map(),
   fittings: Fittings = Fittings.new(),
@@ -90,7 +92,11 @@ pub fn Plant.edit_rules(edit self, rules_text: Str) fails RulesError {
 
   var book = rules.parse(rules_text, @options)
   book.families.retain((name, rules) => @catalog.families.get(name)?.rules != rules)
-  @options = book.options
+  if book.options.size > @options.size {
+    @option_index = OptionIndex.new(book.options)
+    @options = book.options
+  }
+
   if book.families.is_empty() { return }
   @replace_families(book.families.keys().filter(name => @catalog.families.has(name)), book.families)
 }
@@ -149,7 +155,10 @@ pub fn Plant.add_order(edit self, id: Str, day: Day, options: [Str]) fails Order
   tested claim if fails { identical(self, old self) } else { @day_of(id) == day }
 
   if @orders.has(id) { fail :duplicate_order(id) }
-  fitted = options.map(name => u32(@options.get(name) else fail OrderError.unknown_option(name)))
+  fitted = options.map(name => {
+    @option_index.find(name, @options) else fail OrderError.unknown_option(name)
+  })
+
   car = @tally.add_car(day, @catalog.classify(OptionSet.of(fitted, @options.size)))
   @fittings.add(car, fitted)
   @orders[id] = Order { day, car }
