@@ -8,20 +8,19 @@ import ./choices { Car, Field, Place, Record, lane_count }
 import ./decision { Choice, Decision }
 import ./fittings { Fittings }
 import ./keys { OptionSet, WideSqueezer, words_for }
-import ./rules { OptionId, Rule }
+import ./rules { OptionId }
 
 // A family's rules never change, so its answers can't go stale. An edit makes a new Family.
 pub type Family {
-  pub readonly rules: List<Rule>,
   pub readonly decision: Decision,
   pub readonly field: Field,
   pub readonly evaluations: Int = 0,
   answers: Answers?,  // This is none once they've moved to a bank.
 }
 
-pub fn Family.new(take rules: List<Rule>, take decision: Decision, field: Field) -> Family {
+pub fn Family.new(take decision: Decision, field: Field) -> Family {
   answers = Answers.new(decision.examined.size, decision.choice_count)
-  Family { rules, decision, field, answers }
+  Family { decision, field, answers }
 }
 
 pub fn Family.is_direct(self) -> Bool { @answers is none or @answers is some(:direct(_)) }

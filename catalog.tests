@@ -4,7 +4,7 @@ fn catalog_of(text: Str) -> Catalog {
   var choices = Choices.new(), catalog = Catalog.new()
   families = rules.parse(text).families.map((name, rules) => {
     decision = Decision.new(rules)
-    (copy name, Family.new(rules, decision, choices.take_field(decision.choice_count)))
+    (copy name, Family.new(decision, choices.take_field(decision.choice_count)))
   })
 
   catalog.replace([], families, choices.blank_record())

@@ -14,7 +14,7 @@ import ./decision { Decision }
 import ./fittings { Fittings }
 import ./keys { OptionSet }
 import ./option_index { OptionIndex }
-import ./rules { OptionId, Options, Rule }
+import ./rules { OptionId, Options, Rule, Texts }
 import ./tally { Tally }
 
 // Days are numbered however the caller likes, as long as a later day has a higher number.
@@ -65,6 +65,7 @@ type Order { day: Day, car: Car }
 pub type Plant {
   options: Options = Map(),
   option_index: OptionIndex = OptionIndex.new(Map()),
+  texts: Texts = Map(),
   catalog: Catalog = Catalog.new(),
   orders: Map<Text, Order> = Map(),
   fittings: Fittings = Fittings.new(),
@@ -90,8 +91,8 @@ pub fn Plant.new(rules_text: Str) -> Plant fails RulesError {
 pub fn Plant.edit_rules(edit self, rules_text: Str) fails RulesError {
   tested claim if fails { identical(self, old self) }
 
-  var book = rules.parse(rules_text, @options)
-  book.families.retain((name, rules) => @catalog.families.get(name)?.rules != rules)
+  book = rules.parse(rules_text, @options, @texts)
+  for name, text in book.texts { @texts[name] = text }
   if book.options.size > @options.size {
     @option_index = OptionIndex.new(book.options)
     @options = book.options
@@ -105,6 +106,7 @@ pub fn Plant.remove_family(edit self, name: Str) fails UnknownFamily {
   tested claim if fails { identical(self, old self) }
 
   if not @catalog.families.has(name) { fail UnknownFamily { name } }
+  @texts.swap_remove(name)
   @replace_families([copy name], Map())
 }
 
@@ -138,7 +140,7 @@ fn Plant.replace_families(edit self, dropped: [Text], take added: Map<Text, List
       missing.push(Line { name, slot: field.slot(decision.no_match), quantity: 1 })
     }
 
-    var family = Family.new(rules, decision, field)
+    var family = Family.new(decision, field)
     @tally.rewrite(field, family.classify_all(@fittings, @tally.car_count()))
     families.push((name, family))
   }

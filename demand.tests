@@ -190,6 +190,8 @@ test "a removed family needs no parts and has no gaps" {
   plant.remove_family("seats")
   expect listed(plant.total_demand().parts) == "8 BOLT, 2 GLASS" and plant.gaps().is_empty()
   expect plant.remove_family("seats") fails UnknownFamily { name: "seats" }
+  plant.edit_rules(seats_and_roof)
+  expect plant.total_demand() == small_plant().total_demand()
 }
 
 test "an edit with a mistake anywhere in it changes nothing" {

@@ -18,7 +18,11 @@ pub data Usage { part: Text, quantity: Quantity }
 // A car gets the parts of the first rule in each family whose condition it meets.
 pub data Rule { condition: Condition, parts: List<Usage> }
 
-pub data Rulebook { options: Options, families: Map<Text, List<Rule>> }
+// Each family's rules as they were written, from `{` to `}`.
+pub type Texts = Map<Text, Text>
+
+// `families` has only those whose rules are new or different, and `texts` those whose text is.
+pub data Rulebook { options: Options, families: Map<Text, List<Rule>>, texts: Texts }
 
 const name_bytes =
   ascii_set_where(c => c is 'a'..='z' | 'A'..='Z' | '0'..='9' | '_' | '-' | '.' | '/')
@@ -28,26 +32,47 @@ const reserved_words: List<Text> = ["and", "or", "not", "else"]
 // This keeps the parser, and all that walks a Condition, well within the stack.
 const max_nesting = 100
 
-// The text may use the options that are already declared, and the result has those too.
-pub fn parse(text: Str, declared: Options = Options()) -> Rulebook fails ParseError {
-  var input = scan.new(text.trim_prefix("\u{feff}"), scan.Comments { line: "#" })
-  var book = Rulebook { options: declared, families: Map() }
+// The text may use the options that are already declared, and the result has those too. `known` has
+// the families that were read before, with those options.
+pub fn parse(text: Str, declared: Options = Options(), known: Texts = Texts()) -> Rulebook
+    fails ParseError {
+  var input = scanner(text.trim_prefix("\u{feff}"))
+  var book = Rulebook { options: declared, families: Map(), texts: Map() }, defined = Set<Text>()
   while input.skip_to_token() is not none {
     if input.eat_keyword("options", name_bytes) {
       parse_options(edit input, edit book.options)
     } else if input.eat_keyword("family", name_bytes) {
       (name, at) = parse_name(edit input, "a family's name")
-      if book.families.has(name) {
+      if defined.has(name) {
         fail input.error_at(at, "the family {name} is defined twice")
       }
 
-      book.families[name] = parse_rules(edit input, book.options)
+      defined.add(name)
+      parse_family(edit input, name, known, edit book)
     } else {
       fail input.error("expected `options` or `family`")
     }
   }
 
   book
+}
+
+fn scanner(text: Str) -> Scanner { scan.new(text, scan.Comments { line: "#" }) }
+
+fn parse_family(edit input: Scanner, name: Str, known: Texts, edit book: Rulebook) {
+  // A whole file that's sent again is nearly all as it was, and options keep their numbers.
+  _ = input.skip_to_token()
+  if known.get(name) is some(old_text) and input.eat(old_text) { return }
+
+  start = input.offset()
+  rules = parse_rules(edit input, book.options)
+  book.texts[name] = input.text_since(start)
+  if known.get(name) is some(old_text) {
+    var old_input = scanner(old_text)
+    if parse_rules(edit old_input, book.options) == rules { return }
+  }
+
+  book.families[name] = rules
 }
 
 // Returns the name and its offset in the text.

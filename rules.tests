@@ -58,6 +58,18 @@ test "options that were declared earlier keep their numbers" {
   expect book.options == Map.of_pairs([("a", 0), ("b", 1), ("c", 2)])
 }
 
+test "a family that's known is listed again only if its rules have changed" {
+  first = parse("options a, b family f \{ a => 1 P } family g \{ b => 1 Q } family h \{}")
+  again = "family f \{ a => 1 P } family g \{ (b) => 1 Q # The same.\n} family h \{ a => 1 R }"
+  book = parse(again, first.options, first.texts)
+  expect book.families.keys() == ["h"] and book.texts.keys() == ["g", "h"]
+  expect parse("family h \{}\nfamily h \{}", first.options, first.texts) fails ParseError {
+    line: 2,
+    column: 8,
+    ..,
+  }
+}
+
 test "parentheses can be nested 100 deep, and no deeper" {
   expect condition_of("(".repeat(100) + "a" + ")".repeat(100)) == :option(0)
   expect complaint("family f \{" + "(".repeat(101)).ends_with("nested more than 100 deep")
