@@ -6,6 +6,7 @@
 //
 // Records are stored in slices, each of which is a list with an item for every car. So there can be
 // more fields without moving the old ones, and rewriting a field reads just its own slice.
+import ./bit_counts
 import ./decision { Choice }
 
 // The number of a car's record.
@@ -23,6 +24,9 @@ pub const max_batch = 64
 // Counting takes a step for each value, so with more bits a group is slower than its fields alone.
 const max_lane_bits = 5
 const max_bits = 32
+
+// Rewriting a field waits for memory, and each core can wait for its own share.
+const cars_per_thread = 16_384
 
 // Says where a field is in a Record. A lane's number is 64 times its group's, plus its place there.
 pub type Place = lane(u32) | loose(u32)
@@ -48,7 +52,15 @@ pub inline fn Record.set(edit self, place: Place, choice: Choice) {
 type Shift = u8 where it < 8
 
 // No field in the group has ever had more choices than `height`.
-type Group { number: u32, shift: Shift, mask: u8, height: u32, first_slot: Slot }
+type Group {
+  number: u32,
+  shift: Shift,
+  mask: u8,
+  height: u32 = 1,
+  first_slot: Slot,
+  mark_tables: List<Lanes>,  // For each eight values.
+}
+
 type Stripe { cells: List<Lanes>, groups: List<Group> = [], used_bits: Size = 0 }
 
 type Loose { number: u32, shift: u8 where it < 64, mask: u32, first_slot: Slot }
@@ -120,7 +132,9 @@ fn Choices.add_group(edit self, bits: Size) {
   home = Home { slice: u32(slice), position: u32(stripe.groups.size) }
   @group_homes.push(home)
   mask = u8((1 << bits) - 1)
-  stripe.groups.push(Group { number, shift: u8(stripe.used_bits), mask, height: 1, first_slot })
+  shift = u8(stripe.used_bits)
+  mark_tables = List.filled_by((1 << bits).ceil_div(8), eighth => mark_table(shift, bits, eighth))
+  stripe.groups.push(Group { number, shift, mask, first_slot, mark_tables })
   stripe.used_bits += bits
   for choice in 0..1 << bits { @rows.push(:group(home, u32(choice))) }
   for lane in reverse 0..lane_count {
@@ -189,9 +203,11 @@ pub fn Choices.rewrite(edit self, field: Field, by_car: [Choice]) {
       group = @stripes[home.slice].groups[home.position]
       others = ~(group.mask << group.shift)
       k = lane % lane_count
-      for car, edit cell in @stripes[home.slice].cells {
-        cell[k] = (cell[k] & others) | (u8(by_car[car]) << group.shift)
-      }
+      @stripes[home.slice].cells.parallel_chunks(cars_per_thread, (first, edit cells) => {
+        for at, edit cell in cells {
+          cell[k] = (cell[k] & others) | (u8(by_car[first + at]) << group.shift)
+        }
+      })
     }
     :loose(number) => {
       home = @loose_homes[number]
@@ -234,13 +250,40 @@ pub fn Choices.count_in(self, slot: Slot, cars: [Car]) -> Int {
 pub simd fn Choices.count(self, added: [Car], removed: [Car], edit counts: [u32]) {
   require added.size + removed.size <= max_batch, counts.size == @slot_count()
 
-  var cells = [[u8(0); lane_count]; max_batch]
-  batch_size = added.size + removed.size
-  for stripe in @stripes {
-    for at, car in added { cells[at] = stripe.cells[car] }
-    for at, car in removed { cells[added.size + at] = stripe.cells[car] }
+  var batch = [u32(0); max_batch]
+  batch[..added.size].copy_from(added)
+  batch[added.size..added.size + removed.size].copy_from(removed)
+  cars = batch[..added.size + removed.size]
+  for column in @columns {
+    for car in cars { column.words.prefetch(car) }
+  }
+
+  var marks = [[u8(0); lane_count]; max_batch]
+  for number, stripe in @stripes {
+    // Records are seldom in the cache, so each stripe is asked for while the one before is counted.
+    if @stripes.get(number + 1) is some(next) {
+      for car in cars { next.cells.prefetch(car) }
+    }
+
     for group in stripe.groups {
-      count_group(group, cells[..added.size], cells[added.size..batch_size], edit counts)
+      for eighth in 0..Int(group.height).ceil_div(8) {
+        first_slot = group.first_slot + eighth * 8 * lane_count
+        row_count = min(8, group.height - eighth * 8)
+        edit rows = counts[first_slot..][..row_count * lane_count]
+        for line in 0..rows.size by 16 { rows.prefetch(line) }
+
+        // A removed car has the opposite marks, which adds one too many to every count.
+        var table = group.mark_tables[eighth]
+        mark(stripe.cells, added, table, group.shift, edit marks[..added.size])
+        for k in 0..lane_count { table[k] = ~table[k] }
+        mark(stripe.cells, removed, table, group.shift, edit marks[added.size..cars.size])
+        sums = bit_counts.count(marks[..cars.size.round_up(8)])
+        for bit in 0..row_count {
+          found = sums.of_bit(u8(1) << bit)
+          edit row = rows.chunk(bit, lane_count)
+          for k in 0..lane_count { row[k] = row[k] + found[k] - u32(removed.size) }
+        }
+      }
     }
   }
 
@@ -257,28 +300,35 @@ pub simd fn Choices.count(self, added: [Car], removed: [Car], edit counts: [u32]
 
 inline fn Loose.slot_in(self, word: u64) -> Slot { @first_slot + u32((word >> @shift) & @mask) }
 
-inline fn count_group(group: Group, added: [Lanes], removed: [Lanes], edit counts: [u32]) {
-  require added.size <= max_batch, removed.size <= max_batch
-
-  mask = group.mask << group.shift
-  for choice in 0..group.height {
-    value = u8(choice) << group.shift
-    gained = count_equal(added, mask, value)
-    lost = count_equal(removed, mask, value)
-    edit row = counts[group.first_slot + choice * lane_count..][..lane_count]
-    for k in 0..lane_count { row[k] = row[k] + gained[k] - lost[k] }
-  }
+// A field lies wholly in the low six bits of its byte or in the high six, and one shuffle can look
+// those up.
+fn window_start(shift: Shift) -> Shift {
+  if shift < 2 { 0 } else { 2 }
 }
 
-inline fn count_equal(cells: [Lanes], mask: u8, value: u8) -> Lanes {
-  require cells.size <= max_batch
-
-  var found = [u8(0); lane_count]
-  for at, cell in cells {
-    invariant every k in 0..lane_count { found[k] <= at }
-
-    for k in 0..lane_count { found[k] += u8(cell[k] & mask == value) }
+// Turns a window into a byte with one bit for each of eight values, of which the field's is set.
+fn mark_table(shift: Shift, bits: Size, eighth: Size) -> Lanes {
+  var table = [u8(0); lane_count]
+  for window in 0..lane_count {
+    value = (window >> (shift - window_start(shift))) % (1 << bits)
+    if value / 8 == eighth { table[window] = u8(1) << (value % 8) }
   }
 
-  found
+  table
+}
+
+inline fn mark(cells: [Lanes], cars: [Car], table: Lanes, shift: Shift, edit marks: [Lanes]) {
+  require marks.size == cars.size
+
+  if window_start(shift) == 0 {
+    for at, car in cars {
+      cell = cells[car]
+      for k in 0..lane_count { marks[at][k] = table[cell[k] & 63] }
+    }
+  } else {
+    for at, car in cars {
+      cell = cells[car]
+      for k in 0..lane_count { marks[at][k] = table[cell[k] >> 2] }
+    }
+  }
 }
