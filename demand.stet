@@ -6,6 +6,7 @@
 pub module
 
 import bitset { BitSet }
+import parallel
 import scan
 import ./bill { Bill, Line }
 import ./catalog { Catalog, Family }
@@ -226,26 +227,21 @@ pub fn Plant.gaps(self) -> List<Gap> {
 
   var ids = List<Str>.filled(@tally.car_count(), "")
   for id, order in @orders { ids[order.car] = id }
-  missing.keys().flat_map(name => @gaps_in(name, ids))
+  var gaps = List<Gap>()
+  for found in take parallel.map(missing.keys(), name => @gaps_in(name, ids)) { gaps.append(found) }
+  gaps
 }
 
 fn Plant.gaps_in(self, name: Str, ids: [Str]) -> List<Gap> {
   family = @catalog.families[name]
-  var orders_by_key = Map<List<u32>, List<Text>>()
-  @catalog.each_gap(family, @fittings, (car, key) => {
-    orders_by_key.get_or_insert(key, []).push(ids[car])
-  })
+  var cars_by_key = Map<List<u32>, List<Car>>()
+  @catalog.each_gap(family, @fittings, (car, key) => cars_by_key.get_or_insert(key, []).push(car))
 
-  var gaps = List<Gap>()
-  for (key, orders) in take orders_by_key.into_list() {
-    (fitted, absent) = keys.expand(key, family.decision.examined)
-    gaps.push(Gap {
-      family: name,
-      fitted: @names_of(fitted),
-      absent: @names_of(absent),
-      orders: orders.sorted(),
-    })
-  }
+  gaps = parallel.filled_by(cars_by_key.size, position => {
+    (fitted, absent) = keys.expand(cars_by_key.key_at(position), family.decision.examined)
+    orders = cars_by_key.value_at(position).map(car => copy ids[car]).sorted()
+    Gap { family: name, fitted: @names_of(fitted), absent: @names_of(absent), orders }
+  })
 
   gaps.sorted_by(gap => gap.orders[0][..])
 }
