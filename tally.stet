@@ -20,6 +20,10 @@ type Ledger {
 type DayNumber = u32
 const no_day: DayNumber = 0
 
+// When one day's batch is full, all those that are this large are settled, on as many cores.
+const nearly_full = max_batch * 3 / 4
+const max_due = 64
+
 type Day { day: Int = 0, ledger: Ledger = Ledger {} }
 
 pub type Tally {
@@ -27,6 +31,7 @@ pub type Tally {
   days: List<Day> = [Day {}],
   numbers: Map<Int, DayNumber> = Map(),  // Only days that have cars are kept.
   spare_numbers: List<DayNumber> = [],
+  due: List<DayNumber> = [],  // Days that have had a nearly full batch.
   all_days: Ledger = Ledger {},
   day_of_car: List<DayNumber> = [],
   retired: List<Car> = [],  // Cars that were removed, but whose records a ledger may still need.
@@ -47,7 +52,8 @@ pub fn Tally.add_car(edit self, day: Int, record: Record) -> Car {
   }
 
   @choices.store(car, record)
-  @all_days.add(car, @choices)
+  @all_days.add(car)
+  if @all_days.waiting() == max_batch { @all_days.settle(@choices) }
   @enter(car, day)
   car
 }
@@ -61,12 +67,13 @@ pub fn Tally.move_car(edit self, car: Car, day: Int) {
 
 pub fn Tally.remove_car(edit self, car: Car) {
   @leave(car)
-  @all_days.remove(car, @choices)
+  @all_days.remove(car)
+  if @all_days.waiting() == max_batch { @all_days.settle(@choices) }
   @retired.push(car)
 
   // Waiting for a share of the cars spreads the cost of visiting every day.
   if @retired.size > @car_count() / 64 {
-    for edit day in @days { day.ledger.settle(@choices) }
+    @days.parallel_each((_, edit day) => day.ledger.settle(@choices))
     @all_days.settle(@choices)
     @spare_cars.append(@retired.take())
   }
@@ -74,8 +81,9 @@ pub fn Tally.remove_car(edit self, car: Car) {
 
 fn Tally.enter(edit self, car: Car, day: Int) {
   number = @numbers.get(day) else @open(day)
-  @days[number].ledger.add(car, @choices)
+  @days[number].ledger.add(car)
   @day_of_car[car] = number
+  @keep_room(number)
 }
 
 fn Tally.open(edit self, day: Int) -> DayNumber {
@@ -92,8 +100,8 @@ fn Tally.open(edit self, day: Int) -> DayNumber {
 fn Tally.leave(edit self, car: Car) {
   number = replace(edit @day_of_car[car], no_day)
   edit day = @days[number]
-  day.ledger.remove(car, @choices)
-  if day.ledger.cars > 0 { return }
+  day.ledger.remove(car)
+  if day.ledger.cars > 0 { return @keep_room(number) }
 
   // A count that was left behind would otherwise vanish from the totals unnoticed.
   day.ledger.settle(@choices)
@@ -103,16 +111,28 @@ fn Tally.leave(edit self, car: Car) {
   @spare_numbers.push(number)
 }
 
-inline fn Ledger.add(edit self, car: Car, choices: Choices) {
-  @cars += 1
-  @added.push(car)
-  if @waiting() == max_batch { @settle(choices) }
+// Makes sure that a day that has just had a note has room for another.
+inline fn Tally.keep_room(edit self, number: DayNumber) {
+  waiting = @days[number].ledger.waiting()
+  if waiting == nearly_full { @due.push(number) }
+  if waiting == max_batch or @due.size == max_due { @settle_due() }
 }
 
-inline fn Ledger.remove(edit self, car: Car, choices: Choices) {
+fn Tally.settle_due(edit self) {
+  numbers = Set.of(@due.take()).keys()
+  var ledgers = numbers.map(number => replace(edit @days[number].ledger, Ledger {}))
+  ledgers.parallel_each((_, edit ledger) => ledger.settle(@choices))
+  for at, ledger in take ledgers { @days[numbers[at]].ledger = ledger }
+}
+
+inline fn Ledger.add(edit self, car: Car) {
+  @cars += 1
+  @added.push(car)
+}
+
+inline fn Ledger.remove(edit self, car: Car) {
   @cars -= 1
   @removed.push(car)
-  if @waiting() == max_batch { @settle(choices) }
 }
 
 fn Ledger.waiting(self) -> Size { @added.size + @removed.size }
