@@ -117,12 +117,10 @@ fn Catalog.array_of(self, family: Family) -> List<u8> {
     return array.map(stored => if stored == 0 { bank.unknown } else { u8(stored - 1) })
   }
 
-  @banked_answers(family).list()
+  @banked_answers(family)
 }
 
-fn Catalog.banked_answers(self, family: Family) -> [u8] {
-  from self
-
+fn Catalog.banked_answers(self, family: Family) -> List<u8> {
   lane = family.bank_lane() else panic("its answers are in a bank")
   home = @banks[lane / lane_count] else panic("a group with a member has a bank")
   home.answers_of(lane % lane_count, family.decision.examined.size)
@@ -144,15 +142,7 @@ fn Catalog.list_loners(edit self, positions: [Size]) {
 
 // Returns the car's choice in each family.
 pub fn Catalog.classify(edit self, car: OptionSet) -> edit Record {
-  // A hash table's slot is seldom in the cache. Asking for all of them first lets the waits overlap
-  // each other and the work on the banks.
   @squeezer.squeeze(car)
-  for loner in @loners {
-    if @families.value_at(loner.family).answers is some(answers) {
-      answers.prefetch(loner.key_in(@squeezer.keys))
-    }
-  }
-
   @choose_in_banks(car)
   for loner in @loners {
     choice = @families.value_at(loner.family).choose(loner.key_in(@squeezer.keys))
@@ -163,7 +153,15 @@ pub fn Catalog.classify(edit self, car: OptionSet) -> edit Record {
 }
 
 simd fn Catalog.choose_in_banks(edit self, car: OptionSet) {
+  // A hash table's slot is seldom in the cache. Asking for a few before each bank hides the waits.
+  share = @loners.size.ceil_div(max(1, @banks.size))
   for group, edit entry in @banks {
+    for loner in @loners[min(group * share, @loners.size)..].first_items(share) {
+      if @families.value_at(loner.family).answers is some(answers) {
+        answers.prefetch(loner.key_in(@squeezer.keys))
+      }
+    }
+
     if edit entry is some(home) {
       @record.lanes[group] = home.choose(car, (lane, key) => {
         @families.value_at(@family_in_lane[group * lane_count + lane]).evaluate([key])

@@ -10,14 +10,15 @@ const tile_size = 64
 const prefetch_distance = 4
 
 // A tile has 64 cars, with a bit for each in every word. Past its last word there are only zeros.
-type Tile { cars: u64 = 0, by_option: List<u64> = [] }
+// The bits of a car that was removed are left until its number is next used.
+type Tile { cars: u64 = 0, removed: u64 = 0, by_option: List<u64> = [] }
 
 pub type Fittings { tiles: List<Tile> = [] }
 
 pub fn Fittings.new() -> Fittings { Fittings {} }
 
 // The car's number has to be one that isn't in use.
-pub fn Fittings.add(edit self, car: Car, options: [u32]) {
+pub simd fn Fittings.add(edit self, car: Car, options: [u32]) {
   @tiles.grow_to(car / tile_size + 1, Tile {})
   edit tile = @tiles[car / tile_size]
   word_count = Int(options.max() else 0) + 1
@@ -27,15 +28,19 @@ pub fn Fittings.add(edit self, car: Car, options: [u32]) {
   }
 
   bit = u64(1) << (car % tile_size)
+  if tile.removed & bit != 0 {
+    for edit word in tile.by_option { word &= ~bit }
+  }
+
   tile.cars |= bit
   for option in options { tile.by_option[option] |= bit }
 }
 
-pub simd fn Fittings.remove(edit self, car: Car) {
+pub fn Fittings.remove(edit self, car: Car) {
   edit tile = @tiles[car / tile_size]
-  others = ~(u64(1) << (car % tile_size))
-  tile.cars &= others
-  for edit word in tile.by_option { word &= others }
+  bit = u64(1) << (car % tile_size)
+  tile.cars &= ~bit
+  tile.removed |= bit
 }
 
 // Visits every car in order, with its key for these options.

@@ -8,17 +8,28 @@ import ./rules { OptionId }
 // A family that examines nothing still has a key, which is always zero.
 pub fn words_for(key_bits: Size) -> Size { max(1, key_bits.ceil_div(32)) }
 
-// A page has a bit for each of 1,024 options.
+// A page has a bit for each of 1,024 options. In each half, the first 64 are the bytes' lowest
+// bits, the next 64 are the bits above those, and so on.
 const page_options = 1024
 type Page = [Lanes; 2]
 
 pub type OptionSet { pages: List<Page> }
 
 // Each of the options has to be less than `option_count`.
-pub fn OptionSet.of(options: [u32], option_count: Size) -> OptionSet {
-  var pages = List.filled(option_count.ceil_div(page_options), [[u8(0); lane_count]; 2])
-  for option in options {
-    pages[option / page_options][option / 512 % 2][option / 8 % 64] |= u8(1) << (option % 8)
+pub simd fn OptionSet.of(options: [u32], option_count: Size) -> OptionSet {
+  // Storing a byte for each option doesn't have to wait for the one before, as setting a bit would.
+  page_count = option_count.ceil_div(page_options)
+  var flags = List.filled(page_count * page_options, u8(0))
+  var pages = List.filled(page_count, [[u8(0); lane_count]; 2])
+  for option in options { flags[option] = 255 }
+  for half in 0..page_count * 2 {
+    rows = flags.chunk(half, 8 * lane_count)
+    var bytes = [u8(0); lane_count]
+    for bit in 0..8 {
+      for k in 0..lane_count { bytes[k] |= rows[bit * lane_count + k] & (u8(1) << bit) }
+    }
+
+    pages[half / 2][half % 2] = bytes
   }
 
   OptionSet { pages }
@@ -42,8 +53,8 @@ pub fn Squeezer.new(lanes: [[OptionId]]) -> Squeezer {
         Step { bytes: [0; lane_count], masks: [0; lane_count], page, key_bit }
       })
 
-      step.bytes[lane] = u8(option / 8 % 64 + option / 512 % 2 * 128)
-      step.masks[lane] = u8(1) << (option % 8)
+      step.bytes[lane] = u8(option % 64 + option / 512 % 2 * 128)
+      step.masks[lane] = u8(1) << (option / 64 % 8)
     }
   }
 
