@@ -8,6 +8,7 @@ pub module
 import bitset { BitSet }
 import parallel
 import scan
+import ./answers { Answers }
 import ./bill { Bill, Line }
 import ./catalog { Catalog, Family }
 import ./choices { Car }
@@ -234,13 +235,24 @@ pub fn Plant.gaps(self) -> List<Gap> {
 
 fn Plant.gaps_in(self, name: Str, ids: [Str]) -> List<Gap> {
   family = @catalog.families[name]
-  var cars_by_key = Map<List<u32>, List<Car>>()
-  @catalog.each_gap(family, @fittings, (car, key) => cars_by_key.get_or_insert(key, []).push(car))
+  examined = family.decision.examined
 
-  gaps = parallel.filled_by(cars_by_key.size, position => {
-    (fitted, absent) = keys.expand(cars_by_key.key_at(position), family.decision.examined)
-    orders = cars_by_key.value_at(position).map(car => copy ids[car]).sorted()
-    Gap { family: name, fitted: @names_of(fitted), absent: @names_of(absent), orders }
+  // A table of answers also serves to number the keys.
+  var numbers = Answers.new(examined.size, ids.size), groups = List<(List<u32>, List<Str>)>()
+  @catalog.each_gap(family, @fittings, (car, key) => {
+    if numbers.get(key) is some(number) { return groups[number].1.push(ids[car]) }
+    numbers.put(key, u32(groups.size))
+    groups.push((key.list(), [ids[car]]))
+  })
+
+  gaps = parallel.map(groups, ((key, orders)) => {
+    (fitted, absent) = keys.expand(key, examined)
+    Gap {
+      family: name,
+      fitted: @names_of(fitted),
+      absent: @names_of(absent),
+      orders: parallel.map(orders.sorted(), id => copy id),
+    }
   })
 
   gaps.sorted_by(gap => gap.orders[0][..])
