@@ -23,7 +23,11 @@ pub const max_batch = 64
 
 // Counting takes a step for each value, so with more bits a group is slower than its fields alone.
 const max_lane_bits = 5
+const min_loose_bits = max_lane_bits + 1
 const max_bits = 32
+
+// A stripe takes as much memory as 80 loose fields, so the first few that don't fit stay loose.
+const few_loose_fields = 20
 
 // Rewriting a field waits for memory, and each core can wait for its own share.
 const cars_per_thread = 16_384
@@ -92,7 +96,7 @@ pub fn bits_for(choice_count: Size) -> Size { max(1, u64(max(1, choice_count) - 
 pub fn Choices.take_field(edit self, choice_count: Size) -> Field {
   bits = bits_for(choice_count)
   field = @take_vacant(bits) else {
-    if bits <= max_lane_bits { @add_group(bits) } else { @add_loose(bits) }
+    if @should_group(bits) { @add_group(bits) } else { @add_loose(max(bits, min_loose_bits)) }
     @take_vacant(bits) else panic("a field was just added")
   }
 
@@ -111,8 +115,17 @@ pub fn Choices.give_back(edit self, field: Field) {
   @vacant[field.bits].push(field)
 }
 
+fn Choices.should_group(self, bits: Size) -> Bool {
+  if bits > max_lane_bits { return false }
+  @car_count == 0 or @stripe_with_room(bits) is not none or @loose_homes.size >= few_loose_fields
+}
+
+fn Choices.stripe_with_room(self, bits: Size) -> Size? {
+  @stripes.find_where(stripe => stripe.used_bits + bits <= 8)
+}
+
 fn Choices.take_vacant(edit self, bits: Size) -> Field? {
-  widest = if bits <= max_lane_bits { max_lane_bits } else { max_bits }
+  widest = if bits <= max_lane_bits { min_loose_bits } else { max_bits }
   for wider in bits..min(widest + 1, @vacant.size) {
     if @vacant[wider].pop() is some(field) { return field }
   }
@@ -121,7 +134,7 @@ fn Choices.take_vacant(edit self, bits: Size) -> Field? {
 }
 
 fn Choices.add_group(edit self, bits: Size) {
-  slice = @stripes.find_where(stripe => stripe.used_bits + bits <= 8) else {
+  slice = @stripe_with_room(bits) else {
     @stripes.push(Stripe { cells: List.filled(@car_count, [u8(0); lane_count]) })
     @stripes.size - 1
   }

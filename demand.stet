@@ -238,20 +238,20 @@ fn Plant.gaps_in(self, name: Str, ids: [Str]) -> List<Gap> {
   examined = family.decision.examined
 
   // A table of answers also serves to number the keys.
-  var numbers = Answers.new(examined.size, ids.size), groups = List<(List<u32>, List<Str>)>()
+  var numbers = Answers.new(examined.size, ids.size), groups = List<(List<u32>, List<Car>)>()
   @catalog.each_gap(family, @fittings, (car, key) => {
-    if numbers.get(key) is some(number) { return groups[number].1.push(ids[car]) }
+    if numbers.get(key) is some(number) { return groups[number].1.push(car) }
     numbers.put(key, u32(groups.size))
-    groups.push((key.list(), [ids[car]]))
+    groups.push((key.list(), [car]))
   })
 
-  gaps = parallel.map(groups, ((key, orders)) => {
+  gaps = parallel.map(groups, ((key, cars)) => {
     (fitted, absent) = keys.expand(key, examined)
     Gap {
       family: name,
       fitted: @names_of(fitted),
       absent: @names_of(absent),
-      orders: parallel.map(orders.sorted(), id => copy id),
+      orders: parallel.map(cars.sorted_by(car => ids[car]), car => copy ids[car]),
     }
   })
 
