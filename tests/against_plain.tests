@@ -118,8 +118,11 @@ fn Both.expect_same_demand(self) {
     for part, quantity in parts { expect @plant.quantity_on(day, part) == quantity }
   }
 
-  (parts, missing) = @schedule.demand(1, day_count)
-  expect @plant.demand_between(1, day_count) == Demand { parts, missing }
+  // The total over all days is kept apart from the days' own counts.
+  for first in 0..2 {
+    (parts, missing) = @schedule.demand(first, day_count)
+    expect @plant.demand_between(first, day_count) == Demand { parts, missing }
+  }
 }
 
 fn options_in(test: Test) -> List<Size> {
@@ -182,6 +185,45 @@ test "a long run, in which the hash tables grow, agrees too" {
     both.apply(:reverse_rules(family))
     for _ in 0..10 {
       both.move("extra{both.rng.below(150)}", both.rng.below(day_count))
+    }
+
+    both.expect_same_demand()
+  }
+
+  both.expect_same_gaps()
+}
+
+// There are enough families to fill several groups, and enough cars to fill several batches.
+test "a plant with many families of every shape agrees as it's changed" {
+  set_time_limit(120s)
+
+  wide_range = Range { option_count: 1100, part_count: 300 }
+  plant = Plant.new(plain.options_text(wide_range.option_count))
+  var both = Both { plant, schedule: Schedule {}, rng: random.new(each(1, 2)) }
+  for round in 0..4 {
+    for _ in 0..60 {
+      number = both.rng.below(150)
+      width = if number % 10 == 0 { both.rng.below(80) } else { both.rng.below(13) }
+      var rules = wide_range.family(edit both.rng, width, number % 15 != 0)
+
+      // Rules that come too late to match give a narrow family a wide field.
+      if number % 15 == 0 and width <= 12 { rules = rules.repeat(both.rng.between(1, 12)) }
+      both.schedule.families["F{number}"] = rules
+    }
+
+    both.send_all_rules()
+    both.apply(:remove_family(round))
+    for _ in 0..250 {
+      (id, day) = ("car{both.rng.below(100)}", both.rng.below(day_count))
+      if not both.schedule.orders.has(id) {
+        both.add(id, wide_range.order(edit both.rng, day, 0.3))
+      } else if both.rng.chance(0.1) {
+        both.schedule.orders.swap_remove(id)
+        both.plant.remove_order(id)
+      } else {
+        both.schedule.orders[id].day = day
+        both.plant.move_order(id, day)
+      }
     }
 
     both.expect_same_demand()
