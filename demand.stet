@@ -91,7 +91,7 @@ pub fn Plant.new(rules_text: Str) -> Plant fails RulesError {
 // that's new or different starts with no answers, and every order is classified in it again. All
 // other families stay as they are, whether or not the text repeats them.
 pub fn Plant.edit_rules(edit self, rules_text: Str) fails RulesError {
-  tested claim if fails { identical(self, old self) }
+  claim if fails { identical(self, old self) }
 
   book = rules.parse(rules_text, @options, @texts)
   for name, text in book.texts { @texts[name] = text }
@@ -105,7 +105,7 @@ pub fn Plant.edit_rules(edit self, rules_text: Str) fails RulesError {
 }
 
 pub fn Plant.remove_family(edit self, name: Str) fails UnknownFamily {
-  tested claim if fails { identical(self, old self) }
+  claim if fails { identical(self, old self) }
 
   if not @catalog.families.has(name) { fail UnknownFamily { name } }
   @texts.swap_remove(name)
@@ -154,9 +154,12 @@ fn Plant.replace_families(edit self, dropped: [Text], take added: Map<Text, List
 
 // Schedules a car that has these options and no others.
 pub fn Plant.add_order(edit self, id: Str, day: Day, options: [Str]) fails OrderError {
-  tested claim fails
-    == ((old self).day_of(id) is not none or options.any(name => not @options.has(name)))
-  tested claim if fails { identical(self, old self) } else { @day_of(id) == day }
+  claim if (old self).day_of(id) is not none { fails }
+  claim if fails {
+    (old self).day_of(id) is not none or options.any(name => not @options.has(name))
+  }
+
+  claim if fails { identical(self, old self) } else { @day_of(id) == day }
 
   if @orders.has(id) { fail :duplicate_order(id) }
   fitted = options.map(name => {
@@ -168,17 +171,17 @@ pub fn Plant.add_order(edit self, id: Str, day: Day, options: [Str]) fails Order
   @orders[id] = Order { day, car }
 }
 
-// Takes the same time however many orders there are, and evaluates no rules.
+// Evaluates no rules, and on average takes the same time however many orders there are.
 pub fn Plant.move_order(edit self, id: Str, day: Day) fails OrderError {
-  tested claim fails == ((old self).day_of(id) is none)
-  tested claim if fails { identical(self, old self) } else { @day_of(id) == day }
-  tested claim every other: Text {
+  claim fails == ((old self).day_of(id) is none)
+  claim if fails { identical(self, old self) } else { @day_of(id) == day }
+  claim every other: Text {
     other == id or identical(@orders.get(other), (old @orders).get(other))
   }
 
-  // The total demand is worked out from just these two things.
-  tested claim every slot: Size { @tally.total(slot) == (old @tally).total(slot) }
-  tested claim identical(@parts, old @parts)
+  // The total demand is worked out from just these things.
+  claim @tally.has_same_total(old @tally)
+  claim identical(@parts, old @parts), identical(@missing, old @missing)
 
   edit order = @orders.get(id) else fail :unknown_order(id)
   if order.day == day { return }
@@ -187,8 +190,8 @@ pub fn Plant.move_order(edit self, id: Str, day: Day) fails OrderError {
 }
 
 pub fn Plant.remove_order(edit self, id: Str) fails OrderError {
-  tested claim fails == ((old self).day_of(id) is none)
-  tested claim if fails { identical(self, old self) } else { @day_of(id) is none }
+  claim fails == ((old self).day_of(id) is none)
+  claim if fails { identical(self, old self) } else { @day_of(id) is none }
 
   order = @orders.swap_remove(id) else fail :unknown_order(id)
   @fittings.remove(order.car)

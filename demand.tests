@@ -63,6 +63,21 @@ test "an order that's refused changes nothing" {
   plant.add_order("E", 5, [])
 }
 
+test "an order is refused just when it names an undeclared option" (
+  picks: List<u8>,
+  others: List<Text>,
+) {
+  declared: List<Text> = ["sport", "leather", "sunroof"]
+  options = picks.map(pick => copy declared[pick % 3]) + others
+  var plant = small_plant()
+  if options.any(name => not declared.has(name)) {
+    expect plant.add_order("E", 1, options) fails :unknown_option(_)
+    expect plant == small_plant()
+  } else {
+    plant.add_order("E", 1, options)
+  }
+}
+
 test "the most distant days and the largest quantities are exact" {
   var plant = Plant.new("options a family f \{ a => 4294967295 P, 1 P }")
   plant.add_order("first", Int.min_value(), ["a", "a"])

@@ -59,7 +59,7 @@ pub fn Tally.add_car(edit self, day: Int, record: Record) -> Car {
 }
 
 pub fn Tally.move_car(edit self, car: Car, day: Int) {
-  tested claim every slot: Size { @total(slot) == (old self).total(slot) }
+  claim @has_same_total(old self)
 
   @leave(car)
   @enter(car, day)
@@ -215,8 +215,7 @@ simd fn Ledger.add_to(self, edit totals: [u32], choices: Choices) {
   if @waiting() > 0 { choices.count(@added, @removed, edit totals) }
 }
 
-// How many cars are counted in a slot, added up day by day.
-pub spec fn Tally.total(self, slot: Size) -> Int {
-  if slot >= @choices.slot_count() { return 0 }
-  @days.sum(day => day.ledger.count_in(u32(slot), @choices))
+// Says whether both have all that `counts_between` reads when the range has every day in it.
+pub spec fn Tally.has_same_total(self, other: Tally) -> Bool {
+  identical(@all_days, other.all_days) and identical(@choices, other.choices)
 }

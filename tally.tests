@@ -20,6 +20,24 @@ fn Small.counts(self, first: Int, last: Int) -> List<u32> {
   List.filled_by(4, choice => counts[@field.slot(u32(choice))])
 }
 
+// Returns how many cars have each value, added up day by day.
+fn Small.totals(self) -> List<Int> {
+  List.filled_by(4, choice => {
+    @tally.days.sum(day => day.ledger.count_in(@field.slot(u32(choice)), @tally.choices))
+  })
+}
+
+test "no move changes what the days add up to" (cars: List<(u8, u8)>, moves: List<(u8, u8)>) {
+  var small = Small.new()
+  for number in 0..150 { _ = small.add(number % 2, u32(number % 3)) }
+  for (day, choice) in cars { _ = small.add(day % 8, choice % 4) }
+  totals = small.totals()
+  for (car, day) in moves.repeat(8) {
+    small.tally.move_car(u32(car % small.tally.car_count()), day % 8)
+    expect small.totals() == totals
+  }
+}
+
 test "a day is forgotten when its last car leaves" {
   var small = Small.new()
   moving = small.add(0, 0)

@@ -99,6 +99,7 @@ fn Both.add(edit self, id: Str, order: Order) {
 
 fn Both.move(edit self, id: Str, day: Int) {
   total = @plant.total_demand()
+  total_of_days = @parts_day_by_day()
   families = @plant.families()
   if edit @schedule.orders.get(id) is some(order) {
     order.day = day
@@ -107,8 +108,17 @@ fn Both.move(edit self, id: Str, day: Int) {
     expect @plant.move_order(id, day) fails :unknown_order(_)
   }
 
-  expect @plant.total_demand() == total
+  expect @plant.total_demand() == total and @parts_day_by_day() == total_of_days
   expect @plant.families() == families  // So no rule was evaluated.
+}
+
+fn Both.parts_day_by_day(self) -> Map<Text, Int> {
+  var parts = Map<Text, Int>()
+  for day in 0..day_count {
+    for part, quantity in @plant.demand_on(day).parts { parts.get_or_insert(part, 0) += quantity }
+  }
+
+  parts
 }
 
 fn Both.expect_same_demand(self) {
