@@ -18,10 +18,10 @@ pub type Slot = u32
 pub const lane_count = 64
 pub type Lanes = [u8; lane_count]
 
-// The most cars that can be counted in one call, so that the sums fit in bytes.
+// The most cars that can be counted in one call, which `bit_counts` has the digits for.
 pub const max_batch = 64
 
-// Counting takes a step for each value, so with more bits a group is slower than its fields alone.
+// Counting takes a pass for each eight values, and a wider field might not fit in one window.
 const max_lane_bits = 5
 const min_loose_bits = max_lane_bits + 1
 const max_bits = 32
@@ -65,6 +65,7 @@ type Group {
   mark_tables: List<Lanes>,  // For each eight values.
 }
 
+// A stripe is a slice whose bytes the groups share, and a column is one for loose fields.
 type Stripe { cells: List<Lanes>, groups: List<Group> = [], used_bits: Size = 0 }
 
 type Loose { number: u32, shift: u8 where it < 64, mask: u32, first_slot: Slot }
