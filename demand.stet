@@ -76,6 +76,7 @@ pub type Plant {
   // Has a line for each family, in the slot for cars that match no rule.
   missing: Bill = Bill.new(),
 }
+  claim @option_index.is_for(@options)
 
 // With more sources than this, it's quicker to count a whole day than to count each one's slot.
 const max_sources_to_count = 64
@@ -154,11 +155,7 @@ fn Plant.replace_families(edit self, dropped: [Text], take added: Map<Text, List
 
 // Schedules a car that has these options and no others.
 pub fn Plant.add_order(edit self, id: Str, day: Day, options: [Str]) fails OrderError {
-  claim if (old self).day_of(id) is not none { fails }
-  claim if fails {
-    (old self).day_of(id) is not none or options.any(name => not @options.has(name))
-  }
-
+  claim fails == ((old self).day_of(id) is not none or options.any(name => not @options.has(name)))
   claim if fails { identical(self, old self) } else { @day_of(id) == day }
 
   if @orders.has(id) { fail :duplicate_order(id) }
