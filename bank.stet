@@ -1,9 +1,9 @@
 // Holds the direct arrays of up to 64 families side by side, and looks a car up in them all at
 // once.
 import masks
-import ./choices { Lanes, lane_count }
 import ./decision { Choice }
 import ./keys { OptionSet, Squeezer }
+import ./layout { Lanes, lane_count }
 import ./rules { OptionId }
 
 // Stands for a key that has no answer yet. A field in a group has far fewer choices than this.

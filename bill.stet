@@ -1,6 +1,6 @@
 // Turns counts of cars by slot into quantities by name.
 import bitset { BitSet }
-import ./choices { Slot }
+import ./layout { Slot }
 import ./rules { Quantity }
 
 // Each car that's counted in this slot needs this many of the named thing.

@@ -1,5 +1,5 @@
 // Counts how many of some vectors have each bit set, for all 512 bits at once.
-import ./choices { Lanes, lane_count }
+import ./layout { Lanes, lane_count }
 
 const digit_count = 7
 

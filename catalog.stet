@@ -4,10 +4,11 @@
 // field's group. The others have tables of their own, and are looked up one at a time.
 import ./answers { Answers }
 import ./bank { Bank, Member }
-import ./choices { Car, Field, Place, Record, lane_count }
+import ./choices { Car, Record }
 import ./decision { Choice, Decision }
 import ./fittings { Fittings }
 import ./keys { OptionSet, WideSqueezer, words_for }
+import ./layout { Field, Place, lane_count }
 import ./rules { OptionId }
 
 // A family's rules never change, so its answers can't go stale. An edit makes a new Family.

@@ -52,7 +52,7 @@ test "a field that's given back is used again, so that edits don't pile up" {
 test "once there are cars, a few more fields don't take a whole stripe, but many do" {
   var choices = Choices.new()
   choices.store(0, choices.blank_record())
-  for _ in 0..few_loose_fields { expect choices.take_field(2).place is :loose(_) }
+  for _ in 0..layout.few_loose_fields { expect choices.take_field(2).place is :loose(_) }
   expect choices.stripes.is_empty() and choices.columns.size == 2
   expect choices.take_field(2).place is :lane(_)
 }

@@ -15,6 +15,7 @@ import ./choices { Car }
 import ./decision { Decision }
 import ./fittings { Fittings }
 import ./keys { OptionSet }
+import ./layout
 import ./option_index { OptionIndex }
 import ./rules { OptionId, Options, Rule, Texts }
 import ./tally { Tally }
@@ -127,7 +128,7 @@ fn Plant.replace_families(edit self, dropped: [Text], take added: Map<Text, List
   // The widest fields go first, so that narrower ones fill the space that's left beside them.
   var compiled = List<(Text, Decision, List<Rule>)>()
   for (name, rules) in take added.into_list() { compiled.push((name, Decision.new(rules), rules)) }
-  compiled.sort_by(((_, it, _)) => (-choices.bits_for(it.choice_count), -it.examined.size))
+  compiled.sort_by(((_, it, _)) => (-layout.bits_for(it.choice_count), -it.examined.size))
 
   var families = List<(Text, Family)>(), parts = List<Line>(), missing = List<Line>()
   for (name, decision, rules) in take compiled {

@@ -2,7 +2,7 @@
 //
 // The options of a car fit in a few vectors, from which one shuffle picks a byte for each of 64
 // lanes. So a step finds one bit of 64 keys, with no branches.
-import ./choices { Lanes, lane_count }
+import ./layout { Lanes, lane_count }
 import ./rules { OptionId }
 
 // A family that examines nothing still has a key, which is always zero.

@@ -4,8 +4,9 @@
 // A day's counts take far more memory than a car's record, so a move only notes the car in both
 // days. A day settles a whole batch of notes in one pass, and a read adds in those that are
 // waiting.
-import ./choices { Car, Choices, Field, Record, Slot, max_batch }
+import ./choices { Car, Choices, Record, max_batch }
 import ./decision { Choice }
+import ./layout { Field, Slot }
 
 // The counts of some cars are `settled`, plus the cars in `added`, less those in `removed`.
 // `settled` is empty until it's first needed, so a day with few cars takes little memory.
