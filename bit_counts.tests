@@ -14,7 +14,7 @@ test "it counts each bit of each lane, up to the most that it allows" {
 
   counts = count(vectors)
   for bit in 0..8 {
-    for lane, found in counts.of_bit(u8(1) << bit) {
+    for lane, found in counts.of_bit(bit) {
       expect found == vectors.count(vector => (vector[lane] >> bit) & 1 == 1)
     }
   }

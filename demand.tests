@@ -24,6 +24,15 @@ fn listed(amounts: Map<Text, Int>) -> Text {
   amounts.map((name, amount) => "{amount} {name}").join(", ")
 }
 
+// A Plant has values that only proofs can read, and so has no `==`.
+fn expect_unchanged(plant: Plant) {
+  was = small_plant()
+  expect plant.options == was.options and plant.texts == was.texts
+  expect plant.orders.keys() == was.orders.keys() and plant.families() == was.families()
+  expect plant.gaps() == was.gaps() and plant.total_demand() == was.total_demand()
+  for day in 0..5 { expect plant.demand_on(day) == was.demand_on(day) }
+}
+
 test "a day's demand adds up its cars' parts, across families" {
   plant = small_plant()
   expect listed(plant.demand_on(1).parts) == "12 BOLT, 1 GLASS, 2 PLAIN-SEAT, 2 SPORT-SEAT"
@@ -72,7 +81,7 @@ test "an order is refused just when it names an undeclared option" (
   var plant = small_plant()
   if options.any(name => not declared.has(name)) {
     expect plant.add_order("E", 1, options) fails :unknown_option(_)
-    expect plant == small_plant()
+    expect_unchanged(plant)
   } else {
     plant.add_order("E", 1, options)
   }
@@ -213,7 +222,7 @@ test "an edit with a mistake anywhere in it changes nothing" {
   var plant = small_plant()
   edit_text = "options tow family roof \{}\nfamily seats \{ sprot => 2 BUCKET }"
   expect plant.edit_rules(edit_text) fails RulesError { line: 2, column: 16, .. }
-  expect plant == small_plant()
+  expect_unchanged(plant)
 }
 
 test "one family can have more options and rules than 16 bits could number" {
