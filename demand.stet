@@ -78,6 +78,11 @@ pub type Plant {
   missing: Bill = Bill.new(),
 }
   claim @option_index.is_for(@options)
+  // Each order has a car of its own, on its day.
+  claim every _, order in @orders { @tally.day_of(order.car) == order.day }
+  claim every id, order in @orders {
+    every other_id, other in @orders { id == other_id or order.car != other.car }
+  }
 
 // With more sources than this, it's quicker to count a whole day than to count each one's slot.
 const max_sources_to_count = 64
@@ -177,7 +182,7 @@ pub fn Plant.move_order(edit self, id: Str, day: Day) fails OrderError {
     other == id or identical(@orders.get(other), (old @orders).get(other))
   }
 
-  // The total demand is worked out from just these things.
+  // The days' counts add up to what they did, and stand for the same parts.
   claim @tally.has_same_total(old @tally)
   claim identical(@parts, old @parts), identical(@missing, old @missing)
 

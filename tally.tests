@@ -23,7 +23,7 @@ fn Small.counts(self, first: Int, last: Int) -> List<u32> {
 // Returns how many cars have each value, added up day by day.
 fn Small.totals(self) -> List<Int> {
   List.filled_by(4, choice => {
-    @tally.days.sum(day => day.ledger.count_in(@field.slot(u32(choice)), @tally.choices))
+    List.filled_by(8, day => @tally.count_on(day, @field.slot(u32(choice)))).sum()
   })
 }
 
@@ -36,17 +36,6 @@ test "no move changes what the days add up to" (cars: List<(u8, u8)>, moves: Lis
     small.tally.move_car(u32(car % small.tally.car_count()), day % 8)
     expect small.totals() == totals
   }
-}
-
-test "a day is forgotten when its last car leaves" {
-  var small = Small.new()
-  moving = small.add(0, 0)
-  staying = small.add(0, 1)
-  for day in 0..100 { small.tally.move_car(moving, day + 1) }
-  expect small.tally.numbers.keys().sorted() == [0, 100]
-  small.tally.remove_car(staying)
-  expect small.tally.numbers.keys() == [100] and small.tally.days.size == 3
-  expect small.counts(0, 100) == [1, 0, 0, 0]
 }
 
 test "counts are right however many cars are waiting, and as records are used again" {

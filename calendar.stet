@@ -1,0 +1,444 @@
+// Says which day each car is on, and keeps a ledger for each day that has cars.
+part proofs/calendar
+
+import ./choices { Car, Choices, max_batch }
+import ./decision { Choice }
+import ./layout { Field, Slot }
+import ./ledger { Ledger, choosers, true_count }
+
+// The position of a day's ledger. A car that isn't scheduled is on `no_day`.
+type DayNumber = u32
+const no_day: DayNumber = 0
+
+// When one day's batch is full, all those that are this large are settled, on as many cores.
+const nearly_full = max_batch * 3 / 4
+const max_due = 64
+
+type Day { day: Int = 0, ledger: Ledger = Ledger.new() }
+
+pub type Calendar {
+  days: List<Day> = [Day {}],
+  numbers: Map<Int, DayNumber> = Map(),  // Only days that have cars are kept.
+  spare_numbers: List<DayNumber> = [],
+  due: List<DayNumber> = [],  // Days that have had a nearly full batch.
+  day_of_car: List<DayNumber> = [],
+}
+  // A car is in the ledger of its day, and in no other.
+  claim every number, day in @days {
+    every car: Int {
+      day.ledger.members.has(car)
+        == (number != no_day and @day_of_car.get(car) is some(on) and on == number)
+    }
+  }
+  claim every number in @day_of_car {
+    number < @days.size and (number == no_day or @numbers.get(@days[number].day) == number)
+  }
+  // A day has one ledger, and a spare one belongs to no day.
+  claim @days.size >= 1
+  claim every day, number in @numbers { no_day < number < @days.size and @days[number].day == day }
+  claim every number in @spare_numbers {
+    no_day < number < @days.size and @numbers.get(@days[number].day) != number
+  }
+  claim every j in 0..@spare_numbers.size {
+    every i in 0..j { @spare_numbers[i] != @spare_numbers[j] }
+  }
+
+// Returns none if the car isn't scheduled.
+pub spec fn Calendar.day_of(self, car: Int) -> Int? {
+  number = try @day_of_car.get(car)
+  if number == no_day { none } else { @days[number].day }
+}
+
+pub spec fn Calendar.is_between(self, car: Int, first: Int, last: Int) -> Bool {
+  @day_of(car) is some(day) and first <= day <= last
+}
+
+// How many of the cars from the first day to the last should be counted in a slot.
+pub spec fn Calendar.true_count(self, first: Int, last: Int, slot: Int, choices: Choices) -> Int {
+  range_list(0, choices.car_count)
+    .sum(car => if @is_between(car, first, last) { choices.share(car, slot) } else { 0 })
+}
+
+// What the counts that the days keep for a slot add up to.
+pub spec fn Calendar.sum_of_days(self, slot: Int, choices: Choices) -> Int {
+  @days.sum(day => day.ledger.count(slot, choices))
+}
+
+pub spec fn Calendar.is_right(self, choices: Choices) -> Bool {
+  every day in @days { day.ledger.is_right(choices) }
+}
+
+pub spec fn Calendar.notes(self, car: Car) -> Bool {
+  any day in @days { day.ledger.notes(car) }
+}
+
+// Says whether no other car has changed its day, or has gained a note.
+pub spec fn Calendar.differs_only_in(self, earlier: Calendar, car: Int) -> Bool {
+  @day_of_car.size == earlier.day_of_car.size
+    and (every other: Int { other == car or @day_of(other) == earlier.day_of(other) })
+    and every other: Car {
+      if other != car and @notes(other) { earlier.notes(other) }
+    }
+}
+
+pub spec fn Calendar.has_same_cars(self, earlier: Calendar) -> Bool {
+  @differs_only_in(earlier, -1)
+}
+
+pub fn Calendar.new() -> Calendar {
+  claim every choices: Choices { result.is_right(choices) } by {
+    ledger.blank_is_right(result.days[0].ledger, choices)
+  }
+
+  claim result.car_count() == 0, every car: Car { not result.notes(car) }
+
+  Calendar {}
+}
+
+// Returns one more than the highest number that a car has had.
+pub fn Calendar.car_count(self) -> Size { @day_of_car.size }
+
+// Returns the next number for a car, which isn't on any day yet.
+pub fn Calendar.add_number(edit self) -> Car {
+  claim result == (old self).car_count(), @car_count() == result + 1
+  claim identical(@days, old @days), every car: Int { @day_of(car) == (old self).day_of(car) }
+
+  car = u32(@day_of_car.size)
+  @day_of_car.push(no_day)
+  car
+}
+
+pub fn Calendar.enter(edit self, car: Car, day: Int, choices: Choices) {
+  proved require @is_right(choices), car < choices.car_count, @day_of(car) is none
+  claim @is_right(choices), @day_of(car) == day, @differs_only_in(old self, car)
+
+  number = @numbers.get(day) else @open(day, choices)
+  @note_arrival(car, number, choices)
+  @keep_room(number, choices)
+}
+
+inline fn Calendar.note_arrival(edit self, car: Car, number: DayNumber, choices: Choices) {
+  proved require @is_right(choices), car < choices.car_count, @day_of(car) is none
+  proved require number < @days.size and @numbers.get(@days[number].day) == number
+  claim @is_right(choices), @day_of(car) == (old @days)[number].day, @differs_only_in(old self, car)
+
+  @days[number].ledger.add(car, choices)
+  @day_of_car[car] = number
+}
+
+fn Calendar.open(edit self, day: Int, choices: Choices) -> DayNumber {
+  proved require @is_right(choices), not @numbers.has(day)
+  claim @is_right(choices), @numbers.get(day) == result, @has_same_cars(old self)
+
+  number = @spare_numbers.pop() else {
+    @days.push(Day {})
+    proof ledger.blank_is_right(@days[@days.size - 1].ledger, choices)
+    u32(@days.size - 1)
+  }
+
+  @days[number].day = day
+  @numbers[day] = number
+  number
+}
+
+pub fn Calendar.leave(edit self, car: Car, choices: Choices) {
+  proved require @is_right(choices), @day_of(car) is not none
+  claim @is_right(choices), @day_of(car) is none, @differs_only_in(old self, car)
+
+  number = @note_departure(car, choices)
+  if @days[number].ledger.cars > 0 { @keep_room(number, choices) } else { @close(number, choices) }
+}
+
+inline fn Calendar.note_departure(edit self, car: Car, choices: Choices) -> DayNumber {
+  proved require @is_right(choices), @day_of(car) is not none
+  claim @is_right(choices), @day_of(car) is none, @differs_only_in(old self, car)
+  claim result < @days.size and @numbers.get(@days[result].day) == result
+
+  number = replace(edit @day_of_car[car], no_day)
+  @days[number].ledger.remove(car, choices)
+  number
+}
+
+fn Calendar.close(edit self, number: DayNumber, choices: Choices) {
+  proved require @is_right(choices)
+  proved require number < @days.size
+    and @numbers.get(@days[number].day) == number
+    and @days[number].ledger.cars == 0
+  claim @is_right(choices), @has_same_cars(old self)
+
+  proof ledger.what_right_means(@days[number].ledger, choices)
+  prove every car, on in @day_of_car { on != number } by {
+    prove not @days[number].ledger.members.has(car)
+  }
+
+  @days[number].ledger = Ledger.new()
+  proof ledger.blank_is_right(@days[number].ledger, choices)
+  @numbers.swap_remove(@days[number].day)
+  @spare_numbers.push(number)
+}
+
+// Makes sure that a day that has just had a note has room for another.
+inline fn Calendar.keep_room(edit self, number: DayNumber, choices: Choices) {
+  proved require @is_right(choices)
+  claim @is_right(choices), @has_same_cars(old self)
+
+  waiting = @days[number].ledger.waiting()
+  if waiting == nearly_full { @due.push(number) }
+  if waiting == max_batch or @due.size == max_due { @settle_due(choices) }
+}
+
+fn Calendar.settle_due(edit self, choices: Choices) {
+  proved require @is_right(choices)
+  claim @is_right(choices), @has_same_cars(old self)
+
+  numbers = Set.of(@due.take()).keys()
+  settle_some(edit @days, numbers, choices)
+}
+
+spec fn has_same_cars(day: Day, earlier: Day) -> Bool {
+  day.day == earlier.day and day.ledger.has_same_cars(earlier.ledger)
+}
+
+// The ledgers are taken out of the list for the while, so that each core gets a share of them.
+fn settle_some(edit days: [Day], numbers: [DayNumber], choices: Choices) {
+  proved require every day in days { day.ledger.is_right(choices) }
+  proved require every j in 0..numbers.size {
+    every i in 0..j { numbers[i] != numbers[j] }
+  }
+
+  claim every number, day in days {
+    day.ledger.is_right(choices) and has_same_cars(day, (old days)[number])
+  }
+
+  var due = List<Day>()
+  for at, number in numbers {
+    invariant due.size == at and every i, day in due {
+      numbers[i] < days.size and identical(day, (old days)[numbers[i]])
+    }
+
+    invariant every other, day in days {
+      identical(day, (old days)[other]) or any i in 0..at { numbers[i] == other }
+    }
+
+    due.push(replace(edit days[number], Day {}))
+  }
+
+  settle_each(edit due, choices)
+  for at, number in numbers {
+    invariant due.size == numbers.size and every i in at..numbers.size {
+      due[i].ledger.is_right(choices) and has_same_cars(due[i], (old days)[numbers[i]])
+    }
+
+    invariant every other, day in days {
+      (day.ledger.is_right(choices) and has_same_cars(day, (old days)[other]))
+        or any i in at..numbers.size { numbers[i] == other }
+    }
+
+    days[number] = replace(edit due[at], Day {})
+  }
+}
+
+fn settle_each(edit days: [Day], choices: Choices) {
+  proved require every day in days { day.ledger.is_right(choices) }
+  claim every at, day in days {
+    day.ledger.is_right(choices)
+      and has_same_cars(day, (old days)[at])
+      and every car: Car { not day.ledger.notes(car) }
+  }
+
+  days.parallel_each((at, edit day) => {
+    invariant every i in at..days.size { identical(days[i], (old days)[i]) }
+    invariant every i in 0..at {
+      days[i].ledger.is_right(choices)
+        and has_same_cars(days[i], (old days)[i])
+        and every car: Car { not days[i].ledger.notes(car) }
+    }
+
+    day.ledger.settle(choices)
+  })
+}
+
+pub fn Calendar.settle_all(edit self, choices: Choices) {
+  proved require @is_right(choices)
+  claim @is_right(choices), @has_same_cars(old self), every car: Car { not @notes(car) }
+
+  settle_each(edit @days, choices)
+}
+
+// Gives every day's counts the slots of a new field.
+pub fn Calendar.extend(
+  edit self,
+  choices: Choices,
+  earlier_slots: Size,
+  earlier: ProofOnly<Choices>,
+) {
+  proved require @is_right(earlier), earlier_slots == earlier.layout.rows.size * layout.lane_count
+  proved require choices.layout.extends(earlier.layout), choices.has_same_choices(earlier)
+  claim @is_right(choices), @has_same_cars(old self)
+
+  for number in 0..@days.size {
+    invariant @days.size == old @days.size and every at, day in @days {
+      has_same_cars(day, (old @days)[at])
+        and if at < number { day.ledger.is_right(choices) } else { day.ledger.is_right(earlier) }
+    }
+
+    @days[number].ledger.extend(choices, earlier_slots, earlier)
+  }
+}
+
+// How many of the cars on some of the days have this choice.
+spec fn choosers_on(
+  day_of_car: [DayNumber],
+  from: Int,
+  to: Int,
+  by_car: [Choice],
+  choice: Int,
+  car_count: Int,
+) -> Int {
+  range_list(0, car_count).sum(
+    car => Int(
+      day_of_car.get(car) is some(on)
+        and from <= on < to
+        and by_car.get(car) is some(chosen)
+        and chosen == choice
+    )
+  )
+}
+
+// Counts a rewritten field again on every day, and returns its counts over all days.
+pub fn Calendar.rewrite(
+  edit self,
+  field: Field,
+  by_car: [Choice],
+  choices: Choices,
+  earlier: ProofOnly<Choices>,
+) -> List<u32> {
+  require by_car.size == @car_count()
+  proved require @is_right(earlier),
+    choices.layout.has(field),
+    choices.is_rewrite_of(earlier, field.place, by_car)
+  proved require every choice in by_car { choice < 1 << field.bits }
+  claim @is_right(choices), @has_same_cars(old self), result.size == 1 << field.bits
+  claim every choice, total in result { total == (old self).choosers(by_car, choice) }
+
+  values = field.value_count()
+  counts = count_by_day(@day_of_car, @days.size, by_car, values)
+  var totals = List.filled(values, u32(0))
+  for number in 0..@days.size {
+    invariant @days.size == old @days.size and every at, day in @days {
+      has_same_cars(day, (old @days)[at])
+        and if at < number { day.ledger.is_right(choices) } else { day.ledger.is_right(earlier) }
+    }
+
+    invariant every choice, total in totals {
+      total == choosers_on(@day_of_car, 1, number, by_car, choice, by_car.size)
+    }
+
+    day_counts = counts[number]
+    prove every choice, count in day_counts {
+      count == choosers(@days[number].ledger.members, by_car, choice)
+    }
+
+    prove every choice, count in day_counts {
+      choosers_on(@day_of_car, 1, number + 1, by_car, choice, by_car.size)
+        == choosers_on(@day_of_car, 1, number, by_car, choice, by_car.size) + count
+    }
+
+    for choice, count in day_counts { totals[choice] += count }
+    @days[number].ledger.rewrite(field, by_car, day_counts, choices, earlier)
+  }
+
+  totals
+}
+
+// How many scheduled cars have this choice.
+pub spec fn Calendar.choosers(self, by_car: [Choice], choice: Int) -> Int {
+  range_list(0, by_car.size).sum(
+    car => Int(@day_of(car) is not none and by_car.get(car) is some(chosen) and chosen == choice)
+  )
+}
+
+fn count_by_day(
+  day_of_car: [DayNumber],
+  day_count: Size,
+  by_car: [Choice],
+  values: Size,
+) -> List<List<u32>> {
+  require by_car.size == day_of_car.size
+  claim result.size == day_count
+  claim every number, counts in result {
+    counts.size == values and every choice, count in counts {
+      count == choosers_on(day_of_car, max(1, number), number + 1, by_car, choice, by_car.size)
+    }
+  }
+
+  var result_counts = List.filled(day_count, List.filled(values, u32(0)))
+  for car, on in day_of_car {
+    invariant result_counts.size == day_count and every number, counts in result_counts {
+      counts.size == values and every choice, count in counts {
+        count == choosers_on(day_of_car, max(1, number), number + 1, by_car, choice, car)
+      }
+    }
+
+    if on != no_day { result_counts[on][by_car[car]] += 1 }
+  }
+
+  result_counts
+}
+
+// Returns how many of a day's cars are counted in one slot.
+pub fn Calendar.count_on(self, day: Int, slot: Slot, choices: Choices) -> Int {
+  proved require @is_right(choices)
+  claim result == @true_count(day, day, slot, choices)
+
+  number = @numbers.get(day) else return 0
+  prove every car in 0..choices.car_count {
+    @is_between(car, day, day) == @days[number].ledger.members.has(car)
+  }
+
+  @days[number].ledger.count_in(slot, choices)
+}
+
+pub fn Calendar.is_within(self, first: Int, last: Int) -> Bool {
+  claim if result {
+    every car: Int { @is_between(car, first, last) == (@day_of(car) is not none) }
+  }
+
+  @numbers.all((day, _) => first <= day <= last)
+}
+
+// Adds up the counts from the first day to the last, including both.
+pub fn Calendar.counts_between(self, first: Int, last: Int, choices: Choices) -> List<u32> {
+  proved require @is_right(choices)
+  claim result.size == choices.layout.rows.size * layout.lane_count
+  claim every slot, count in result { count == @true_count(first, last, slot, choices) }
+
+  var totals = List.filled(choices.slot_count(), u32(0))
+  if first == last {
+    number = @numbers.get(first) else return totals
+    prove every car in 0..choices.car_count {
+      @is_between(car, first, last) == @days[number].ledger.members.has(car)
+    }
+
+    @days[number].ledger.add_to(edit totals, choices)
+    return totals
+  }
+
+  for number, day in @days {
+    invariant every slot, total in totals {
+      total == @count_before(number, first, last, slot, choices)
+    }
+
+    prove every slot in 0..totals.size {
+      @count_before(number + 1, first, last, slot, choices)
+        == @count_before(number, first, last, slot, choices)
+          + if first <= day.day <= last { true_count(day.ledger.members, slot, choices) } else { 0 }
+    } by {
+      one_more_day(self, number, first, last, slot, choices)
+    }
+
+    if first <= day.day <= last { day.ledger.add_to(edit totals, choices) }
+  }
+
+  totals
+}
