@@ -17,12 +17,12 @@ test "a family with no rules matches nothing, and `else` matches everything" {
   expect compiled("else => 1 P").choose([0]) == 0
 }
 
-fn is_met(condition: Condition, car: [OptionId]) -> Bool {
+fn meets(condition: Condition, car: [OptionId]) -> Bool {
   match condition {
     :option(option) => car.has(option)
-    :unless(inner) => not is_met(inner, car)
-    :all_of(terms) => terms.all(term => is_met(term, car))
-    :any_of(terms) => terms.any(term => is_met(term, car))
+    :unless(inner) => not meets(inner, car)
+    :all_of(terms) => terms.all(term => meets(term, car))
+    :any_of(terms) => terms.any(term => meets(term, car))
   }
 }
 
@@ -37,6 +37,6 @@ test "compiled rules choose what the written ones do" (
     if (key[bit / 32] >> (bit % 32)) % 2 == 1 { car.push(option) }
   }
 
-  expected = conditions.find_where(condition => is_met(condition, car)) else conditions.size
+  expected = conditions.find_where(condition => meets(condition, car)) else conditions.size
   expect decision.choose(key) == expected
 }

@@ -3,10 +3,32 @@
 // The options of a car fit in a few vectors, from which one shuffle picks a byte for each of 64
 // lanes. So a step finds one bit of 64 keys, with no branches.
 import ./layout { Lanes, lane_count }
+import ./meaning { has_option }
 import ./rules { OptionId }
 
 // A family that examines nothing still has a key, which is always zero.
 pub fn words_for(key_bits: Size) -> Size { max(1, key_bits.ceil_div(32)) }
+
+pub spec fn word_has(word: u32, bit: Int) -> Bool { 0 <= bit < 32 and (word >> bit) & 1 == 1 }
+
+pub spec fn key_has(key: [u32], bit: Int) -> Bool {
+  bit >= 0 and key.get(bit / 32) is some(word) and word_has(word, bit % 32)
+}
+
+// Says whether there's an examined option at this position, and the car has it.
+pub spec fn is_fitted(examined: [OptionId], at: Int, car: [u32]) -> Bool {
+  0 <= at < examined.size and has_option(car, examined[at])
+}
+
+pub spec fn is_word(word: u32, examined: [OptionId], first: Int, car: [u32]) -> Bool {
+  every bit in 0..32 { word_has(word, bit) == is_fitted(examined, first + bit, car) }
+}
+
+// Says whether this is the car's key: it has a bit for each examined option, and no others are set.
+pub spec fn is_key(key: [u32], examined: [OptionId], car: [u32]) -> Bool {
+  key.size == max(1, examined.size.ceil_div(32))
+    and every at, word in key { is_word(word, examined, at * 32, car) }
+}
 
 // A page has a bit for each of 1,024 options. In each half, the first 64 are the bytes' lowest
 // bits, the next 64 are the bits above those, and so on.

@@ -1,0 +1,68 @@
+part of decision
+
+spec fn is_rising(options: [OptionId]) -> Bool {
+  every j in 0..options.size {
+    every i in 0..j { options[i] < options[j] }
+  }
+}
+
+// The choice that a key leads to from one step.
+spec fn outcome(branches: [Branch], no_match: Int, step: Step, key: [u32]) -> Int {
+  decreases step
+
+  if step <= no_match { return step }
+  branch = branches.get(step - no_match - 1) else return -1
+  next = if key_has(key, branch.key_bit) { branch.next[1] } else { branch.next[0] }
+  if next < step { outcome(branches, no_match, next, key) } else { -1 }
+}
+
+spec fn Decision.outcome(self, step: Step, key: [u32]) -> Int {
+  outcome(@branches, @no_match, step, key)
+}
+
+spec fn Decision.has_step(self, step: Step) -> Bool { step <= @no_match + @branches.size }
+
+spec fn Decision.extends(self, earlier: Decision) -> Bool {
+  @examined == earlier.examined
+    and @no_match == earlier.no_match
+    and @choice_count == earlier.choice_count
+    and earlier.branches.is_prefix_of(@branches)
+}
+
+proof fn keeps_outcomes(earlier: Decision, later: Decision) {
+  require later.extends(earlier)
+  claim every step: Step {
+    every key: List<u32> {
+      if earlier.has_step(step) { later.outcome(step, key) == earlier.outcome(step, key) }
+    }
+  } by {
+    keeps_outcome(earlier.branches, later.branches, earlier.no_match, step, key)
+  }
+}
+
+proof fn keeps_outcome(earlier: [Branch], later: [Branch], no_match: Int, step: Step, key: [u32]) {
+  require earlier.is_prefix_of(later), step <= no_match + earlier.size
+  claim outcome(later, no_match, step, key) == outcome(earlier, no_match, step, key)
+  decreases step
+
+  if step > no_match {
+    branch = earlier[step - no_match - 1]
+    next = if key_has(key, branch.key_bit) { branch.next[1] } else { branch.next[0] }
+    if next < step { keeps_outcome(earlier, later, no_match, next, key) }
+  }
+}
+
+// The first match among the rules from this position on.
+spec fn match_from(rules: [Rule], position: Int, car: [u32]) -> Int {
+  require 0 <= position <= rules.size
+  claim position <= result <= rules.size
+  claim every at in position..result { not is_met(rules[at].condition, car) }
+  claim result == rules.size or is_met(rules[result].condition, car)
+  decreases rules.size - position
+
+  if position == rules.size or is_met(rules[position].condition, car) {
+    position
+  } else {
+    match_from(rules, position + 1, car)
+  }
+}
