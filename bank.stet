@@ -40,14 +40,14 @@ pub fn Bank.new(members: [Member]) -> Bank {
 
   stride = if is_narrow { lane_count } else { 1 }
   var answers = List.filled(size, u8(0)), starts = [u32(0); lane_count], next_start = 1
-  var low = List<[OptionId]>.filled(lane_count, []), high = List<[OptionId]>.filled(lane_count, [])
+  var low = List.filled(lane_count, List<OptionId>()), high = copy low
   for member in members {
     start = if is_narrow { member.lane } else { next_start }
     next_start += member.answers.size
     starts[member.lane] = u32(start)
     for key, answer in member.answers { answers[start + key * stride] = answer }
-    low[member.lane] = member.examined.first_items(8)
-    high[member.lane] = member.examined[low[member.lane].size..]
+    low[member.lane] = keys.some_of(member.examined, 0, 8)
+    high[member.lane] = keys.some_of(member.examined, 8, 8)
   }
 
   Bank { low_bytes: Squeezer.new(low), high_bytes: Squeezer.new(high), starts, stride, answers }

@@ -128,17 +128,22 @@ fn Catalog.banked_answers(self, family: Family) -> List<u8> {
 }
 
 fn Catalog.list_loners(edit self, positions: [Size]) {
-  var layouts = List<[OptionId]>(), key_start: u32 = 0
+  var words = List<List<OptionId>>()
   @loners.clear()
   for position in positions {
     family = @families.value_at(position)
-    layouts.push(family.decision.examined)
-    key_end = u32(key_start + words_for(family.decision.examined.size))
-    @loners.push(Loner { family: u32(position), key_start, key_end, place: family.field.place })
-    key_start = key_end
+    examined = family.decision.examined
+    key_start = u32(words.size)
+    for word in 0..words_for(examined.size) { words.push(keys.some_of(examined, word * 32, 32)) }
+    @loners.push(Loner {
+      family: u32(position),
+      key_start,
+      key_end: u32(words.size),
+      place: family.field.place,
+    })
   }
 
-  @squeezer = WideSqueezer.new(layouts)
+  @squeezer = WideSqueezer.new(words)
 }
 
 // Returns the car's choice in each family.

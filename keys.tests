@@ -8,7 +8,10 @@ test words_for {
 }
 
 fn keys_of(families: [List<OptionId>], car: [u32]) -> List<u32> {
-  var squeezer = WideSqueezer.new(families.map(examined => examined[..]))
+  var squeezer = WideSqueezer.new(families.flat_map(examined => {
+    List.filled_by(words_for(examined.size), word => some_of(examined, word * 32, 32))
+  }))
+
   squeezer.squeeze(OptionSet.of([7], 6000))  // This must leave no trace.
   squeezer.squeeze(OptionSet.of(car, 6000))
   squeezer.keys[..families.sum(examined => words_for(examined.size))].list()
