@@ -6,7 +6,7 @@ import ./answers { Answers }
 import ./bank { Bank, Member }
 import ./choices { Car, Record }
 import ./decision { Choice, Decision }
-import ./fittings { Fittings }
+import ./fittings { Fittings, TileKeys, tile_size }
 import ./keys { OptionSet, WideSqueezer, words_for }
 import ./layout { Field, Place, lane_count }
 import ./rules { OptionId }
@@ -48,7 +48,14 @@ inline fn Family.choose(edit self, key: [u32]) -> Choice {
 // Returns each car's choice in a family that's not yet in a catalog, or zero for a spare number.
 pub fn Family.classify_all(edit self, cars: Fittings, car_count: Size) -> List<Choice> {
   var by_car = List.filled(car_count, u32(0))
-  cars.each_key(copy @decision.examined, (car, key) => by_car[car] = @choose(key))
+  var found = TileKeys.new(@decision.examined.size)
+  for tile in 0..cars.tile_count() {
+    cars.squeeze(tile, @decision.examined, edit found)
+    for k in 0..tile_size {
+      if found.has(k) { by_car[tile * tile_size + k] = @choose(found.key(k)) }
+    }
+  }
+
   by_car
 }
 
@@ -178,15 +185,15 @@ simd fn Catalog.choose_in_banks(edit self, car: OptionSet) {
 
 // Visits each car that matches none of a family's rules, with its key.
 pub inline fn Catalog.each_gap(self, family: Family, cars: Fittings, visit: fn(Car, [u32])) {
-  no_match = family.decision.no_match
-  if family.answers is some(answers) {
-    cars.each_key(family.decision.examined, (car, key) => {
-      if answers.get(key) == no_match { visit(car, key) }
-    })
-  } else {
-    array = @banked_answers(family)
-    cars.each_key(family.decision.examined, (car, key) => {
-      if array[key[0]] == no_match { visit(car, key) }
-    })
+  array = if family.answers is none { @banked_answers(family) } else { List<u8>() }
+  var found = TileKeys.new(family.decision.examined.size)
+  for tile in 0..cars.tile_count() {
+    cars.squeeze(tile, family.decision.examined, edit found)
+    for k in 0..tile_size {
+      if not found.has(k) { continue }
+      key = found.key(k)
+      choice = if family.answers is some(answers) { answers.get(key) } else { u32(array[key[0]]) }
+      if choice == family.decision.no_match { visit(u32(tile * tile_size + k), key) }
+    }
   }
 }

@@ -78,6 +78,9 @@ pub type Plant {
   missing: Bill = Bill.new(),
 }
   claim @option_index.is_for(@options)
+  claim every car: Int {
+    @fittings.options.has(car) == (@tally.day_of(car) is not none)
+  }
   // Each order has a car of its own, on its day.
   claim every _, order in @orders { @tally.day_of(order.car) == order.day }
   claim every id, order in @orders {

@@ -17,11 +17,17 @@ test "a car's key has exactly the examined options that it was last given" (
   every_option = List.filled_by(300, option => Size(option))
   for examined in [every_option.filter(option => wanted.any(it => it == option)), every_option] {
     var visited = List<Car>()
-    fittings.each_key(examined, (car, key) => {
-      visited.push(car)
-      (fitted, _) = keys.expand(key, examined)
-      expect fitted == examined.filter(option => model[car].any(it => it == option))
-    })
+    var found = TileKeys.new(examined.size)
+    for tile in 0..fittings.tile_count() {
+      fittings.squeeze(tile, examined, edit found)
+      for k in 0..tile_size {
+        if not found.has(k) { continue }
+        car = u32(tile * tile_size + k)
+        visited.push(car)
+        (fitted, _) = keys.expand(found.key(k), examined)
+        expect fitted == examined.filter(option => model[car].any(it => it == option))
+      }
+    }
 
     expect visited == model.keys().sorted()
   }
