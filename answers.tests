@@ -46,13 +46,22 @@ test "thousands of similar keys are all kept, and don't pile up in one place" {
       :direct(_) => panic("these keys are wide")
       :short(flat) => {
         expect flat.used == 4096 and flat.slots.size == 8192
-        (flat.find(key[0]) - flat.home(key[0])).floor_mod(8192)
+        start = short_home(key[0], flat.capacity_bits)
+        var steps = 0
+        while flat.slots[(start + steps) % 8192] != (u32(number % 255 + 1) << key_bits) | key[0] {
+          steps += 1
+        }
+
+        steps
       }
       :long(flat) => {
         expect flat.used == 4096 and flat.slots.size == 8192
-        slot = flat.tag(hash(key)) | u32(number + 1)
+        slot = tag(hash(key), flat.capacity_bits) | u32(number + 1)
         var steps = 0
-        while flat.slots[(flat.home(hash(key)) + steps) % 8192] != slot { steps += 1 }
+        while flat.slots[(home(hash(key), flat.capacity_bits) + steps) % 8192] != slot {
+          steps += 1
+        }
+
         steps
       }
     }
