@@ -2,6 +2,7 @@
 //
 // Nearly every family has a narrow key and few rules, and its direct array is in the bank for its
 // field's group. The others have tables of their own, and are looked up one at a time.
+import masks
 import ./answers { Answers }
 import ./bank { Bank, Member }
 import ./choices { Car, Record }
@@ -112,12 +113,17 @@ pub fn Catalog.replace(
 // Copies these families' arrays, whether they have their own or are in a bank already.
 fn Catalog.make_bank(self, positions: [Size]) -> Bank? {
   if positions.is_empty() { return none }
-  arrays = positions.map(position => @array_of(@families.value_at(position)))
-  Bank.new(List.filled_by(positions.size, at => {
-    family = @families.value_at(positions[at])
+  var members = List.filled(lane_count, Member.blank())
+  for position in positions {
+    family = @families.value_at(position)
     lane = family.bank_lane() else panic("only these families are members")
-    Member { lane: lane % lane_count, examined: family.decision.examined, answers: arrays[at] }
-  }))
+    members[lane % lane_count] = Member {
+      examined: family.decision.examined,
+      answers: @array_of(family),
+    }
+  }
+
+  Bank.new(members)
 }
 
 fn Catalog.array_of(self, family: Family) -> List<u8> {
@@ -176,9 +182,18 @@ simd fn Catalog.choose_in_banks(edit self, car: OptionSet) {
     }
 
     if edit entry is some(home) {
-      @record.lanes[group] = home.choose(car, (lane, key) => {
-        @families.value_at(@family_in_lane[group * lane_count + lane]).evaluate([key])
-      })
+      wanted = home.keys_of(car)
+      var chosen = home.look_up(wanted)
+      var new_lanes = masks.bitmask_x64(k => chosen[k] == bank.unknown)
+      while new_lanes != 0 {
+        k = masks.first_set_bit(new_lanes)
+        chosen[k] =
+          u8(@families.value_at(@family_in_lane[group * lane_count + k]).evaluate([wanted.at(k)]))
+        home.remember(k, wanted.at(k), chosen[k])
+        new_lanes = masks.clear_first_set_bit(new_lanes)
+      }
+
+      @record.lanes[group] = chosen
     }
   }
 }

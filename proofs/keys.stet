@@ -61,3 +61,15 @@ proof fn bits_of_word(bytes: Lanes, k: Int) {
     word_has(bytes.load_le32(k * 4), bit) == (bit_of(bytes[k * 4 + bit / 8], bit % 8) == 1)
   }
 }
+
+pub proof fn word_is_short(word: u32, examined: [OptionId], car: [u32]) {
+  require is_word(word, examined, 0, car), examined.size <= 16
+  claim word < 1 << examined.size
+
+  high_bits_are_clear(word, examined.size)
+}
+
+proof fn high_bits_are_clear(word: u32, count: Size) {
+  require count <= 16, every bit in 0..32 { bit < count or not word_has(word, bit) }
+  claim word < 1 << count by bits
+}
