@@ -119,11 +119,18 @@ inline fn Bank.position(self, lane: Size, key: Size) -> Size {
   if @is_narrow { lane + key * lane_count } else { @starts[lane] + key }
 }
 
+pub inline fn Bank.answer_for(self, lane: Size, key: Size) -> u8 {
+  require lane < lane_count
+  claim result == @answer(lane, key)
+
+  @answers[@position(lane, key)]
+}
+
 pub fn Bank.answers_of(self, lane: Size, key_bits: Size) -> List<u8> {
   require lane < lane_count
   claim result.size == 1 << key_bits, every key, answer in result { answer == @answer(lane, key) }
 
-  List.filled_by(1 << key_bits, key => @answers[@position(lane, key)])
+  List.filled_by(1 << key_bits, key => @answer_for(lane, key))
 }
 
 // A car's key in each lane.

@@ -1,14 +1,20 @@
 import ./choices { Choices }
+import ./decision { Decision }
 
 fn catalog_of(text: Str) -> Catalog {
   var choices = Choices.new(), catalog = Catalog.new()
-  families = rules.parse(text).families.map((name, rules) => {
+  for name, rules in rules.parse(text).families {
     decision = Decision.new(rules)
-    (copy name, Family.new(decision, choices.take_field(decision.choice_count)))
-  })
+    catalog.add(name, Family.new(decision, choices.take_field(decision.choice_count), rules))
+  }
 
-  catalog.replace([], families, choices.blank_record())
+  catalog.arrange(choices.blank_record())
   catalog
+}
+
+fn Catalog.first_two_choices(edit self, options: [u32]) -> List<u8> {
+  @classify(OptionSet.of(options, 3))
+  @record.lanes[0][..2].list()
 }
 
 const seats_and_roof = """
@@ -25,16 +31,16 @@ const seats_and_roof = """
 
 test "a car gets one choice in each family" {
   var catalog = catalog_of(seats_and_roof)
-  expect catalog.classify(OptionSet.of([0, 1, 2], 3)).lanes[0][..2] == [0, 0]
-  expect catalog.classify(OptionSet.of([], 3)).lanes[0][..2] == [1, 1]
-  expect catalog.classify(OptionSet.of([0], 3)).lanes[0][..2] == [2, 1]
+  expect catalog.first_two_choices([0, 1, 2]) == [0, 0]
+  expect catalog.first_two_choices([]) == [1, 1]
+  expect catalog.first_two_choices([0]) == [2, 1]
 }
 
 test "rules are evaluated once for each key, even one that matches nothing" {
   var catalog = catalog_of(seats_and_roof)
   for bits in 0..64 {
     options = List.filled_by(6, option => u32(option)).filter(option => (bits >> option) & 1 == 1)
-    _ = catalog.classify(OptionSet.of(options, 6))
+    catalog.classify(OptionSet.of(options, 6))
   }
 
   expect catalog.families.map((_, family) => family.evaluations) == [4, 2]

@@ -10,10 +10,11 @@ import parallel
 import scan
 import ./answers { Answers }
 import ./bill { Bill, Line }
-import ./catalog { Catalog, Family }
+import ./catalog { Catalog }
 import ./choices { Car }
 import ./decision { Decision }
-import ./fittings { Fittings }
+import ./family { Family }
+import ./fittings { Fittings, TileKeys, tile_size }
 import ./keys { OptionSet }
 import ./layout
 import ./option_index { OptionIndex }
@@ -77,7 +78,7 @@ pub type Plant {
   // Has a line for each family, in the slot for cars that match no rule.
   missing: Bill = Bill.new(),
 }
-  claim @option_index.is_for(@options)
+  claim @option_index.is_for(@options), @catalog.is_arranged()
   claim every car: Int {
     @fittings.options.has(car) == (@tally.day_of(car) is not none)
   }
@@ -125,7 +126,7 @@ pub fn Plant.remove_family(edit self, name: Str) fails UnknownFamily {
 fn Plant.replace_families(edit self, dropped: [Text], take added: Map<Text, List<Rule>>) {
   var dropped_slots = BitSet.new()
   for name in dropped {
-    family = @catalog.families[name]
+    family = @catalog.remove(name)
     for choice in 0..family.decision.choice_count {
       dropped_slots.add(family.field.slot(u32(choice)))
     }
@@ -138,7 +139,7 @@ fn Plant.replace_families(edit self, dropped: [Text], take added: Map<Text, List
   for (name, rules) in take added.into_list() { compiled.push((name, Decision.new(rules), rules)) }
   compiled.sort_by(((_, it, _)) => (-layout.bits_for(it.choice_count), -it.examined.size))
 
-  var families = List<(Text, Family)>(), parts = List<Line>(), missing = List<Line>()
+  var parts = List<Line>(), missing = List<Line>()
   for (name, decision, rules) in take compiled {
     field = @tally.take_field(decision.choice_count)
     for choice, rule in rules {
@@ -152,14 +153,14 @@ fn Plant.replace_families(edit self, dropped: [Text], take added: Map<Text, List
       missing.push(Line { name, slot: field.slot(decision.no_match), quantity: 1 })
     }
 
-    var family = Family.new(decision, field)
+    var family = Family.new(decision, field, rules)
     @tally.rewrite(field, family.classify_all(@fittings, @tally.car_count()))
-    families.push((name, family))
+    @catalog.add(name, family)
   }
 
   @parts.replace(dropped_slots, parts)
   @missing.replace(dropped_slots, missing)
-  @catalog.replace(dropped, families, @tally.blank_record())
+  @catalog.arrange(@tally.blank_record())
 }
 
 // Schedules a car that has these options and no others.
@@ -172,7 +173,8 @@ pub fn Plant.add_order(edit self, id: Str, day: Day, options: [Str]) fails Order
     @option_index.find(name, @options) else fail OrderError.unknown_option(name)
   })
 
-  car = @tally.add_car(day, @catalog.classify(OptionSet.of(fitted, @options.size)))
+  @catalog.classify(OptionSet.of(fitted, @options.size))
+  car = @tally.add_car(day, @catalog.record)
   @fittings.add(car, fitted)
   @orders[id] = Order { day, car }
 }
@@ -248,11 +250,21 @@ fn Plant.gaps_in(self, name: Str, ids: [Str]) -> List<Gap> {
 
   // A table of answers also serves to number the keys.
   var numbers = Answers.new(examined.size, ids.size), groups = List<(List<u32>, List<Car>)>()
-  @catalog.each_gap(family, @fittings, (car, key) => {
-    if numbers.get(key) is some(number) { return groups[number].1.push(car) }
-    numbers.put(key, u32(groups.size))
-    groups.push((key.list(), [car]))
-  })
+  var found = TileKeys.new(examined.size)
+  for tile in 0..@fittings.tile_count() {
+    @fittings.squeeze(tile, examined, edit found)
+    for k in 0..tile_size {
+      if not found.has(k) { continue }
+      (car, key) = (u32(tile * tile_size + k), found.key(k))
+      if @catalog.recall(family, key) != family.decision.no_match { continue }
+      if numbers.get(key) is some(number) {
+        groups[number].1.push(car)
+      } else {
+        numbers.put(key, u32(groups.size))
+        groups.push((key.list(), [car]))
+      }
+    }
+  }
 
   gaps = parallel.map(groups, ((key, cars)) => {
     (fitted, absent) = keys.expand(key, examined)

@@ -39,6 +39,7 @@ const page_options = 1024
 type Page = [Lanes; 2]
 
 pub type OptionSet { pages: List<Page>, pub readonly car: ProofOnly<List<u32>> }
+  claim @car.size <= 1 << 48  // As any real list is.
   claim every option in 0..@pages.size * page_options {
     page_has(@pages[option / page_options], option % page_options) == has_option(@car, option)
   }

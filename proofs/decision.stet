@@ -66,3 +66,13 @@ spec fn match_from(rules: [Rule], position: Int, car: [u32]) -> Int {
     match_from(rules, position + 1, car)
   }
 }
+
+pub proof fn answer_is_first_match(
+  decision: Decision,
+  rules: [Rule],
+  key: List<u32>,
+  car: List<u32>,
+) {
+  require decision.is_for(rules), is_key(key, decision.examined, car)
+  claim decision.answer(key) == first_match(rules, car)
+}
