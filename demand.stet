@@ -5,11 +5,10 @@
 
 pub module
 
-import bitset { BitSet }
 import parallel
 import scan
 import ./answers { Answers }
-import ./bill { Bill, Line }
+import ./bills { Bills, Changes }
 import ./catalog { Catalog }
 import ./choices { Car }
 import ./decision { Decision }
@@ -74,9 +73,7 @@ pub type Plant {
   orders: Map<Text, Order> = Map(),
   fittings: Fittings = Fittings.new(),
   tally: Tally = Tally.new(),
-  parts: Bill = Bill.new(),
-  // Has a line for each family, in the slot for cars that match no rule.
-  missing: Bill = Bill.new(),
+  bills: Bills = Bills.new(),
 }
   claim @option_index.is_for(@options), @catalog.is_arranged()
   claim every car: Int {
@@ -123,43 +120,26 @@ pub fn Plant.remove_family(edit self, name: Str) fails UnknownFamily {
   @replace_families([copy name], Map())
 }
 
-fn Plant.replace_families(edit self, dropped: [Text], take added: Map<Text, List<Rule>>) {
-  var dropped_slots = BitSet.new()
+fn Plant.replace_families(edit self, dropped: [Text], added: Map<Text, List<Rule>>) {
+  var changes = @bills.no_changes(proof_only(@catalog.plans()))
   for name in dropped {
     family = @catalog.remove(name)
-    for choice in 0..family.decision.choice_count {
-      dropped_slots.add(family.field.slot(u32(choice)))
-    }
-
+    changes.drop(family)
     @tally.give_back(family.field)
   }
 
   // The widest fields go first, so that narrower ones fill the space that's left beside them.
-  var compiled = List<(Text, Decision, List<Rule>)>()
-  for (name, rules) in take added.into_list() { compiled.push((name, Decision.new(rules), rules)) }
-  compiled.sort_by(((_, it, _)) => (-layout.bits_for(it.choice_count), -it.examined.size))
-
-  var parts = List<Line>(), missing = List<Line>()
-  for (name, decision, rules) in take compiled {
+  var compiled = added.map((name, rules) => (copy name, Decision.new(rules)))
+  compiled.sort_by(((_, it)) => (-layout.bits_for(it.choice_count), -it.examined.size))
+  for (name, decision) in take compiled {
     field = @tally.take_field(decision.choice_count)
-    for choice, rule in rules {
-      slot = field.slot(u32(choice))
-      for usage in rule.parts {
-        parts.push(Line { name: usage.part, slot, quantity: usage.quantity })
-      }
-    }
-
-    if decision.may_have_gaps() {
-      missing.push(Line { name, slot: field.slot(decision.no_match), quantity: 1 })
-    }
-
-    var family = Family.new(decision, field, rules)
+    var family = Family.new(decision, field, added[name])
     @tally.rewrite(field, family.classify_all(@fittings, @tally.car_count()))
+    changes.add(name, family, added[name])
     @catalog.add(name, family)
   }
 
-  @parts.replace(dropped_slots, parts)
-  @missing.replace(dropped_slots, missing)
+  @bills.apply(changes, proof_only(@catalog.plans()))
   @catalog.arrange(@tally.blank_record())
 }
 
@@ -189,7 +169,7 @@ pub fn Plant.move_order(edit self, id: Str, day: Day) fails OrderError {
 
   // The days' counts add up to what they did, and stand for the same parts.
   claim @tally.has_same_total(old @tally)
-  claim identical(@parts, old @parts), identical(@missing, old @missing)
+  claim identical(@bills, old @bills)
 
   edit order = @orders.get(id) else fail :unknown_order(id)
   if order.day == day { return }
@@ -212,7 +192,7 @@ pub fn Plant.day_of(self, id: Str) -> Day? { @orders.get(id)?.day }
 // Returns how many of one part a day needs, or none if no rule names that part. This is much
 // quicker than asking for the whole day's demand.
 pub fn Plant.quantity_on(self, day: Day, part: Str) -> Int? {
-  sources = try @parts.sources_of(part)
+  sources = try @bills.parts.sources_of(part)
   if sources.size <= max_sources_to_count {
     return sources.sum(source => @tally.count_on(day, source.slot) * source.quantity)
   }
@@ -228,13 +208,13 @@ pub fn Plant.total_demand(self) -> Demand { @demand_between(Int.min_value(), Int
 // Returns the demand from the first day to the last, including both.
 pub fn Plant.demand_between(self, first: Day, last: Day) -> Demand {
   counts = @tally.counts_between(first, last)
-  Demand { parts: @parts.quantities(counts), missing: @missing.quantities(counts) }
+  Demand { parts: @bills.parts.quantities(counts), missing: @bills.missing.quantities(counts) }
 }
 
 // Lists the combinations with no valid part that scheduled cars have, in order of family and then
 // of their first order. If there are any, this looks at every order.
 pub fn Plant.gaps(self) -> List<Gap> {
-  missing = @missing.quantities(@tally.counts_between(Int.min_value(), Int.max_value()))
+  missing = @bills.missing.quantities(@tally.counts_between(Int.min_value(), Int.max_value()))
   if missing.is_empty() { return [] }
 
   var ids = List<Str>.filled(@tally.car_count(), "")

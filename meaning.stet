@@ -1,6 +1,6 @@
 // Says what rules mean for one car, with no keys, tables or counts. The claims are stated in these
 // terms, so the code must never use them.
-import ./rules { Condition, OptionId, Rule }
+import ./rules { Condition, OptionId, Rule, Usage }
 
 // A car is the list of its options' numbers.
 pub spec fn has_option(car: [u32], option: Int) -> Bool {
@@ -33,4 +33,19 @@ pub spec fn names(condition: Condition, option: OptionId) -> Bool {
 
 pub spec fn examines(rules: [Rule], option: OptionId) -> Bool {
   any rule in rules { names(rule.condition, option) }
+}
+
+// Something that a schedule's cars are counted for: a part, or having no valid part in a family.
+pub type Item = part(Text) | missing(Text)
+
+// How many of an item one family calls for, when it makes this choice.
+pub spec fn amount(item: Item, family: Text, rules: [Rule], choice: Int) -> Int {
+  match item {
+    :part(part) => if rules.get(choice) is some(rule) { quantity_in(rule.parts, part) } else { 0 }
+    :missing(name) => Int(name == family and choice == rules.size)
+  }
+}
+
+pub spec fn quantity_in(parts: [Usage], part: Text) -> Int {
+  parts.sum(usage => if usage.part == part { Int(usage.quantity) } else { 0 })
 }
