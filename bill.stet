@@ -175,16 +175,17 @@ inline fn move_lines(
   }
 }
 
+pub spec fn Bill.has_sources(self, name: Text, sources: [Source]) -> Bool {
+  every slot: Slot { @weight(name, slot) == slot_weight(sources, slot) }
+}
+
 // Returns none if no line has that name.
 pub fn Bill.sources_of(self, name: Str) -> [Source]? {
-  claim every counts: List<Int> {
-    @total(name, counts) == sources_total(result else [], counts)
-  } by {
-    total_of_name(self, name, counts)
-  }
+  claim @has_sources(name, result else [])
 
   position = @names.partition_point(other => other < name)
   if position == @names.size or @names[position] != name { return none }
+  proof weight_of_name(self, position)
   @sources[@starts[position]..@starts[position + 1]]
 }
 

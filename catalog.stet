@@ -80,6 +80,10 @@ pub spec fn Catalog.plans(self) -> List<Plan> {
   @families.entry_list().map(entry => plan_of(entry.key, entry.value))
 }
 
+pub spec fn Catalog.position_of(self, name: Text) -> Int {
+  @families.entry_list().find_where(entry => entry.key == name) else -1
+}
+
 // Says whether every family can be found from its lane or among the loners.
 pub spec fn Catalog.is_arranged(self) -> Bool {
   has_lanes(@families, @family_in_lane)
@@ -96,11 +100,9 @@ pub fn Catalog.new() -> Catalog {
 // Discards a family and its answers. The catalog then has to be arranged before it's used.
 pub fn Catalog.remove(edit self, name: Str) -> Family {
   claim (old @families).get(name) is some(was) and identical(result, was), not @families.has(name)
-  claim any at, plan in (old self).plans() {
-    identical(plan, plan_of(name, result))
-      and identical(@plans(), (old self).plans().swap_removed(at))
-  }
-
+  claim (old self).plans().get((old self).position_of(name)) is some(plan)
+    and identical(plan, plan_of(name, result))
+  claim identical(@plans(), (old self).plans().swap_removed((old self).position_of(name)))
   claim every other: Text { other == name or @spares(old self, other) }
 
   removed = @families.swap_remove(name) else panic("only a family that's there is removed")
@@ -115,6 +117,7 @@ pub fn Catalog.add(edit self, name: Text, take added: Family) {
     every plan in @plans() { plan.field.place != added.field.place }
   claim identical(@plans(), (old self).plans() + [plan_of(name, added)])
   claim every other: Text { other == name or @spares(old self, other) }
+  claim @families.get(name) is some(member) and identical(member, added)
 
   @families.put(name, added)
 }
@@ -308,6 +311,8 @@ pub fn Catalog.classify(edit self, car: OptionSet) {
   claim every plan in @plans() {
     @record.choice(plan.field.place) == first_match(plan.rules, car.car)
   }
+
+  claim every plan in @plans() { first_match(plan.rules, car.car) < plan.choice_count }
 
   @squeezer.squeeze(car)
   spec start = self

@@ -5,17 +5,21 @@
 
 pub module
 
+part edits, proofs/demand
+
 import parallel
 import scan
 import ./answers { Answers }
-import ./bills { Bills, Changes }
-import ./catalog { Catalog }
-import ./choices { Car }
+import ./bill
+import ./bills { Bills, Changes, car_weight, plans_weight }
+import ./catalog { Catalog, Plan, plan_of }
+import ./choices { Car, Choices }
 import ./decision { Decision }
 import ./family { Family }
 import ./fittings { Fittings, TileKeys, tile_size }
 import ./keys { OptionSet }
-import ./layout
+import ./layout { lane_count }
+import ./meaning { Item, amount, first_match }
 import ./option_index { OptionIndex }
 import ./rules { OptionId, Options, Rule, Texts }
 import ./tally { Tally }
@@ -63,7 +67,7 @@ pub data FamilyInfo {
   evaluations: Int,  // How often its rules have been evaluated since they last changed.
 }
 
-type Order { day: Day, car: Car }
+type Order { day: Day, car: Car, options: ProofOnly<List<u32>> }
 
 pub type Plant {
   options: Options = Map(),
@@ -80,10 +84,45 @@ pub type Plant {
     @fittings.options.has(car) == (@tally.day_of(car) is not none)
   }
   // Each order has a car of its own, on its day.
-  claim every _, order in @orders { @tally.day_of(order.car) == order.day }
+  claim every _, order in @orders {
+    @tally.day_of(order.car) == order.day and @fittings.options.get(order.car) == order.options
+  }
+  claim every car: Int {
+    if @fittings.options.has(car) {
+      any _, order in @orders { order.car == car }
+    }
+  }
   claim every id, order in @orders {
     every other_id, other in @orders { id == other_id or order.car != other.car }
   }
+  // The cars' records and the bills follow the families' present rules.
+  claim are_classified(@catalog.plans(), @tally.choices, @fittings),
+    @bills.are_for(@catalog.plans())
+
+// How many of an item one car needs, going by the first rule that it meets in each family.
+spec fn car_needs(item: Item, options: [u32], plans: [Plan]) -> Int {
+  plans.sum(plan => amount(item, plan.name, plan.rules, first_match(plan.rules, options)))
+}
+
+spec fn Order.needs(self, item: Item, first: Day, last: Day, plans: [Plan]) -> Int {
+  if first <= @day <= last { car_needs(item, @options, plans) } else { 0 }
+}
+
+// How many of an item some days need, if every order is evaluated separately.
+spec fn Plant.needed(self, item: Item, first: Day, last: Day) -> Int {
+  @orders.entry_list().sum(entry => entry.value.needs(item, first, last, @catalog.plans()))
+}
+
+spec fn Plant.is_demand(self, demand: Demand, first: Day, last: Day) -> Bool {
+  every name: Text {
+    (demand.parts.get(name) else 0) == @needed(:part(name), first, last)
+      and (demand.missing.get(name) else 0) == @needed(:missing(name), first, last)
+  }
+}
+
+spec fn Plant.has_rules(self, name: Text, rules: [Rule]) -> Bool {
+  has_rules(@catalog, name, rules)
+}
 
 // With more sources than this, it's quicker to count a whole day than to count each one's slot.
 const max_sources_to_count = 64
@@ -120,29 +159,6 @@ pub fn Plant.remove_family(edit self, name: Str) fails UnknownFamily {
   @replace_families([copy name], Map())
 }
 
-fn Plant.replace_families(edit self, dropped: [Text], added: Map<Text, List<Rule>>) {
-  var changes = @bills.no_changes(proof_only(@catalog.plans()))
-  for name in dropped {
-    family = @catalog.remove(name)
-    changes.drop(family)
-    @tally.give_back(family.field)
-  }
-
-  // The widest fields go first, so that narrower ones fill the space that's left beside them.
-  var compiled = added.map((name, rules) => (copy name, Decision.new(rules)))
-  compiled.sort_by(((_, it)) => (-layout.bits_for(it.choice_count), -it.examined.size))
-  for (name, decision) in take compiled {
-    field = @tally.take_field(decision.choice_count)
-    var family = Family.new(decision, field, added[name])
-    @tally.rewrite(field, family.classify_all(@fittings, @tally.car_count()))
-    changes.add(name, family, added[name])
-    @catalog.add(name, family)
-  }
-
-  @bills.apply(changes, proof_only(@catalog.plans()))
-  @catalog.arrange(@tally.blank_record())
-}
-
 // Schedules a car that has these options and no others.
 pub fn Plant.add_order(edit self, id: Str, day: Day, options: [Str]) fails OrderError {
   claim fails == ((old self).day_of(id) is not none or options.any(name => not @options.has(name)))
@@ -156,7 +172,7 @@ pub fn Plant.add_order(edit self, id: Str, day: Day, options: [Str]) fails Order
   @catalog.classify(OptionSet.of(fitted, @options.size))
   car = @tally.add_car(day, @catalog.record)
   @fittings.add(car, fitted)
-  @orders[id] = Order { day, car }
+  @orders[id] = Order { day, car, options: proof_only(fitted) }
 }
 
 // Evaluates no rules, and on average takes the same time however many orders there are.
@@ -192,7 +208,17 @@ pub fn Plant.day_of(self, id: Str) -> Day? { @orders.get(id)?.day }
 // Returns how many of one part a day needs, or none if no rule names that part. This is much
 // quicker than asking for the whole day's demand.
 pub fn Plant.quantity_on(self, day: Day, part: Str) -> Int? {
-  sources = try @bills.parts.sources_of(part)
+  claim (result else 0) == @needed(:part(part), day, day)
+
+  proof counts_give_demand(self, :part(part), day, day)
+  spec true_counts = @true_counts(day, day)
+  found = @bills.parts.sources_of(part)
+  proof bill.total_of_sources(@bills.parts, part, found else [], true_counts)
+  sources = try found
+  prove every source in sources {
+    (true_counts.get(source.slot) else 0) == @tally.true_count(day, day, source.slot)
+  }
+
   if sources.size <= max_sources_to_count {
     return sources.sum(source => @tally.count_on(day, source.slot) * source.quantity)
   }
@@ -201,13 +227,35 @@ pub fn Plant.quantity_on(self, day: Day, part: Str) -> Int? {
   sources.sum(source => Int(counts[source.slot]) * source.quantity)
 }
 
-pub fn Plant.demand_on(self, day: Day) -> Demand { @demand_between(day, day) }
+pub fn Plant.demand_on(self, day: Day) -> Demand {
+  claim @is_demand(result, day, day)
 
-pub fn Plant.total_demand(self) -> Demand { @demand_between(Int.min_value(), Int.max_value()) }
+  @demand_between(day, day)
+}
+
+pub fn Plant.total_demand(self) -> Demand {
+  claim @is_demand(result, Int.min_value(), Int.max_value())
+
+  @demand_between(Int.min_value(), Int.max_value())
+}
 
 // Returns the demand from the first day to the last, including both.
 pub fn Plant.demand_between(self, first: Day, last: Day) -> Demand {
+  claim @is_demand(result, first, last)
+  claim every _, quantity in result.parts { quantity > 0 },
+    every _, cars in result.missing { cars > 0 }
+
   counts = @tally.counts_between(first, last)
+  prove counts.map(count => Int(count)) == @true_counts(first, last)
+  prove every name: Text {
+    @bills.parts.total(name, @true_counts(first, last)) == @needed(:part(name), first, last)
+      and @bills.missing.total(name, @true_counts(first, last))
+        == @needed(:missing(name), first, last)
+  } by {
+    counts_give_demand(self, :part(name), first, last)
+    counts_give_demand(self, :missing(name), first, last)
+  }
+
   Demand { parts: @bills.parts.quantities(counts), missing: @bills.missing.quantities(counts) }
 }
 

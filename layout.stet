@@ -93,8 +93,8 @@ pub type Layout {
   vacant: List<List<Field>> = List.filled(max_bits + 1, List<Field>()),  // By their number of bits.
   pub readonly taken: ProofOnly<SpecSet<Place>> = proof_only(SpecSet<Place>()),
 }
-  // Every lane has a number.
-  claim @groups.size * lane_count <= 1 << 32
+  // Every lane and slot has a number.
+  claim @groups.size * lane_count <= 1 << 32, @rows.size * lane_count <= 1 << 32
   // No two fields share a bit.
   claim every group in @groups {
     group.stripe < @stripe_bits.size and group.shift + group.bits <= @stripe_bits[group.stripe]
@@ -307,12 +307,19 @@ fn Layout.take_vacant(edit self, bits: Size) -> Field? {
   none
 }
 
+// Returns where this many more slots would start.
+fn Layout.next_slots(self, count: Size) -> Slot {
+  require @slot_count() + count <= u32.max_value()
+
+  u32(@slot_count())
+}
+
 fn Layout.add_group(edit self, bits: Size) {
   require 1 <= bits <= max_lane_bits
   claim @extends(old self), identical(@taken, old @taken)
 
   number = u32(@groups.size)
-  first_slot = u32(@slot_count())
+  first_slot = @next_slots(lane_count << bits)
   stripe = @stripe_with_room(bits) else @stripe_bits.size
   @stripe_bits.grow_to(stripe + 1, 0)
   shift = u8(@stripe_bits[stripe])
@@ -338,7 +345,7 @@ fn Layout.add_loose(edit self, bits: Size) {
   claim @extends(old self), identical(@taken, old @taken)
 
   number = u32(@loose.size)
-  first_slot = u32(@slot_count())
+  first_slot = @next_slots(1 << bits)
   column = @column_bits.find_where(used => used + bits <= 64) else @column_bits.size
   @column_bits.grow_to(column + 1, 0)
   shift = u8(@column_bits[column])

@@ -168,3 +168,12 @@ proof fn total_by_slots(sources: [Source], counts: [Int]) {
     }
   }
 }
+
+pub proof fn total_of_sources(bill: Bill, name: Text, sources: [Source], counts: [Int]) {
+  require bill.has_sources(name, sources), counts.size <= 1 << 32
+  claim bill.total(name, counts) == sources_total(sources, counts)
+
+  prove every slot in 0..counts.size { bill.weight(name, slot) == slot_weight(sources, slot) }
+
+  total_by_slots(sources, counts)
+}
