@@ -79,7 +79,11 @@ pub type Plant {
   tally: Tally = Tally.new(),
   bills: Bills = Bills.new(),
 }
-  claim @option_index.is_for(@options), @catalog.is_arranged()
+  claim rules.are_numbered(@options), @option_index.is_for(@options), @catalog.is_arranged()
+  // So a car never has an option that was declared after it was ordered.
+  claim every _, order in @orders {
+    every option in order.options { option < @options.size }
+  }
   claim every car: Int {
     @fittings.options.has(car) == (@tally.day_of(car) is not none)
   }
@@ -124,11 +128,48 @@ spec fn Plant.has_rules(self, name: Text, rules: [Rule]) -> Bool {
   has_rules(@catalog, name, rules)
 }
 
+// Says whether the options and rules are as they were, and so is every order but this one.
+spec fn Plant.differs_only_in(self, earlier: Plant, id: Text) -> Bool {
+  identical(@options, earlier.options)
+    and identical(@catalog.plans(), earlier.catalog.plans())
+    and every other: Text {
+      other == id or identical(@orders.get(other), earlier.orders.get(other))
+    }
+}
+
+// Says whether the only change to any days' demand is that a car left one day and came to another.
+spec fn Plant.has_shifted(self, earlier: Plant, options: [u32], from: Day?, to: Day?) -> Bool {
+  every item: Item {
+    every first: Day {
+      every last: Day {
+        needs = car_needs(item, options, @catalog.plans())
+        @needed(item, first, last)
+          == earlier.needed(item, first, last)
+            - (if from is some(day) and first <= day <= last { needs } else { 0 })
+            + (if to is some(day) and first <= day <= last { needs } else { 0 })
+      }
+    }
+  }
+}
+
 // With more sources than this, it's quicker to count a whole day than to count each one's slot.
 const max_sources_to_count = 64
 
 // Returns a plant with these rules and no orders.
 pub fn Plant.new(rules_text: Str) -> Plant fails RulesError {
+  claim if rules.parse(rules_text, Options(), Texts()) returns book {
+    succeeds
+      and result.orders.is_empty()
+      and identical(result.options.entry_list(), book.options.entry_list())
+      and every name: Text {
+        if book.families.get(name) is some(rules) {
+          result.has_rules(name, rules)
+        } else {
+          not result.catalog.families.has(name)
+        }
+      }
+  }
+
   var plant = Plant {}
   plant.edit_rules(rules_text)
   plant
@@ -139,6 +180,16 @@ pub fn Plant.new(rules_text: Str) -> Plant fails RulesError {
 // other families stay as they are, whether or not the text repeats them.
 pub fn Plant.edit_rules(edit self, rules_text: Str) fails RulesError {
   claim if fails { identical(self, old self) }
+  claim identical(@orders, old @orders), rules.are_extended(@options, old @options)
+  claim if rules.parse(rules_text, old @options, old @texts) returns book {
+    succeeds and identical(@options.entry_list(), book.options.entry_list()) and every name: Text {
+      if book.families.get(name) is some(rules) {
+        @has_rules(name, rules)
+      } else {
+        @catalog.spares(old @catalog, name)
+      }
+    }
+  }
 
   book = rules.parse(rules_text, @options, @texts)
   for name, text in book.texts { @texts[name] = text }
@@ -152,7 +203,10 @@ pub fn Plant.edit_rules(edit self, rules_text: Str) fails RulesError {
 }
 
 pub fn Plant.remove_family(edit self, name: Str) fails UnknownFamily {
-  claim if fails { identical(self, old self) }
+  claim fails == (not (old @catalog).families.has(name))
+  claim if fails { identical(self, old self) } else { not @catalog.families.has(name) }
+  claim identical(@orders, old @orders), identical(@options, old @options)
+  claim every other: Text { other == name or @catalog.spares(old @catalog, other) }
 
   if not @catalog.families.has(name) { fail UnknownFamily { name } }
   @texts.swap_remove(name)
@@ -163,6 +217,13 @@ pub fn Plant.remove_family(edit self, name: Str) fails UnknownFamily {
 pub fn Plant.add_order(edit self, id: Str, day: Day, options: [Str]) fails OrderError {
   claim fails == ((old self).day_of(id) is not none or options.any(name => not @options.has(name)))
   claim if fails { identical(self, old self) } else { @day_of(id) == day }
+  claim @differs_only_in(old self, id)
+  claim if succeeds {
+    fitted = @orders[id].options
+    fitted.size == options.size
+      and (every at, name in options { @options.get(name) == Int(fitted[at]) })
+      and @has_shifted(old self, fitted, none, day)
+  }
 
   if @orders.has(id) { fail :duplicate_order(id) }
   fitted = options.map(name => {
@@ -179,13 +240,18 @@ pub fn Plant.add_order(edit self, id: Str, day: Day, options: [Str]) fails Order
 pub fn Plant.move_order(edit self, id: Str, day: Day) fails OrderError {
   claim fails == ((old self).day_of(id) is none)
   claim if fails { identical(self, old self) } else { @day_of(id) == day }
-  claim every other: Text {
-    other == id or identical(@orders.get(other), (old @orders).get(other))
+  claim @differs_only_in(old self, id), identical(@catalog, old @catalog)
+  claim if (old @orders).get(id) is some(was) {
+    @orders[id].options == was.options and @has_shifted(old self, was.options, was.day, day)
   }
 
-  // The days' counts add up to what they did, and stand for the same parts.
-  claim @tally.has_same_total(old @tally)
-  claim identical(@bills, old @bills)
+  // No move changes the overall total, or what the counts that the days keep add up to.
+  claim every item: Item {
+    @needed(item, Int.min_value(), Int.max_value())
+      == (old self).needed(item, Int.min_value(), Int.max_value())
+  }
+
+  claim @tally.has_same_total(old @tally), identical(@bills, old @bills)
 
   edit order = @orders.get(id) else fail :unknown_order(id)
   if order.day == day { return }
@@ -196,6 +262,8 @@ pub fn Plant.move_order(edit self, id: Str, day: Day) fails OrderError {
 pub fn Plant.remove_order(edit self, id: Str) fails OrderError {
   claim fails == ((old self).day_of(id) is none)
   claim if fails { identical(self, old self) } else { @day_of(id) is none }
+  claim @differs_only_in(old self, id), identical(@catalog, old @catalog)
+  claim if (old @orders).get(id) is some(was) { @has_shifted(old self, was.options, was.day, none) }
 
   order = @orders.swap_remove(id) else fail :unknown_order(id)
   @fittings.remove(order.car)

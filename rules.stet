@@ -5,6 +5,15 @@ import scan { ParseError, Scanner }
 pub type OptionId = Size
 pub type Options = Map<Text, OptionId>
 
+pub spec fn are_numbered(options: Options) -> Bool {
+  every at, entry in options.entry_list() { entry.value == at }
+}
+
+// Says whether these are the earlier options, with the numbers that they had, and perhaps more.
+pub spec fn are_extended(options: Options, earlier: Options) -> Bool {
+  are_numbered(options) and earlier.entry_list().is_prefix_of(options.entry_list())
+}
+
 // An `else` rule has the condition `all_of([])`, which every car meets.
 pub type Condition =
   | option(OptionId)
@@ -36,9 +45,13 @@ const max_nesting = 100
 // the families that were read before, with those options.
 pub fn parse(text: Str, declared: Options = Options(), known: Texts = Texts()) -> Rulebook
     fails ParseError {
+  claim if succeeds and are_numbered(declared) { are_extended(result.options, declared) }
+
   var input = scanner(text.trim_prefix("\u{feff}"))
   var book = Rulebook { options: declared, families: Map(), texts: Map() }, defined = Set<Text>()
   while input.skip_to_token() is not none {
+    invariant if are_numbered(declared) { are_extended(book.options, declared) }
+
     if input.eat_keyword("options", name_bytes) {
       parse_options(edit input, edit book.options)
     } else if input.eat_keyword("family", name_bytes) {
@@ -85,7 +98,11 @@ fn parse_name(edit input: Scanner, expected: Str) -> (Text, Size) {
 }
 
 fn parse_options(edit input: Scanner, edit options: Options) {
+  claim if are_numbered(old options) { are_extended(options, old options) }
+
   loop {
+    invariant if are_numbered(old options) { are_extended(options, old options) }
+
     (name, _) = parse_name(edit input, "an option")
     if not options.has(name) { options[name] = options.size }
     if not input.eat_token(",") { return }
