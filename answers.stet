@@ -73,6 +73,7 @@ pub inline fn Answers.prefetch(self, key: [u32]) {
 
 pub fn Answers.put(edit self, key: [u32], choice: Choice) {
   proved require key.size == @key_words(), @answer(key) is none
+  claim @key_words() == (old self).key_words()
   claim every key_bits: Size { @has_width(key_bits) == (old self).has_width(key_bits) }
   claim every other: List<u32> {
     @answer(other) == if other == key { Int(choice) } else { (old self).answer(other) }

@@ -5,7 +5,7 @@
 
 pub module
 
-part edits, proofs/demand
+part edits, gaps, proofs/demand
 
 import parallel
 import scan
@@ -17,9 +17,9 @@ import ./choices { Car, Choices }
 import ./decision { Decision }
 import ./family { Family }
 import ./fittings { Fittings, TileKeys, tile_size }
-import ./keys { OptionSet }
+import ./keys { OptionSet, is_key }
 import ./layout { lane_count }
-import ./meaning { Item, amount, first_match }
+import ./meaning { Item, amount, examines, first_match, has_option }
 import ./option_index { OptionIndex }
 import ./rules { OptionId, Options, Rule, Texts }
 import ./tally { Tally }
@@ -330,49 +330,51 @@ pub fn Plant.demand_between(self, first: Day, last: Day) -> Demand {
 // Lists the combinations with no valid part that scheduled cars have, in order of family and then
 // of their first order. If there are any, this looks at every order.
 pub fn Plant.gaps(self) -> List<Gap> {
-  missing = @bills.missing.quantities(@tally.counts_between(Int.min_value(), Int.max_value()))
+  claim every gap in result { @is_gap(gap) }
+  claim every name: Text { @is_reported(name, result) }
+
+  missing = @missing_between(Int.min_value(), Int.max_value())
+  prove every name: Text { missing.has(name) or @is_reported(name, []) } by {
+    none_are_missing(self, name)
+  }
+
   if missing.is_empty() { return [] }
 
-  var ids = List<Str>.filled(@tally.car_count(), "")
-  for id, order in @orders { ids[order.car] = id }
+  ids = @ids_by_car()
+  names = missing.keys()
+  var found = parallel.map(names, name => @gaps_in(name, ids))
+  spec by_family = found
   var gaps = List<Gap>()
-  for found in take parallel.map(missing.keys(), name => @gaps_in(name, ids)) { gaps.append(found) }
+  for at, some_gaps in take found {
+    invariant every gap in gaps { @is_gap(gap) }
+    invariant every i in 0..at {
+      every gap in by_family[i] { gaps.has(gap) }
+    }
+
+    gaps.append(some_gaps)
+  }
+
+  prove every at, name in names { @is_reported(name, gaps) } by {
+    prove @is_reported(name, by_family[at])
+  }
+
   gaps
 }
 
-fn Plant.gaps_in(self, name: Str, ids: [Str]) -> List<Gap> {
-  family = @catalog.families[name]
-  examined = family.decision.examined
-
-  // A table of answers also serves to number the keys.
-  var numbers = Answers.new(examined.size, ids.size), groups = List<(List<u32>, List<Car>)>()
-  var found = TileKeys.new(examined.size)
-  for tile in 0..@fittings.tile_count() {
-    @fittings.squeeze(tile, examined, edit found)
-    for k in 0..tile_size {
-      if not found.has(k) { continue }
-      (car, key) = (u32(tile * tile_size + k), found.key(k))
-      if @catalog.recall(family, key) != family.decision.no_match { continue }
-      if numbers.get(key) is some(number) {
-        groups[number].1.push(car)
-      } else {
-        numbers.put(key, u32(groups.size))
-        groups.push((key.list(), [car]))
-      }
-    }
+fn Plant.missing_between(self, first: Day, last: Day) -> Map<Text, Int> {
+  claim every name: Text {
+    (result.get(name) else 0) == @needed(:missing(name), first, last)
   }
 
-  gaps = parallel.map(groups, ((key, cars)) => {
-    (fitted, absent) = keys.expand(key, examined)
-    Gap {
-      family: name,
-      fitted: @names_of(fitted),
-      absent: @names_of(absent),
-      orders: parallel.map(cars.sorted_by(car => ids[car]), car => copy ids[car]),
-    }
-  })
+  counts = @tally.counts_between(first, last)
+  prove counts.map(count => Int(count)) == @true_counts(first, last)
+  prove every name: Text {
+    @bills.missing.total(name, @true_counts(first, last)) == @needed(:missing(name), first, last)
+  } by {
+    counts_give_demand(self, :missing(name), first, last)
+  }
 
-  gaps.sorted_by(gap => gap.orders[0][..])
+  @bills.missing.quantities(counts)
 }
 
 // Describes each family, in order of name.
@@ -387,6 +389,14 @@ pub fn Plant.families(self) -> List<FamilyInfo> {
   infos.sorted_by(info => info.name[..])
 }
 
+spec fn Plant.are_names_of(self, names: [Text], options: [OptionId]) -> Bool {
+  every name: Text {
+    names.has(name) == (@options.get(name) is some(option) and options.has(option))
+  }
+}
+
 fn Plant.names_of(self, options: [OptionId]) -> List<Text> {
+  claim @are_names_of(result, options)
+
   options.map(option => copy @options.key_at(option)).sorted()
 }

@@ -1,0 +1,159 @@
+// Finds the scheduled cars that have no valid part in a family, and groups them by their options.
+part of demand
+
+spec fn has_no_part(rules: [Rule], options: [u32]) -> Bool {
+  first_match(rules, options) == rules.size
+}
+
+// Says whether a gap names just those of the family's options that a car has, and that it lacks.
+spec fn Plant.describes(self, gap: Gap, rules: [Rule], options: [u32]) -> Bool {
+  every name: Text {
+    if @options.get(name) is some(option) and examines(rules, option) {
+      gap.fitted.has(name) == has_option(options, option)
+        and gap.absent.has(name) != has_option(options, option)
+    } else {
+      not gap.fitted.has(name) and not gap.absent.has(name)
+    }
+  }
+}
+
+// Says whether a gap has orders, and each has no valid part and the options that it describes.
+spec fn Plant.is_gap(self, gap: Gap) -> Bool {
+  @catalog.families.get(gap.family) is some(member)
+    and gap.orders.size > 0
+    and every id in gap.orders {
+      @orders.get(id) is some(order)
+        and has_no_part(member.rules, order.options)
+        and @describes(gap, member.rules, order.options)
+    }
+}
+
+// Says whether every order that has no valid part in this family is in one of these gaps.
+spec fn Plant.is_reported(self, name: Text, gaps: [Gap]) -> Bool {
+  member = @catalog.families.get(name) else return true
+  every id, order in @orders {
+    if has_no_part(member.rules, order.options) {
+      any gap in gaps { gap.family == name and gap.orders.has(id) }
+    }
+  }
+}
+
+// Returns each scheduled car's id, by its number.
+fn Plant.ids_by_car(self) -> List<Str> {
+  claim @are_ids(result)
+
+  var ids = List<Str>.filled(@tally.car_count(), "")
+  for id, order in @orders { ids[order.car] = id }
+  ids
+}
+
+fn Plant.gaps_in(self, name: Text, ids: [Str]) -> List<Gap> {
+  proved require @are_ids(ids)
+  claim every gap in result { @is_gap(gap) }
+  claim @is_reported(name, result)
+
+  groups = @group_gaps(name)
+  gaps = parallel.map(groups, group => @describe(name, group, ids))
+  prove @is_reported(name, gaps) by { groups_are_reported(self, name, groups, gaps, ids) }
+  gaps.sorted_by(gap => gap.orders[0][..])
+}
+
+// Some cars that have the same key.
+type Group { key: List<u32>, cars: List<Car> }
+
+// A table of answers also serves to number the groups' keys.
+type Grouping { numbers: Answers, groups: List<Group> = [] }
+  claim every key: List<u32> {
+    if @numbers.answer(key) is some(number) {
+      @groups.get(number) is some(group) and group.key == key
+    }
+  }
+
+fn Grouping.add(edit self, car: Car, key: [u32]) {
+  proved require key.size == @numbers.key_words()
+  claim @numbers.key_words() == (old @numbers).key_words()
+  claim every other: Int {
+    if other == car or is_in_group(other, old @groups) { is_in_group(other, @groups) }
+  }
+
+  claim every at, group in @groups {
+    was = (old @groups).get(at)
+    group == was
+      or (group.key == key
+        and if was is some(earlier) {
+          earlier.key == key and group.cars == earlier.cars + [car]
+        } else {
+          group.cars == [car]
+        })
+  }
+
+  if @numbers.get(key) is some(number) { return @groups[number].cars.push(car) }
+  @numbers.put(key, u32(@groups.size))
+  @groups.push(Group { key: key.list(), cars: [car] })
+}
+
+fn Plant.group_gaps(self, name: Text) -> List<Group> {
+  claim @catalog.families.get(name) is some(member)
+    and are_groups(result, Int.max_value(), member, @fittings)
+
+  member = @catalog.families[name]
+  examined = member.decision.examined
+  var grouping = Grouping { numbers: Answers.new(examined.size, @tally.car_count()) }
+  var found = TileKeys.new(examined.size)
+  for tile in 0..@fittings.tile_count() {
+    invariant grouping.numbers.key_words() == max(1, examined.size.ceil_div(32))
+    invariant are_groups(grouping.groups, tile * tile_size, member, @fittings)
+
+    @fittings.squeeze(tile, examined, edit found)
+    for k in 0..tile_size {
+      invariant grouping.numbers.key_words() == max(1, examined.size.ceil_div(32))
+      invariant are_groups(grouping.groups, tile * tile_size + k, member, @fittings)
+
+      if not found.has(k) { continue }
+      key = found.key(k)
+      proof decision.answer_is_first_match(
+        member.decision,
+        member.rules,
+        key,
+        @fittings.options[tile * tile_size + k],
+      )
+      if @catalog.recall(member, key) == member.decision.no_match {
+        grouping.add(u32(tile * tile_size + k), key)
+      }
+    }
+  }
+
+  take grouping.groups
+}
+
+fn Plant.describe(self, name: Text, group: Group, ids: [Str]) -> Gap {
+  proved require @are_ids(ids),
+    @catalog.families.get(name) is some(member) and is_group(group, member, @fittings)
+  claim @is_gap(result), result.family == name, lists_cars(result.orders, group.cars, ids)
+
+  member = @catalog.families[name]
+  (fitted, absent) = keys.expand(group.key, member.decision.examined)
+  gap = Gap {
+    family: name,
+    fitted: @names_of(fitted),
+    absent: @names_of(absent),
+    orders: sorted_ids(group.cars, ids),
+  }
+
+  prove every car in group.cars { @describes(gap, member.rules, @fittings.options[car]) } by {
+    key_describes(self, gap, member, group.key, fitted, absent, @fittings.options[car])
+  }
+
+  prove every car in group.cars {
+    @orders.get(ids[car]) is some(order) and order.options == @fittings.options[car]
+  }
+
+  gap
+}
+
+fn sorted_ids(cars: [Car], ids: [Str]) -> List<Text> {
+  proved require every car in cars { car < ids.size }
+  claim lists_cars(result, cars, ids)
+
+  parallel.map(cars.sorted_by(car => ids[car]), car => copy ids[car])
+}
