@@ -8,7 +8,7 @@ import masks
 import ./bank { Bank, Member }
 import ./choices { Record }
 import ./decision { Choice }
-import ./family { Family }
+import ./family { Family, is_some_key }
 import ./keys { OptionSet, WideSqueezer, is_key, words_for }
 import ./layout { Field, Lanes, Place, lane_count }
 import ./meaning { first_match }
@@ -33,6 +33,10 @@ pub type Catalog {
   claim are_apart(@families)
   // A bank has no answers for a family but those of its present rules.
   claim every _, member in @families { member.answers is not none or is_in_bank(member, @banks) }
+  // No answer is forgotten, so none has to be worked out again.
+  claim every _, member in @families {
+    every key in member.evaluated { remembered(member, @banks, key) is not none }
+  }
 
 // The choice that's remembered for one of a family's keys, in its own table or in a bank.
 pub spec fn Catalog.remembered(self, member: Family, key: [u32]) -> Int? {
@@ -58,7 +62,7 @@ spec fn is_spared(now: Family, banks: [Bank?], was: Family, earlier_banks: [Bank
   identical(now.decision, was.decision)
     and now.field == was.field
     and identical(now.rules, was.rules)
-    and now.evaluations == was.evaluations
+    and now.evaluated == was.evaluated
     and every key: List<u32> {
       remembered(now, banks, key) == remembered(was, earlier_banks, key)
     }
@@ -412,7 +416,10 @@ inline fn Catalog.choose_in_bank(edit self, group: Size, car: OptionSet) -> Lane
 
   while new_lanes != 0 {
     invariant @is_like(old self), identical(@record, old @record)
-    invariant @banks[group] is some(now) and now.examined == examined
+    invariant @banks[group] is some(now) and now.examined == examined and every k in 0..lane_count {
+      if has_bit(new_lanes, k) { now.answer(k, wanted.at(k)) == bank.unknown }
+    }
+
     invariant every entry in @families.entry_list() {
       if entry.value.bank_lane() is some(lane) and lane / lane_count == group {
         has_bit(new_lanes, lane % lane_count)
@@ -422,6 +429,7 @@ inline fn Catalog.choose_in_bank(edit self, group: Size, car: OptionSet) -> Lane
     }
 
     k = masks.first_set_bit(new_lanes)
+    prove is_key([wanted.at(k)], examined[k], car.car)
     chosen[k] = @learn(group, k, wanted.at(k))
     new_lanes = masks.clear_first_set_bit(new_lanes)
   }
@@ -431,12 +439,21 @@ inline fn Catalog.choose_in_bank(edit self, group: Size, car: OptionSet) -> Lane
 
 // Evaluates a key that's new to one lane of a bank, and has the bank remember the answer.
 fn Catalog.learn(edit self, group: Size, k: Size, key: u32) -> u8 {
-  proved require has_lanes(@families, @family_in_lane)
-  proved require @banks.get(group) is some(some(home)) and home.has_key(k, key)
+  proved require @is_arranged()
+  proved require @banks.get(group) is some(some(home))
+    and home.has_key(k, key)
+    and home.answer(k, key) == bank.unknown
+    and is_some_key([key], home.examined[k])
   claim @is_like(old self), identical(@record, old @record)
   claim @banks[group] is some(now)
     and (old @banks)[group] is some(was)
     and now.examined == was.examined
+    and every other in 0..lane_count {
+      every at: u32 {
+        if other != k and was.has_key(other, at) { now.answer(other, at) == was.answer(other, at) }
+      }
+    }
+
   claim every entry in @families.entry_list() {
     if entry.value.bank_lane() is some(lane) and lane == group * lane_count + k {
       result == entry.value.decision.answer([key])
@@ -446,6 +463,7 @@ fn Catalog.learn(edit self, group: Size, k: Size, key: u32) -> u8 {
   position =
     @family_in_lane[group * lane_count + k] else panic("a lane with no family has its answer")
   answer = u8(@families.value_at(position).evaluate([key]))
+  if answer == bank.unknown { panic("a field in a group has few choices") }
   edit home = @banks[group] else panic("a group with a member has a bank")
   home.remember(k, key, answer)
   answer
@@ -454,7 +472,7 @@ fn Catalog.learn(edit self, group: Size, k: Size, key: u32) -> u8 {
 // Returns the choice that's remembered for a scheduled car's key.
 pub inline fn Catalog.recall(self, member: Family, key: [u32]) -> Choice {
   proved require any _, own in @families { identical(own, member) }
-  proved require any car: List<u32> { is_key(key, member.decision.examined, car) }
+  proved require is_some_key(key, member.decision.examined)
   claim result == member.decision.answer(key)
 
   if member.answers is some(known) { return known.get(key) else panic("every car was classified") }

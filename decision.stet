@@ -35,11 +35,13 @@ pub spec fn Decision.is_for(self, rules: [Rule]) -> Bool {
     and rules.size <= @choice_count <= rules.size + 1
     and (every option: OptionId { @examined.has(option) == examines(rules, option) })
     and (every car: List<u32> { first_match(rules, car) < @choice_count })
-    and every car: List<u32> {
-      every key: List<u32> {
-        if is_key(key, @examined, car) { @answer(key) == first_match(rules, car) }
-      }
-    }
+    and every car: List<u32> { @agrees_on(car, rules) }
+}
+
+spec fn Decision.agrees_on(self, car: [u32], rules: [Rule]) -> Bool {
+  every key: List<u32> {
+    if is_key(key, @examined, car) { @answer(key) == first_match(rules, car) }
+  }
 }
 
 pub fn Decision.new(rules: [Rule]) -> Decision {

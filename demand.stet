@@ -80,7 +80,9 @@ pub type Plant {
   bills: Bills = Bills.new(),
 }
   claim rules.are_numbered(@options), @option_index.is_for(@options), @catalog.is_arranged()
-  // So a car never has an option that was declared after it was ordered.
+  // An edit skips a family whose text it already has, so the text mustn't outlive the family.
+  claim every name, _ in @texts { @catalog.families.has(name) }
+  // A car never has an option that was declared after it was ordered.
   claim every _, order in @orders {
     every option in order.options { option < @options.size }
   }
@@ -192,14 +194,19 @@ pub fn Plant.edit_rules(edit self, rules_text: Str) fails RulesError {
   }
 
   book = rules.parse(rules_text, @options, @texts)
-  for name, text in book.texts { @texts[name] = text }
   if book.options.size > @options.size {
     @option_index = OptionIndex.new(book.options)
     @options = book.options
   }
 
-  if book.families.is_empty() { return }
-  @replace_families(book.families.keys().filter(name => @catalog.families.has(name)), book.families)
+  if not book.families.is_empty() {
+    @replace_families(
+      book.families.keys().filter(name => @catalog.families.has(name)),
+      book.families,
+    )
+  }
+
+  for name, text in book.texts { @texts[name] = text }
 }
 
 pub fn Plant.remove_family(edit self, name: Str) fails UnknownFamily {

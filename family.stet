@@ -6,7 +6,7 @@ import ./fittings { Fittings, TileKeys, tile_size }
 import ./keys { is_key }
 import ./layout { Field }
 import ./meaning { first_match }
-import ./rules { Rule }
+import ./rules { OptionId, Rule }
 
 // A family's rules never change, so its answers can't go stale. An edit makes a new Family.
 pub type Family {
@@ -15,8 +15,19 @@ pub type Family {
   pub readonly evaluations: Int = 0,
   pub readonly answers: Answers?,  // This is none once they've moved to a bank.
   pub readonly rules: ProofOnly<List<Rule>>,
+  pub readonly evaluated: ProofOnly<List<List<u32>>> = proof_only([]),
 }
   claim @decision.is_for(@rules)
+  // The rules are evaluated only for cars' keys, and never twice for the same one.
+  claim @evaluations == @evaluated.size,
+    every key in @evaluated { is_some_key(key, @decision.examined) }
+  claim every j in 0..@evaluated.size {
+    every i in 0..j { @evaluated[i] != @evaluated[j] }
+  }
+  claim if @answers is some(known) {
+    every key in @evaluated { known.answer(key) is not none }
+  }
+  // Each answer that it remembers is that of these rules.
   claim if @answers is some(known) {
     known.has_width(@decision.examined.size) and every key: List<u32> {
       if known.answer(key) is some(choice) { choice == @decision.answer(key) }
@@ -24,6 +35,10 @@ pub type Family {
   } else {
     @field.place is :lane(_) and @decision.examined.size <= max_direct_bits
   }
+
+pub spec fn is_some_key(key: [u32], examined: [OptionId]) -> Bool {
+  any car: List<u32> { is_key(key, examined, car) }
+}
 
 // Says whether the two differ in no more than their answers.
 pub spec fn Family.is_like(self, other: Family) -> Bool {
@@ -36,7 +51,7 @@ pub spec fn Family.is_like(self, other: Family) -> Bool {
 pub fn Family.new(take decision: Decision, field: Field, rules: [Rule]) -> Family {
   proved require decision.is_for(rules)
   claim identical(result.decision, decision), result.field == field, identical(result.rules, rules)
-  claim result.answers is not none
+  claim result.answers is not none, result.evaluations == 0
 
   answers = Answers.new(decision.examined.size, decision.choice_count)
   Family { decision, field, answers, rules: proof_only(rules) }
@@ -49,29 +64,26 @@ pub fn Family.bank_lane(self) -> u32? {
   if @field.place is :lane(lane) and @is_direct() { lane } else { none }
 }
 
+// Evaluates the rules of a family whose answers are in a bank.
 pub fn Family.evaluate(edit self, key: [u32]) -> Choice {
-  claim result == @decision.answer(key), @is_like(old self)
+  proved require @answers is none, is_some_key(key, @decision.examined), not @evaluated.has(key)
+  claim result == @decision.answer(key), @is_like(old self), @evaluated == old @evaluated + [key]
 
   @evaluations += 1
+  @evaluated = proof_only(@evaluated + [key])
   @decision.choose(key)
 }
 
 pub inline fn Family.choose(edit self, key: [u32]) -> Choice {
-  proved require key.size == max(1, @decision.examined.size.ceil_div(32))
+  proved require is_some_key(key, @decision.examined)
   claim result == @decision.answer(key), @is_like(old self)
-
-  // The rules are evaluated only for a new key, and no answer is forgotten.
-  claim if old @answers is some(known) and @answers is some(now) {
-    @evaluations == old @evaluations + Int(known.answer(key) is none) and every other: List<u32> {
-      now.answer(other) == if other == key { Int(result) } else { known.answer(other) }
-    }
-  }
 
   edit known = @answers else panic("a family in a bank is looked up there")
   if known.get(key) is some(choice) { return choice }
   choice = @decision.choose(key)
   known.put(key, choice)
   @evaluations += 1
+  @evaluated = proof_only(@evaluated + [key])
   choice
 }
 
@@ -122,7 +134,7 @@ pub spec fn Family.is_moved(self, was: Family) -> Bool {
   identical(@decision, was.decision)
     and @field == was.field
     and identical(@rules, was.rules)
-    and @evaluations == was.evaluations
+    and @evaluated == was.evaluated
     and @answers is none
 }
 

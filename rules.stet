@@ -33,6 +33,11 @@ pub type Texts = Map<Text, Text>
 // `families` has only those whose rules are new or different, and `texts` those whose text is.
 pub data Rulebook { options: Options, families: Map<Text, List<Rule>>, texts: Texts }
 
+// Says whether the book has the rules of each family whose text it has for the first time.
+pub spec fn has_new_families(book: Rulebook, known: Texts) -> Bool {
+  every name, _ in book.texts { known.has(name) or book.families.has(name) }
+}
+
 const name_bytes =
   ascii_set_where(c => c is 'a'..='z' | 'A'..='Z' | '0'..='9' | '_' | '-' | '.' | '/')
 
@@ -46,11 +51,13 @@ const max_nesting = 100
 pub fn parse(text: Str, declared: Options = Options(), known: Texts = Texts()) -> Rulebook
     fails ParseError {
   claim if succeeds and are_numbered(declared) { are_extended(result.options, declared) }
+  claim if succeeds { has_new_families(result, known) }
 
   var input = scanner(text.trim_prefix("\u{feff}"))
   var book = Rulebook { options: declared, families: Map(), texts: Map() }, defined = Set<Text>()
   while input.skip_to_token() is not none {
     invariant if are_numbered(declared) { are_extended(book.options, declared) }
+    invariant has_new_families(book, known)
 
     if input.eat_keyword("options", name_bytes) {
       parse_options(edit input, edit book.options)
@@ -73,6 +80,8 @@ pub fn parse(text: Str, declared: Options = Options(), known: Texts = Texts()) -
 fn scanner(text: Str) -> Scanner { scan.new(text, scan.Comments { line: "#" }) }
 
 fn parse_family(edit input: Scanner, name: Str, known: Texts, edit book: Rulebook) {
+  claim if succeeds and has_new_families(old book, known) { has_new_families(book, known) }
+
   // A whole file that's sent again is nearly all as it was, and options keep their numbers.
   _ = input.skip_to_token()
   if known.get(name) is some(old_text) and input.eat(old_text) { return }

@@ -75,4 +75,7 @@ pub proof fn answer_is_first_match(
 ) {
   require decision.is_for(rules), is_key(key, decision.examined, car)
   claim decision.answer(key) == first_match(rules, car)
+
+  // Naming the car picks it out from all those that `is_for` covers.
+  prove decision.agrees_on(car, rules)
 }

@@ -73,3 +73,30 @@ proof fn high_bits_are_clear(word: u32, count: Size) {
   require count <= 16, every bit in 0..32 { bit < count or not word_has(word, bit) }
   claim word < 1 << count by bits
 }
+
+// Cars that have the same combination of the examined options have the same key.
+pub proof fn one_key_for_each_combination(
+  examined: [OptionId],
+  key: [u32],
+  car: [u32],
+  other_key: [u32],
+  other_car: [u32],
+) {
+  require is_key(key, examined, car), is_key(other_key, examined, other_car)
+  claim (key == other_key)
+    == every option in examined { has_option(car, option) == has_option(other_car, option) }
+
+  if key == other_key {
+    prove every at, option in examined {
+      has_option(car, option) == key_has(key, at)
+        and has_option(other_car, option) == key_has(key, at)
+    }
+  } else if every option in examined { has_option(car, option) == has_option(other_car, option) } {
+    prove every at, word in key { word == other_key[at] } by { same_bits(word, other_key[at]) }
+  }
+}
+
+proof fn same_bits(a: u32, b: u32) {
+  require every bit in 0..32 { word_has(a, bit) == word_has(b, bit) }
+  claim a == b by bits
+}
