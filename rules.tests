@@ -1,3 +1,5 @@
+import random { Rng }
+
 fn condition_of(text: Str) -> Condition {
   parse("options a, b, c family f \{ {text} => nothing }").families["f"][0].condition
 }
@@ -73,4 +75,122 @@ test "a family that's known is listed again only if its rules have changed" {
 test "parentheses can be nested 100 deep, and no deeper" {
   expect condition_of("(".repeat(100) + "a" + ")".repeat(100)) == :option(0)
   expect complaint("family f \{" + "(".repeat(101)).ends_with("nested more than 100 deep")
+}
+
+// Some of these begin like a keyword, are a keyword elsewhere, or could be a quantity.
+const tricky_names: List<Text> = [
+  "a", "notch", "android", "or.", "else-1", "nothing", "family", "12",
+]
+
+// Makes a condition in the shape that the parser gives, with no group of one and no double `not`.
+fn any_condition(edit rng: Rng, depth: Int) -> Condition {
+  term: Condition = if depth == 0 or rng.chance(0.3) {
+    :option(rng.below(tricky_names.size))
+  } else {
+    terms = List.filled_by(rng.between(2, 3), _ => any_condition(edit rng, depth - 1))
+    if rng.chance(0.5) { :all_of(terms) } else { :any_of(terms) }
+  }
+
+  if rng.chance(0.3) { :unless(term) } else { term }
+}
+
+fn any_usage(edit rng: Rng) -> Usage {
+  quantities: List<Quantity> = [1, 2, 12, 4_294_967_295]
+  Usage { part: tricky_names[rng.below(tricky_names.size)], quantity: quantities[rng.below(4)] }
+}
+
+fn any_rules(edit rng: Rng) -> List<Rule> {
+  var rules =
+    List.filled_by(rng.below(4), _ => Rule { condition: any_condition(edit rng, 3), parts: [] })
+  if rng.chance(0.5) { rules.push(Rule { condition: :all_of([]), parts: [] }) }
+  for edit rule in rules {
+    rule.parts = List.filled_by(rng.below(3), _ => any_usage(edit rng))
+  }
+
+  rules
+}
+
+// Leaves out the parentheses that precedence makes needless. A place that binds as tightly as `or`
+// is 1, as `and` 2, and as `not` 3.
+fn condition_tokens(condition: Condition, place: Int) -> List<Text> {
+  (terms, word, binding) = match condition {
+    :option(option) => return [tricky_names[option]]
+    :unless(inner) => return ["not"] + condition_tokens(inner, 3)
+    :any_of(terms) => (terms, "or", 1)
+    :all_of(terms) => (terms, "and", 2)
+  }
+
+  tokens = terms.map(term => condition_tokens(term, binding)).join([word])
+  if binding > place { tokens } else { ["("] + tokens + [")"] }
+}
+
+fn family_tokens(name: Text, rules: [Rule]) -> List<Text> {
+  var tokens: List<Text> = ["family", name, "\{"]
+  for rule in rules {
+    if rule.condition is :all_of([]) {
+      tokens.push("else")
+    } else {
+      tokens.append(condition_tokens(rule.condition, 0))
+    }
+
+    tokens.push("=>")
+    if rule.parts.is_empty() { tokens.push("nothing") }
+    for at, usage in rule.parts {
+      if at > 0 { tokens.push(",") }
+      tokens.extend(["{usage.quantity}", usage.part])
+    }
+  }
+
+  tokens + ["}"]
+}
+
+fn spaced(tokens: [Text], edit rng: Rng) -> Text {
+  spaces: List<Text> = [" ", "\n", "\t ", "\r\n", " # } => 1 P\n"]
+  tokens.map(token => token + spaces[rng.below(spaces.size)]).join("")
+}
+
+fn tricky_options() -> Options { parse("options {tricky_names.join(", ")}").options }
+
+test "any rules read back as they were written, however they're spaced" (seed: Int) {
+  var rng = random.new(seed)
+  families = Map.of(tricky_names, name => (copy name, any_rules(edit rng)))
+  tokens = families.into_list().flat_map(((name, rules)) => family_tokens(name, rules))
+  expect parse(spaced(tokens, edit rng), tricky_options()).families == families
+}
+
+// Changes one thing about the rules, which may happen to leave them as they were.
+fn change_slightly(edit rules: List<Rule>, edit rng: Rng) {
+  if rules.is_empty() { return rules.append(any_rules(edit rng)) }
+  at = rng.below(rules.size)
+  match rng.below(4) {
+    0 => _ = rules.remove(at)
+    1 => rules[at].condition = any_condition(edit rng, 0)
+    2 => rules[at].parts.push(any_usage(edit rng))
+    else => if not rules[at].parts.is_empty() { rules[at].parts[0] = any_usage(edit rng) }
+  }
+}
+
+// A family that was wrongly left out would keep its old rules, and their answers, unnoticed.
+test "an edit lists just the families that differ from the last time they were sent" (seed: Int) {
+  var rng = random.new(seed), texts = Texts(), sent = Map<Text, (List<Rule>, Text)>()
+  var versions = List<(List<Rule>, Text)>()
+  for _ in 0..30 {
+    name = tricky_names[rng.below(2)]
+    var (rules, text) = sent.get(name) else ([], "\{}")
+    match rng.below(5) {
+      0 => {}
+      1 => if rng.choice(versions) is some(earlier) { (rules, text) = earlier }
+      kind => {
+        if kind > 2 { change_slightly(edit rules, edit rng) }
+        text = spaced(family_tokens(name, rules)[2..], edit rng)
+      }
+    }
+
+    book = parse("family {name} {text}", tricky_options(), texts)
+    is_same = sent.get(name) is some((last_rules, _)) and last_rules == rules
+    expect book.families == if is_same { Map() } else { Map.of_pairs([(copy name, copy rules)]) }
+    for changed, new_text in book.texts { texts[changed] = new_text }
+    sent[name] = (rules, text)
+    versions.push((rules, text))
+  }
 }
