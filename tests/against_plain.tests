@@ -4,7 +4,7 @@ import random { Rng }
 import ../reference/made_up { Range }
 import ../reference/plain { Order, Schedule, Test }
 
-const range = Range { option_count: 150, part_count: 12 }
+const first_range = Range { option_count: 150, part_count: 12 }
 const day_count = 3
 
 // These are on both sides of each width at which a key is stored differently.
@@ -25,16 +25,35 @@ type Step =
   | rewrite_two(FamilyNumber, FamilyNumber)
   | reverse_rules(FamilyNumber)
   | remove_family(FamilyNumber)
+  | restore(FamilyNumber)
+  | declare_options
 
 type Steps = List<Step> where it.size <= 20
 
-type Both { plant: Plant, schedule: Schedule, rng: Rng }
+// The names of the options that a car has, and of those that it lacks.
+type Combination = (List<Text>, List<Text>)
+
+// The combinations that a family has been asked about since it was given these rules.
+data Asked { rules: List<plain.Rule>, combinations: Set<Combination> = Set() }
+
+type Both {
+  plant: Plant,
+  range: Range,
+  rng: Rng,
+  schedule: Schedule = Schedule {},
+  asked: Map<Text, Asked> = Map(),
+  first_rules: Map<Text, List<plain.Rule>> = Map(),
+}
+
+fn Both.empty(range: Range, seed: Int) -> Both {
+  Both { plant: Plant.new(plain.options_text(range.option_count)), range, rng: random.new(seed) }
+}
 
 fn Both.new(seed: Int) -> Both {
-  plant = Plant.new(plain.options_text(range.option_count))
-  var both = Both { plant, schedule: Schedule {}, rng: random.new(seed) }
+  var both = Both.empty(first_range, seed)
   for number in 0..8 { both.apply(:rewrite(number, number, number == 3)) }
   for number in 0..6 { both.apply(:add(number, number % day_count)) }
+  both.first_rules = both.schedule.families
   both
 }
 
@@ -42,11 +61,11 @@ fn Both.apply(edit self, step: Step) {
   match step {
     :add(number, day) => {
       take_rate = [0.02, 0.3, 0.9][number % 3]
-      @add("car{number}", range.order(edit @rng, day, take_rate))
+      @add("car{number}", @range.order(edit @rng, day, take_rate))
     }
     :add_near_twin(number, other) => {
       var order = copy (@schedule.orders.get("car{other}") else return)
-      option = @rng.below(range.option_count)
+      option = @rng.below(@range.option_count)
       order.has_option[option] = not order.has_option[option]
       @add("car{number}", order)
     }
@@ -57,12 +76,12 @@ fn Both.apply(edit self, step: Step) {
       @plant.remove_order("car{number}")
     }
     :rewrite(number, width, has_else) => {
-      @schedule.families["F{number}"] = range.family(edit @rng, widths[width], has_else)
+      @schedule.families["F{number}"] = @range.family(edit @rng, widths[width], has_else)
       @plant.edit_rules(plain.family_text("F{number}", @schedule.families["F{number}"]))
     }
     :rewrite_two(a, b) => {
       for number in [a, b] {
-        @schedule.families["F{number}"] = range.family(edit @rng, 5, false)
+        @schedule.families["F{number}"] = @range.family(edit @rng, 5, false)
       }
 
       @send_all_rules()
@@ -78,7 +97,34 @@ fn Both.apply(edit self, step: Step) {
     } else {
       @plant.remove_family("F{number}")
     }
+    // The plant has seen this very text before, and mustn't take it for the present one.
+    :restore(number) => {
+      @schedule.families["F{number}"] = @first_rules["F{number}"]
+      @send_all_rules()
+    }
+    :declare_options => {
+      @range.option_count += 450
+      for _, edit order in @schedule.orders { order.has_option.grow_to(@range.option_count, false) }
+      @plant.edit_rules(plain.options_text(@range.option_count))
+    }
   }
+
+  @note_new_rules()
+}
+
+// A family whose rules have changed is asked about just the cars that are scheduled now.
+fn Both.note_new_rules(edit self) {
+  @asked.retain((name, asked) => @schedule.families.get(name) == asked.rules)
+  for name, rules in @schedule.families {
+    if @asked.has(name) { continue }
+    combinations = Set.of(@schedule.orders.map((_, order) => combination(order, rules)))
+    @asked[name] = Asked { rules, combinations }
+  }
+}
+
+fn Both.expect_same_evaluations(self) {
+  expected = @asked.map((name, asked) => (copy name, asked.combinations.size)).sorted()
+  expect @plant.families().map(info => (copy info.name, info.evaluations)) == expected
 }
 
 fn Both.send_all_rules(edit self) {
@@ -94,6 +140,7 @@ fn Both.add(edit self, id: Str, order: Order) {
   } else {
     @plant.add_order(id, order.day, names)
     @schedule.orders[id] = order
+    for _, edit asked in @asked { asked.combinations.add(combination(order, asked.rules)) }
   }
 }
 
@@ -122,10 +169,17 @@ fn Both.parts_day_by_day(self) -> Map<Text, Int> {
 }
 
 fn Both.expect_same_demand(self) {
+  rules = @schedule.families.values().flat_map(rules => rules)
+  named = Set.of(rules.flat_map(rule => rule.parts).map(((part, _)) => Int(part)))
   for day in 0..day_count {
     (parts, missing) = @schedule.demand(day, day)
-    expect @plant.demand_on(day) == Demand { parts, missing }
-    for part, quantity in parts { expect @plant.quantity_on(day, part) == quantity }
+    found = @plant.demand_on(day)
+    expect found == Demand { parts, missing }
+    expect found.parts.keys().is_sorted() and found.missing.keys().is_sorted()
+    for number in 0..@range.part_count {
+      expected = if named.has(number) { parts.get("P{number}") else 0 } else { none }
+      expect @plant.quantity_on(day, "P{number}") == expected
+    }
   }
 
   // The total over all days is kept apart from the days' own counts.
@@ -143,8 +197,7 @@ fn options_in(test: Test) -> List<Size> {
   }
 }
 
-// Returns the names of the options in these rules that the order has, and of those that it lacks.
-fn combination(order: Order, rules: [plain.Rule]) -> (List<Text>, List<Text>) {
+fn combination(order: Order, rules: [plain.Rule]) -> Combination {
   options = Set.of(rules.filter_map(rule => rule.test).flat_map(options_in)).keys()
   fitted = options.filter(option => order.has_option[option]).map(option => "O{option}")
   absent = options.filter(option => not order.has_option[option]).map(option => "O{option}")
@@ -165,6 +218,7 @@ fn Both.expect_same_gaps(self) {
   gaps = @plant.gaps()
   expect gaps.size == expected.size
   expect Map.of(gaps, gap => ((gap.family, gap.fitted, gap.absent), gap.orders)) == expected
+  expect gaps.map(gap => (copy gap.family, copy gap.orders[0])).is_sorted()
 }
 
 test "demand and gaps are those of evaluating every order separately" (seed: Int, steps: Steps) {
@@ -172,6 +226,7 @@ test "demand and gaps are those of evaluating every order separately" (seed: Int
   for step in steps {
     both.apply(step)
     both.expect_same_demand()
+    both.expect_same_evaluations()
   }
 
   both.expect_same_gaps()
@@ -180,7 +235,7 @@ test "demand and gaps are those of evaluating every order separately" (seed: Int
 test "a long run, in which the hash tables grow, agrees too" {
   var both = Both.new(each(1, 2))
   for number in 0..150 {
-    both.add("extra{number}", range.order(edit both.rng, number % day_count, 0.1))
+    both.add("extra{number}", both.range.order(edit both.rng, number % day_count, 0.1))
   }
 
   // No order has been removed yet, so every key that was evaluated is still in use.
@@ -208,8 +263,7 @@ test "a plant with many families of every shape agrees as it's changed" {
   set_time_limit(120s)
 
   wide_range = Range { option_count: 1100, part_count: 300 }
-  plant = Plant.new(plain.options_text(wide_range.option_count))
-  var both = Both { plant, schedule: Schedule {}, rng: random.new(each(1, 2)) }
+  var both = Both.empty(wide_range, each(1, 2))
   for round in 0..4 {
     for _ in 0..60 {
       number = both.rng.below(150)
@@ -237,7 +291,38 @@ test "a plant with many families of every shape agrees as it's changed" {
     }
 
     both.expect_same_demand()
+    both.expect_same_evaluations()
   }
 
   both.expect_same_gaps()
+}
+
+// Families change between a lane, a loose field and none, and are removed and restored, while cars
+// come and go. So nearly every field, lane, day and car number has had another owner.
+test "a plant whose fields and car numbers are used again and again agrees" {
+  set_time_limit(120s)
+
+  var both = Both.new(each(1, 2, 3))
+  for round in 0..25 {
+    for _ in 0..30 {
+      (number, day) = (both.rng.below(12), both.rng.below(day_count))
+      both.apply(match both.rng.below(3) {
+        0 => :add(number, day)
+        1 => :move(number, day)
+        else => :remove(number)
+      })
+    }
+
+    family = both.rng.below(8)
+    both.apply(match round % 5 {
+      0 => :remove_family(family)
+      1 => :restore(family)
+      else => :rewrite(family, both.rng.below(8), both.rng.chance(0.5))
+    })
+
+    if round % 10 == 0 { both.apply(:declare_options) }
+    both.expect_same_demand()
+    both.expect_same_evaluations()
+    both.expect_same_gaps()
+  }
 }
