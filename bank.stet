@@ -61,7 +61,6 @@ pub fn Bank.new(members: [Member]) -> Bank {
 
   widest = members.map(member => member.examined.size).max() else 0
   is_narrow = widest <= max_narrow_bits
-  prove every member in members { member.examined.size <= widest }
   var starts = [u32(0); lane_count]
   answers = if is_narrow {
     side_by_side(members, max(3, widest))
@@ -103,11 +102,6 @@ fn end_to_end(members: [Member], edit starts: [u32; lane_count]) -> List<u8> {
   var answers = List<u8>()
   answers.reserve_exact(members.sum(member => member.answers.size))
   for next, added in members {
-    invariant are_apart(starts, members.map(member => member.examined), next, answers.size)
-    invariant every lane in 0..next {
-      every key, answer in members[lane].answers { answers.get(starts[lane] + key) == answer }
-    }
-
     starts[next] = u32(answers.size)
     answers.extend(added.answers)
   }
@@ -164,10 +158,6 @@ pub inline fn Bank.keys_of(self, car: OptionSet) -> LaneKeys {
 pub inline fn Bank.look_up(self, wanted: LaneKeys) -> Lanes {
   proved require every lane in 0..lane_count { @has_key(lane, wanted.at(lane)) }
   claim every lane, answer in result { answer == @answer(lane, wanted.at(lane)) }
-
-  prove if @is_narrow {
-    every lane in 0..lane_count { wanted.at(lane) == wanted.low[lane] }
-  }
 
   if @is_narrow { select(@answers, wanted.low) } else { @gather(wanted) }
 }

@@ -75,7 +75,6 @@ pub fn Bill.replace(edit self, dropped: BitSet, take added: List<Line>) {
     invariant @has_merged(was, position, dropped, lines, added)
 
     while added.last() is some(line) and line.name < name {
-      invariant is_falling(added), @is_before(added), every own in @names { own < name }
       invariant @has_merged(was, position, dropped, lines, added)
 
       @add_name(line.name, [], dropped, edit added)
@@ -86,7 +85,6 @@ pub fn Bill.replace(edit self, dropped: BitSet, take added: List<Line>) {
   }
 
   while added.last() is some(line) {
-    invariant is_falling(added), @is_before(added)
     invariant @has_merged(was, was.names.size, dropped, lines, added)
 
     @add_name(line.name, [], dropped, edit added)
@@ -118,10 +116,7 @@ inline fn Bill.add_name(
   position = u32(@names.size)
   spec start = @sources.size
   copy_sources(earlier, dropped, position, edit @sources)
-  spec middle = @sources.size
-  spec copied = @sources
   move_lines(name, position, edit added, edit @sources)
-  prove @sources[start..] == copied[start..] + @sources[middle..]
   spec new_name = name
   if @sources.size > @starts[position] {
     @names.push(name)
@@ -146,7 +141,6 @@ inline fn copy_sources(earlier: [Source], dropped: BitSet, name: u32, edit sourc
   }
 
   for at, source in earlier {
-    invariant has_more_for(sources, old sources, name)
     invariant every slot: Slot {
       slot_weight(sources[old sources.size..], slot)
         == if dropped.has(slot) { 0 } else { slot_weight(earlier[..at], slot) }
@@ -167,9 +161,6 @@ inline fn move_lines(
   claim is_moved(name, old lines, lines, sources[old sources.size..])
 
   while lines.last() is some(line) and line.name == name {
-    invariant has_more_for(sources, old sources, position), lines.is_prefix_of(old lines)
-    invariant is_moved(name, old lines, lines, sources[old sources.size..])
-
     sources.push(Source { name: position, slot: line.slot, quantity: line.quantity })
     lines.pop()
   }
@@ -256,12 +247,6 @@ fn positive_positions(totals: [Int]) -> List<u32> {
 
   var positions = List.filled(totals.size, u32(0)), count = 0
   for next, total in totals {
-    invariant 0 <= count <= next and positions.size == totals.size
-    invariant every i in 0..count { positions[i] < next and totals[positions[i]] > 0 }
-    invariant every at in 0..next {
-      totals[at] <= 0 or any i in 0..count { positions[i] == at }
-    }
-
     positions[count] = u32(next)
     count += Int(total > 0)
   }

@@ -76,14 +76,7 @@ pub fn Changes.drop(edit self, member: Family) {
         or 0 <= choice_for(member.field, slot) < member.decision.choice_count)
   }
 
-  for choice in 0..member.decision.choice_count {
-    invariant every slot: Slot {
-      @dropped.has(slot)
-        == ((old @dropped).has(slot) or 0 <= choice_for(member.field, slot) < choice)
-    }
-
-    @dropped.add(member.field.slot(u32(choice)))
-  }
+  for choice in 0..member.decision.choice_count { @dropped.add(member.field.slot(u32(choice))) }
 }
 
 pub fn Changes.add(edit self, name: Text, member: Family, rules: [Rule]) {
@@ -128,15 +121,7 @@ fn add_lines(parts: [Usage], slot: Slot, edit lines: List<Line>) {
     }
   }
 
-  for at, usage in parts {
-    invariant every part: Text {
-      every other: Slot {
-        lines_weight(lines, part, other)
-          == lines_weight(old lines, part, other)
-            + if other == slot { quantity_in(parts[..at], part) } else { 0 }
-      }
-    }
-
+  for usage in parts {
     lines.push(Line { name: usage.part, slot, quantity: usage.quantity })
   }
 }

@@ -86,9 +86,7 @@ pub spec fn Calendar.has_same_cars(self, earlier: Calendar) -> Bool {
 }
 
 pub fn Calendar.new() -> Calendar {
-  claim every choices: Choices { result.is_right(choices) } by {
-    ledger.blank_is_right(result.days[0].ledger, choices)
-  }
+  claim every choices: Choices { result.is_right(choices) }
 
   claim result.car_count() == 0, every car: Car { not result.notes(car) }
 
@@ -132,7 +130,6 @@ fn Calendar.open(edit self, day: Int, choices: Choices) -> DayNumber {
 
   number = @spare_numbers.pop() else {
     @days.push(Day {})
-    proof ledger.blank_is_right(@days[@days.size - 1].ledger, choices)
     u32(@days.size - 1)
   }
 
@@ -167,9 +164,6 @@ fn Calendar.close(edit self, number: DayNumber, choices: Choices) {
   claim @is_right(choices), @has_same_cars(old self)
 
   proof ledger.what_right_means(@days[number].ledger, choices)
-  prove every car, on in @day_of_car { on != number } by {
-    prove not @days[number].ledger.members.has(car)
-  }
 
   @days[number].ledger = Ledger.new()
   proof ledger.blank_is_right(@days[number].ledger, choices)
@@ -225,10 +219,6 @@ fn settle_some(edit days: [Day], numbers: [DayNumber], choices: Choices) {
 
   settle_each(edit due, choices)
   for at, number in numbers {
-    invariant due.size == numbers.size and every i in at..numbers.size {
-      due[i].ledger.is_right(choices) and has_same_cars(due[i], (old days)[numbers[i]])
-    }
-
     invariant every other, day in days {
       (day.ledger.is_right(choices) and has_same_cars(day, (old days)[other]))
         or any i in at..numbers.size { numbers[i] == other }
@@ -247,7 +237,6 @@ fn settle_each(edit days: [Day], choices: Choices) {
   }
 
   days.parallel_each((at, edit day) => {
-    invariant every i in at..days.size { identical(days[i], (old days)[i]) }
     invariant every i in 0..at {
       days[i].ledger.is_right(choices)
         and has_same_cars(days[i], (old days)[i])
@@ -276,14 +265,7 @@ pub fn Calendar.extend(
   proved require choices.layout.extends(earlier.layout), choices.has_same_choices(earlier)
   claim @is_right(choices), @has_same_cars(old self)
 
-  for number in 0..@days.size {
-    invariant @days.size == old @days.size and every at, day in @days {
-      has_same_cars(day, (old @days)[at])
-        and if at < number { day.ledger.is_right(choices) } else { day.ledger.is_right(earlier) }
-    }
-
-    @days[number].ledger.extend(choices, earlier_slots, earlier)
-  }
+  for number in 0..@days.size { @days[number].ledger.extend(choices, earlier_slots, earlier) }
 }
 
 // How many of the cars on some of the days have this choice.
@@ -325,11 +307,6 @@ pub fn Calendar.rewrite(
   counts = count_by_day(@day_of_car, @days.size, by_car, values)
   var totals = List.filled(values, u32(0))
   for number in 0..@days.size {
-    invariant @days.size == old @days.size and every at, day in @days {
-      has_same_cars(day, (old @days)[at])
-        and if at < number { day.ledger.is_right(choices) } else { day.ledger.is_right(earlier) }
-    }
-
     invariant every choice, total in totals {
       total == choosers_on(@day_of_car, 1, number, by_car, choice, by_car.size)
     }

@@ -135,7 +135,6 @@ pub fn Catalog.arrange(edit self, take blank: Record) {
   @record = blank
   @banks.grow_to(@record.lanes.size, none)
   @family_in_lane = list_lanes(@families, @banks.size)
-  prove @is_spared_from(old self)
   var changed = List.filled(@banks.size, false)
   for group in @changed_groups.take() { changed[group] = true }
   for at in 0..@families.size {
@@ -177,7 +176,6 @@ fn list_lanes(families: Families, group_count: Size) -> List<u32?> {
 
   var family_in_lane = List<u32?>.filled(group_count * lane_count, none)
   for next in 0..families.size {
-    invariant family_in_lane.size == group_count * lane_count
     invariant every at in 0..next {
       if families.entry_list()[at].value.bank_lane() is some(lane) {
         family_in_lane.get(lane) is some(some(position)) and position == at
@@ -478,7 +476,6 @@ pub inline fn Catalog.recall(self, member: Family, key: [u32]) -> Choice {
   if member.answers is some(known) { return known.get(key) else panic("every car was classified") }
   lane = member.bank_lane() else panic("its answers are in a bank")
   home = @banks[lane / lane_count] else panic("a group with a member has a bank")
-  prove key == [key[0]]
   prove every car: List<u32> {
     if is_key(key, member.decision.examined, car) { key[0] < 1 << member.decision.examined.size }
   } by {

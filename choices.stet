@@ -128,16 +128,12 @@ pub fn Choices.take_field(edit self, choice_count: Size) -> Field {
         if number >= before.layout.groups.size { group.value_in(byte) == 0 }
       }
     }
-  } by {
-    layout.unused_group_is_zero(group, byte, before.layout.stripe_bits.get(group.stripe) else 0)
   }
 
   prove every number, loose in @layout.loose {
     every word in @columns[loose.column] {
       if number >= before.layout.loose.size { loose.value_in(word) == 0 }
     }
-  } by {
-    layout.unused_loose_is_zero(loose, word, before.layout.column_bits.get(loose.column) else 0)
   }
 
   field
@@ -212,7 +208,6 @@ simd fn Choices.store_lanes(edit self, car: Car, lanes: [Lanes]) {
   }
 
   for number in 0..lanes.size {
-    invariant identical(self, Choices { ..old self, stripes: @stripes })
     invariant every at, group in @layout.groups {
       every other in 0..@car_count {
         every k in 0..lane_count {
@@ -278,7 +273,6 @@ fn Choices.store_loose(edit self, car: Car, values: [Choice]) {
   }
 
   for number, value in values {
-    invariant identical(self, Choices { ..old self, columns: @columns })
     invariant every at, loose in @layout.loose {
       every other in 0..@car_count {
         loose.value_in(@columns[loose.column][other])
@@ -369,7 +363,6 @@ fn Choices.rewrite_loose(edit self, number: Size, by_car: [Choice]) {
   }
 
   for next, value in by_car {
-    invariant identical(self, Choices { ..old self, columns: @columns })
     invariant every at, loose in @layout.loose {
       every car in 0..@car_count {
         loose.value_in(@columns[loose.column][car])

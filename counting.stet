@@ -53,7 +53,6 @@ pub simd fn Choices.count(self, added: [Car], removed: [Car], edit counts: [u32]
 
   var marks = [[u8(0); lane_count]; max_batch]
   for number, group in @layout.groups {
-    invariant is_blank_from(marks, added.size + removed.size)
     invariant every slot, count in counts {
       count
         == (old counts)[slot]
@@ -116,7 +115,6 @@ inline fn count_group(
   }
 
   for eighth in 0..Int(group.height).ceil_div(8) {
-    invariant is_blank_from(marks, added.size + removed.size)
     invariant every slot, count in counts {
       count
         == (old counts)[slot]
@@ -135,13 +133,6 @@ inline fn count_group(
     for line in 0..row_count * lane_count by 16 { counts.prefetch(first_slot + line) }
     sums = count_marks(group, eighth, cells, added, removed, edit marks)
     add_rows(sums, u32(removed.size), first_slot, row_count, edit counts)
-  }
-
-  prove every slot in 0..counts.size {
-    if not group.first_slot <= slot < group.first_slot + group.height * lane_count {
-      cars_in_group(group, cells, added, slot) == 0
-        and cars_in_group(group, cells, removed, slot) == 0
-    }
   }
 }
 
@@ -203,16 +194,6 @@ inline fn add_rows(
   }
 
   for bit in 0..row_count {
-    invariant every slot, count in counts {
-      count
-        == (old counts)[slot]
-          + if first_slot <= slot < first_slot + bit * lane_count {
-            sums.at(slot % lane_count, (slot - first_slot) / lane_count) - excess
-          } else {
-            0
-          }
-    }
-
     found = sums.of_bit(bit)
     edit row = counts.chunk(first_slot / lane_count + bit, lane_count)
     for k in 0..lane_count { row[k] = row[k] + found[k] - excess }

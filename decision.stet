@@ -61,10 +61,6 @@ pub fn Decision.new(rules: [Rule]) -> Decision {
 
   spec examined = decision.examined
   for position, rule in reverse rules {
-    invariant decision.examined == examined
-      and decision.no_match == no_match
-      and decision.choice_count == choice_count
-    invariant decision.has_step(decision.start)
     invariant every car: List<u32> {
       every key: List<u32> {
         if is_key(key, examined, car) { decision.answer(key) == match_from(rules, position, car) }
@@ -74,7 +70,6 @@ pub fn Decision.new(rules: [Rule]) -> Decision {
     decision.start = decision.compile(rule.condition, u32(position), decision.start)
   }
 
-  prove every car: List<u32> { match_from(rules, 0, car) == first_match(rules, car) }
   decision
 }
 
@@ -102,13 +97,7 @@ fn collect_options(condition: Condition, edit found: List<OptionId>) {
   match condition {
     :option(option) => found.push(option)
     :unless(inner) => collect_options(inner, edit found)
-    :all_of(terms) | :any_of(terms) => for at, term in terms {
-      invariant every option: OptionId {
-        found.has(option) == ((old found).has(option) or any i in 0..at { names(terms[i], option) })
-      }
-
-      collect_options(term, edit found)
-    }
+    :all_of(terms) | :any_of(terms) => for term in terms { collect_options(term, edit found) }
   }
 }
 
@@ -131,16 +120,9 @@ fn Decision.compile(edit self, condition: Condition, if_met: Step, if_not: Step)
 
   match condition {
     :option(option) => {
-      prove names(condition, option)
       key_bit = u32(@examined.partition_point(other => other < option))
       prove key_bit < @examined.size and @examined[key_bit] == option
       @branches.push(Branch { key_bit, next: [if_not, if_met] })
-      proof keeps_outcomes(old self, self)
-      prove every car: List<u32> {
-        every key: List<u32> {
-          if is_key(key, @examined, car) { key_has(key, key_bit) == is_met(condition, car) }
-        }
-      }
 
       u32(@no_match + @branches.size)
     }
@@ -148,7 +130,6 @@ fn Decision.compile(edit self, condition: Condition, if_met: Step, if_not: Step)
     :all_of(terms) => {
       var start = if_met
       for at, term in reverse terms {
-        invariant @extends(old self), @has_step(start)
         invariant every car: List<u32> {
           every key: List<u32> {
             if is_key(key, @examined, car) {
@@ -160,7 +141,6 @@ fn Decision.compile(edit self, condition: Condition, if_met: Step, if_not: Step)
           }
         }
 
-        proof keeps_outcomes(old self, self)
         start = @compile(term, start, if_not)
       }
 
@@ -169,7 +149,6 @@ fn Decision.compile(edit self, condition: Condition, if_met: Step, if_not: Step)
     :any_of(terms) => {
       var start = if_not
       for at, term in reverse terms {
-        invariant @extends(old self), @has_step(start)
         invariant every car: List<u32> {
           every key: List<u32> {
             if is_key(key, @examined, car) {
@@ -181,7 +160,6 @@ fn Decision.compile(edit self, condition: Condition, if_met: Step, if_not: Step)
           }
         }
 
-        proof keeps_outcomes(old self, self)
         start = @compile(term, if_met, start)
       }
 
@@ -198,8 +176,6 @@ pub fn Decision.choose(self, key: [u32]) -> Choice {
 
   var step = @start
   while step > @no_match {
-    invariant @outcome(step, key) == @answer(key)
-
     branch = @branches[step - @no_match - 1]
     step = branch.next[Int((key[branch.key_bit >> 5] >> (branch.key_bit & 31)) & 1)]
   }

@@ -328,7 +328,6 @@ pub fn Plant.demand_between(self, first: Day, last: Day) -> Demand {
         == @needed(:missing(name), first, last)
   } by {
     counts_give_demand(self, :part(name), first, last)
-    counts_give_demand(self, :missing(name), first, last)
   }
 
   Demand { parts: @bills.parts.quantities(counts), missing: @bills.missing.quantities(counts) }
@@ -374,7 +373,6 @@ fn Plant.missing_between(self, first: Day, last: Day) -> Map<Text, Int> {
   }
 
   counts = @tally.counts_between(first, last)
-  prove counts.map(count => Int(count)) == @true_counts(first, last)
   prove every name: Text {
     @bills.missing.total(name, @true_counts(first, last)) == @needed(:missing(name), first, last)
   } by {

@@ -114,7 +114,6 @@ fn drop_family(
   removed = catalog.remove(name)
   changes.drop(removed)
   proof bills.drops_one_plan(old changes, changes, totals, plans, at, tally.choices.layout)
-  prove is_classified(plans[at], tally.choices, fittings)
   tally.give_back(removed.field)
   prove every i, plan in plans { i == at or is_classified(plan, tally.choices, fittings) }
 }

@@ -96,8 +96,6 @@ pub fn Family.classify_all(edit self, cars: Fittings, car_count: Size) -> List<C
 
   var by_car = List.filled(car_count, u32(0)), found = TileKeys.new(@decision.examined.size)
   for tile in 0..cars.tile_count() {
-    invariant @is_like(old self), is_classified(by_car, tile * tile_size, @rules, cars)
-
     cars.squeeze(tile, @decision.examined, edit found)
     for k in 0..tile_size {
       invariant @is_like(old self), is_classified(by_car, tile * tile_size + k, @rules, cars)

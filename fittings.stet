@@ -70,22 +70,12 @@ simd fn Tile.add(edit self, k: Size, options: [u32]) {
   }
 
   bit = u64(1) << k
-  spec was = @by_option
   if @removed & bit != 0 {
     for edit word in @by_option { word &= ~bit }
   }
 
   @cars |= bit
-  for at, option in options {
-    invariant @by_option.size == was.size and every other, word in @by_option {
-      every j in 0..tile_size {
-        has_bit(word, j)
-          == if j == k { has_option(options[..at], other) } else { has_bit(was[other], j) }
-      }
-    }
-
-    @by_option[option] |= bit
-  }
+  for option in options { @by_option[option] |= bit }
 }
 
 pub fn Fittings.remove(edit self, car: Car) {
@@ -144,9 +134,6 @@ pub fn Fittings.squeeze(self, tile: Size, examined: [OptionId], edit found: Tile
 
   found.cars = @tiles[tile].cars
   @tiles[tile].squeeze(examined, found.key_words, edit found.words)
-  prove every k in 0..tile_size {
-    every word in 0..found.key_words { @tiles[tile].gives(found.key(k)[word], k, examined, word) }
-  }
 }
 
 // Says whether this is one word of a car's key.
@@ -163,10 +150,6 @@ simd fn Tile.squeeze(self, examined: [OptionId], key_words: Size, edit keys: [u3
   }
 
   for word in 0..key_words {
-    invariant every k in 0..tile_size {
-      every done in 0..word { @gives(keys[k * key_words + done], k, examined, done) }
-    }
-
     words = @squeeze_word(examined, word)
     if key_words == 1 { keys.copy_from(words) } else { scatter(words, word, key_words, edit keys) }
   }

@@ -102,11 +102,9 @@ fn Plant.group_gaps(self, name: Text) -> List<Group> {
   var found = TileKeys.new(examined.size)
   for tile in 0..@fittings.tile_count() {
     invariant grouping.numbers.key_words() == max(1, examined.size.ceil_div(32))
-    invariant are_groups(grouping.groups, tile * tile_size, member, @fittings)
 
     @fittings.squeeze(tile, examined, edit found)
     for k in 0..tile_size {
-      invariant grouping.numbers.key_words() == max(1, examined.size.ceil_div(32))
       invariant are_groups(grouping.groups, tile * tile_size + k, member, @fittings)
 
       if not found.has(k) { continue }
@@ -142,10 +140,6 @@ fn Plant.describe(self, name: Text, group: Group, ids: [Str]) -> Gap {
 
   prove every car in group.cars { @describes(gap, member.rules, @fittings.options[car]) } by {
     key_describes(self, gap, member, group.key, fitted, absent, @fittings.options[car])
-  }
-
-  prove every car in group.cars {
-    @orders.get(ids[car]) is some(order) and order.options == @fittings.options[car]
   }
 
   gap

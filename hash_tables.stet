@@ -43,11 +43,7 @@ inline fn fill_slot(edit slots: [u32], start: Size, slot: u32) -> Size {
   claim reaches(slots, start, result)
 
   var at = start
-  while slots[at] != 0 {
-    invariant at < slots.size and reaches(slots, start, at)
-
-    at = next(slots, at)
-  }
+  while slots[at] != 0 { at = next(slots, at) }
 
   slots[at] = slot
   at
@@ -116,7 +112,6 @@ inline fn ShortTable.get(self, key: u32) -> u32 {
   var at = short_home(key, @capacity_bits)
   spec start = at
   while key_in(@slots[at], @key_bits) != key and @slots[at] != 0 {
-    invariant at < @slots.size
     invariant every passed, slot in @slots {
       if is_passed(passed, start, at) { key_in(slot, @key_bits) != key }
     }
@@ -145,7 +140,6 @@ fn ShortTable.doubled(self) -> ShortTable {
 
   var larger = ShortTable.with_capacity(@key_bits, @capacity_bits + 1)
   for at, slot in @slots {
-    invariant larger.key_bits == @key_bits
     invariant every key: u32 {
       larger.known.get(key)
         == if @positions.get(key) is some(position) and position < at {
@@ -234,7 +228,6 @@ fn LongTable.get(self, key: [u32]) -> u32 {
   var at = home(key_hash, @capacity_bits)
   spec start = at
   while @slots[at] != 0 {
-    invariant at < @slots.size
     invariant every passed, slot in @slots {
       if is_passed(passed, start, at) {
         @keys.get(Int(slot ^ tag(key_hash, @capacity_bits)) - 1) != key
@@ -275,11 +268,6 @@ fn LongTable.double(edit self) {
   @capacity_bits += 1
   @slots = List.filled(1 << @capacity_bits, u32(0))
   for at in 0..@used {
-    invariant @slots.size == 1 << @capacity_bits
-    invariant every done in 0..at {
-      is_linked(@slots, @capacity_bits, hash(@keys[done]), done + 1)
-    }
-
     key = @entries.chunk(at, @key_words + 1)[..@key_words]
     prove key == @keys[at]
     link(edit @slots, @capacity_bits, hash(key), u32(at + 1))

@@ -129,12 +129,7 @@ pub fn Squeezer.new(lanes: [List<OptionId>]) -> Squeezer {
   for lane, options in lanes {
     invariant every i in 0..lane { is_listed(needed, lanes[i]) }
 
-    for at, option in options {
-      invariant every i in 0..lane { is_listed(needed, lanes[i]) }
-      invariant is_listed(needed, options[..at])
-
-      needed.push_unique((u32(option / page_options), u8(at)))
-    }
+    for at, option in options { needed.push_unique((u32(option / page_options), u8(at))) }
   }
 
   Squeezer {
@@ -264,14 +259,6 @@ pub fn expand(key: [u32], examined: [OptionId]) -> (List<OptionId>, List<OptionI
 
   var fitted = List<OptionId>(), absent = List<OptionId>()
   for key_bit, option in examined {
-    invariant every other: OptionId {
-      fitted.has(other) == any at in 0..key_bit { examined[at] == other and key_has(key, at) }
-    }
-
-    invariant every other: OptionId {
-      absent.has(other) == any at in 0..key_bit { examined[at] == other and not key_has(key, at) }
-    }
-
     is_set = ((key[key_bit / 32] >> (key_bit % 32)) & 1) == 1
     if is_set { fitted.push(option) } else { absent.push(option) }
   }

@@ -193,13 +193,7 @@ fn Ledger.without_notes(self, totals: [u32], by_car: [Choice]) -> List<u32> {
   }
 
   var counts = totals.list()
-  for at, car in @removed {
-    invariant every choice, count in counts {
-      count == totals[choice] + notes_with(@removed[..at], by_car, choice)
-    }
-
-    counts[by_car[car]] += 1
-  }
+  for car in @removed { counts[by_car[car]] += 1 }
 
   for at, car in @added {
     invariant every choice, count in counts {

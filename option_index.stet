@@ -80,7 +80,6 @@ pub fn OptionIndex.new(options: Options) -> OptionIndex {
       signatures_differ(name, other)
     }
 
-    prove slot.is_right(options)
     buckets[index.bucket(signature.hash())].push((signature.hash(), slot))
   }
 

@@ -56,9 +56,6 @@ pub fn parse(text: Str, declared: Options = Options(), known: Texts = Texts()) -
   var input = scanner(text.trim_prefix("\u{feff}"))
   var book = Rulebook { options: declared, families: Map(), texts: Map() }, defined = Set<Text>()
   while input.skip_to_token() is not none {
-    invariant if are_numbered(declared) { are_extended(book.options, declared) }
-    invariant has_new_families(book, known)
-
     if input.eat_keyword("options", name_bytes) {
       parse_options(edit input, edit book.options)
     } else if input.eat_keyword("family", name_bytes) {
@@ -110,8 +107,6 @@ fn parse_options(edit input: Scanner, edit options: Options) {
   claim if are_numbered(old options) { are_extended(options, old options) }
 
   loop {
-    invariant if are_numbered(old options) { are_extended(options, old options) }
-
     (name, _) = parse_name(edit input, "an option")
     if not options.has(name) { options[name] = options.size }
     if not input.eat_token(",") { return }

@@ -61,7 +61,6 @@ pub fn Tally.new() -> Tally {
 
   all_days = Ledger.new()
   choices = Choices.new()
-  proof ledger.blank_is_right(all_days, choices)
   Tally { choices, all_days }
 }
 
@@ -77,9 +76,7 @@ pub fn Tally.add_car(edit self, day: Int, record: Record) -> Car {
 
   car = @spare_cars.pop() else @calendar.add_number()
   proof if car >= @choices.car_count { calendar.notes_are_of_cars(@calendar, @choices, car) }
-  proof ledger.what_right_means(@all_days, @choices)
   @choices.store(car, record)
-  proof calendar.survives_store(@calendar, old @choices, @choices, car)
   proof ledger.survives_store(@all_days, old @choices, @choices, car)
   @all_days.add(car, @choices)
   if @all_days.waiting() == max_batch { @all_days.settle(@choices) }
@@ -156,8 +153,6 @@ pub fn Tally.give_back(edit self, field: Field) {
   claim identical(@calendar, old @calendar)
 
   @choices.give_back(field)
-  proof calendar.survives_give_back(@calendar, old @choices, @choices)
-  proof ledger.survives_give_back(@all_days, old @choices, @choices)
 }
 
 // Stores each car's choice in a field, and counts that field again on every day.
@@ -169,9 +164,6 @@ pub fn Tally.rewrite(edit self, field: Field, by_car: [Choice]) {
   earlier: ProofOnly<Choices> = proof_only(@choices)
   @choices.rewrite(field, by_car)
   totals = @calendar.rewrite(field, by_car, @choices, earlier)
-  prove every choice, total in totals {
-    total == ledger.choosers(@all_days.members, by_car, choice)
-  }
 
   @all_days.rewrite(field, by_car, totals, @choices, earlier)
 }
@@ -194,9 +186,6 @@ pub fn Tally.counts_between(self, first: Int, last: Int) -> List<u32> {
 
   var totals = List.filled(@choices.slot_count(), u32(0))
   @all_days.add_to(edit totals, @choices)
-  prove every slot in 0..totals.size {
-    ledger.true_count(@all_days.members, slot, @choices) == @true_count(first, last, slot)
-  }
 
   totals
 }

@@ -83,15 +83,6 @@ proof fn one_more_name(
       } else {
         0
       }
-
-  prove sources == earlier + sources[earlier.size..]
-  prove weight_in(earlier, names, name, slot) == weight_in(earlier, earlier_names, name, slot)
-  prove weight_in(sources[earlier.size..], names, name, slot)
-    == if name == names[earlier_names.size] {
-      slot_weight(sources[earlier.size..], slot)
-    } else {
-      0
-    }
 }
 
 proof fn weight_of_name(bill: Bill, position: Size) {
@@ -112,14 +103,9 @@ proof fn weight_is_in_range(bill: Bill, position: Size, slot: Int) {
   start = bill.starts[position]
   end = bill.starts[position + 1]
   name = bill.names[position]
-  prove every at, source in bill.sources {
-    (bill.names[source.name] == name) == (start <= at < end)
-  }
 
   prove weight_in(bill.sources[..start], bill.names, name, slot) == 0
   prove weight_in(bill.sources[end..], bill.names, name, slot) == 0
-  prove weight_in(bill.sources[start..end], bill.names, name, slot)
-    == slot_weight(bill.sources[start..end], slot)
 }
 
 proof fn total_of_name(bill: Bill, name: Text, counts: [Int]) {
@@ -172,8 +158,6 @@ proof fn total_by_slots(sources: [Source], counts: [Int]) {
 pub proof fn total_of_sources(bill: Bill, name: Text, sources: [Source], counts: [Int]) {
   require bill.has_sources(name, sources), counts.size <= 1 << 32
   claim bill.total(name, counts) == sources_total(sources, counts)
-
-  prove every slot in 0..counts.size { bill.weight(name, slot) == slot_weight(sources, slot) }
 
   total_by_slots(sources, counts)
 }

@@ -63,7 +63,6 @@ pub proof fn drops_one_plan(
       changes.weight(bills, item, slot) == plans_weight(plans.swap_removed(at), item, slot)
     }
   } by {
-    sum_swapped_out(plans, at, plan => plan_weight(plan, item, slot))
     if 0 <= choice_for(plans[at].field, slot) < plans[at].choice_count {
       slot_of_plan(plans[at], fields, slot)
       prove every plan in plans.swap_removed(at) { plan_weight(plan, item, slot) == 0 } by {
@@ -95,13 +94,8 @@ pub proof fn weight_of_car(plans: [Plan], item: Item, car: Int, choices: Choices
     rest = plans[..plans.size - 1]
     weight_of_car(rest, item, car, choices)
     own = last.field.slot_for(choices.choice(car, last.field.place))
-    prove choice_for(last.field, own) == choices.choice(car, last.field.place)
     slot_of_plan(last, choices.layout, own)
     slots = range_list(0, choices.layout.rows.size * lane_count)
-    prove every slot in slots {
-      plans_weight(plans, item, slot)
-        == plans_weight(rest, item, slot) + plan_weight(last, item, slot)
-    }
 
     prove every slot in slots {
       slot == own or choices.share(car, slot) == 0 or plan_weight(last, item, slot) == 0

@@ -53,7 +53,6 @@ proof fn first_days_add_up(calendar: Calendar, count: Size, slot: Size, choices:
 
   if count > 0 {
     first_days_add_up(calendar, count - 1, slot, choices)
-    ledger.what_right_means(calendar.days[count - 1].ledger, choices)
     one_more_day(calendar, count - 1, Int.min_value(), Int.max_value(), slot, choices)
   }
 }
@@ -82,8 +81,4 @@ pub proof fn survives_give_back(calendar: Calendar, earlier: Choices, choices: C
 pub proof fn notes_are_of_cars(calendar: Calendar, choices: Choices, car: Car) {
   require calendar.is_right(choices), car >= choices.car_count
   claim not calendar.notes(car)
-
-  prove every day in calendar.days { not day.ledger.notes(car) } by {
-    ledger.what_right_means(day.ledger, choices)
-  }
 }

@@ -135,7 +135,6 @@ proof fn mark_is_value(group: Group, eighth: Size, byte: u8, bit: Int) {
     == 1 - Int(group.value_in(byte) == eighth * 8 + bit)
 
   marks = layout.mark_for(window_of(byte, group.shift), group.shift, group.bits, eighth)
-  prove group.mark_tables[eighth][window_of(byte, group.shift)] == marks
   prove bit_of(marks, bit) == Int(group.value_in(byte) == eighth * 8 + bit) by bits
 }
 

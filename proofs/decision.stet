@@ -29,29 +29,6 @@ spec fn Decision.extends(self, earlier: Decision) -> Bool {
     and earlier.branches.is_prefix_of(@branches)
 }
 
-proof fn keeps_outcomes(earlier: Decision, later: Decision) {
-  require later.extends(earlier)
-  claim every step: Step {
-    every key: List<u32> {
-      if earlier.has_step(step) { later.outcome(step, key) == earlier.outcome(step, key) }
-    }
-  } by {
-    keeps_outcome(earlier.branches, later.branches, earlier.no_match, step, key)
-  }
-}
-
-proof fn keeps_outcome(earlier: [Branch], later: [Branch], no_match: Int, step: Step, key: [u32]) {
-  require earlier.is_prefix_of(later), step <= no_match + earlier.size
-  claim outcome(later, no_match, step, key) == outcome(earlier, no_match, step, key)
-  decreases step
-
-  if step > no_match {
-    branch = earlier[step - no_match - 1]
-    next = if key_has(key, branch.key_bit) { branch.next[1] } else { branch.next[0] }
-    if next < step { keeps_outcome(earlier, later, no_match, next, key) }
-  }
-}
-
 // The first match among the rules from this position on.
 spec fn match_from(rules: [Rule], position: Int, car: [u32]) -> Int {
   require 0 <= position <= rules.size

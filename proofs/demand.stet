@@ -145,7 +145,6 @@ proof fn none_are_missing(plant: Plant, name: Text) {
 
   if plant.catalog.families.get(name) is some(member) {
     plans = plant.catalog.plans()
-    prove plans.has(plan_of(name, member))
     prove every entry in plant.orders.entry_list() {
       entry.value.needs(:missing(name), Int.min_value(), Int.max_value(), plans)
         >= Int(has_no_part(member.rules, entry.value.options))
@@ -169,12 +168,6 @@ proof fn groups_are_reported(plant: Plant, name: Text, groups: [Group], gaps: [G
   }
 
   claim plant.is_reported(name, gaps)
-
-  prove every _, order in plant.orders {
-    if has_no_part(plant.catalog.families[name].rules, order.options) {
-      is_in_group(order.car, groups)
-    }
-  }
 }
 
 proof fn key_describes(
@@ -202,10 +195,6 @@ proof fn key_describes(
 
   prove every at, option in member.decision.examined {
     keys.key_has(key, at) == has_option(options, option)
-  }
-
-  prove every option: OptionId {
-    member.decision.examined.has(option) == examines(member.rules, option)
   }
 }
 

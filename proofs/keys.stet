@@ -65,13 +65,6 @@ proof fn bits_of_word(bytes: Lanes, k: Int) {
 pub proof fn word_is_short(word: u32, examined: [OptionId], car: [u32]) {
   require is_word(word, examined, 0, car), examined.size <= 16
   claim word < 1 << examined.size
-
-  high_bits_are_clear(word, examined.size)
-}
-
-proof fn high_bits_are_clear(word: u32, count: Size) {
-  require count <= 16, every bit in 0..32 { bit < count or not word_has(word, bit) }
-  claim word < 1 << count by bits
 }
 
 // Cars that have the same combination of the examined options have the same key.
