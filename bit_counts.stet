@@ -34,7 +34,6 @@ pub spec fn BitCounts.at(self, k: Int, bit: Int) -> Int {
 // This is Harley and Seal's method, which takes about two instructions for each vector.
 pub inline fn count(vectors: [Lanes]) -> BitCounts {
   require vectors.size % 8 == 0, vectors.size < 1 << digit_count
-
   claim every k in 0..lane_count {
     every bit in 0..8 {
       result.at(k, bit) == vectors.sum(vector => bit_of(vector[k], bit))

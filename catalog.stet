@@ -39,10 +39,6 @@ pub type Catalog {
   }
 
 // The choice that's remembered for one of a family's keys, in its own table or in a bank.
-pub spec fn Catalog.remembered(self, member: Family, key: [u32]) -> Int? {
-  remembered(member, @banks, key)
-}
-
 spec fn remembered(member: Family, banks: [Bank?], key: [u32]) -> Int? {
   if member.answers is some(known) { return known.answer(key) }
   :lane(lane) = member.field.place else return none

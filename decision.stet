@@ -47,7 +47,6 @@ spec fn Decision.agrees_on(self, car: [u32], rules: [Rule]) -> Bool {
 pub fn Decision.new(rules: [Rule]) -> Decision {
   claim result.is_for(rules)
 
-  // Compiling backward means that each branch's targets exist before it does.
   no_match = u32(rules.size)
   has_else = rules.last()?.condition is some(:all_of([]))
   choice_count = rules.size + Int(not has_else)
@@ -59,6 +58,7 @@ pub fn Decision.new(rules: [Rule]) -> Decision {
     start: no_match,
   }
 
+  // Compiling backward means that each branch's targets exist before it does.
   spec examined = decision.examined
   for position, rule in reverse rules {
     invariant every car: List<u32> {

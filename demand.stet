@@ -154,6 +154,9 @@ spec fn Plant.has_shifted(self, earlier: Plant, options: [u32], from: Day?, to: 
   }
 }
 
+// So a Family's list of the keys that it has evaluated is complete.
+claim never uses Decision.choose except [Family.evaluate, Family.choose]
+
 // With more sources than this, it's quicker to count a whole day than to count each one's slot.
 const max_sources_to_count = 64
 
@@ -181,6 +184,7 @@ pub fn Plant.new(rules_text: Str) -> Plant fails RulesError {
 // that's new or different starts with no answers, and every order is classified in it again. All
 // other families stay as they are, whether or not the text repeats them.
 pub fn Plant.edit_rules(edit self, rules_text: Str) fails RulesError {
+  claim if rules.parse(rules_text, old @options, old @texts) fails _ { fails }
   claim if fails { identical(self, old self) }
   claim identical(@orders, old @orders), rules.are_extended(@options, old @options)
   claim if rules.parse(rules_text, old @options, old @texts) returns book {

@@ -17,11 +17,6 @@ pub proof fn spares_other_group(group: Group, other: Group, byte: u8, value: u8)
   claim other.value_in(group.with_value(byte, value)) == other.value_in(byte)
 }
 
-pub proof fn unused_group_is_zero(group: Group, byte: u8, used: Int) {
-  require 0 <= used <= group.shift, byte < 1 << used
-  claim group.value_in(byte) == 0
-}
-
 pub proof fn writes_one_loose(loose: Loose, word: u64, value: Choice, used: Int) {
   require value < 1 << loose.bits, loose.shift + loose.bits <= used <= 64, word < 1 << used
   claim loose.value_in(loose.with_value(word, value)) == value
@@ -32,11 +27,6 @@ pub proof fn spares_other_loose(loose: Loose, other: Loose, word: u64, value: Ch
   require value < 1 << loose.bits, loose.shift + loose.bits <= 64, other.shift + other.bits <= 64
   require other.shift + other.bits <= loose.shift or loose.shift + loose.bits <= other.shift
   claim other.value_in(loose.with_value(word, value)) == other.value_in(word)
-}
-
-pub proof fn unused_loose_is_zero(loose: Loose, word: u64, used: Int) {
-  require 0 <= used <= loose.shift, word < 1 << used
-  claim loose.value_in(word) == 0
 }
 
 spec fn is_row_of(row: Row, at: Int, groups: [Group], loose: [Loose]) -> Bool {
