@@ -83,16 +83,22 @@ That's 3.7 s in all, and it evaluates rules 1.8 million times for 540 million ch
 - **Some memory is kept.** A family keeps its answers until its rules change, even those for orders that have been removed. The space of a removed order or family is used again, but isn't given back.
 
 ## What's proved, and what's tested
+The proofs are about the tuned code itself, after any sequence of calls. meaning.stet says what rules mean for one car, and the claims in demand.stet and gaps.stet compare the package with that. The lemmas are in proofs/.
+
 Proved, for calls that return:
-- Moving a car gives it its new day, and doesn't change any other order, which parts the rules call for, or the counts that are kept for the overall total. Each day's counts are kept apart from those, and that they still add up to the same total is only tested. So is turning counts into quantities of parts.
-- A call that's refused changes nothing.
-- An order is refused if its id is in use, and otherwise only for an undeclared option. That an undeclared option is always refused is only tested.
-- A move or a removal is refused just when the id is unknown.
+- **Demand is what evaluating every order separately gives.** That covers each part's quantity and each family's missing cars in `demand_on`, `demand_between` and `total_demand`, and the number from `quantity_on`. So it covers finding options by name, the keys, every kind of table, the compiled rules and the counts, also when a field, a lane or a car's number is used again.
+- **An add, a move or a removal changes the demand of just its own days,** by just that car's parts, and changes no other order. An added car has just the options that it named, and keeps them.
+- **A move never changes the overall total,** or what the counts that are kept for each day add up to.
+- **An edit gives each changed family its new rules,** and no answer from the old ones is used again. Every other family keeps its rules and its remembered answers. The same goes for removing a family.
+- **Every scheduled car with no valid part in a family is in one of that family's gaps, and no other car is.** A gap names just the options that the family's rules name, as fitted or absent as they are on each of its cars.
+- **A family's rules are evaluated at most once for each combination** of the options that they examine, until they change, and never for a move or a removal.
+- **An order is refused just when its id is in use or it names an undeclared option.** A move or a removal is refused just when the id is unknown, `remove_family` when the name is, and an edit when its text can't be read. A call that's refused changes nothing.
 
-Tested, against a plain version in reference/ that evaluates every order separately, on generated rules and sequences of orders, moves and edits, with keys of 0 to 130 bits:
-- Each day's demand, the total and the gaps are the same as the plain version's, also after an edit. Two days of the benchmark's year are compared too, and a checksum of its answers is compared with the one from before the package was tuned.
-- Rules are evaluated once for each distinct key, and never for a move.
+The proofs stop at these, which are only tested:
+- **Reading rules.** The proofs start from the rules that the parser returns, and from its word on which families have changed. It's tested on examples, on generated rules with any spacing, and on generated series of edits.
+- **That a call returns.** No proof rules out a panic or an endless loop.
+- **The form of an answer:** the order of names, that a combination has only one gap and an order is listed in it only once, which error a refusal gives, when `quantity_on` gives none and not 0, and what `families()` reports.
 
-Reading rules, and that an edit spares the other families' answers, are tested by examples.
+Those tests include a comparison with a plain version in reference/, which evaluates every order separately. It runs generated rules and sequences of orders, moves, edits and new options, with keys of 0 to 130 bits, and compares the demand, the gaps and the number of evaluations. test/full_year.sh runs the benchmark's year with real threads and vector instructions. It compares two days with the plain version, and a checksum of the answers with the one from before the package was tuned.
 
-Checked at run time: a day that loses its last car has no counts left, and no index or sum goes out of range. A total beyond 2^63 would panic, and not wrap.
+Checked at run time, with a panic if it fails: a choice fits its field, a key fits its table, a batch fits its counters, each scheduled car's key has an answer when the gaps are listed, and no index or sum goes out of range. A total beyond 2^63 would panic, and not wrap.
