@@ -8,6 +8,9 @@ import ./choices { Car, Choices }
 import ./decision { Choice }
 import ./layout { Field, Slot }
 
+// With this many cars, the counts take about as much memory as the cars' records do.
+const busy_cars = 48
+
 // The counts are `settled`, plus the cars in `added`, less those in `removed`. `settled` is empty
 // until it's first needed, so a ledger with few cars takes little memory.
 pub type Ledger {
@@ -17,6 +20,10 @@ pub type Ledger {
   removed: List<Car> = [],
   pub readonly members: ProofOnly<SpecSet<Int>> = proof_only(SpecSet<Int>()),
 }
+  // Only a busy ledger is given counts, so they never take memory for every rule on every day.
+  claim every method {
+    if (old @settled).is_empty() and not @settled.is_empty() { @cars >= busy_cars }
+  }
 
 // The count that the ledger keeps for a slot.
 pub spec fn Ledger.count(self, slot: Int, choices: Choices) -> Int {
