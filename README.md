@@ -79,7 +79,7 @@ That's 3.7 s in all, and it evaluates rules 1.8 million times for 540 million ch
 
 - **A move is quick because each car's choices are stored.** It only notes the car in two days, and the notes are counted in batches. So the times are averages, and now and then a call counts many days' batches.
 - **Those batches, edits and gaps use `parallel` loops,** so a program that imports the package starts threads. `STET_CORES=1` keeps it to one.
-- **Memory peaks at about 330 MB,** of which 35 MB is for listing the gaps. Each car takes 1 bit for each option, and in each family the bits that it takes to number the rules, which comes to about 800 bytes here. A busy day takes 4 to 8 bytes for each rule.
+- **Memory peaks at about 330 MB,** of which 35 MB is for listing the gaps. Each car takes 1 bit for each option, and in each family the bits that it takes to number the rules, which comes to about 800 bytes here. A day that has had 48 cars at once can also take 4 to 8 bytes for each rule, until its last car leaves. Any other day just lists its cars.
 - **Some memory is kept.** A family keeps its answers until its rules change, even those for orders that have been removed. The space of a removed order or family is used again, but isn't given back.
 
 ## What's proved, and what's tested

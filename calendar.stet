@@ -11,7 +11,8 @@ type DayNumber = u32
 const no_day: DayNumber = 0
 
 // When one day's batch is full, all those that are this large are settled, on as many cores.
-const nearly_full = max_batch * 3 / 4
+// A smaller number would leave a day with few cars unsettled, and yet no longer due.
+const nearly_full = ledger.busy_cars
 const max_due = 64
 
 type Day { day: Int = 0, ledger: Ledger = Ledger.new() }
@@ -233,14 +234,14 @@ fn settle_each(edit days: [Day], choices: Choices) {
   claim every at, day in days {
     day.ledger.is_right(choices)
       and has_same_cars(day, (old days)[at])
-      and every car: Car { not day.ledger.notes(car) }
+      and day.ledger.notes_only_members()
   }
 
   days.parallel_each((at, edit day) => {
     invariant every i in 0..at {
       days[i].ledger.is_right(choices)
         and has_same_cars(days[i], (old days)[i])
-        and every car: Car { not days[i].ledger.notes(car) }
+        and days[i].ledger.notes_only_members()
     }
 
     day.ledger.settle(choices)
@@ -249,23 +250,21 @@ fn settle_each(edit days: [Day], choices: Choices) {
 
 pub fn Calendar.settle_all(edit self, choices: Choices) {
   proved require @is_right(choices)
-  claim @is_right(choices), @has_same_cars(old self), every car: Car { not @notes(car) }
+  claim @is_right(choices), @has_same_cars(old self)
+  claim every car: Car {
+    if @notes(car) { @day_of(car) is not none }
+  }
 
   settle_each(edit @days, choices)
 }
 
 // Gives every day's counts the slots of a new field.
-pub fn Calendar.extend(
-  edit self,
-  choices: Choices,
-  earlier_slots: Size,
-  earlier: ProofOnly<Choices>,
-) {
-  proved require @is_right(earlier), earlier_slots == earlier.layout.rows.size * layout.lane_count
+pub fn Calendar.extend(edit self, choices: Choices, earlier: ProofOnly<Choices>) {
+  proved require @is_right(earlier)
   proved require choices.layout.extends(earlier.layout), choices.has_same_choices(earlier)
   claim @is_right(choices), @has_same_cars(old self)
 
-  for number in 0..@days.size { @days[number].ledger.extend(choices, earlier_slots, earlier) }
+  for number in 0..@days.size { @days[number].ledger.extend(choices, earlier) }
 }
 
 // How many of the cars on some of the days have this choice.

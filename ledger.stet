@@ -4,30 +4,42 @@
 // A ledger settles a whole batch of notes in one pass, and a read adds in those that are waiting.
 part proofs/ledger
 
-import ./choices { Car, Choices }
+import ./choices { Car, Choices, max_batch }
 import ./decision { Choice }
 import ./layout { Field, Slot }
 
 // With this many cars, the counts take about as much memory as the cars' records do.
-const busy_cars = 48
+pub const busy_cars = max_batch * 3 / 4
 
-// The counts are `settled`, plus the cars in `added`, less those in `removed`. `settled` is empty
-// until it's first needed, so a ledger with few cars takes little memory.
+// The counts are `settled`, plus the cars in `added`, less those in `removed`.
 pub type Ledger {
   pub readonly cars: Size = 0,
-  settled: List<u32> = [],
+  settled: List<u32>? = none,
   added: List<Car> = [],
   removed: List<Car> = [],
   pub readonly members: ProofOnly<SpecSet<Int>> = proof_only(SpecSet<Int>()),
 }
   // Only a busy ledger is given counts, so they never take memory for every rule on every day.
   claim every method {
-    if (old @settled).is_empty() and not @settled.is_empty() { @cars >= busy_cars }
+    if (old @settled) is none and @settled is not none { @cars >= busy_cars }
   }
+  // Until then, it's just a list of its cars.
+  claim if @settled is none { @removed.is_empty() and is_list_of(@members, @added) }
+
+spec fn is_list_of(members: SpecSet<Int>, cars: [Car]) -> Bool {
+  (every car: Int {
+    members.has(car) == any listed in cars { listed == car }
+  })
+    and every j in 0..cars.size {
+      every i in 0..j { cars[i] != cars[j] }
+    }
+}
 
 // The count that the ledger keeps for a slot.
 pub spec fn Ledger.count(self, slot: Int, choices: Choices) -> Int {
-  (@settled.get(slot) else 0) + choices.shares(@added, slot) - choices.shares(@removed, slot)
+  (if @settled is some(counts) { counts.get(slot) else 0 } else { 0 })
+    + choices.shares(@added, slot)
+    - choices.shares(@removed, slot)
 }
 
 // What that count should be.
@@ -45,7 +57,7 @@ pub spec fn Ledger.is_right(self, choices: Choices) -> Bool {
   opaque
 
   slot_count = choices.layout.rows.size * layout.lane_count
-  (@settled.is_empty() or @settled.size == slot_count)
+  (if @settled is some(counts) { counts.size == slot_count })
     and (every car in @added { car < choices.car_count })
     and (every car in @removed { car < choices.car_count })
     and (every car: Int {
@@ -58,9 +70,16 @@ pub spec fn Ledger.is_right(self, choices: Choices) -> Bool {
 // Says whether a note is waiting that needs the car's record.
 pub spec fn Ledger.notes(self, car: Car) -> Bool { @added.has(car) or @removed.has(car) }
 
+// Says whether it needs the record of no car that has left.
+pub spec fn Ledger.notes_only_members(self) -> Bool {
+  every car: Car {
+    if @notes(car) { @members.has(car) }
+  }
+}
+
 pub spec fn Ledger.is_blank(self) -> Bool {
   @cars == 0
-    and @settled.is_empty()
+    and @settled is none
     and @added.is_empty()
     and @removed.is_empty()
     and every car: Int { not @members.has(car) }
@@ -100,36 +119,41 @@ pub inline fn Ledger.remove(edit self, car: Car, choices: Choices) {
     @members.has(other) == (other != car and (old @members).has(other))
   }
 
-  claim every other: Car { @notes(other) == (other == car or (old self).notes(other)) }
+  claim every other: Car { other == car or @notes(other) == (old self).notes(other) }
 
   proof one_more_member(@members.without(car), @members, car, choices)
   @cars -= 1
-  @removed.push(car)
+  if @settled is none {
+    @added.swap_remove(@added.find(car) else panic("a ledger with no counts lists its cars"))
+  } else {
+    @removed.push(car)
+  }
+
   @members = proof_only(@members.without(car))
 }
 
 pub fn Ledger.waiting(self) -> Size { @added.size + @removed.size }
 
+// Counts the cars that are waiting, unless they're all that a ledger with few cars has.
 pub fn Ledger.settle(edit self, choices: Choices) {
   proved require @is_right(choices)
-  claim @is_right(choices), identical(@members, old @members), @cars == old @cars
-  claim every car: Car { not @notes(car) }
+  claim @is_right(choices), @cars == old @cars
+  claim @has_same_cars(old self), @notes_only_members(), @waiting() < busy_cars
 
-  if @waiting() == 0 { return }
-  if @settled.is_empty() { @settled = List.filled(choices.slot_count(), u32(0)) }
-  choices.count(@added, @removed, edit @settled)
+  proof if @settled is none { list_is_right(self, choices) }
+  if @settled is none and @cars >= busy_cars {
+    @settled = List.filled(choices.slot_count(), u32(0))
+  }
+
+  edit counts = @settled else return
+  if @added.is_empty() and @removed.is_empty() { return }
+  choices.count(@added, @removed, edit counts)
   @added.clear()
   @removed.clear()
 }
 
 // Gives the settled counts the slots of a new field, in which every car has a zero.
-pub fn Ledger.extend(
-  edit self,
-  choices: Choices,
-  earlier_slots: Size,
-  earlier: ProofOnly<Choices>,
-) {
-  proved require earlier_slots == earlier.layout.rows.size * layout.lane_count
+pub fn Ledger.extend(edit self, choices: Choices, earlier: ProofOnly<Choices>) {
   proved require @is_right(earlier),
     choices.layout.extends(earlier.layout),
     choices.has_same_choices(earlier)
@@ -137,9 +161,11 @@ pub fn Ledger.extend(
 
   proof counts_after_new_field(self, earlier, choices)
   settled_cars = @cars + @removed.size - @added.size
-  if @settled.is_empty() and settled_cars == 0 { return }
-  if @settled.is_empty() { @settled = List.filled(earlier_slots, u32(0)) }
-  choices.extend_counts(edit @settled, u32(settled_cars))
+  if edit @settled is some(counts) {
+    choices.extend_counts(edit counts, u32(settled_cars))
+  } else {
+    proof list_is_right(self, choices)
+  }
 }
 
 // How many of the members have this choice.
@@ -166,16 +192,13 @@ pub fn Ledger.rewrite(
 
   proof counts_after_rewrite(self, earlier, choices, field, by_car)
   proof layout.slots_of_field(choices.layout, field)
+  proof if @settled is none { list_is_right(self, choices) }
   counts = @without_notes(totals, by_car)
-  if @settled.is_empty() {
-    if counts.all(count => count == 0) { return }
-    @settled = List.filled(choices.slot_count(), u32(0))
-  }
-
-  spec was = @settled
+  edit settled = @settled else return
+  spec was = settled
   for choice, count in counts {
-    invariant @settled.size == was.size and every slot, settled in @settled {
-      settled
+    invariant settled.size == was.size and every slot, now in settled {
+      now
         == if choices.layout.place_at(slot) == field.place
             and choices.layout.choice_at(slot) < choice {
               counts[choices.layout.choice_at(slot)]
@@ -184,7 +207,7 @@ pub fn Ledger.rewrite(
             }
     }
 
-    @settled[field.slot(u32(choice))] = count
+    settled[field.slot(u32(choice))] = count
   }
 }
 
@@ -220,17 +243,20 @@ pub fn Ledger.count_in(self, slot: Slot, choices: Choices) -> Int {
   proved require @is_right(choices)
   claim result == true_count(@members, slot, choices)
 
-  settled = if @settled.is_empty() { 0 } else { Int(@settled[slot]) }
+  settled = if @settled is some(counts) { Int(counts[slot]) } else { 0 }
   settled + choices.count_in(slot, @added) - choices.count_in(slot, @removed)
 }
 
 pub simd fn Ledger.add_to(self, edit totals: [u32], choices: Choices) {
-  require @settled.size <= totals.size, totals.size == choices.slot_count()
+  require totals.size == choices.slot_count(), (@settled?.size else 0) <= totals.size
   proved require @is_right(choices)
   claim every slot, total in totals {
     total == (old totals)[slot] + true_count(@members, slot, choices)
   }
 
-  for slot, count in @settled { totals[slot] += count }
+  if @settled is some(counts) {
+    for slot, count in counts { totals[slot] += count }
+  }
+
   if @waiting() > 0 { choices.count(@added, @removed, edit totals) }
 }

@@ -134,10 +134,9 @@ pub fn Tally.take_field(edit self, choice_count: Size) -> Field {
   claim @choices.has_same_choices(old @choices), @has_same_days(old self, -1)
 
   earlier: ProofOnly<Choices> = proof_only(@choices)
-  earlier_slots = @choices.slot_count()
   field = @choices.take_field(choice_count)
-  @calendar.extend(@choices, earlier_slots, earlier)
-  @all_days.extend(@choices, earlier_slots, earlier)
+  @calendar.extend(@choices, earlier)
+  @all_days.extend(@choices, earlier)
   field
 }
 

@@ -70,3 +70,42 @@ test "counts are right however many cars are waiting, and as records are used ag
 
   expect small.tally.car_count() <= 204
 }
+
+// There are more days than can be due at once, and their sizes wander on both sides of a batch's.
+test "counts are right as many days become busy, empty and busy again" {
+  set_time_limit(120s)
+
+  var small = Small.new(), rng = random.new(each(1, 2)), cars = Map<Car, (Int, Choice)>()
+  for _ in 0..6 {
+    wanted = List.filled_by(80, _ => [0, 1, 47, 48, 49, 63, 64, 65][rng.below(8)])
+    var sizes = List.filled(80, 0)
+    for car, (day, choice) in copy cars {
+      other = rng.below(80)
+      if sizes[day] < wanted[day] {
+        sizes[day] += 1
+      } else if sizes[other] < wanted[other] {
+        small.tally.move_car(car, other)
+        cars[car] = (other, choice)
+        sizes[other] += 1
+      } else {
+        small.tally.remove_car(car)
+        cars.swap_remove(car)
+      }
+    }
+
+    by_car = List.filled_by(small.tally.car_count(), _ => u32(rng.below(4)))
+    small.tally.rewrite(small.field, by_car)
+    for car, edit entry in cars { entry.1 = by_car[car] }
+    for size in 0..65 {
+      for day in 0..80 {
+        choice = u32(rng.below(4))
+        if sizes[day] <= size < wanted[day] { cars[small.add(day, choice)] = (day, choice) }
+      }
+    }
+
+    var expected = List.filled(80, List.filled(4, u32(0)))
+    for _, (day, choice) in cars { expected[day][choice] += 1 }
+    expect List.filled_by(80, day => small.counts(day, day)) == expected
+    expect small.counts(0, 79) == List.filled_by(4, at => u32(expected.sum(it => Int(it[at]))))
+  }
+}

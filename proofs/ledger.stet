@@ -130,3 +130,27 @@ proof fn counts_after_rewrite(
     }
   }
 }
+
+// A ledger with no counts is right whatever its cars' records hold.
+proof fn list_is_right(ledger: Ledger, choices: Choices) {
+  require ledger.settled is none, every car in ledger.added { car < choices.car_count }
+  claim ledger.added.size == size_of(ledger.members, choices.car_count)
+  claim every slot in 0..choices.layout.rows.size * layout.lane_count {
+    ledger.count(slot, choices) == true_count(ledger.members, slot, choices)
+  }
+
+  list_adds_up(ledger.members, ledger.added, choices)
+}
+
+proof fn list_adds_up(members: SpecSet<Int>, cars: [Car], choices: Choices) {
+  require is_list_of(members, cars), every car in cars { car < choices.car_count }
+  claim cars.size == size_of(members, choices.car_count)
+  claim every slot in 0..choices.layout.rows.size * layout.lane_count {
+    choices.shares(cars, slot) == true_count(members, slot, choices)
+  }
+
+  if cars.last() is some(car) {
+    list_adds_up(members.without(car), cars[..cars.size - 1], choices)
+    one_more_member(members.without(car), members, car, choices)
+  }
+}
