@@ -40,3 +40,13 @@ test "nor do cars that pass through those days" {
 
   expect total == car_count
 }
+
+test "nor does an edit, even while it runs" {
+  total = tasks.isolated(limits: limits, () => {
+    var plant = plant_with_days_of(1)
+    plant.edit_rules(large_family("Q"))
+    plant.total_demand().parts["Q"]
+  })
+
+  expect total == car_count
+}
