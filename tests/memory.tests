@@ -1,6 +1,7 @@
 // A caller can number days as finely as it likes, even with one for each place on the line. These
 // tests would take gigabytes if every day took memory for every rule.
 import demand { Plant }
+import random
 import tasks
 
 const car_count = 4000
@@ -49,4 +50,46 @@ test "nor does an edit, even while it runs" {
   })
 
   expect total == car_count
+}
+
+type Call =
+  | add_family
+  | replace_family
+  | remove_family
+  | declare_option
+  | add_order
+  | move_order
+  | remove_order
+  | read_demand
+  | read_gaps
+
+// Calls about orders are made for many of them, so that batches are settled.
+fn make(call: Call, step: Int, edit plant: Plant) {
+  ids = List.filled_by(200, number => "{step * 200 + number}")
+  match call {
+    :add_family => plant.edit_rules("family F{step} \{ {"a => nothing ".repeat(rule_count)} }")
+    :replace_family => plant.edit_rules(large_family("P{step}"))
+    :remove_family => plant.remove_family(plant.families()[0].name)
+    :declare_option => plant.edit_rules("options O{step}")
+    :add_order => for day, id in ids { plant.add_order("new-{id}", day, ["a"]) }
+    :move_order => for day, id in ids { plant.move_order(id, day) }
+    :remove_order => for id in ids { plant.remove_order(id) }
+    :read_demand => {
+      _ = plant.demand_between(1, car_count)
+      expect (plant.quantity_on(0, "UNUSED") else 0)
+        == (plant.demand_on(0).parts.get("UNUSED") else 0)
+    }
+    :read_gaps => expect plant.gaps().size == plant.total_demand().missing.size
+  }
+}
+
+test "no call, before or after any others, takes memory for every rule on every day" {
+  set_time_limit(120s)
+
+  var calls = Call.all.list(), rng = random.new(each(0..4))
+  rng.shuffle(edit calls)
+  tasks.isolated(limits: limits, () => {
+    var plant = plant_with_days_of(1)
+    for step, call in calls { make(call, step, edit plant) }
+  })
 }
