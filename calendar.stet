@@ -267,11 +267,10 @@ pub fn Calendar.extend(edit self, choices: Choices, earlier: ProofOnly<Choices>)
   for number in 0..@days.size { @days[number].ledger.extend(choices, earlier) }
 }
 
-// How many of the cars on some of the days have this choice.
+// How many of the first cars are on this day and have this choice.
 spec fn choosers_on(
   day_of_car: [DayNumber],
-  from: Int,
-  to: Int,
+  number: Int,
   by_car: [Choice],
   choice: Int,
   car_count: Int,
@@ -279,7 +278,8 @@ spec fn choosers_on(
   range_list(0, car_count).sum(
     car => Int(
       day_of_car.get(car) is some(on)
-        and from <= on < to
+        and on != no_day
+        and on == number
         and by_car.get(car) is some(chosen)
         and chosen == choice
     )
@@ -300,66 +300,65 @@ pub fn Calendar.rewrite(
     choices.is_rewrite_of(earlier, field.place, by_car)
   proved require every choice in by_car { choice < 1 << field.bits }
   claim @is_right(choices), @has_same_cars(old self), result.size == 1 << field.bits
-  claim every choice, total in result { total == (old self).choosers(by_car, choice) }
+  claim every choice, total in result { total == (old self).choosers(by_car, choice, by_car.size) }
 
-  values = field.value_count()
-  counts = count_by_day(@day_of_car, @days.size, by_car, values)
-  var totals = List.filled(values, u32(0))
-  for number in 0..@days.size {
-    invariant every choice, total in totals {
-      total == choosers_on(@day_of_car, 1, number, by_car, choice, by_car.size)
-    }
-
-    day_counts = counts[number]
-    prove every choice, count in day_counts {
+  (by_day, totals) = @count_choices(by_car, field.value_count())
+  for number, counts in by_day {
+    prove every choice, count in counts {
       count == choosers(@days[number].ledger.members, by_car, choice)
     }
 
-    prove every choice, count in day_counts {
-      choosers_on(@day_of_car, 1, number + 1, by_car, choice, by_car.size)
-        == choosers_on(@day_of_car, 1, number, by_car, choice, by_car.size) + count
-    }
-
-    for choice, count in day_counts { totals[choice] += count }
-    @days[number].ledger.rewrite(field, by_car, day_counts, choices, earlier)
+    @days[number].ledger.rewrite(field, by_car, counts, choices, earlier)
   }
 
   totals
 }
 
-// How many scheduled cars have this choice.
-pub spec fn Calendar.choosers(self, by_car: [Choice], choice: Int) -> Int {
-  range_list(0, by_car.size).sum(
+// How many of the first cars are scheduled and have this choice.
+pub spec fn Calendar.choosers(self, by_car: [Choice], choice: Int, car_count: Int) -> Int {
+  range_list(0, car_count).sum(
     car => Int(@day_of(car) is not none and by_car.get(car) is some(chosen) and chosen == choice)
   )
 }
 
-fn count_by_day(
-  day_of_car: [DayNumber],
-  day_count: Size,
+// Returns each day's count of each choice, and the counts over all days. A day whose ledger has no
+// counts gets an empty list, since there may be as many such days as cars.
+fn Calendar.count_choices(self, by_car: [Choice], values: Size) -> (List<List<u32>>, List<u32>) {
+  require by_car.size == @car_count()
+  claim result.0.size == @days.size, result.1.size == values
+  claim @are_day_counts(result.0, by_car, values, by_car.size)
+  claim every choice, total in result.1 { total == @choosers(by_car, choice, by_car.size) }
+
+  var by_day =
+    @days.map(day => List.filled(if day.ledger.has_counts() { values } else { 0 }, u32(0)))
+  var totals = List.filled(values, u32(0))
+  for car, on in @day_of_car {
+    invariant by_day.size == @days.size, @are_day_counts(by_day, by_car, values, car)
+    invariant totals.size == values
+      and every choice, total in totals { total == @choosers(by_car, choice, car) }
+
+    if on == no_day { continue }
+    totals[by_car[car]] += 1
+    if not by_day[on].is_empty() { by_day[on][by_car[car]] += 1 }
+  }
+
+  (by_day, totals)
+}
+
+spec fn Calendar.are_day_counts(
+  self,
+  by_day: [List<u32>],
   by_car: [Choice],
   values: Size,
-) -> List<List<u32>> {
-  require by_car.size == day_of_car.size
-  claim result.size == day_count
-  claim every number, counts in result {
-    counts.size == values and every choice, count in counts {
-      count == choosers_on(day_of_car, max(1, number), number + 1, by_car, choice, by_car.size)
-    }
-  }
-
-  var result_counts = List.filled(day_count, List.filled(values, u32(0)))
-  for car, on in day_of_car {
-    invariant result_counts.size == day_count and every number, counts in result_counts {
-      counts.size == values and every choice, count in counts {
-        count == choosers_on(day_of_car, max(1, number), number + 1, by_car, choice, car)
+  car_count: Int,
+) -> Bool {
+  every number, counts in by_day {
+    @days.get(number) is some(day)
+      and counts.size == (if day.ledger.has_counts() { values } else { 0 })
+      and every choice, count in counts {
+        count == choosers_on(@day_of_car, number, by_car, choice, car_count)
       }
-    }
-
-    if on != no_day { result_counts[on][by_car[car]] += 1 }
   }
-
-  result_counts
 }
 
 // Returns how many of a day's cars are counted in one slot.

@@ -132,6 +132,8 @@ pub inline fn Ledger.remove(edit self, car: Car, choices: Choices) {
   @members = proof_only(@members.without(car))
 }
 
+pub fn Ledger.has_counts(self) -> Bool { @settled is not none }
+
 pub fn Ledger.waiting(self) -> Size { @added.size + @removed.size }
 
 // Counts the cars that are waiting, unless they're all that a ledger with few cars has.
@@ -175,6 +177,7 @@ pub spec fn choosers(members: SpecSet<Int>, by_car: [Choice], choice: Int) -> In
 }
 
 // Sets a field's settled counts so that, with the cars that are waiting, they come to `totals`.
+// A ledger that has no counts needs no totals.
 pub fn Ledger.rewrite(
   edit self,
   field: Field,
@@ -186,15 +189,15 @@ pub fn Ledger.rewrite(
   proved require @is_right(earlier),
     choices.layout.has(field),
     choices.is_rewrite_of(earlier, field.place, by_car)
-  proved require totals.size == 1 << field.bits
+  proved require not @has_counts() or totals.size == 1 << field.bits
   proved require every choice, total in totals { total == choosers(@members, by_car, choice) }
   claim @is_right(choices), @has_same_cars(old self)
 
   proof counts_after_rewrite(self, earlier, choices, field, by_car)
   proof layout.slots_of_field(choices.layout, field)
   proof if @settled is none { list_is_right(self, choices) }
-  counts = @without_notes(totals, by_car)
   edit settled = @settled else return
+  counts = without_notes(totals, @added, @removed, by_car)
   spec was = settled
   for choice, count in counts {
     invariant settled.size == was.size and every slot, now in settled {
@@ -215,22 +218,22 @@ spec fn notes_with(cars: [Car], by_car: [Choice], choice: Int) -> Int {
   cars.sum(car => Int(by_car.get(car) is some(chosen) and chosen == choice))
 }
 
-fn Ledger.without_notes(self, totals: [u32], by_car: [Choice]) -> List<u32> {
+fn without_notes(totals: [u32], added: [Car], removed: [Car], by_car: [Choice]) -> List<u32> {
   claim result.size == totals.size
   claim every choice, count in result {
     count
-      == totals[choice] + notes_with(@removed, by_car, choice) - notes_with(@added, by_car, choice)
+      == totals[choice] + notes_with(removed, by_car, choice) - notes_with(added, by_car, choice)
   }
 
   var counts = totals.list()
-  for car in @removed { counts[by_car[car]] += 1 }
+  for car in removed { counts[by_car[car]] += 1 }
 
-  for at, car in @added {
+  for at, car in added {
     invariant every choice, count in counts {
       count
         == totals[choice]
-          + notes_with(@removed, by_car, choice)
-          - notes_with(@added[..at], by_car, choice)
+          + notes_with(removed, by_car, choice)
+          - notes_with(added[..at], by_car, choice)
     }
 
     counts[by_car[car]] -= 1
