@@ -247,3 +247,9 @@ test "a refusal names what was refused" {
   expect "{OrderError.unknown_option("tow")}" == "the option tow isn't declared"
   expect "{UnknownFamily { name: "roof" }}" == "there's no family named roof"
 }
+
+test "a comment ends with its line, even if that ends with just a CR" {
+  var plant = Plant.new("family f \{ else => 1 P }\r# The roof.\rfamily g \{ else => 1 Q }\r")
+  plant.add_order("A", 1, [])
+  expect listed(plant.total_demand().parts) == "1 P, 1 Q"
+}
