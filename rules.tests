@@ -144,8 +144,10 @@ fn family_tokens(name: Text, rules: [Rule]) -> List<Text> {
   tokens + ["}"]
 }
 
+const line_ends: List<Text> = ["\n", "\r\n", "\r"]
+
 fn spaced(tokens: [Text], edit rng: Rng) -> Text {
-  spaces: List<Text> = [" ", "\n", "\t ", "\r\n", " # } => 1 P\n"]
+  spaces = [" ", "\t "] + line_ends + line_ends.map(end => " # } => 1 P{end}")
   tokens.map(token => token + spaces[rng.below(spaces.size)]).join("")
 }
 
@@ -156,6 +158,20 @@ test "any rules read back as they were written, however they're spaced" (seed: I
   families = Map.of(tricky_names, name => (copy name, any_rules(edit rng)))
   tokens = families.into_list().flat_map(((name, rules)) => family_tokens(name, rules))
   expect parse(spaced(tokens, edit rng), tricky_options()).families == families
+}
+
+test "a mistake is reported on its own line, however lines end" (seed: Int) {
+  var rng = random.new(seed)
+  tokens = family_tokens("f", any_rules(edit rng))
+  before = tokens[..rng.below(tokens.size + 1)]
+  text = before.map(token => "{token} # A note.{line_ends[rng.below(3)]}").join("")
+  error = error_in("{text}  ?")
+  expect error.line == before.size + 1 and error.column == 3 and error.offset == text.size + 2
+}
+
+fn error_in(text: Str) -> ParseError {
+  _ = parse(text, tricky_options()) catch e { return e }
+  panic("the text has a mistake")
 }
 
 // Changes one thing about the rules, which may happen to leave them as they were.
