@@ -58,7 +58,7 @@ family hitch {
   else                           => nothing
 }
 ```
-In each family, a car gets the parts of the first rule that it matches. `nothing` is a valid answer, but matching no rule is a gap. `not` binds tightest, then `and`, then `or`, and parentheses nest up to 100 deep. A name is made of ASCII letters, digits and `_ - . /`, and case matters. A quantity is a whole number from 1 to 4,294,967,295.
+In each family, a car gets the parts of the first rule that it matches. `nothing` is a valid answer, but matching no rule is a gap. `not` binds tightest, then `and`, then `or`, and parentheses nest up to 100 deep. A name is made of ASCII letters, digits and `_ - . /`, and case matters. A `#` starts a comment, and a line ends with LF, CR LF or CR. A quantity is a whole number from 1 to 4,294,967,295.
 
 ## Speed
 bench/ makes up a year at a large plant, with 2,000 families, 1,000 options, 10,000 parts and 250,000 orders, and then mixes a scheduler's moves, reads and edits. To run it: `stet build bench/main.stet -o tmp/bench && tmp/bench`. On four cores of a server with AVX-512:

@@ -53,7 +53,8 @@ pub fn parse(text: Str, declared: Options = Options(), known: Texts = Texts()) -
   claim if succeeds and are_numbered(declared) { are_extended(result.options, declared) }
   claim if succeeds { has_new_families(result, known) }
 
-  var input = scanner(text.trim_prefix("\u{feff}"))
+  lines = with_line_feeds(text)
+  var input = scanner(lines.trim_prefix("\u{feff}"))
   var book = Rulebook { options: declared, families: Map(), texts: Map() }, defined = Set<Text>()
   while input.skip_to_token() is not none {
     if input.eat_keyword("options", name_bytes) {
@@ -73,6 +74,9 @@ pub fn parse(text: Str, declared: Options = Options(), known: Texts = Texts()) -
 
   book
 }
+
+// A Scanner ends a comment or a line only at an LF. Every byte keeps its offset.
+fn with_line_feeds(text: Str) -> Text { text.replace("\r\n", " \n").replace("\r", "\n") }
 
 fn scanner(text: Str) -> Scanner { scan.new(text, scan.Comments { line: "#" }) }
 
