@@ -253,3 +253,7 @@ test "a comment ends with its line, even if that ends with just a CR" {
   plant.add_order("A", 1, [])
   expect listed(plant.total_demand().parts) == "1 P, 1 Q"
 }
+
+test "a mistake's offset counts a byte order mark, and its column doesn't" {
+  expect Plant.new("\u{feff}x") fails RulesError { line: 1, column: 1, offset: 3, .. }
+}
