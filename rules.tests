@@ -160,11 +160,12 @@ test "any rules read back as they were written, however they're spaced" (seed: I
   expect parse(spaced(tokens, edit rng), tricky_options()).families == families
 }
 
-test "a mistake is reported on its own line, however lines end" (seed: Int) {
+test "a mistake is reported just where it is, however the text was saved" (seed: Int) {
   var rng = random.new(seed)
   tokens = family_tokens("f", any_rules(edit rng))
   before = tokens[..rng.below(tokens.size + 1)]
-  text = before.map(token => "{token} # A note.{line_ends[rng.below(3)]}").join("")
+  mark = if rng.chance(0.5) { "\u{feff}" } else { "" }
+  text = mark + before.map(token => "{token} # À noter.{line_ends[rng.below(3)]}").join("")
   error = error_in("{text}  ?")
   expect error.line == before.size + 1 and error.column == 3 and error.offset == text.size + 2
 }
