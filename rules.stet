@@ -53,8 +53,18 @@ pub fn parse(text: Str, declared: Options = Options(), known: Texts = Texts()) -
   claim if succeeds and are_numbered(declared) { are_extended(result.options, declared) }
   claim if succeeds { has_new_families(result, known) }
 
-  lines = with_line_feeds(text)
-  var input = scanner(lines.trim_prefix("\u{feff}"))
+  // A byte order mark takes up no column, but it does count in an offset.
+  lines = with_line_feeds(text.trim_prefix("\u{feff}"))
+  parse_book(lines, declared, known) catch e {
+    fail ParseError { ..e, offset: e.offset + text.size - lines.size }
+  }
+}
+
+fn parse_book(text: Str, declared: Options, known: Texts) -> Rulebook fails ParseError {
+  claim if succeeds and are_numbered(declared) { are_extended(result.options, declared) }
+  claim if succeeds { has_new_families(result, known) }
+
+  var input = scanner(text)
   var book = Rulebook { options: declared, families: Map(), texts: Map() }, defined = Set<Text>()
   while input.skip_to_token() is not none {
     if input.eat_keyword("options", name_bytes) {
