@@ -35,6 +35,11 @@ pub type Family {
   } else {
     @field.place is :lane(_) and @decision.examined.size <= max_direct_bits
   }
+  // Every evaluation goes on the list, and none is ever taken off.
+  claim every method {
+    (old @evaluated).is_prefix_of(@evaluated)
+      and Decision.choose.calls.size == @evaluated.size - (old @evaluated).size
+  }
 
 pub spec fn is_some_key(key: [u32], examined: [OptionId]) -> Bool {
   any car: List<u32> { is_key(key, examined, car) }
