@@ -162,6 +162,7 @@ const max_sources_to_count = 64
 
 // Returns a plant with these rules and no orders.
 pub fn Plant.new(rules_text: Str) -> Plant fails RulesError {
+  claim if rules.parse(rules_text, Options(), Texts()) fails _ { fails }
   claim if rules.parse(rules_text, Options(), Texts()) returns book {
     succeeds
       and result.orders.is_empty()

@@ -225,6 +225,10 @@ test "an edit with a mistake anywhere in it changes nothing" {
   expect_unchanged(plant)
 }
 
+test "rules with a mistake make no plant" {
+  expect Plant.new("options a\nfamily f \{ b => 1 P }") fails RulesError { line: 2, column: 12, .. }
+}
+
 test "one family can have more options and rules than 16 bits could number" {
   set_time_limit(120s)
 
