@@ -133,6 +133,7 @@ spec fn Plant.has_rules(self, name: Text, rules: [Rule]) -> Bool {
 // Says whether the options and rules are as they were, and so is every order but this one.
 spec fn Plant.differs_only_in(self, earlier: Plant, id: Text) -> Bool {
   identical(@options, earlier.options)
+    and identical(@texts, earlier.texts)
     and identical(@catalog.plans(), earlier.catalog.plans())
     and every other: Text {
       other == id or identical(@orders.get(other), earlier.orders.get(other))
@@ -198,6 +199,14 @@ pub fn Plant.edit_rules(edit self, rules_text: Str) fails RulesError {
     }
   }
 
+  // The next edit is compared with these texts, so an outdated one would have it skipped.
+  claim if rules.parse(rules_text, old @options, old @texts) returns book {
+    every name: Text {
+      @texts.get(name) == (book.texts.get(name) else (old @texts).get(name))
+        and if book.families.has(name) { book.texts.has(name) }
+    }
+  }
+
   book = rules.parse(rules_text, @options, @texts)
   if book.options.size > @options.size {
     @option_index = OptionIndex.new(book.options)
@@ -219,6 +228,9 @@ pub fn Plant.remove_family(edit self, name: Str) fails UnknownFamily {
   claim if fails { identical(self, old self) } else { not @catalog.families.has(name) }
   claim identical(@orders, old @orders), identical(@options, old @options)
   claim every other: Text { other == name or @catalog.spares(old @catalog, other) }
+  claim every other: Text {
+    other == name or @texts.get(other) == (old @texts).get(other)
+  }
 
   if not @catalog.families.has(name) { fail UnknownFamily { name } }
   @texts.swap_remove(name)

@@ -33,9 +33,11 @@ pub type Texts = Map<Text, Text>
 // `families` has only those whose rules are new or different, and `texts` those whose text is.
 pub data Rulebook { options: Options, families: Map<Text, List<Rule>>, texts: Texts }
 
-// Says whether the book has the rules of each family whose text it has for the first time.
+// Says whether the book has the rules of each family whose text it has for the first time, and the
+// text of each family whose rules it has.
 pub spec fn has_new_families(book: Rulebook, known: Texts) -> Bool {
-  every name, _ in book.texts { known.has(name) or book.families.has(name) }
+  (every name, _ in book.texts { known.has(name) or book.families.has(name) })
+    and every name, _ in book.families { book.texts.has(name) }
 }
 
 const name_bytes =
