@@ -3,6 +3,8 @@
 ## Open questions about the spec
 - **What if several of a family's rules match a car?** The first one wins, and the overlap isn't reported. A rule can list several parts, and a part that's fitted whatever else is fitted gets a family of its own.
 - **Which combinations with no valid part are reported?** Those that a car in the schedule has. Nothing says which of the others could be ordered, and a wide family has too many to list.
+- **Can a part's code have a `#` in it?** Not now: a `#` starts a comment even straight after a name, so `1 BOLT#10, 2 NUT` is read as `1 BOLT`, with no error. If real codes have one, a `#` that touches a name should be refused, or be part of the name.
+- **Should answers ever be forgotten without an edit?** They aren't, since rules are evaluated once for each key. So a plant that runs for years with the same rules keeps growing, by about 26 MB a year at the benchmark's size. The alternative is to drop the keys that no scheduled car has, and evaluate them again if they come back.
 
 ## Rules that must always hold
 1. The demand that I'm given for any day is what I'd get by working out each of that day's cars separately.

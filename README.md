@@ -80,7 +80,7 @@ That's 3.7 s in all, and it evaluates rules 1.8 million times for 540 million ch
 - **A move is quick because each car's choices are stored.** It only notes the car in two days, and the notes are counted in batches. So the times are averages, and now and then a call counts many days' batches.
 - **Those batches, edits and gaps use `parallel` loops,** so a program that imports the package starts threads. `STET_CORES=1` keeps it to one.
 - **Memory peaks at about 330 MB,** of which 35 MB is for listing the gaps. Each car takes 1 bit for each option, and in each family the bits that it takes to number the rules, which comes to about 800 bytes here. A day that has had 48 cars at once can also take 4 to 8 bytes for each rule, until its last car leaves. Any other day just lists its cars.
-- **Some memory is kept.** A family keeps its answers until its rules change, even those for orders that have been removed. The space of a removed order or family is used again, but isn't given back.
+- **Some memory is kept.** A family keeps its answers until its rules change, even those for orders that have been removed. With the benchmark's rules, that's about 100 bytes for each order that was ever added. The space of a removed order or family is used again, but isn't given back.
 
 ## What's proved, and what's tested
 The proofs are about the tuned code itself, after any sequence of calls. meaning.stet says what rules mean for one car, and the claims in demand.stet and gaps.stet compare the package with that. The lemmas are in proofs/.
@@ -92,11 +92,12 @@ Proved, for calls that return:
 - **An edit gives each changed family its new rules,** and no answer from the old ones is used again. Every other family keeps its rules and its remembered answers. The same goes for removing a family.
 - **Every scheduled car with no valid part in a family is in one of that family's gaps, and no other car is.** A gap names just the options that the family's rules name, as fitted or absent as they are on each of its cars.
 - **A family's rules are evaluated at most once for each combination** of the options that they examine, until they change, and never for a move or a removal.
-- **An order is refused just when its id is in use or it names an undeclared option.** A move or a removal is refused just when the id is unknown, `remove_family` when the name is, and an edit when its text can't be read. A call that's refused changes nothing.
+- **An order is refused just when its id is in use or it names an undeclared option.** A move or a removal is refused just when the id is unknown, `remove_family` when the name is, and an edit or `Plant.new` when its text can't be read. A call that's refused changes nothing.
 
 The proofs stop at these, which are only tested:
-- **Reading rules.** The proofs start from the rules that the parser returns, and from its word on which families have changed. It's tested on examples, on generated rules with any spacing, and on generated series of edits.
+- **Reading rules.** The proofs start from the rules that the parser returns, and from its word on which families have changed. It's proved that an edit stores the texts that the parser returns for the next comparison, but the comparison is only tested. The parser is tested on examples, on generated rules with any spacing and line endings, and on generated series of edits.
 - **That a call returns.** No proof rules out a panic or an endless loop.
+- **Memory.** It's proved that a day is given counts only when it has at least 48 cars. tests/memory.tests makes every kind of call under a limit, with thousands of days and a very large family.
 - **The form of an answer:** the order of names, that a combination has only one gap and an order is listed in it only once, which error a refusal gives, when `quantity_on` gives none and not 0, and what `families()` reports.
 
 Those tests include a comparison with a plain version in reference/, which evaluates every order separately. It runs generated rules and sequences of orders, moves, edits and new options, with keys of 0 to 130 bits, and compares the demand, the gaps and the number of evaluations. test/full_year.sh runs the benchmark's year with real threads and vector instructions. It compares two days with the plain version, and a checksum of the answers with the one from before the package was tuned.
