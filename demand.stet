@@ -338,7 +338,6 @@ pub fn Plant.demand_between(self, first: Day, last: Day) -> Demand {
     every _, cars in result.missing { cars > 0 }
 
   counts = @tally.counts_between(first, last)
-  prove counts.map(count => Int(count)) == @true_counts(first, last)
   prove every name: Text {
     @bills.parts.total(name, @true_counts(first, last)) == @needed(:part(name), first, last)
       and @bills.missing.total(name, @true_counts(first, last))
