@@ -40,6 +40,22 @@ pub spec fn has_new_families(book: Rulebook, known: Texts) -> Bool {
     and every name, _ in book.families { book.texts.has(name) }
 }
 
+// Says whether a comment has begun earlier on the line that this offset is in.
+spec fn is_in_comment(text: [u8], at: Int) -> Bool {
+  any start in 0..min(at, text.size) {
+    text[start] == '#'
+      and every later in start..min(at, text.size) { text[later] is not '\n' | '\r' }
+  }
+}
+
+// Says whether there's a `#` here, outside a comment and straight after a character of a name.
+spec fn is_cut(text: [u8], at: Int) -> Bool {
+  0 < at < text.size
+    and text[at] == '#'
+    and name_bytes.has(text[at - 1])
+    and not is_in_comment(text, at)
+}
+
 const name_bytes =
   ascii_set_where(c => c is 'a'..='z' | 'A'..='Z' | '0'..='9' | '_' | '-' | '.' | '/')
 
@@ -54,6 +70,11 @@ pub fn parse(text: Str, declared: Options = Options(), known: Texts = Texts()) -
     fails ParseError {
   claim if succeeds and are_numbered(declared) { are_extended(result.options, declared) }
   claim if succeeds { has_new_families(result, known) }
+
+  // No name is cut short in silence.
+  claim if succeeds {
+    every at in 0..text.size { not is_cut(text, at) }
+  }
 
   // A byte order mark takes up no column, but it does count in an offset.
   lines = with_line_feeds(text.trim_prefix("\u{feff}"))

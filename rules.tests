@@ -147,7 +147,8 @@ fn family_tokens(name: Text, rules: [Rule]) -> List<Text> {
 const line_ends: List<Text> = ["\n", "\r\n", "\r"]
 
 fn spaced(tokens: [Text], edit rng: Rng) -> Text {
-  spaces = [" ", "\t "] + line_ends + line_ends.map(end => " # } => 1 P{end}")
+  comments = line_ends.flat_map(end => [" # } => 1 P{end}", "\t#P#1{end}", "{end}#P#1{end}"])
+  spaces = [" ", "\t "] + line_ends + comments
   tokens.map(token => token + spaces[rng.below(spaces.size)]).join("")
 }
 
@@ -170,9 +171,55 @@ test "a mistake is reported just where it is, however the text was saved" (seed:
   expect error.line == before.size + 1 and error.column == 3 and error.offset == text.size + 2
 }
 
-fn error_in(text: Str) -> ParseError {
-  _ = parse(text, tricky_options()) catch e { return e }
+fn error_in(text: Str, known: Texts = Texts()) -> ParseError {
+  _ = parse(text, tricky_options(), known) catch e { return e }
   panic("the text has a mistake")
+}
+
+const cut_message = "a name can't have a `#`, and a comment needs a space before it"
+
+test "a `#` is refused after just the characters that a name can have" {
+  letters = "abcdefghijklmnopqrstuvwxyz"
+  name_characters = "{letters}{letters.upper_ascii()}0123456789_-./"
+  character = Char(u8(each(0..128)))
+  is_refused = complaint("options a, {character}#\nb") == "1:13 {cut_message}"
+  expect is_refused == name_characters.contains("{character}")
+}
+
+test "a `#` is refused where it touches any word, and is a comment at any punctuation" (seed: Int) {
+  var rng = random.new(seed)
+  header: List<Text> = ["options", "a", ",", "b", "family", "g", "\{", "}"]
+  tokens = header + family_tokens("f", any_rules(edit rng))
+  mark = if rng.chance(0.5) { "\u{feff}" } else { "" }
+  for at, token in tokens {
+    before = mark + spaced(tokens[..at], edit rng)
+    after = line_ends[rng.below(3)] + spaced(tokens[at + 1..], edit rng)
+    intended = parse(before + token + after, tricky_options())
+
+    // An edit doesn't read a family again if it has the same text.
+    known = if rng.chance(0.5) { copy intended.texts } else { Texts() }
+    if ["\{", "}", "(", ")", ",", "=>"].has(token) {
+      book = parse("{before}{token}#P#1{after}", tricky_options())
+      expect book.options == intended.options and book.families == intended.families
+      continue
+    }
+
+    // What's left of the word may be a mistake too, such as an option that isn't declared.
+    size = rng.between(1, token.size)
+    error = error_in("{before}{token[..size]}#{token[size..]}{after}", known)
+    place = error_in("{before}{" ".repeat(size)}?")
+    expect error == ParseError { ..place, message: cut_message }
+    expect error.offset == before.size + size
+  }
+}
+
+test "of a `#` in a name and another mistake, the one on the earlier line is reported" {
+  cut = each("options pack#2", "family h#2", "family h \{ else => 1#")
+  mistake = each("?", "options not", "family f \{ red => 1 P }", "family g \{} family g \{}")
+  end = line_ends[each(0..3)]
+  expect error_in(mistake + end + cut) == error_in(mistake)
+  expect error_in(cut + end + mistake) == error_in(cut) and error_in(cut).message == cut_message
+  expect error_in("{mistake} {cut}").message == cut_message
 }
 
 // Changes one thing about the rules, which may happen to leave them as they were.
