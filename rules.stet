@@ -59,6 +59,8 @@ spec fn is_cut(text: [u8], at: Int) -> Bool {
 const name_bytes =
   ascii_set_where(c => c is 'a'..='z' | 'A'..='Z' | '0'..='9' | '_' | '-' | '.' | '/')
 
+const line_end_bytes = ascii_set("\n\r")
+
 const reserved_words: List<Text> = ["and", "or", "not", "else"]
 
 // This keeps the parser, and all that walks a Condition, well within the stack.
@@ -78,9 +80,42 @@ pub fn parse(text: Str, declared: Options = Options(), known: Texts = Texts()) -
 
   // A byte order mark takes up no column, but it does count in an offset.
   lines = with_line_feeds(text.trim_prefix("\u{feff}"))
-  parse_book(lines, declared, known) catch e {
-    fail ParseError { ..e, offset: e.offset + text.size - lines.size }
+  mark_size = text.size - lines.size
+  cut_at = find_cut(text).map(at => at - mark_size)
+  {
+    if cut_at is some(at) { fail first_mistake(lines, at, declared, known) }
+    parse_book(lines, declared, known)
+  } catch e {
+    fail ParseError { ..e, offset: e.offset + mark_size }
   }
+}
+
+// Returns the offset of the first `#` that cuts a name short, which a Scanner would take for a
+// comment.
+fn find_cut(text: [u8]) -> Size? {
+  claim if result is some(found) { is_cut(text, found) }
+  claim every at in 0..(result else text.size) { not is_cut(text, at) }
+
+  var start = 0
+  loop {
+    invariant start == text.size or not is_in_comment(text, start)
+    invariant every at in 0..start { not is_cut(text, at) }
+
+    at = start + try text[start..].find('#')
+    if at > 0 and name_bytes.has(text[at - 1]) { return at }
+    start = at + 1 + try text[at..].find_in(line_end_bytes)
+  }
+}
+
+// A mistake on the line of the `#` may only be what's left of the name, so the `#` comes first.
+fn first_mistake(text: Str, cut_at: Size, declared: Options, known: Texts) -> ParseError {
+  cut = scanner(text)
+    .error_at(cut_at, "a name can't have a `#`, and a comment needs a space before it")
+  _ = parse_book(text, declared, known) catch e {
+    return if e.line < cut.line { e } else { cut }
+  }
+
+  cut
 }
 
 fn parse_book(text: Str, declared: Options, known: Texts) -> Rulebook fails ParseError {
