@@ -73,9 +73,12 @@ pub fn parse(text: Str, declared: Options = Options(), known: Texts = Texts()) -
   claim if succeeds and are_numbered(declared) { are_extended(result.options, declared) }
   claim if succeeds { has_new_families(result, known) }
 
-  // No name is cut short in silence.
-  claim if succeeds {
-    every at in 0..text.size { not is_cut(text, at) }
+  // No name is cut short in silence, and no other `#` is refused.
+  spec has_cut = any at in 0..text.size { is_cut(text, at) }
+  claim if has_cut { fails }
+  claim if not has_cut
+      and parse_book(with_line_feeds(text.trim_prefix("\u{feff}")), declared, known) returns book {
+    succeeds and identical(result, book)
   }
 
   // A byte order mark takes up no column, but it does count in an offset.
