@@ -58,7 +58,9 @@ family hitch {
   else                           => nothing
 }
 ```
-In each family, a car gets the parts of the first rule that it matches. `nothing` is a valid answer, but matching no rule is a gap. `not` binds tightest, then `and`, then `or`, and parentheses nest up to 100 deep. A name is made of ASCII letters, digits and `_ - . /`, and case matters. A `#` starts a comment, and a line ends with LF, CR LF or CR. A quantity is a whole number from 1 to 4,294,967,295.
+In each family, a car gets the parts of the first rule that it matches. `nothing` is a valid answer, but matching no rule is a gap. `not` binds tightest, then `and`, then `or`, and parentheses nest up to 100 deep. A name is made of ASCII letters, digits and `_ - . /`, and case matters. A line ends with LF, CR LF or CR. A quantity is a whole number from 1 to 4,294,967,295.
+
+A `#` starts a comment, which runs to the end of its line and may contain anything. But a `#` that comes straight after a character that a name can have is a mistake. **So a code can't have a `#`, and has to be written another way, such as `SCREW-10`.** `1 SCREW#10` is refused, and `1 SCREW #10, 2 NUT` is just `1 SCREW` and a comment.
 
 ## Speed
 bench/ makes up a year at a large plant, with 2,000 families, 1,000 options, 10,000 parts and 250,000 orders, and then mixes a scheduler's moves, reads and edits. To run it: `stet build bench/main.stet -o tmp/bench && tmp/bench`. On four cores of a server with AVX-512:
@@ -93,9 +95,10 @@ Proved, for calls that return:
 - **Every scheduled car with no valid part in a family is in one of that family's gaps, and no other car is.** A gap names just the options that the family's rules name, as fitted or absent as they are on each of its cars.
 - **A family's rules are evaluated at most once for each combination** of the options that they examine, until they change, and never for a move or a removal.
 - **An order is refused just when its id is in use or it names an undeclared option.** A move or a removal is refused just when the id is unknown, `remove_family` when the name is, and an edit or `Plant.new` when its text can't be read. A call that's refused changes nothing.
+- **Rules in which a `#` cuts a name short are refused,** for a new plant and in an edit, and that check refuses no other text. Which characters a name can have is only tested, and so are the mistake's place and message.
 
 The proofs stop at these, which are only tested:
-- **Reading rules.** The proofs start from the rules that the parser returns, and from its word on which families have changed. It's proved that an edit stores the texts that the parser returns for the next comparison, but the comparison is only tested. The parser is tested on examples, on generated rules with any spacing and line endings, and on generated series of edits.
+- **Reading rules.** Apart from the check for a `#`, the proofs start from the rules that the parser returns, and from its word on which families have changed. It's proved that an edit stores the texts that the parser returns for the next comparison, but the comparison is only tested. The parser is tested on examples, on generated rules with any spacing and line endings, and on generated series of edits.
 - **That a call returns.** No proof rules out a panic or an endless loop.
 - **Memory.** It's proved that a day is given counts only when it has at least 48 cars. tests/memory.tests makes every kind of call under a limit, with thousands of days and a very large family.
 - **The form of an answer:** the order of names, that a combination has only one gap and an order is listed in it only once, which error a refusal gives, when `quantity_on` gives none and not 0, and what `families()` reports.
