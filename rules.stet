@@ -101,6 +101,7 @@ fn find_cut(text: [u8]) -> Size? {
 
   var start = 0
   loop {
+    // Each search begins at the start of a line, so the `#` that it finds is outside a comment.
     invariant start == text.size or not is_in_comment(text, start)
     invariant every at in 0..start { not is_cut(text, at) }
 
