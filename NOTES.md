@@ -9,8 +9,13 @@ None.
 3. Once I've edited a rule, no answer from the old rule is ever used again, and the other families keep theirs.
 4. If a car has no valid part in some family, I'm told which family, which options and which orders.
 5. A family's rules are evaluated only once for each combination of the options that they examine.
-6. An order or an edit that's refused changes nothing.
+6. An order, an edit or a change of supply that's refused changes nothing.
 7. A name in my rules is never cut short in silence by a `#` that touches it.
+8. If I move every held-up order to its ready day, and remove those that have none, no part is short on any day.
+9. Over all days, some order is held up just when some part is short.
+10. The orders listed as needing a part add up to its demand for those days.
+11. Supply never changes demand or gaps, and never refuses an order or a move.
+12. What I'm told about needs, shortages and held-up orders always follows the present orders, rules and supply.
 
 ## Other rules
 - A name can't have a `#`. Outside a comment, one that comes straight after any word or quantity is a mistake, and is reported at the `#`. A mistake on an earlier line is reported in its place, but another on the same line isn't.
@@ -25,4 +30,9 @@ None.
 - A family examines every option that its rules name, even one that can't change the answer.
 - A change to spacing or comments isn't an edit, but a change to just a quantity or a part is.
 - A range of days includes both ends, and is empty if the first is after the last.
-- Parts, families, options and orders are listed in byte order of their names.
+- Parts, families, options and orders are listed in byte order of their names. But the orders that need a part or are held up are listed by day first, and so are shortages.
+- A supply outlasts edits and removed families. While no rule names its part, it can be cleared but not set.
+- If a supply has both an unknown part and a quantity that's out of range, the error is for the part.
+- A rule names its parts even if no car can ever reach it.
+- A gap doesn't hold an order up, and the order still needs its other parts.
+- An order never waits for a part that it doesn't need, however short that part is.
