@@ -105,6 +105,16 @@ pub fn Choices.new() -> Choices { Choices {} }
 
 pub fn Choices.slot_count(self) -> Size { @layout.slot_count() }
 
+pub inline fn Choices.get(self, car: Car, place: Place) -> Choice {
+  match place {
+    :lane(lane) => {
+      group = @layout.groups[lane / lane_count]
+      group.value_in(@stripes[group.stripe][car][lane % lane_count])
+    }
+    :loose(number) => @layout.loose[number].value_in(@columns[@layout.loose[number].column][car])
+  }
+}
+
 // Returns a field that isn't in use. It may still hold an earlier family's choices.
 pub fn Choices.take_field(edit self, choice_count: Size) -> Field {
   claim @layout.has(result), choice_count <= 1 << result.bits, @layout.extends((old self).layout)

@@ -5,7 +5,7 @@
 
 pub module
 
-part edits, gaps, proofs/demand
+part edits, gaps, queue, proofs/demand
 
 import parallel
 import scan
@@ -18,7 +18,7 @@ import ./decision { Decision }
 import ./family { Family }
 import ./fittings { Fittings, TileKeys, tile_size }
 import ./keys { OptionSet, is_key }
-import ./layout { lane_count }
+import ./layout { Field, lane_count }
 import ./meaning { Item, amount, examines, first_match, has_option }
 import ./option_index { OptionIndex }
 import ./rules { OptionId, Options, Rule, Texts }

@@ -54,6 +54,27 @@ pub fn Schedule.demand(self, first: Int, last: Int) -> (Map<Text, Int>, Map<Text
   (Map.of(parts.into_list(), ((part, quantity)) => ("P{part}", quantity)), missing)
 }
 
+// Returns every order's day and id, by day and then by id.
+pub fn Schedule.queue(self) -> List<(Int, Text)> {
+  @orders.map((id, order) => (order.day, copy id)).sorted()
+}
+
+// Returns how many of each part one order needs.
+pub fn Schedule.needs(self, id: Str) -> Map<Text, Int> {
+  var needs = Map<Text, Int>()
+  for _, rules in @families {
+    rule = @orders[id].rule_in(rules) else continue
+    for (part, quantity) in rule.parts { needs.get_or_insert("P{part}", 0) += quantity }
+  }
+
+  needs
+}
+
+pub fn Schedule.named_parts(self) -> Set<Text> {
+  rules = @families.values().flat_map(rules => rules)
+  Set.of(rules.flat_map(rule => rule.parts).map(((part, _)) => "P{part}"))
+}
+
 pub fn options_text(option_count: Size) -> Text {
   "options {List.filled_by(option_count, option => "O{option}").join(", ")}\n"
 }

@@ -1,5 +1,5 @@
 // Runs a Plant and the plain version through the same steps, and compares all that they report.
-import demand { Demand, Plant }
+import demand { Demand, Need, Plant }
 import random { Rng }
 import ../reference/made_up { Range }
 import ../reference/plain { Order, Schedule, Test }
@@ -189,6 +189,29 @@ fn Both.expect_same_demand(self) {
   }
 }
 
+fn Both.expect_same_needs(self, first: Int, last: Int) {
+  var expected = Map.of(@schedule.named_parts().keys(), part => (copy part, List<Need>()))
+  for (day, id) in @schedule.queue() {
+    if not first <= day <= last { continue }
+    for part, quantity in @schedule.needs(id) { expected[part].push(Need { id, day, quantity }) }
+  }
+
+  totals = @plant.demand_between(first, last).parts
+  for number in 0..@range.part_count {
+    found = @plant.orders_needing("P{number}", first, last)
+    expect found == expected.get("P{number}")
+    expect (found else []).sum(need => need.quantity) == (totals.get("P{number}") else 0)
+  }
+}
+
+// Asks about all days, and about a range that may be empty or have no orders.
+fn Both.expect_same_answers(edit self) {
+  some_days = (@rng.between(-1, day_count), @rng.between(0, day_count + 1))
+  for (first, last) in [(Int.min_value(), Int.max_value()), some_days] {
+    @expect_same_needs(first, last)
+  }
+}
+
 fn options_in(test: Test) -> List<Size> {
   match test {
     :has(option) | :lacks(option) => [option]
@@ -226,6 +249,7 @@ test "demand and gaps are those of evaluating every order separately" (seed: Int
   for step in steps {
     both.apply(step)
     both.expect_same_demand()
+    both.expect_same_answers()
     both.expect_same_evaluations()
   }
 
@@ -291,6 +315,7 @@ test "a plant with many families of every shape agrees as it's changed" {
     }
 
     both.expect_same_demand()
+    both.expect_same_answers()
     both.expect_same_evaluations()
   }
 
@@ -322,6 +347,7 @@ test "a plant whose fields and car numbers are used again and again agrees" {
 
     if round % 10 == 0 { both.apply(:declare_options) }
     both.expect_same_demand()
+    both.expect_same_answers()
     both.expect_same_evaluations()
     both.expect_same_gaps()
   }
