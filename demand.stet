@@ -22,6 +22,7 @@ import ./layout { Field, lane_count }
 import ./meaning { Item, amount, examines, first_match, has_option }
 import ./option_index { OptionIndex }
 import ./rules { OptionId, Options, Rule, Texts }
+import ./supply { Supply }
 import ./tally { Tally }
 
 // Days are numbered however the caller likes, as long as a later day has a higher number.
@@ -46,6 +47,22 @@ pub data UnknownFamily { name: Text }
 
 UnknownFamily is Shown {
   fn text(self) -> Text { "there's no family named {@name}" }
+}
+
+pub type Delivery = supply.Delivery
+
+// Each case has the part's name.
+pub type SupplyError = unknown_part(Text) | quantity_out_of_range(Text) | supply_not_set(Text)
+
+SupplyError is Shown {
+  fn text(self) -> Text {
+    match self {
+      :unknown_part(part) => "no rule names the part {part}"
+      :quantity_out_of_range(part) =>
+        "a delivery of {part} has a quantity that isn't from 0 to 4,294,967,295"
+      :supply_not_set(part) => "the supply of {part} isn't set"
+    }
+  }
 }
 
 // Both Maps are in order of name, and leave out zeros.
@@ -78,6 +95,7 @@ pub type Plant {
   fittings: Fittings = Fittings.new(),
   tally: Tally = Tally.new(),
   bills: Bills = Bills.new(),
+  supplies: Map<Text, Supply> = Map(),  // A part that isn't here is unlimited.
 }
   claim rules.are_numbered(@options), @option_index.is_for(@options), @catalog.is_arranged()
   // An edit skips a family whose text it already has, so the text mustn't outlive the family.
@@ -292,6 +310,17 @@ pub fn Plant.remove_order(edit self, id: Str) fails OrderError {
   order = @orders.swap_remove(id) else fail :unknown_order(id)
   @fittings.remove(order.car)
   @tally.remove_car(order.car)
+}
+
+// Replaces a part's deliveries, which can be in any order. An empty list means that none is coming.
+pub fn Plant.set_supply(edit self, part: Str, deliveries: [Delivery]) fails SupplyError {
+  if @bills.parts.sources_of(part) is none { fail :unknown_part(part) }
+  @supplies[part] = Supply.of(deliveries) else fail :quantity_out_of_range(part)
+}
+
+// Makes a part unlimited again, even if no rule names it any more.
+pub fn Plant.clear_supply(edit self, part: Str) fails SupplyError {
+  if @supplies.swap_remove(part) is none { fail :supply_not_set(part) }
 }
 
 // Returns none if the order isn't scheduled.

@@ -1,5 +1,5 @@
 // Examples of which orders need a part, what runs short and who waits.
-import demand { Need, Plant }
+import demand { Delivery, Need, Plant, SupplyError }
 
 const lowest = Int.min_value()
 const highest = Int.max_value()
@@ -15,6 +15,18 @@ fn five_cars() -> Plant {
   plant.add_order("car-10", 2, ["roof"])
   plant.add_order("car-4", 2, [])
   plant.add_order("car-5", 4, ["tow"])
+  plant
+}
+
+// Each delivery is a day and a quantity.
+fn deliveries(pairs: [(Int, Int)]) -> List<Delivery> {
+  pairs.map(((day, quantity)) => Delivery { day, quantity })
+}
+
+fn supplied() -> Plant {
+  var plant = five_cars()
+  plant.set_supply("BOLT", deliveries([(6, 5), (1, 6), (3, 3), (1, 2)]))
+  plant.set_supply("HITCH", deliveries([(0, 1), (7, 1)]))
   plant
 }
 
@@ -38,4 +50,48 @@ test "an order's need is exact beyond 32 bits, and counts a part that a rule lis
   plant.move_order("car-9", highest)
   expect plant.orders_needing("BOLT", highest, highest) == [need("car-9", highest, 8_589_934_596)]
   expect plant.orders_needing("BOLT", lowest, lowest) == some([])
+}
+
+test "supply doesn't change demand or gaps" {
+  plant = supplied()
+  expect plant.total_demand().parts == Map.of_pairs([("BOLT", 16), ("HITCH", 3), ("RACK", 2)])
+  expect plant.gaps() == five_cars().gaps()
+  for day in 0..9 { expect plant.demand_on(day) == five_cars().demand_on(day) }
+}
+
+test "a change of supply that's refused says why, and changes nothing" {
+  var plant = supplied()
+  expect plant.set_supply("BOLT", deliveries([(1, 100), (2, -1)])) fails :quantity_out_of_range(
+    "BOLT"
+  )
+  expect plant.set_supply("BOLT", deliveries([(1, 4_294_967_296)])) fails :quantity_out_of_range(
+    "BOLT"
+  )
+  expect plant.set_supply("BLOT", deliveries([(1, 100)])) fails :unknown_part("BLOT")
+  expect plant.set_supply("BLOT", deliveries([(1, -1)])) fails :unknown_part("BLOT")
+  expect plant.set_supply("RACK", deliveries([(1, -1)])) fails :quantity_out_of_range("RACK")
+  expect plant.clear_supply("RACK") fails :supply_not_set("RACK")
+  expect plant.clear_supply("BLOT") fails :supply_not_set("BLOT")
+}
+
+test "each error's message names the part" {
+  expect "{SupplyError.unknown_part("BLOT")}" == "no rule names the part BLOT"
+  expect "{SupplyError.supply_not_set("RACK")}" == "the supply of RACK isn't set"
+  expect "{SupplyError.quantity_out_of_range("BOLT")}"
+    == "a delivery of BOLT has a quantity that isn't from 0 to 4,294,967,295"
+}
+
+test "a supply whose part no rule names can be cleared once, but not set" {
+  var plant = supplied()
+  plant.remove_family("hitch")
+  expect plant.set_supply("HITCH", []) fails :unknown_part("HITCH")
+  plant.clear_supply("HITCH")
+  expect plant.clear_supply("HITCH") fails :supply_not_set("HITCH")
+}
+
+test "a part can be supplied even if only a rule that no car reaches names it" {
+  var plant = five_cars()
+  plant.edit_rules("family spare \{ tow or not tow => nothing  else => 1 WHEEL }")
+  plant.set_supply("WHEEL", [])
+  expect plant.orders_needing("WHEEL", lowest, highest) == some([])
 }
