@@ -390,12 +390,7 @@ pub fn Calendar.counts_between(self, first: Int, last: Int, choices: Choices) ->
 
   var totals = List.filled(choices.slot_count(), u32(0))
   if first == last {
-    number = @numbers.get(first) else return totals
-    prove every car in 0..choices.car_count {
-      @is_between(car, first, last) == @days[number].ledger.members.has(car)
-    }
-
-    @days[number].ledger.add_to(edit totals, choices)
+    @add_day(first, edit totals, choices)
     return totals
   }
 
@@ -416,4 +411,25 @@ pub fn Calendar.counts_between(self, first: Int, last: Int, choices: Choices) ->
   }
 
   totals
+}
+
+// Adds one day's counts to `totals`.
+pub fn Calendar.add_day(self, day: Int, edit totals: [u32], choices: Choices) {
+  require totals.size == choices.slot_count()
+  proved require @is_right(choices)
+  claim every slot, total in totals {
+    total == (old totals)[slot] + @true_count(day, day, slot, choices)
+  }
+
+  number = @numbers.get(day) else return
+  prove every car in 0..choices.car_count {
+    @is_between(car, day, day) == @days[number].ledger.members.has(car)
+  }
+
+  @days[number].ledger.add_to(edit totals, choices)
+}
+
+// Returns the days that have cars, after one day and up to and including another, in order.
+pub fn Calendar.days_after(self, start: Int, last: Int) -> List<Int> {
+  @numbers.keys().filter(day => start < day <= last).sorted()
 }

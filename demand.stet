@@ -5,12 +5,12 @@
 
 pub module
 
-part edits, gaps, queue, proofs/demand
+part edits, gaps, queue, shortages, proofs/demand
 
 import parallel
 import scan
 import ./answers { Answers }
-import ./bill
+import ./bill { Source }
 import ./bills { Bills, Changes, car_weight, plans_weight }
 import ./catalog { Catalog, Plan, plan_of }
 import ./choices { Car, Choices }

@@ -10,7 +10,11 @@ pub data Rule { test: Test?, parts: List<(Size, Int)> }
 
 pub data Order { day: Int, has_option: List<Bool> }
 
-pub data Schedule { families: Map<Text, List<Rule>> = Map(), orders: Map<Text, Order> = Map() }
+pub data Schedule {
+  families: Map<Text, List<Rule>> = Map(),
+  orders: Map<Text, Order> = Map(),
+  supplies: Map<Text, List<(Int, Int)>> = Map(),  // Each delivery is a day and a quantity.
+}
 
 pub fn Order.passes(self, test: Test) -> Bool {
   match test {
@@ -73,6 +77,24 @@ pub fn Schedule.needs(self, id: Str) -> Map<Text, Int> {
 pub fn Schedule.named_parts(self) -> Set<Text> {
   rules = @families.values().flat_map(rules => rules)
   Set.of(rules.flat_map(rule => rule.parts).map(((part, _)) => "P{part}"))
+}
+
+fn delivered(supply: [(Int, Int)], last: Int) -> Int {
+  supply.sum(((day, quantity)) => if day <= last { quantity } else { 0 })
+}
+
+// Returns each short part's first short day, name and largest shortfall. It tries every day.
+pub fn Schedule.shortages(self, first: Int, last: Int) -> List<(Int, Text, Int)> {
+  var short_days = Map<Text, List<(Int, Int)>>()
+  for day in first..=last {
+    (parts, _) = @demand(Int.min_value(), day)
+    for part, supply in @supplies {
+      shortfall = (parts.get(part) else 0) - delivered(supply, day)
+      if shortfall > 0 { short_days.get_or_insert(part, []).push((day, shortfall)) }
+    }
+  }
+
+  short_days.map((part, days) => (days[0].0, copy part, days.map(it => it.1).max() else 0)).sorted()
 }
 
 pub fn options_text(option_count: Size) -> Text {

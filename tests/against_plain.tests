@@ -1,5 +1,5 @@
 // Runs a Plant and the plain version through the same steps, and compares all that they report.
-import demand { Demand, Need, Plant }
+import demand { Delivery, Demand, Need, Plant }
 import random { Rng }
 import ../reference/made_up { Range }
 import ../reference/plain { Order, Schedule, Test }
@@ -7,12 +7,17 @@ import ../reference/plain { Order, Schedule, Test }
 const first_range = Range { option_count: 150, part_count: 12 }
 const day_count = 3
 
+// Deliveries can come before the first order, or after the last.
+const first_delivery_day = -1
+const last_delivery_day = day_count + 1
+
 // These are on both sides of each width at which a key is stored differently.
 const widths: List<Size> = [0, 1, 3, 12, 13, 64, 65, 130]
 
 // There are few orders and families, so that steps often name the same one.
 type OrderNumber = Int where 0 <= it < 12
 type FamilyNumber = Int where 0 <= it < 8
+type PartNumber = Int where 0 <= it < 12
 type Width = Int where 0 <= it < 8
 type DayNumber = Int where 0 <= it < day_count
 
@@ -27,6 +32,8 @@ type Step =
   | remove_family(FamilyNumber)
   | restore(FamilyNumber)
   | declare_options
+  | set_supply(PartNumber)
+  | clear_supply(PartNumber)
 
 type Steps = List<Step> where it.size <= 20
 
@@ -53,6 +60,7 @@ fn Both.new(seed: Int) -> Both {
   var both = Both.empty(first_range, seed)
   for number in 0..8 { both.apply(:rewrite(number, number, number == 3)) }
   for number in 0..6 { both.apply(:add(number, number % day_count)) }
+  for number in 0..6 { both.apply(:set_supply(number)) }
   both.first_rules = both.schedule.families
   both
 }
@@ -107,6 +115,12 @@ fn Both.apply(edit self, step: Step) {
       for _, edit order in @schedule.orders { order.has_option.grow_to(@range.option_count, false) }
       @plant.edit_rules(plain.options_text(@range.option_count))
     }
+    :set_supply(number) => @set_supply("P{number}")
+    :clear_supply(number) => if @schedule.supplies.swap_remove("P{number}") is none {
+      expect @plant.clear_supply("P{number}") fails :supply_not_set(_)
+    } else {
+      @plant.clear_supply("P{number}")
+    }
   }
 
   @note_new_rules()
@@ -159,6 +173,22 @@ fn Both.move(edit self, id: Str, day: Int) {
   expect @plant.families() == families  // So no rule was evaluated.
 }
 
+// The deliveries come to about as much as the demand, so that some parts run short and some don't.
+fn Both.set_supply(edit self, part: Str) {
+  largest = (@plant.total_demand().parts.get(part) else 0) * 2 / 3 + 1
+  supply = List.filled_by(@rng.below(6), _ => {
+    (@rng.between(first_delivery_day, last_delivery_day), @rng.between(0, largest))
+  })
+
+  deliveries = supply.map(((day, quantity)) => Delivery { day, quantity })
+  if @schedule.named_parts().has(part) {
+    @plant.set_supply(part, deliveries)
+    @schedule.supplies[part] = supply
+  } else {
+    expect @plant.set_supply(part, deliveries) fails :unknown_part(_)
+  }
+}
+
 fn Both.parts_day_by_day(self) -> Map<Text, Int> {
   var parts = Map<Text, Int>()
   for day in 0..day_count {
@@ -204,11 +234,18 @@ fn Both.expect_same_needs(self, first: Int, last: Int) {
   }
 }
 
+fn Both.expect_same_shortages(self, first: Int, last: Int) {
+  found = @plant.shortages(first, last)
+  expect found.map(it => (it.first_day, copy it.part, it.largest_shortfall))
+    == @schedule.shortages(first, last)
+}
+
 // Asks about all days, and about a range that may be empty or have no orders.
 fn Both.expect_same_answers(edit self) {
   some_days = (@rng.between(-1, day_count), @rng.between(0, day_count + 1))
-  for (first, last) in [(Int.min_value(), Int.max_value()), some_days] {
+  for (first, last) in [(first_delivery_day, last_delivery_day), some_days] {
     @expect_same_needs(first, last)
+    @expect_same_shortages(first, last)
   }
 }
 
@@ -301,6 +338,7 @@ test "a plant with many families of every shape agrees as it's changed" {
 
     both.send_all_rules()
     both.apply(:remove_family(round))
+    for _ in 0..30 { both.set_supply("P{both.rng.below(wide_range.part_count)}") }
     for _ in 0..250 {
       (id, day) = ("car{both.rng.below(100)}", both.rng.below(day_count))
       if not both.schedule.orders.has(id) {
@@ -346,6 +384,7 @@ test "a plant whose fields and car numbers are used again and again agrees" {
     })
 
     if round % 10 == 0 { both.apply(:declare_options) }
+    both.apply(:set_supply(both.rng.below(12)))
     both.expect_same_demand()
     both.expect_same_answers()
     both.expect_same_evaluations()

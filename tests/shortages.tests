@@ -1,5 +1,5 @@
 // Examples of which orders need a part, what runs short and who waits.
-import demand { Delivery, Need, Plant, SupplyError }
+import demand { Delivery, Need, Plant, Shortage, SupplyError }
 
 const lowest = Int.min_value()
 const highest = Int.max_value()
@@ -31,6 +31,16 @@ fn supplied() -> Plant {
 }
 
 fn need(id: Str, day: Int, quantity: Int) -> Need { Need { id, day, quantity } }
+
+fn short(part: Str, first_day: Int, largest_shortfall: Int) -> Shortage {
+  Shortage { part, first_day, largest_shortfall }
+}
+
+fn expect_as_supplied(plant: Plant) {
+  expect plant.shortages(1, 9) == [short("BOLT", 2, 5), short("HITCH", 2, 2)]
+}
+
+fn expect_all_clear(plant: Plant) { expect plant.shortages(lowest, highest).is_empty() }
 
 test "the orders that need a part are listed by day, and then in byte order of id" {
   expect five_cars().orders_needing("BOLT", 1, 4)
@@ -72,6 +82,7 @@ test "a change of supply that's refused says why, and changes nothing" {
   expect plant.set_supply("RACK", deliveries([(1, -1)])) fails :quantity_out_of_range("RACK")
   expect plant.clear_supply("RACK") fails :supply_not_set("RACK")
   expect plant.clear_supply("BLOT") fails :supply_not_set("BLOT")
+  expect_as_supplied(plant)
 }
 
 test "each error's message names the part" {
@@ -94,4 +105,51 @@ test "a part can be supplied even if only a rule that no car reaches names it" {
   plant.edit_rules("family spare \{ tow or not tow => nothing  else => 1 WHEEL }")
   plant.set_supply("WHEEL", [])
   expect plant.orders_needing("WHEEL", lowest, highest) == some([])
+}
+
+test "a part whose supply isn't set is unlimited" { expect_all_clear(five_cars()) }
+
+test "a shortage's first day and largest shortfall are within the range" {
+  plant = supplied()
+  expect_as_supplied(plant)
+  expect plant.shortages(3, 3) == [short("BOLT", 3, 1), short("HITCH", 3, 1)]
+  expect plant.shortages(6, 9) == [short("HITCH", 6, 2)]
+  expect plant.shortages(1, 1).is_empty() and plant.shortages(9, 1).is_empty()
+}
+
+test "an order can be moved to a day that has no parts for it" {
+  var plant = supplied()
+  plant.move_order("car-5", 0)
+  expect plant.shortages(0, 9) == [short("BOLT", 0, 8), short("HITCH", 1, 2)]
+}
+
+test "a supply outlasts edits and removed families, and the answers follow the rules" {
+  var plant = supplied()
+  plant.edit_rules("family hitch \{ tow => 1 HITCH-B, 3 BOLT  else => nothing }")
+  expect plant.shortages(1, 9) == [short("BOLT", 2, 2)]
+  expect plant.set_supply("HITCH", []) fails :unknown_part("HITCH")
+
+  plant.edit_rules(hitch)
+  expect_as_supplied(plant)
+
+  plant.remove_family("hitch")
+  expect_all_clear(plant)
+  plant.edit_rules(hitch)
+  expect_as_supplied(plant)
+}
+
+test "a supply can be replaced, cleared or empty" {
+  var plant = supplied()
+  plant.set_supply("BOLT", deliveries([(1, 0), (2, 16)]))
+  plant.clear_supply("HITCH")
+  plant.set_supply("RACK", [])
+  expect plant.shortages(1, 9) == [short("BOLT", 1, 4), short("RACK", 2, 2)]
+}
+
+test "the most distant days and the largest delivery are exact" {
+  var plant = five_cars()
+  plant.move_order("car-1", lowest)
+  plant.set_supply("HITCH", deliveries([(highest, 4_294_967_295)]))
+  expect plant.shortages(lowest, highest) == [short("HITCH", lowest, 3)]
+  expect plant.shortages(highest, highest).is_empty()
 }
