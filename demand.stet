@@ -5,7 +5,7 @@
 
 pub module
 
-part edits, gaps, queue, shortages, proofs/demand
+part edits, gaps, held_up, queue, shortages, proofs/demand
 
 import parallel
 import scan

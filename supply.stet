@@ -19,3 +19,10 @@ pub fn Supply.of(deliveries: [Delivery]) -> Supply? {
 pub fn Supply.total_by(self, day: Int) -> Int {
   @totals[@days.partition_point(other => other <= day)]
 }
+
+// Returns the first day by which this many have been delivered, or none if they never are.
+pub fn Supply.day_covering(self, quantity: Int) -> Int? {
+  require quantity > 0
+
+  @days.get(@totals.partition_point(total => total < quantity) - 1)
+}

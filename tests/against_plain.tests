@@ -240,13 +240,40 @@ fn Both.expect_same_shortages(self, first: Int, last: Int) {
     == @schedule.shortages(first, last)
 }
 
+fn Both.expect_same_held_up(self, first: Int, last: Int) {
+  found = @plant.held_up_orders(first, last)
+  expect found.map(it => (copy it.id, it.day, copy it.lacking, it.ready_day))
+    == @schedule.held_up().filter(it => first <= it.1 <= last)
+  expect found.all(order => order.lacking.keys().is_sorted())
+}
+
+// These two rules have to hold whatever the plain version says.
+fn expect_waiting_ends_shortages(take plant: Plant) {
+  (lowest, highest) = (Int.min_value(), Int.max_value())
+  held_up = plant.held_up_orders(lowest, highest)
+  expect held_up.is_empty() == plant.shortages(lowest, highest).is_empty()
+
+  for order in held_up {
+    if order.ready_day is some(day) {
+      plant.move_order(order.id, day)
+    } else {
+      plant.remove_order(order.id)
+    }
+  }
+
+  expect plant.shortages(lowest, highest).is_empty()
+}
+
 // Asks about all days, and about a range that may be empty or have no orders.
 fn Both.expect_same_answers(edit self) {
   some_days = (@rng.between(-1, day_count), @rng.between(0, day_count + 1))
   for (first, last) in [(first_delivery_day, last_delivery_day), some_days] {
     @expect_same_needs(first, last)
     @expect_same_shortages(first, last)
+    @expect_same_held_up(first, last)
   }
+
+  expect_waiting_ends_shortages(@plant)
 }
 
 fn options_in(test: Test) -> List<Size> {

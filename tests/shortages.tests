@@ -1,5 +1,5 @@
 // Examples of which orders need a part, what runs short and who waits.
-import demand { Delivery, Need, Plant, Shortage, SupplyError }
+import demand { Delivery, HeldUpOrder, Need, Plant, Shortage, SupplyError }
 
 const lowest = Int.min_value()
 const highest = Int.max_value()
@@ -36,11 +36,22 @@ fn short(part: Str, first_day: Int, largest_shortfall: Int) -> Shortage {
   Shortage { part, first_day, largest_shortfall }
 }
 
-fn expect_as_supplied(plant: Plant) {
-  expect plant.shortages(1, 9) == [short("BOLT", 2, 5), short("HITCH", 2, 2)]
+fn held(id: Str, day: Int, lacking: [(Text, Int)], ready_day: Int?) -> HeldUpOrder {
+  HeldUpOrder { id, day, lacking: Map.of_pairs(lacking), ready_day }
 }
 
-fn expect_all_clear(plant: Plant) { expect plant.shortages(lowest, highest).is_empty() }
+fn expect_as_supplied(plant: Plant) {
+  expect plant.shortages(1, 9) == [short("BOLT", 2, 5), short("HITCH", 2, 2)]
+  expect plant.held_up_orders(1, 9) == [
+    held("car-9", 2, [("BOLT", 4), ("HITCH", 1)], 7),
+    held("car-5", 4, [("BOLT", 4), ("HITCH", 1)], none),
+  ]
+}
+
+fn expect_all_clear(plant: Plant) {
+  expect plant.shortages(lowest, highest).is_empty()
+  expect plant.held_up_orders(lowest, highest).is_empty()
+}
 
 test "the orders that need a part are listed by day, and then in byte order of id" {
   expect five_cars().orders_needing("BOLT", 1, 4)
@@ -95,6 +106,7 @@ test "each error's message names the part" {
 test "a supply whose part no rule names can be cleared once, but not set" {
   var plant = supplied()
   plant.remove_family("hitch")
+  expect_all_clear(plant)
   expect plant.set_supply("HITCH", []) fails :unknown_part("HITCH")
   plant.clear_supply("HITCH")
   expect plant.clear_supply("HITCH") fails :supply_not_set("HITCH")
@@ -117,16 +129,53 @@ test "a shortage's first day and largest shortfall are within the range" {
   expect plant.shortages(1, 1).is_empty() and plant.shortages(9, 1).is_empty()
 }
 
+test "the range only picks which held-up orders are listed" {
+  plant = supplied()
+  expect plant.held_up_orders(3, 9) == [held("car-5", 4, [("BOLT", 4), ("HITCH", 1)], none)]
+  expect plant.held_up_orders(2, 2) == [held("car-9", 2, [("BOLT", 4), ("HITCH", 1)], 7)]
+  expect plant.held_up_orders(5, 9).is_empty() and plant.held_up_orders(9, 1).is_empty()
+}
+
+test "asking evaluates no rules" {
+  plant = supplied()
+  expect_as_supplied(plant)
+  expect plant.families().map(info => (copy info.name, info.evaluations))
+    == [("hitch", 2), ("rack", 4)]
+}
+
+test "moving each held-up order to its ready day, or removing it, ends every shortage" {
+  var plant = supplied()
+  plant.move_order("car-9", 7)
+  plant.remove_order("car-5")
+  expect_all_clear(plant)
+}
+
+test "an order that's never ready keeps its place in the queue for its other parts" {
+  var plant = five_cars()
+  plant.set_supply("HITCH", [])
+  plant.set_supply("BOLT", deliveries([(1, 4), (3, 2)]))
+  expect plant.held_up_orders(1, 2).first_items(2)
+    == [held("car-1", 1, [("HITCH", 1)], none), held("car-10", 2, [("BOLT", 2)], 3)]
+}
+
 test "an order can be moved to a day that has no parts for it" {
   var plant = supplied()
   plant.move_order("car-5", 0)
   expect plant.shortages(0, 9) == [short("BOLT", 0, 8), short("HITCH", 1, 2)]
+  expect plant.held_up_orders(0, 9) == [
+    held("car-5", 0, [("BOLT", 4)], 1),
+    held("car-1", 1, [("HITCH", 1)], 7),
+    held("car-10", 2, [("BOLT", 2)], 3),
+    held("car-9", 2, [("BOLT", 6), ("HITCH", 1)], none),
+  ]
 }
 
 test "a supply outlasts edits and removed families, and the answers follow the rules" {
   var plant = supplied()
   plant.edit_rules("family hitch \{ tow => 1 HITCH-B, 3 BOLT  else => nothing }")
   expect plant.shortages(1, 9) == [short("BOLT", 2, 2)]
+  expect plant.held_up_orders(1, 9)
+    == [held("car-9", 2, [("BOLT", 2)], 3), held("car-5", 4, [("BOLT", 2)], 6)]
   expect plant.set_supply("HITCH", []) fails :unknown_part("HITCH")
 
   plant.edit_rules(hitch)
@@ -144,6 +193,11 @@ test "a supply can be replaced, cleared or empty" {
   plant.clear_supply("HITCH")
   plant.set_supply("RACK", [])
   expect plant.shortages(1, 9) == [short("BOLT", 1, 4), short("RACK", 2, 2)]
+  expect plant.held_up_orders(1, 9) == [
+    held("car-1", 1, [("BOLT", 4)], 2),
+    held("car-10", 2, [("RACK", 1)], none),
+    held("car-9", 2, [("RACK", 1)], none),
+  ]
 }
 
 test "the most distant days and the largest delivery are exact" {
@@ -151,5 +205,10 @@ test "the most distant days and the largest delivery are exact" {
   plant.move_order("car-1", lowest)
   plant.set_supply("HITCH", deliveries([(highest, 4_294_967_295)]))
   expect plant.shortages(lowest, highest) == [short("HITCH", lowest, 3)]
+  expect plant.held_up_orders(lowest, highest) == [
+    held("car-1", lowest, [("HITCH", 1)], highest),
+    held("car-9", 2, [("HITCH", 1)], highest),
+    held("car-5", 4, [("HITCH", 1)], highest),
+  ]
   expect plant.shortages(highest, highest).is_empty()
 }
