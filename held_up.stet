@@ -1,11 +1,14 @@
 // Hands out each short part along the queue, to find the orders that have to wait for it.
 part of demand
 
+// How many of an order's own share of a part haven't come by its day.
+pub data Lack { part: Text, quantity: Int }
+
 pub data HeldUpOrder {
   id: Text,
   day: Day,
-  lacking: Map<Text, Int>,  // How many of its share of each part haven't come, in order of name.
-  ready_day: Day?,          // This is none if one of them never comes.
+  lacking: List<Lack>,  // In order of name.
+  ready_day: Day?,      // This is none if one of them never comes.
 }
 
 // Lists the orders from the first day to the last that need a part that comes too late, by day and
@@ -18,7 +21,7 @@ pub fn Plant.held_up_orders(self, first: Day, last: Day) -> List<HeldUpOrder> {
   queue = @queue(first, last)
   totals = @demand_between(Int.min_value(), last).parts
   var orders =
-    queue.map(it => HeldUpOrder { id: it.id, day: it.day, lacking: Map(), ready_day: it.day })
+    queue.map(it => HeldUpOrder { id: it.id, day: it.day, lacking: [], ready_day: it.day })
   for part in parts {
     uses = @uses_of(part) else panic("a rule names each part that's short")
     hand_out(part, @supplies[part], totals[part], @quantities(uses, queue), edit orders)
@@ -42,7 +45,7 @@ fn hand_out(part: Str, supply: Supply, total: Int, quantities: [Int], edit order
 }
 
 fn HeldUpOrder.wait_for(edit self, part: Str, quantity: Int, arrival: Day?) {
-  @lacking[part] = quantity
+  @lacking.push(Lack { part, quantity })
   @ready_day = if @ready_day is some(ready) and arrival is some(day) {
     max(ready, day)
   } else {

@@ -97,11 +97,14 @@ pub fn Schedule.shortages(self, first: Int, last: Int) -> List<(Int, Text, Int)>
   short_days.map((part, days) => (days[0].0, copy part, days.map(it => it.1).max() else 0)).sorted()
 }
 
-// Returns each held-up order's id, day, lacking parts and ready day, over all days.
-pub fn Schedule.held_up(self) -> List<(Text, Int, Map<Text, Int>, Int?)> {
-  var ahead = Map<Text, Int>(), held_up = List<(Text, Int, Map<Text, Int>, Int?)>()
+// An order's id, its day, the parts that it lacks in order of name, and its ready day.
+pub type HeldUp = (Text, Int, List<(Text, Int)>, Int?)
+
+// Returns the held-up orders over all days.
+pub fn Schedule.held_up(self) -> List<HeldUp> {
+  var ahead = Map<Text, Int>(), held_up = List<HeldUp>()
   for (day, id) in @queue() {
-    var lacking = Map<Text, Int>(), arrivals = List<Int?>()
+    var lacking = List<(Text, Int)>(), arrivals = List<Int?>()
     for part, share in @needs(id) {
       supply = @supplies.get(part) else continue
       taken = ahead.get(part) else 0
@@ -109,13 +112,13 @@ pub fn Schedule.held_up(self) -> List<(Text, Int, Map<Text, Int>, Int?)> {
       days = supply.map(it => it.0)
       arrival = days.filter(it => delivered(supply, it) >= taken + share).min()
       if arrival is some(came) and came <= day { continue }
-      lacking[part] = share - max(0, delivered(supply, day) - taken)
+      lacking.push((part, share - max(0, delivered(supply, day) - taken)))
       arrivals.push(arrival)
     }
 
     if arrivals.is_empty() { continue }
     ready_day = if arrivals.has(none) { none } else { arrivals.filter_map(it => it).max() }
-    held_up.push((id, day, lacking, ready_day))
+    held_up.push((id, day, lacking.sorted(), ready_day))
   }
 
   held_up

@@ -242,9 +242,14 @@ fn Both.expect_same_shortages(self, first: Int, last: Int) {
 
 fn Both.expect_same_held_up(self, first: Int, last: Int) {
   found = @plant.held_up_orders(first, last)
-  expect found.map(it => (copy it.id, it.day, copy it.lacking, it.ready_day))
-    == @schedule.held_up().filter(it => first <= it.1 <= last)
-  expect found.all(order => order.lacking.keys().is_sorted())
+  expect found.map(
+    it => (
+      copy it.id,
+      it.day,
+      it.lacking.map(lack => (copy lack.part, lack.quantity)),
+      it.ready_day,
+    )
+  ) == @schedule.held_up().filter(it => first <= it.1 <= last)
 }
 
 // These two rules have to hold whatever the plain version says.

@@ -1,5 +1,5 @@
 // Examples of which orders need a part, what runs short and who waits.
-import demand { Delivery, HeldUpOrder, Need, Plant, Shortage, SupplyError }
+import demand { Delivery, HeldUpOrder, Lack, Need, Plant, Shortage, SupplyError }
 
 const lowest = Int.min_value()
 const highest = Int.max_value()
@@ -36,8 +36,13 @@ fn short(part: Str, first_day: Int, largest_shortfall: Int) -> Shortage {
   Shortage { part, first_day, largest_shortfall }
 }
 
-fn held(id: Str, day: Int, lacking: [(Text, Int)], ready_day: Int?) -> HeldUpOrder {
-  HeldUpOrder { id, day, lacking: Map.of_pairs(lacking), ready_day }
+fn held(id: Str, day: Int, parts: [(Text, Int)], ready_day: Int?) -> HeldUpOrder {
+  HeldUpOrder {
+    id,
+    day,
+    lacking: parts.map(((part, quantity)) => Lack { part, quantity }),
+    ready_day,
+  }
 }
 
 fn expect_as_supplied(plant: Plant) {
