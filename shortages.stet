@@ -7,6 +7,9 @@ pub data Shortage { part: Text, first_day: Day, largest_shortfall: Int }
 // A part that has a supply, and its shortage on the days that have been checked.
 type Watch { part: Str, sources: [Source], supply: read Supply, shortage: Shortage? = none }
 
+// There may be as many days as cars, which is too many to check every part on each of them.
+const days_per_run = 64
+
 // Lists the parts that are short on any day from the first to the last, by their first such day and
 // then by name. Earlier orders and deliveries count too.
 pub fn Plant.shortages(self, first: Day, last: Day) -> List<Shortage> {
@@ -17,9 +20,9 @@ pub fn Plant.shortages(self, first: Day, last: Day) -> List<Shortage> {
   for edit watch in watches { watch.check(first, counts) }
 
   // A shortfall can only grow on a day that has orders.
-  for day in @tally.calendar.days_after(first, last) {
-    @tally.calendar.add_day(day, edit counts, @tally.choices)
-    for edit watch in watches { watch.check(day, counts) }
+  days = @tally.calendar.days_after(first, last)
+  for start in 0..days.size by days_per_run {
+    @check_run(days[start..].first_items(days_per_run), edit counts, edit watches)
   }
 
   var found = watches.filter_map(watch => watch.shortage)
@@ -39,10 +42,30 @@ fn Plant.watches(self) -> List<Watch> {
   watches
 }
 
+// Adds some days' cars to the counts, and checks each of those days. A part is passed over if
+// what's there on the first day is enough for them all.
+fn Plant.check_run(self, days: [Day], edit counts: [u32], edit watches: [Watch]) {
+  var at_end = counts.list()
+  for day in days { @tally.calendar.add_day(day, edit at_end, @tally.choices) }
+
+  var at_risk = List<Size>()
+  for at, watch in watches {
+    if watch.demand(at_end) > watch.supply.total_by(days[0]) { at_risk.push(at) }
+  }
+
+  for day in days {
+    @tally.calendar.add_day(day, edit counts, @tally.choices)
+    for at in at_risk { watches[at].check(day, counts) }
+  }
+}
+
+fn Watch.demand(self, counts: [u32]) -> Int {
+  @sources.sum(source => Int(counts[source.slot]) * source.quantity)
+}
+
 // `counts` are those of all the cars up to and including this day.
 fn Watch.check(edit self, day: Day, counts: [u32]) {
-  demand = @sources.sum(source => Int(counts[source.slot]) * source.quantity)
-  shortfall = demand - @supply.total_by(day)
+  shortfall = @demand(counts) - @supply.total_by(day)
   if shortfall <= 0 { return }
   if edit @shortage is some(shortage) {
     shortage.largest_shortfall = max(shortage.largest_shortfall, shortfall)

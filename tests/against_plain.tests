@@ -423,3 +423,39 @@ test "a plant whose fields and car numbers are used again and again agrees" {
     both.expect_same_gaps()
   }
 }
+
+// Days are checked for shortages in runs. With one delivery that's late by a day, a part is short
+// on just that day, which is tried at every place in a run and on both sides of its ends.
+test "a shortage of one day is found on any of many days" {
+  var plant = Plant.new("family F \{ else => 1 P }")
+  for day in 0..200 { plant.add_order("car{day}", day, []) }
+
+  for late in 0..200 {
+    plant.set_supply("P", [
+      Delivery { day: 0, quantity: late },
+      Delivery { day: late + 1, quantity: 200 },
+    ])
+    expect plant.shortages(0, 200).map(it => (it.first_day, it.largest_shortfall)) == [(late, 1)]
+    expect plant.held_up_orders(0, 200).map(it => (it.day, it.ready_day)) == [(late, late + 1)]
+  }
+}
+
+test "shortages and held-up orders agree when most days have one car or none" {
+  var both = Both.new(each(1, 2, 3))
+  for number in 0..200 {
+    both.add("extra{number}", both.range.order(edit both.rng, both.rng.below(300), 0.3))
+  }
+
+  for part, total in both.plant.total_demand().parts {
+    supply = List.filled_by(10, at => (at * 30 - both.rng.below(40), total.ceil_div(10)))
+    both.plant.set_supply(part, supply.map(((day, quantity)) => Delivery { day, quantity }))
+    both.schedule.supplies[part] = supply
+  }
+
+  for (first, last) in [(-1, 300), (100, 250)] {
+    both.expect_same_shortages(first, last)
+    both.expect_same_held_up(first, last)
+  }
+
+  expect_waiting_ends_shortages(both.plant)
+}

@@ -1,6 +1,6 @@
 // A caller can number days as finely as it likes, even with one for each place on the line. These
 // tests would take gigabytes if every day took memory for every rule.
-import demand { Plant }
+import demand { Delivery, Plant }
 import random
 import tasks
 
@@ -62,6 +62,7 @@ type Call =
   | remove_order
   | read_demand
   | read_gaps
+  | read_shortages
 
 // Calls about orders are made for many of them, so that batches are settled.
 fn make(call: Call, step: Int, edit plant: Plant) {
@@ -80,6 +81,13 @@ fn make(call: Call, step: Int, edit plant: Plant) {
         == (plant.demand_on(0).parts.get("UNUSED") else 0)
     }
     :read_gaps => expect plant.gaps().size == plant.total_demand().missing.size
+    :read_shortages => for part, total in plant.total_demand().parts {
+      plant.set_supply(part, [Delivery { day: 0, quantity: total - 1 }])
+      expect plant.shortages(0, car_count).size == 1
+      expect plant.held_up_orders(0, car_count).size == 1
+      expect plant.orders_needing(part, 0, car_count)?.size == total
+      plant.clear_supply(part)
+    }
   }
 }
 
