@@ -1,10 +1,10 @@
 // Times a year at a large plant, and checks two of its days against the plain version. The times go
 // to standard error, and a checksum of every answer goes to standard output, so that `stet profile`
 // can compare two builds. An argument sets the number of days, and the rest scales with it.
-import demand { Demand, Gap, Plant }
+import demand { Delivery, Demand, Gap, Plant }
 import io
 import ../reference/plain { Schedule }
-import ./year { Year, family_count }
+import ./year { Year, family_count, part_count }
 
 // The plain version keeps only the cars that are on the days before this one.
 const checked_days = 2
@@ -12,7 +12,11 @@ const checked_days = 2
 // A round of the scheduler's work is 100 moves, and whatever else is due.
 const rounds_per_day = 20
 
+const days_per_week = 5
+const late_part_count = 40
+
 data Mismatch { day: Int }
+data BrokenRule { rule: Text }
 
 type Job { calls: Int = 0, time: Duration = 0s }
 
@@ -121,8 +125,64 @@ fn edit_rules(
   }
 }
 
-fn compare_with_plain(plant: Plant, year: Year) {
-  var schedule = Schedule { families: year.families }
+// Each delivery is a day and a quantity.
+type Supplies = Map<Text, List<(Int, Int)>>
+
+// Each week's parts come on its first day, but those of a few suppliers come a day later. Returns
+// just the supplies that are late.
+fn set_supplies(edit plant: Plant, day_count: Int, edit meter: Meter) -> Supplies {
+  weeks = List.filled_by(day_count.ceil_div(days_per_week), week => {
+    plant.demand_between(week * days_per_week, (week + 1) * days_per_week - 1).parts
+  })
+
+  var late = Supplies()
+  for number in 0..part_count {
+    part = "P{number}"
+    if plant.quantity_on(0, part) is none { continue }
+    delay = Int((number + 1) % (part_count / late_part_count) == 0)
+    deliveries = List.filled_by(weeks.size, week => Delivery {
+      day: week * days_per_week + delay,
+      quantity: weeks[week].get(part) else 0,
+    })
+
+    meter.time("set a part's supply", 1, () => plant.set_supply(part, deliveries))
+    if delay > 0 { late[part] = deliveries.map(it => (it.day, it.quantity)) }
+  }
+
+  late
+}
+
+// Asks each question about the whole year, and returns a line about the answers.
+fn ask_about_supply(plant: Plant, parts: [Text], last: Int, edit meter: Meter) -> Text {
+  totals = plant.total_demand().parts
+  for part in parts {
+    var total = 0
+    meter.time("the orders that need a part", 1, () => {
+      total = (plant.orders_needing(part, 0, last) else []).sum(need => need.quantity)
+    })
+
+    if total != (totals.get(part) else 0) { fail BrokenRule { rule: "needs add up to demand" } }
+  }
+
+  var short = 0, held_up = 0
+  meter.time("list the shortages", 1, () => { short = plant.shortages(0, last).size })
+  meter.time("list the held-up orders", 1, () => { held_up = plant.held_up_orders(0, last).size })
+  "{short} parts are short, and hold up {held_up} orders"
+}
+
+fn move_held_up_orders(edit plant: Plant) {
+  for order in plant.held_up_orders(Int.min_value(), Int.max_value()) {
+    plant.move_order(order.id, order.ready_day else fail BrokenRule { rule: "every part comes" })
+  }
+
+  if not plant.shortages(Int.min_value(), Int.max_value()).is_empty() {
+    fail BrokenRule { rule: "nothing is short once the held-up orders have waited" }
+  }
+}
+
+// The plain version is given just the late supplies, since no other part should be short.
+fn compare_with_plain(plant: Plant, year: Year, late: Supplies) {
+  var schedule = Schedule { families: year.families, supplies: late }
   for order in year.orders {
     if order.day < checked_days { schedule.orders[order.id()] = year.car(order) }
   }
@@ -130,6 +190,16 @@ fn compare_with_plain(plant: Plant, year: Year) {
   for day in 0..checked_days {
     (parts, missing) = schedule.demand(day, day)
     if plant.demand_on(day) != (Demand { parts, missing }) { fail Mismatch { day } }
+  }
+
+  last = checked_days - 1
+  shortages = plant.shortages(0, last).map(it => (it.first_day, copy it.part, it.largest_shortfall))
+  held_up = plant.held_up_orders(0, last).map(it => {
+    (copy it.id, it.day, it.lacking.map(lack => (copy lack.part, lack.quantity)), it.ready_day)
+  })
+
+  if shortages != schedule.shortages(0, last) or held_up != schedule.held_up() {
+    fail Mismatch { day: last }
   }
 }
 
@@ -152,10 +222,14 @@ fn main() -> u8 {
     }
   }
 
+  late = set_supplies(edit plant, day_count, edit meter)
+  summary = ask_about_supply(plant, late.keys(), day_count - 1, edit meter)
   meter.report()
-  compare_with_plain(plant, year)
+  compare_with_plain(plant, year, late)
+  move_held_up_orders(edit plant)
   evaluations = plant.families().sum(info => info.evaluations)
   Console.print("{evaluations} evaluations for {year.orders.size} cars in {family_count} families")
+  Console.print(summary)
   Console.print("agrees with the plain version (checksum {sum.value.hex(16)})")
   0
 }

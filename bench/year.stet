@@ -5,7 +5,7 @@ import ../reference/plain { Rule }
 
 pub const family_count = 2000
 const option_count = 1000
-const part_count = 10_000
+pub const part_count = 10_000
 const cars_per_day = 1000
 const range = Range { option_count, part_count }
 
