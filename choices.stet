@@ -106,6 +106,8 @@ pub fn Choices.new() -> Choices { Choices {} }
 pub fn Choices.slot_count(self) -> Size { @layout.slot_count() }
 
 pub inline fn Choices.get(self, car: Car, place: Place) -> Choice {
+  claim result == @choice(car, place)
+
   match place {
     :lane(lane) => {
       group = @layout.groups[lane / lane_count]

@@ -148,10 +148,12 @@ spec fn Plant.has_rules(self, name: Text, rules: [Rule]) -> Bool {
   has_rules(@catalog, name, rules)
 }
 
-// Says whether the options and rules are as they were, and so is every order but this one.
+// Says whether the options, rules and supplies are as they were, and so is every order but this
+// one.
 spec fn Plant.differs_only_in(self, earlier: Plant, id: Text) -> Bool {
   identical(@options, earlier.options)
     and identical(@texts, earlier.texts)
+    and identical(@supplies, earlier.supplies)
     and identical(@catalog.plans(), earlier.catalog.plans())
     and every other: Text {
       other == id or identical(@orders.get(other), earlier.orders.get(other))
@@ -173,6 +175,13 @@ spec fn Plant.has_shifted(self, earlier: Plant, options: [u32], from: Day?, to: 
   }
 }
 
+// Says whether nothing but this part's supply has changed.
+spec fn Plant.differs_only_in_supply_of(self, earlier: Plant, part: Text) -> Bool {
+  identical(self, Plant { ..earlier, supplies: @supplies }) and every other: Text {
+    other == part or identical(@supplies.get(other), earlier.supplies.get(other))
+  }
+}
+
 // So a Family's list of the keys that it has evaluated is complete.
 claim never uses Decision.choose except [Family.evaluate, Family.choose]
 
@@ -185,6 +194,7 @@ pub fn Plant.new(rules_text: Str) -> Plant fails RulesError {
   claim if rules.parse(rules_text, Options(), Texts()) returns book {
     succeeds
       and result.orders.is_empty()
+      and result.supplies.is_empty()
       and identical(result.options.entry_list(), book.options.entry_list())
       and every name: Text {
         if book.families.get(name) is some(rules) {
@@ -207,6 +217,7 @@ pub fn Plant.edit_rules(edit self, rules_text: Str) fails RulesError {
   claim if rules.parse(rules_text, old @options, old @texts) fails _ { fails }
   claim if fails { identical(self, old self) }
   claim identical(@orders, old @orders), rules.are_extended(@options, old @options)
+  claim identical(@supplies, old @supplies)
   claim if rules.parse(rules_text, old @options, old @texts) returns book {
     succeeds and identical(@options.entry_list(), book.options.entry_list()) and every name: Text {
       if book.families.get(name) is some(rules) {
@@ -245,6 +256,7 @@ pub fn Plant.remove_family(edit self, name: Str) fails UnknownFamily {
   claim fails == (not (old @catalog).families.has(name))
   claim if fails { identical(self, old self) } else { not @catalog.families.has(name) }
   claim identical(@orders, old @orders), identical(@options, old @options)
+  claim identical(@supplies, old @supplies)
   claim every other: Text { other == name or @catalog.spares(old @catalog, other) }
   claim every other: Text {
     other == name or @texts.get(other) == (old @texts).get(other)
@@ -314,12 +326,27 @@ pub fn Plant.remove_order(edit self, id: Str) fails OrderError {
 
 // Replaces a part's deliveries, which can be in any order. An empty list means that none is coming.
 pub fn Plant.set_supply(edit self, part: Str, deliveries: [Delivery]) fails SupplyError {
+  claim fails
+    == ((old @bills).parts.sources_of(part) is none or not supply.are_in_range(deliveries))
+  claim if fails {
+    identical(self, old self)
+  } else {
+    @supplies.get(part) is some(now)
+      and every day: Day { now.delivered(day) == supply.delivered(deliveries, day) }
+  }
+
+  claim @differs_only_in_supply_of(old self, part)
+
   if @bills.parts.sources_of(part) is none { fail :unknown_part(part) }
   @supplies[part] = Supply.of(deliveries) else fail :quantity_out_of_range(part)
 }
 
 // Makes a part unlimited again, even if no rule names it any more.
 pub fn Plant.clear_supply(edit self, part: Str) fails SupplyError {
+  claim fails == (not (old @supplies).has(part))
+  claim if fails { identical(self, old self) } else { not @supplies.has(part) }
+  claim @differs_only_in_supply_of(old self, part)
+
   if @supplies.swap_remove(part) is none { fail :supply_not_set(part) }
 }
 

@@ -22,7 +22,8 @@ fn Plant.replace_families(edit self, dropped: [Text], added: Map<Text, List<Rule
   proved require every name in dropped { added.has(name) or not @texts.has(name) }
   claim identical(@orders, old @orders),
     identical(@options, old @options),
-    identical(@texts, old @texts)
+    identical(@texts, old @texts),
+    identical(@supplies, old @supplies)
   claim every name: Text {
     if added.get(name) is some(rules) {
       @has_rules(name, rules)
