@@ -5,7 +5,7 @@
 
 pub module
 
-part edits, gaps, held_up, queue, shortages, proofs/demand
+part edits, gaps, held_up, queue, shortages, proofs/demand, proofs/queue
 
 import parallel
 import scan

@@ -10,7 +10,7 @@ spec fn weight_in(sources: [Source], names: [Text], name: Text, slot: Int) -> In
   )
 }
 
-spec fn slot_weight(sources: [Source], slot: Int) -> Int {
+pub spec fn slot_weight(sources: [Source], slot: Int) -> Int {
   sources.sum(source => if source.slot == slot { Int(source.quantity) } else { 0 })
 }
 

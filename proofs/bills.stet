@@ -113,3 +113,21 @@ pub proof fn weight_of_car(plans: [Plan], item: Item, car: Int, choices: Choices
     )
   }
 }
+
+// A slot has the lines of just one family's choice.
+pub proof fn weight_of_choice(plans: [Plan], at: Int, item: Item, choice: Int, fields: Layout) {
+  require 0 <= at < plans.size and 0 <= choice < plans[at].choice_count
+  require every plan in plans { fits(plan, fields) }
+  require every i, plan in plans { i == at or plan.field.place != plans[at].field.place }
+  claim 0 <= plans[at].field.slot_for(choice) < fields.rows.size * lane_count
+  claim plans_weight(plans, item, plans[at].field.slot_for(choice))
+    == amount(item, plans[at].name, plans[at].rules, choice)
+
+  slot = plans[at].field.slot_for(choice)
+  slot_of_plan(plans[at], fields, slot)
+  prove every i, plan in plans { i == at or plan_weight(plan, item, slot) == 0 } by {
+    if 0 <= choice_for(plan.field, slot) < plan.choice_count { slot_of_plan(plan, fields, slot) }
+  }
+
+  sum_differs_at(plans, at, plan => plan_weight(plan, item, slot), _ => 0)
+}
