@@ -431,5 +431,14 @@ pub fn Calendar.add_day(self, day: Int, edit totals: [u32], choices: Choices) {
 
 // Returns the days that have cars, after one day and up to and including another, in order.
 pub fn Calendar.days_after(self, start: Int, last: Int) -> List<Int> {
+  claim every day in result { start < day <= last }
+  claim every j in 0..result.size {
+    every i in 0..j { result[i] < result[j] }
+  }
+
+  claim every car: Int {
+    if @day_of(car) is some(day) and start < day <= last { result.has(day) }
+  }
+
   @numbers.keys().filter(day => start < day <= last).sorted()
 }

@@ -5,7 +5,7 @@
 
 pub module
 
-part edits, gaps, held_up, queue, shortages, proofs/demand, proofs/queue
+part edits, gaps, held_up, queue, shortages, proofs/demand, proofs/queue, proofs/shortages
 
 import parallel
 import scan

@@ -14,3 +14,8 @@ proof fn totals_grow(supply: Supply) {
     every i in 0..j { supply.totals[i] <= supply.totals[j] }
   }
 }
+
+pub proof fn deliveries_grow(supply: Supply, day: Int, later: Int) {
+  require day <= later
+  claim 0 <= supply.delivered(day) <= supply.delivered(later)
+}
