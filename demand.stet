@@ -5,7 +5,15 @@
 
 pub module
 
-part edits, gaps, held_up, queue, shortages, proofs/demand, proofs/queue, proofs/shortages
+part edits
+part gaps
+part held_up
+part queue
+part shortages
+part proofs/demand
+part proofs/held_up
+part proofs/queue
+part proofs/shortages
 
 import parallel
 import scan

@@ -11,30 +11,142 @@ pub data HeldUpOrder {
   ready_day: Day?,      // This is none if one of them never comes.
 }
 
+// How many of a part an order needs, together with every order ahead of it.
+spec fn Plant.needed_through(self, id: Text, order: Order, part: Text) -> Int {
+  @orders.entry_list().sum(entry => if is_ahead(order.day, id, entry.value.day, entry.key) {
+    0
+  } else {
+    @share(entry.value, part)
+  })
+}
+
+// How many of an order's own share of a part haven't come by some day.
+spec fn Plant.lack(self, id: Text, order: Order, part: Text, day: Day) -> Int {
+  known = @supplies.get(part) else return 0
+  max(0, min(@share(order, part), @needed_through(id, order, part) - known.delivered(day)))
+}
+
+spec fn Plant.has_all(self, id: Text, order: Order, day: Day) -> Bool {
+  every part: Text { @lack(id, order, part, day) == 0 }
+}
+
+spec fn HeldUpOrder.is_ready_by(self, day: Day) -> Bool {
+  @ready_day is some(ready) and ready <= day
+}
+
+// Says whether this has just the parts that an order lacks, and the first day that it has them all.
+spec fn Plant.is_held_up(self, held: HeldUpOrder) -> Bool {
+  order = @orders.get(held.id) else return false
+  held.day == order.day
+    and held.lacking.size > 0
+    and (every lack in held.lacking {
+      lack.quantity == @lack(held.id, order, lack.part, order.day) > 0
+    })
+    and (every part: Text {
+      @lack(held.id, order, part, order.day) == 0 or any lack in held.lacking { lack.part == part }
+    })
+    and (every j, b in held.lacking {
+      every i, a in held.lacking { i >= j or a.part < b.part }
+    })
+    and every day: Day { held.is_ready_by(day) == @has_all(held.id, order, day) }
+}
+
+// Says whether these are just the held-up orders in the range, in the queue's order.
+spec fn Plant.are_held_up(self, orders: [HeldUpOrder], first: Day, last: Day) -> Bool {
+  (every held in orders { @is_held_up(held) and first <= held.day <= last })
+    and (every id, order in @orders {
+      if first <= order.day <= last and not @has_all(id, order, order.day) {
+        any held in orders { held.id == id }
+      }
+    })
+    and every j, b in orders {
+      every i, a in orders { i >= j or is_ahead(a.day, a.id, b.day, b.id) }
+    }
+}
+
 // Lists the orders from the first day to the last that need a part that comes too late, by day and
 // then by id. Each keeps its place in the queue for all its parts, even if it's never ready.
 pub fn Plant.held_up_orders(self, first: Day, last: Day) -> List<HeldUpOrder> {
+  claim @are_held_up(result, first, last)
+
   // A part can only hold an order up on a day when it's short.
-  parts = @shortages(first, last).map(shortage => copy shortage.part).sorted()
+  parts = @short_parts(first, last)
+  proof only_short_parts_are_lacking(self, parts, first, last)
   if parts.is_empty() { return [] }
 
   queue = @queue(first, last)
   totals = @demand_between(Int.min_value(), last).parts
   var orders =
     queue.map(it => HeldUpOrder { id: it.id, day: it.day, lacking: [], ready_day: it.day })
-  for part in parts {
+  for next, part in parts {
+    invariant @have_waited(orders, queue, parts[..next])
+
     uses = @uses_of(part) else panic("a rule names each part that's short")
-    hand_out(part, @supplies[part], totals[part], @quantities(uses, queue), edit orders)
+    quantities = @quantities(uses, queue)
+    prove @are_shares(quantities, queue, part)
+    prove every at in 0..quantities.size { quantities[at] >= 0 and @orders.has(queue[at].id) }
+    spec earlier = orders
+    hand_out(part, @supplies[part], totals[part], quantities, edit orders)
+    prove every at, held in orders { @has_waited(held, queue[at], parts[..next + 1]) } by {
+      needed_up_to(self, queue, quantities, part, first, last, at)
+      waits_for_one_more(self, held, earlier[at], queue[at], parts[..next + 1])
+    }
   }
 
+  prove every at, held in orders {
+    @is_settled(held) and held.id == queue[at].id and held.day == queue[at].day
+  } by {
+    has_waited_for_all(self, held, queue[at], parts)
+  }
+
+  spec all = orders
   orders.retain(order => not order.lacking.is_empty())
+  proof lists_the_held_up(self, orders, all, queue, first, last)
   orders
+}
+
+fn Plant.short_parts(self, first: Day, last: Day) -> List<Text> {
+  claim every part: Text { result.has(part) or @is_never_short(part, first, last) }
+  claim every j in 0..result.size {
+    every i in 0..j { result[i] < result[j] }
+  }
+
+  @shortages(first, last).map(shortage => copy shortage.part).sorted()
 }
 
 // `total` is what these orders need, together with all those ahead of them in the queue.
 fn hand_out(part: Str, supply: Supply, total: Int, quantities: [Int], edit orders: [HeldUpOrder]) {
+  require quantities.size == orders.size
+  proved require every quantity in quantities { quantity >= 0 }
+  claim every at, order in orders {
+    is_served(
+      order,
+      (old orders)[at],
+      part,
+      supply,
+      quantities[at],
+      total - quantities[at + 1..].sum(),
+    )
+  }
+
   var needed = total - quantities.sum()
   for at, quantity in quantities {
+    invariant needed == total - quantities[at..].sum()
+    invariant every i, order in orders {
+      if i < at {
+        is_served(
+          order,
+          (old orders)[i],
+          part,
+          supply,
+          quantities[i],
+          total - quantities[i + 1..].sum(),
+        )
+      } else {
+        order == (old orders)[i]
+      }
+    }
+
     if quantity == 0 { continue }
     needed += quantity
     shortfall = needed - supply.total_by(orders[at].day)
