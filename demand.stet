@@ -13,7 +13,7 @@ part shortages
 part proofs/demand
 part proofs/held_up
 part proofs/queue
-part proofs/shortages
+part proofs/shortages, proofs/waiting
 
 import parallel
 import scan
