@@ -132,20 +132,6 @@ fn hand_out(part: Str, supply: Supply, total: Int, quantities: [Int], edit order
   var needed = total - quantities.sum()
   for at, quantity in quantities {
     invariant needed == total - quantities[at..].sum()
-    invariant every i, order in orders {
-      if i < at {
-        is_served(
-          order,
-          (old orders)[i],
-          part,
-          supply,
-          quantities[i],
-          total - quantities[i + 1..].sum(),
-        )
-      } else {
-        order == (old orders)[i]
-      }
-    }
 
     if quantity == 0 { continue }
     needed += quantity

@@ -54,22 +54,13 @@ pub fn Plant.shortages(self, first: Day, last: Day) -> List<Shortage> {
   var watches = @watches()
   spec unchecked = watches
   var counts = @tally.counts_between(Int.min_value(), first)
-  for at in 0..watches.size {
-    invariant have_same_parts(watches, unchecked)
-    invariant every i, watch in watches {
-      @is_checked(watch, first, if i < at { first } else { first - 1 })
-    }
-
-    @check(edit watches[at], first, counts, proof_only(first))
-  }
+  for at in 0..watches.size { @check(edit watches[at], first, counts, proof_only(first)) }
 
   // A shortfall can only grow on a day that has orders.
   days = @tally.calendar.days_after(first, last)
-  prove @are_next_days(days, first)
   var done = 0
   while done < days.size {
     invariant 0 <= done <= days.size, have_same_parts(watches, unchecked)
-    invariant @are_counts(counts, day_before(days, done, first))
     invariant every watch in watches { @is_checked(watch, first, day_before(days, done, first)) }
 
     run = days[done..].first_items(days_per_run)
@@ -115,12 +106,6 @@ fn Plant.watches(self) -> List<Watch> {
       @is_watch(watch) and watch.shortage is none and not _rest.has(watch.part)
     }
 
-    invariant every j, b in watches {
-      every i, a in watches { i >= j or a.part != b.part }
-    }
-
-    invariant every other, _ in @supplies { _rest.has(other) or @is_watched(other, watches) }
-
     if @bills.parts.sources_of(part) is some(sources) {
       watches.push(Watch { part, sources, supply })
     } else {
@@ -151,15 +136,11 @@ fn Plant.check_run(
 
   var at_end = counts.list()
   for next, day in days {
-    invariant @are_counts(at_end, day_before(days, next, checked))
-
     @count_day(day, edit at_end, proof_only(day_before(days, next, checked)))
   }
 
   at_risk = @at_risk(watches, days[0], at_end, proof_only(days[days.size - 1]))
   for next, day in days {
-    invariant @are_counts(counts, day_before(days, next, checked)),
-      have_same_parts(watches, old watches)
     invariant every watch in watches { @is_checked(watch, first, day_before(days, next, checked)) }
 
     spec before = day_before(days, next, checked)
@@ -167,7 +148,6 @@ fn Plant.check_run(
       quiet_days_are_checked(self, watch, first, before, day - 1)
     }
 
-    prove days[0] <= day <= days[days.size - 1]
     @count_day(day, edit counts, proof_only(before))
     @check_some(edit watches, at_risk, day, counts, first)
   }
@@ -199,9 +179,6 @@ fn Plant.at_risk(
   var positions = List<Size>()
   for next, watch in watches {
     invariant every at in positions { at < next }
-    invariant every j in 0..positions.size {
-      every i in 0..j { positions[i] < positions[j] }
-    }
 
     invariant every at in 0..next {
       positions.has(at) or @is_never_short(watches[at].part, first, last)
@@ -238,7 +215,6 @@ fn Plant.check_some(
     every watch in watches { @is_checked(watch, first, day) }
 
   for next, position in positions {
-    invariant have_same_parts(watches, old watches)
     invariant every at, watch in watches {
       @is_checked(watch, first, if positions[next..].has(at) { day - 1 } else { day })
     }
@@ -253,7 +229,6 @@ inline fn Plant.check(self, edit watch: Watch, day: Day, counts: [u32], first: P
   claim watch.part == old watch.part, @is_checked(watch, first, day)
 
   shortfall = @demand_for(watch, counts, proof_only(day)) - watch.supply.total_by(day)
-  prove shortfall == @shortfall(watch.part, day)
   if shortfall <= 0 { return }
   if edit watch.shortage is some(shortage) {
     shortage.largest_shortfall = max(shortage.largest_shortfall, shortfall)

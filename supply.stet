@@ -34,12 +34,7 @@ pub fn Supply.of(deliveries: [Delivery]) -> Supply? {
   if deliveries.any(delivery => u32.of(delivery.quantity) is none) { return none }
   sorted = deliveries.sorted_by(delivery => delivery.day)
   var totals: List<Int> = [0]
-  for at, delivery in sorted {
-    invariant totals.size == at + 1
-      and every count, total in totals { total == sorted[..count].sum(it => it.quantity) }
-
-    totals.push(totals[at] + delivery.quantity)
-  }
+  for at, delivery in sorted { totals.push(totals[at] + delivery.quantity) }
 
   Supply { days: sorted.map(delivery => delivery.day), totals, sorted: proof_only(sorted) }
 }
@@ -48,9 +43,7 @@ pub fn Supply.of(deliveries: [Delivery]) -> Supply? {
 pub fn Supply.total_by(self, day: Int) -> Int {
   claim result == @delivered(day)
 
-  count = @days.partition_point(other => other <= day)
-  proof splits_at(self, count, day)
-  @totals[count]
+  @totals[@days.partition_point(other => other <= day)]
 }
 
 // Returns the first day by which this many have been delivered, or none if they never are.

@@ -125,9 +125,5 @@ pub proof fn weight_of_choice(plans: [Plan], at: Int, item: Item, choice: Int, f
 
   slot = plans[at].field.slot_for(choice)
   slot_of_plan(plans[at], fields, slot)
-  prove every i, plan in plans { i == at or plan_weight(plan, item, slot) == 0 } by {
-    if 0 <= choice_for(plan.field, slot) < plan.choice_count { slot_of_plan(plan, fields, slot) }
-  }
-
-  sum_differs_at(plans, at, plan => plan_weight(plan, item, slot), _ => 0)
+  prove every i, plan in plans { i == at or plan_weight(plan, item, slot) == 0 }
 }

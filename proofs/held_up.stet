@@ -56,10 +56,6 @@ proof fn lack_shrinks(plant: Plant, id: Text, order: Order, part: Text, day: Day
   claim if day <= later {
     plant.lack(id, order, part, later) <= plant.lack(id, order, part, day)
   }
-
-  if day <= later and plant.supplies.get(part) is some(known) {
-    supply.deliveries_grow(known, day, later)
-  }
 }
 
 proof fn lack_is_shortfall(plant: Plant, id: Text, order: Order, part: Text) {
@@ -134,8 +130,6 @@ proof fn waits_for_one_more(
   own = plant.orders[queued.id]
   prove every day: Day {
     now.is_ready_by(day) == (was.is_ready_by(day) and plant.lack(queued.id, own, added, day) == 0)
-  } by {
-    lack_shrinks(plant, queued.id, own, added, own.day, day)
   }
 }
 
@@ -153,8 +147,6 @@ proof fn has_waited_for_all(plant: Plant, held: HeldUpOrder, queued: Queued, par
       lack_shrinks(plant, held.id, order, lack.part, day, order.day)
       prove every part: Text {
         parts.has(part) or day < order.day or plant.lack(held.id, order, part, day) == 0
-      } by {
-        lack_shrinks(plant, held.id, order, part, order.day, day)
       }
     }
   }
@@ -182,9 +174,5 @@ proof fn lists_the_held_up(
 
   prove every j, b in orders {
     every i, a in orders { i >= j or is_ahead(a.day, a.id, b.day, b.id) }
-  }
-
-  prove every at, queued in queue {
-    all[at].lacking.is_empty() or any held in orders { held.id == queued.id }
   }
 }

@@ -75,6 +75,7 @@ proof fn enough_at_the_start(plant: Plant, part: Text, first: Day, last: Day) {
   claim every day: Day {
     if first <= day <= last { plant.shortfall(part, day) <= 0 }
   } by {
+    // No day has more demand than the last, or fewer deliveries than the first.
     demand_grows(plant, part, day, last)
     supply.deliveries_grow(plant.supplies[part], first, day)
   }
@@ -93,6 +94,5 @@ proof fn quiet_days_are_checked(plant: Plant, watch: Watch, first: Day, checked:
   } by {
     prove plant.needed(:part(watch.part), Int.min_value(), day)
       == plant.needed(:part(watch.part), Int.min_value(), checked)
-    supply.deliveries_grow(watch.supply, checked, day)
   }
 }

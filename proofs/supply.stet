@@ -6,7 +6,6 @@ proof fn splits_at(supply: Supply, count: Int, day: Int) {
   claim supply.delivered(day) == supply.totals[count]
 
   prove delivered(supply.sorted[..count], day) == supply.totals[count]
-  prove delivered(supply.sorted[count..], day) == 0
 }
 
 proof fn totals_grow(supply: Supply) {
