@@ -1,5 +1,5 @@
 # demand
-Calculates a car plant's daily demand for parts, and keeps it up to date as orders move and rules change.
+Calculates a car plant's daily demand for parts, and keeps it up to date as orders move and rules change. Given the deliveries, it also says which parts run short and which orders have to wait.
 
 Almost every car in a schedule is unique, but its seats depend on only a few options. This package works out which options each family of parts examines, squeezes those bits into a short key, and evaluates the family's rules once for each distinct key. It remembers the answers in a direct array for keys of up to 12 bits, and in a flat hash table for keys of any greater width.
 
@@ -44,9 +44,47 @@ demo/ is a longer example, with its rules in a file. To try it: `stet build demo
 | `demand_on(day)`, `demand_between(first, last)`, `total_demand()` | Return `parts`, the quantity of each part, and `missing`, the number of cars with no valid part in each family. |
 | `quantity_on(day, part)` | Returns one part's quantity, or none if no rule names that part. |
 | `gaps()` | Lists each combination of options that has no valid part, with its family and its orders. |
+| `orders_needing(part, first, last)` | Lists each order that needs the part, with its `id`, `day` and `quantity`. Returns none if no rule names that part. |
+| `set_supply(part, deliveries)` | Replaces a part's deliveries. It fails if no rule names the part, or a quantity isn't from 0 to 4,294,967,295. |
+| `clear_supply(part)` | Makes a part unlimited again, and fails if its supply isn't set. |
+| `shortages(first, last)` | Lists each `part` that's short, with its `first_day` and `largest_shortfall` in that range, by that day and then by name. |
+| `held_up_orders(first, last)` | Lists each order that has to wait, with its `id` and `day`, the parts that it's `lacking` on that day, and its `ready_day`, which is none if a part never comes. |
 | `edit_rules(rules)` | Declares more options, and adds or replaces whole families. The text can be one family or the whole file. Only the families that changed lose their answers. |
 | `remove_family(name)` | Removes a family. Leaving it out of an edit doesn't. |
 | `families()` | Says which options each family examines, which kind of table it has, and how often its rules were evaluated. |
+
+## Shortages
+```stet
+import plant/demand { Delivery, Plant }
+
+fn main() {
+  var plant = Plant.new("options tow  family hitch \{ tow => 1 HITCH  else => nothing }")
+  plant.add_order("car-1", 1, ["tow"])
+  plant.add_order("car-2", 2, ["tow"])
+  plant.set_supply("HITCH", [Delivery { day: 0, quantity: 1 }, Delivery { day: 7, quantity: 1 }])
+
+  for it in plant.shortages(1, 9) {
+    // HITCH is short from day 2, by at most 1
+    Console.print("{it.part} is short from day {it.first_day}, by at most {it.largest_shortfall}")
+  }
+
+  for order in plant.held_up_orders(1, 9) {
+    if order.ready_day is some(day) {
+      Console.print("{order.id} waits until day {day}")  // car-2 waits until day 7
+      plant.move_order(order.id, day)
+    } else {
+      plant.remove_order(order.id)
+    }
+  }
+
+  Console.print("{plant.shortages(1, 9).size} parts are short")  // 0 parts are short
+}
+```
+Deliveries can be in any order, and can be used on the day that they come. Stock on hand is just an early delivery. An empty list means that none is coming, and a part whose supply isn't set is unlimited. A supply outlasts edits, even while no rule names its part.
+
+A part is short on a day if its demand up to and including that day is more than its deliveries. Each part is handed out along the *queue*, which is all the orders by day and then in byte order of id, so `car-10` is ahead of `car-9`. Orders are listed that way too. A range only picks what's listed: earlier orders still use up parts, and later deliveries still arrive.
+
+**A held-up order keeps its place in the queue for all its parts, even if it's never ready.** So an order behind it may be told to wait for parts that the first can't use yet. The ready days are safe, but may not be the earliest possible, so ask again once you've moved or removed some orders.
 
 ## Rules
 ```text
@@ -79,13 +117,24 @@ bench/ makes up a year at a large plant, with 2,000 families, 1,000 options, 10,
 
 That's 3.7 s in all, and it evaluates rules 1.8 million times for 540 million choices. It takes about 4.1 s on one core, and 5 s with only AVX2. Most of the time for a day's demand goes on building the Map that's returned.
 
+The benchmark then gives every part weekly deliveries, and makes 32 parts run short, which holds up 50,000 orders. On a server where the jobs above take 5 s:
+
+| Job | Each |
+|-|-:|
+| Set a part's supply | 1.6 µs |
+| The orders that need a part, in the whole year | 60 ms |
+| The year's shortages | 90 ms |
+| The year's held-up orders | 0.4 s |
+
+- **Held-up orders take a pass over the range for each part that's short in it,** and a pass takes longer if many families name the part, up to 0.4 s for one that all 2,000 do. A huge answer takes longer too: if every order lacks 40 parts, it takes 2.5 s and about 800 MB. Ask about fewer days in that case.
+- **Shortages and held-up orders take longer if days are numbered very finely.** With a day for each of the 250,000 cars they take 4 to 5 s, or about 20 s if every part is short.
 - **A move is quick because each car's choices are stored.** It only notes the car in two days, and the notes are counted in batches. So the times are averages, and now and then a call counts many days' batches.
-- **Those batches, edits and gaps use `parallel` loops,** so a program that imports the package starts threads. `STET_CORES=1` keeps it to one.
-- **Memory peaks at about 330 MB,** of which 35 MB is for listing the gaps. Each car takes 1 bit for each option, and in each family the bits that it takes to number the rules, which comes to about 800 bytes here. A day that has had 48 cars at once can also take 4 to 8 bytes for each rule, until its last car leaves. Any other day just lists its cars.
+- **Those batches, edits, gaps and the lists of orders use `parallel` loops,** so a program that imports the package starts threads. `STET_CORES=1` keeps it to one.
+- **Memory peaks at about 330 MB,** of which 35 MB is for listing the gaps, or at 400 MB with the supplies and their questions. Each car takes 1 bit for each option, and in each family the bits that it takes to number the rules, which comes to about 800 bytes here. A day that has had 48 cars at once can also take 4 to 8 bytes for each rule, until its last car leaves. Any other day just lists its cars.
 - **Some memory is kept.** A family keeps its answers until its rules change, even those for orders that have been removed. With the benchmark's rules, that's about 100 bytes for each order that was ever added. The space of a removed order or family is used again, but isn't given back.
 
 ## What's proved, and what's tested
-The proofs are about the tuned code itself, after any sequence of calls. meaning.stet says what rules mean for one car, and the claims in demand.stet and gaps.stet compare the package with that. The lemmas are in proofs/.
+The proofs are about the tuned code itself, after any sequence of calls. meaning.stet says what rules mean for one car, and the claims in demand.stet, gaps.stet, queue.stet, shortages.stet and held_up.stet compare the package with that. The lemmas are in proofs/.
 
 Proved, for calls that return:
 - **Demand is what evaluating every order separately gives.** That covers each part's quantity and each family's missing cars in `demand_on`, `demand_between` and `total_demand`, and the number from `quantity_on`. So it covers finding options by name, the keys, every kind of table, the compiled rules and the counts, also when a field, a lane or a car's number is used again.
@@ -95,14 +144,20 @@ Proved, for calls that return:
 - **Every scheduled car with no valid part in a family is in one of that family's gaps, and no other car is.** A gap names just the options that the family's rules name, as fitted or absent as they are on each of its cars.
 - **A family's rules are evaluated at most once for each combination** of the options that they examine, until they change, and never for a move or a removal.
 - **An order is refused just when its id is in use or it names an undeclared option.** A move or a removal is refused just when the id is unknown, `remove_family` when the name is, and an edit or `Plant.new` when its text can't be read. A call that's refused changes nothing.
+- **The orders that need a part are just those that do when each is evaluated separately,** in queue order and with the right quantities, which add up to the part's demand for those days.
+- **Every part that's short in a range is listed once, and no other is,** in order, with the first short day and the largest shortfall that trying every day would give.
+- **Every held-up order in a range is listed once, and no other is,** in queue order, with just the parts that it lacks, how many of each, and the first day on which it has them all.
+- **Over all days, some order is held up just when some part is short. Once each is moved to its ready day, or removed if it has none, no part is short on any day.** proofs/waiting.stet makes those calls.
+- **Setting or clearing a supply changes just that part's supply,** and no other call changes any. So a supply never changes demand or gaps, or refuses an order or a move. A supply with a quantity that's out of range is refused, clearing is refused just when none is set, and a refusal changes nothing.
 - **Rules in which a `#` cuts a name short are refused,** for a new plant and in an edit, and that check refuses no other text. Which characters a name can have is only tested, and so are the mistake's place and message.
 
 The proofs stop at these, which are only tested:
 - **Reading rules.** Apart from the check for a `#`, the proofs start from the rules that the parser returns, and from its word on which families have changed. It's proved that an edit stores the texts that the parser returns for the next comparison, but the comparison is only tested. The parser is tested on examples, on generated rules with any spacing and line endings, and on generated series of edits.
+- **Whether any rule names a part.** That decides when `set_supply` refuses a part as unknown, and when `orders_needing` gives none and not an empty list.
 - **That a call returns.** No proof rules out a panic or an endless loop.
 - **Memory.** It's proved that a day is given counts only when it has at least 48 cars. tests/memory.tests makes every kind of call under a limit, with thousands of days and a very large family.
-- **The form of an answer:** the order of names, that a combination has only one gap and an order is listed in it only once, which error a refusal gives, when `quantity_on` gives none and not 0, and what `families()` reports.
+- **The form of an answer:** the order of names in demand and gaps, that a combination has only one gap and an order is listed in it only once, which error a refusal gives, when `quantity_on` gives none and not 0, and what `families()` reports.
 
-Those tests include a comparison with a plain version in reference/, which evaluates every order separately. It runs generated rules and sequences of orders, moves, edits and new options, with keys of 0 to 130 bits, and compares the demand, the gaps and the number of evaluations. test/full_year.sh runs the benchmark's year with real threads and vector instructions. It compares two days with the plain version, and a checksum of the answers with the one from before the package was tuned.
+Those tests include a comparison with a plain version in reference/, which evaluates every order separately. It runs generated rules and sequences of orders, moves, edits, new options and supplies, with keys of 0 to 130 bits, and compares the demand, the gaps, the needs, the shortages, the held-up orders and the number of evaluations. test/full_year.sh runs the benchmark's year with real threads and vector instructions. It compares two days with the plain version, and a checksum of the answers with the one from before the package was tuned. It then moves every held-up order, and checks that nothing is short.
 
-Checked at run time, with a panic if it fails: a choice fits its field, a key fits its table, a batch fits its counters, each scheduled car's key has an answer when the gaps are listed, and no index or sum goes out of range. A total beyond 2^63 would panic, and not wrap.
+Checked at run time, with a panic if it fails: a choice fits its field, a key fits its table, a batch fits its counters, each scheduled car's key has an answer when the gaps are listed, a rule names each part that's short, and no index or sum goes out of range. A total beyond 2^63 would panic, and not wrap.
