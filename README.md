@@ -126,7 +126,7 @@ The benchmark then gives every part weekly deliveries, and makes 32 parts run sh
 | The year's shortages | 90 ms |
 | The year's held-up orders | 0.4 s |
 
-- **Held-up orders take a pass over the range for each part that's short in it,** and a pass takes longer if many families name the part, up to 0.4 s for one that all 2,000 do. A huge answer takes longer too: if every order lacks 40 parts, it takes 2.5 s and about 800 MB. Ask about fewer days in that case.
+- **Held-up orders take a pass over the range for each part that's short in it,** and a pass takes longer if many families name the part, up to 0.4 s for one that all 2,000 do. A huge answer takes longer too: if every order lacks 40 parts, it takes 2.5 s and nearly 1 GB. Ask about fewer days in that case.
 - **Shortages and held-up orders take longer if days are numbered very finely.** With a day for each of the 250,000 cars they take 4 to 5 s, or about 20 s if every part is short.
 - **A move is quick because each car's choices are stored.** It only notes the car in two days, and the notes are counted in batches. So the times are averages, and now and then a call counts many days' batches.
 - **Those batches, edits, gaps and the lists of orders use `parallel` loops,** so a program that imports the package starts threads. `STET_CORES=1` keeps it to one.
