@@ -1,7 +1,7 @@
 # Notes
 
 ## Open questions about the spec
-None.
+- Should a ready day skip closed days? The ticket for closed days doesn't say. But a delivery can come on a closed day, and an order can't be moved there, so rule 8 would break. For now, a ready day is the first *open* day on which the order has all its parts, and is none if there's no such day.
 
 ## Rules that must always hold
 1. The demand that I'm given for any day is what I'd get by working out each of that day's cars separately.
@@ -9,13 +9,15 @@ None.
 3. Once I've edited a rule, no answer from the old rule is ever used again, and the other families keep theirs.
 4. If a car has no valid part in some family, I'm told which family, which options and which orders.
 5. A family's rules are evaluated only once for each combination of the options that they examine.
-6. An order, an edit or a change of supply that's refused changes nothing.
+6. An order, an edit, a change of supply or the closing of a day changes nothing if it's refused.
 7. A name in my rules is never cut short in silence by a `#` that touches it.
 8. If I move every held-up order to its ready day, and remove those that have none, no part is short on any day.
 9. Over all days, some order is held up just when some part is short.
 10. The orders listed as needing a part add up to its demand for those days.
 11. Supply never changes demand or gaps, and never refuses an order or a move.
-12. What I'm told about needs, shortages and held-up orders always follows the present orders, rules and supply.
+12. What I'm told about needs, shortages and held-up orders always follows the present orders, rules, supply and closed days.
+13. No order is ever on a closed day.
+14. Closing or opening a day never moves an order, and never changes demand or gaps.
 
 ## Other rules
 - A name can't have a `#`. Outside a comment, one that comes straight after any word or quantity is a mistake, and is reported at the `#`. A mistake on an earlier line is reported in its place, but another on the same line isn't.
@@ -36,3 +38,8 @@ None.
 - A rule names its parts even if no car can ever reach it.
 - A gap doesn't hold an order up, and the order still needs its other parts.
 - An order never waits for a part that it doesn't need, however short that part is.
+- A day can't be closed while it has an order, even one that needs no parts.
+- Closing a closed day, or opening an open one, is accepted and changes nothing.
+- A day stays closed until it's opened, whatever happens to rules, orders or supply.
+- An id that's in use or unknown, or an option that isn't declared, is reported in place of a closed day.
+- A closed day is like any day with no orders when it's asked about, so a shortage's first day can be closed. A delivery on a closed day counts from that day.
