@@ -374,6 +374,10 @@ pub fn Calendar.count_on(self, day: Int, slot: Slot, choices: Choices) -> Int {
   @days[number].ledger.count_in(slot, choices)
 }
 
+pub fn Calendar.has_cars(self, day: Int) -> Bool {
+  @numbers.get(day) is some(number) and @days[number].ledger.cars > 0
+}
+
 pub fn Calendar.is_within(self, first: Int, last: Int) -> Bool {
   claim if result {
     every car: Int { @is_between(car, first, last) == (@day_of(car) is not none) }

@@ -57,6 +57,12 @@ UnknownFamily is Shown {
   fn text(self) -> Text { "there's no family named {@name}" }
 }
 
+pub data DayHasOrders { day: Day }
+
+DayHasOrders is Shown {
+  fn text(self) -> Text { "day {@day} has orders, so it can't be closed" }
+}
+
 pub type Delivery = supply.Delivery
 
 // Each case has the part's name.
@@ -104,6 +110,7 @@ pub type Plant {
   tally: Tally = Tally.new(),
   bills: Bills = Bills.new(),
   supplies: Map<Text, Supply> = Map(),  // A part that isn't here is unlimited.
+  closed: Set<Day> = Set(),
 }
   claim rules.are_numbered(@options), @option_index.is_for(@options), @catalog.is_arranged()
   // An edit skips a family whose text it already has, so the text mustn't outlive the family.
@@ -356,6 +363,20 @@ pub fn Plant.clear_supply(edit self, part: Str) fails SupplyError {
   claim @differs_only_in_supply_of(old self, part)
 
   if @supplies.swap_remove(part) is none { fail :supply_not_set(part) }
+}
+
+// Closes a day that has no orders. It may be closed already.
+pub fn Plant.close_day(edit self, day: Day) fails DayHasOrders {
+  if @tally.calendar.has_cars(day) { fail DayHasOrders { day } }
+  @closed.add(day)
+}
+
+// Opens a day, which may be open already.
+pub fn Plant.open_day(edit self, day: Day) { @closed.swap_remove(day) }
+
+// Lists the closed days from the first day to the last, including both, earliest first.
+pub fn Plant.closed_days(self, first: Day, last: Day) -> List<Day> {
+  @closed.keys().filter(day => first <= day <= last).sorted()
 }
 
 // Returns none if the order isn't scheduled.

@@ -1,0 +1,82 @@
+// Examples of closing the plant on some days.
+import demand { DayHasOrders, Plant }
+
+const lowest = Int.min_value()
+const highest = Int.max_value()
+
+const rules = """
+  options tow, roof
+  family hitch \{ tow => 1 HITCH, 4 BOLT  else => nothing }
+  family rack \{ roof => 1 RACK, 2 BOLT  else => nothing }
+  """
+
+fn four_cars() -> Plant {
+  var plant = Plant.new(rules)
+  plant.add_order("car-1", 1, ["tow"])
+  plant.add_order("car-2", 2, ["tow", "roof"])
+  plant.add_order("car-3", 2, [])
+  plant.add_order("car-4", 4, ["tow"])
+  plant
+}
+
+fn closed_on(days: [Int]) -> Plant {
+  var plant = four_cars()
+  for day in days { plant.close_day(day) }
+  plant
+}
+
+test "the closed days in a range are listed once each, earliest first" {
+  expect four_cars().closed_days(lowest, highest).is_empty()
+
+  var plant = closed_on([6, 3, 5, 3])
+  plant.open_day(9)
+  expect plant.closed_days(1, 9) == [3, 5, 6]
+  expect plant.closed_days(5, 5) == [5]
+  expect plant.closed_days(4, 4).is_empty() and plant.closed_days(9, 1).is_empty()
+
+  plant.open_day(3)
+  expect plant.closed_days(1, 9) == [5, 6]
+  expect plant.total_demand().parts == Map.of_pairs([("BOLT", 14), ("HITCH", 3), ("RACK", 1)])
+}
+
+test "a day can be closed once its last order has gone, even one that needs no parts" {
+  var plant = four_cars()
+  expect plant.close_day(2) fails DayHasOrders { day: 2 }
+  plant.move_order("car-2", 1)
+  expect plant.close_day(2) fails DayHasOrders { day: 2 }
+  expect plant.closed_days(1, 9).is_empty()
+
+  plant.remove_order("car-3")
+  plant.close_day(2)
+  expect plant.closed_days(1, 9) == [2]
+}
+
+test "a day that was busy can be closed once its last order has gone" {
+  var plant = four_cars()
+  for number in 0..200 { plant.add_order("extra-{number}", 3, ["tow"]) }
+  for number in 0..200 {
+    expect plant.close_day(3) fails DayHasOrders { day: 3 }
+    plant.move_order("extra-{number}", 4)
+  }
+
+  plant.close_day(3)
+}
+
+test "a day stays closed whatever happens to rules and orders" {
+  var plant = closed_on([3])
+  plant.edit_rules("family hitch \{ tow => 1 HITCH-B  else => nothing }")
+  plant.remove_family("rack")
+  for number in 1..=4 { plant.remove_order("car-{number}") }
+  expect plant.closed_days(lowest, highest) == [3]
+  plant.add_order("car-1", 4, ["tow"])
+}
+
+test "the most distant days can be closed" {
+  var plant = closed_on([highest, lowest, -1])
+  expect plant.closed_days(lowest, highest) == [lowest, -1, highest]
+  plant.move_order("car-1", 0)
+}
+
+test "each error's message names the day" {
+  expect "{DayHasOrders { day: 2 }}" == "day 2 has orders, so it can't be closed"
+}
