@@ -8,7 +8,7 @@ pub data HeldUpOrder {
   id: Text,
   day: Day,
   lacking: List<Lack>,  // In order of name.
-  ready_day: Day?,      // This is none if one of them never comes.
+  ready_day: Day?,      // The first open day on which it has them all, if there is one.
 }
 
 // How many of a part an order needs, together with every order ahead of it.
@@ -102,7 +102,28 @@ pub fn Plant.held_up_orders(self, first: Day, last: Day) -> List<HeldUpOrder> {
   spec all = orders
   orders.retain(order => not order.lacking.is_empty())
   proof lists_the_held_up(self, orders, all, queue, first, last)
+  @skip_closed_days(edit orders)
   orders
+}
+
+// Parts can come on a closed day, but an order can't be moved there.
+fn Plant.skip_closed_days(self, edit orders: [HeldUpOrder]) {
+  next_open = next_open_days(@closed)
+  for edit order in orders {
+    if order.ready_day is some(day) and @closed.has(day) { order.ready_day = next_open[day] }
+  }
+}
+
+// Returns the first open day after each closed one, or none if every later day is closed too. An
+// order then takes one lookup, however long the shutdown is.
+fn next_open_days(closed: Set<Day>) -> Map<Day, Day?> {
+  var next_open = Map<Day, Day?>()
+  for day in reverse closed.keys().sorted() {
+    after = day.checked_add(1)
+    next_open[day] = if after is some(next) and closed.has(next) { next_open[next] } else { after }
+  }
+
+  next_open
 }
 
 fn Plant.short_parts(self, first: Day, last: Day) -> List<Text> {

@@ -1,5 +1,5 @@
 // Examples of closing the plant on some days.
-import demand { DayHasOrders, Plant }
+import demand { DayHasOrders, Delivery, HeldUpOrder, Lack, Plant, Shortage }
 
 const lowest = Int.min_value()
 const highest = Int.max_value()
@@ -23,6 +23,15 @@ fn closed_on(days: [Int]) -> Plant {
   var plant = four_cars()
   for day in days { plant.close_day(day) }
   plant
+}
+
+// Each delivery is a day and a quantity.
+fn deliveries(pairs: [(Int, Int)]) -> List<Delivery> {
+  pairs.map(((day, quantity)) => Delivery { day, quantity })
+}
+
+fn car_4_waiting_until(ready_day: Int?) -> List<HeldUpOrder> {
+  [HeldUpOrder { id: "car-4", day: 4, lacking: [Lack { part: "HITCH", quantity: 1 }], ready_day }]
 }
 
 test "the closed days in a range are listed once each, earliest first" {
@@ -69,6 +78,41 @@ test "a day stays closed whatever happens to rules and orders" {
   for number in 1..=4 { plant.remove_order("car-{number}") }
   expect plant.closed_days(lowest, highest) == [3]
   plant.add_order("car-1", 4, ["tow"])
+}
+
+test "a delivery can come on a closed day, and a part can be short on one" {
+  var plant = closed_on([3, 5])
+  plant.set_supply("BOLT", deliveries([(1, 10), (3, 4)]))
+  plant.set_supply("HITCH", deliveries([(0, 2), (7, 1)]))
+  expect plant.shortages(1, 9) == [Shortage { part: "HITCH", first_day: 4, largest_shortfall: 1 }]
+  expect plant.held_up_orders(1, 9) == car_4_waiting_until(7)
+  expect plant.shortages(5, 5) == [Shortage { part: "HITCH", first_day: 5, largest_shortfall: 1 }]
+
+  plant.clear_supply("BOLT")
+  expect plant.closed_days(lowest, highest) == [3, 5]
+}
+
+test "an order whose parts come on a closed day is ready on the next open day" {
+  var plant = closed_on([8, 6, 10, 7])
+  plant.set_supply("HITCH", deliveries([(0, 2), (7, 1)]))
+  expect plant.held_up_orders(4, 4) == car_4_waiting_until(9)
+
+  plant.close_day(9)
+  expect plant.held_up_orders(4, 4) == car_4_waiting_until(11)
+  plant.open_day(8)
+  expect plant.held_up_orders(4, 4) == car_4_waiting_until(8)
+
+  plant.move_order("car-4", 8)
+  expect plant.shortages(lowest, highest).is_empty()
+}
+
+test "an order is never ready if every day is closed once its parts have come" {
+  var plant = closed_on([highest - 1])
+  plant.set_supply("HITCH", deliveries([(0, 2), (highest - 1, 1)]))
+  expect plant.held_up_orders(1, 9) == car_4_waiting_until(highest)
+
+  plant.close_day(highest)
+  expect plant.held_up_orders(1, 9) == car_4_waiting_until(none)
 }
 
 test "the most distant days can be closed" {
