@@ -39,7 +39,11 @@ pub type Day = Int
 // Says what's wrong with a text of rules, and at which line and column.
 pub type RulesError = scan.ParseError
 
-pub type OrderError = duplicate_order(Text) | unknown_order(Text) | unknown_option(Text)
+pub type OrderError =
+  | duplicate_order(Text)
+  | unknown_order(Text)
+  | unknown_option(Text)
+  | closed_day(Day)
 
 OrderError is Shown {
   fn text(self) -> Text {
@@ -47,6 +51,7 @@ OrderError is Shown {
       :duplicate_order(id) => "the order {id} is already scheduled"
       :unknown_order(id) => "the order {id} isn't scheduled"
       :unknown_option(name) => "the option {name} isn't declared"
+      :closed_day(day) => "day {day} is closed"
     }
   }
 }
@@ -299,6 +304,8 @@ pub fn Plant.add_order(edit self, id: Str, day: Day, options: [Str]) fails Order
     @option_index.find(name, @options) else fail OrderError.unknown_option(name)
   })
 
+  if @closed.has(day) { fail :closed_day(day) }
+
   @catalog.classify(OptionSet.of(fitted, @options.size))
   car = @tally.add_car(day, @catalog.record)
   @fittings.add(car, fitted)
@@ -323,6 +330,7 @@ pub fn Plant.move_order(edit self, id: Str, day: Day) fails OrderError {
   claim @tally.has_same_total(old @tally), identical(@bills, old @bills)
 
   edit order = @orders.get(id) else fail :unknown_order(id)
+  if @closed.has(day) { fail :closed_day(day) }
   if order.day == day { return }
   @tally.move_car(order.car, day)
   order.day = day

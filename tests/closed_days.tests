@@ -1,5 +1,5 @@
 // Examples of closing the plant on some days.
-import demand { DayHasOrders, Delivery, HeldUpOrder, Lack, Plant, Shortage }
+import demand { DayHasOrders, Delivery, Demand, HeldUpOrder, Lack, OrderError, Plant, Shortage }
 
 const lowest = Int.min_value()
 const highest = Int.max_value()
@@ -48,6 +48,34 @@ test "the closed days in a range are listed once each, earliest first" {
   expect plant.total_demand().parts == Map.of_pairs([("BOLT", 14), ("HITCH", 3), ("RACK", 1)])
 }
 
+test "an order can't be added on a closed day or moved to it, until it's opened" {
+  var plant = closed_on([3])
+  expect plant.add_order("car-5", 3, ["roof"]) fails :closed_day(3)
+  expect plant.move_order("car-1", 3) fails :closed_day(3)
+  expect plant.day_of("car-5") is none and plant.day_of("car-1") == 1
+  expect plant.demand_on(3) == Demand { parts: Map(), missing: Map() }
+  expect plant.quantity_on(3, "BOLT") == 0
+
+  plant.open_day(3)
+  plant.add_order("car-5", 3, ["roof"])
+  plant.move_order("car-1", 3)
+  expect plant.demand_on(3).parts == Map.of_pairs([("BOLT", 6), ("HITCH", 1), ("RACK", 1)])
+}
+
+test "an order that's refused for its day has no rules evaluated" {
+  var plant = Plant.new(rules)
+  plant.close_day(3)
+  expect plant.add_order("car-1", 3, ["tow"]) fails :closed_day(3)
+  expect plant.families() == Plant.new(rules).families()
+}
+
+test "any other mistake is reported in place of the closed day" {
+  var plant = closed_on([3])
+  expect plant.add_order("car-1", 3, []) fails :duplicate_order("car-1")
+  expect plant.add_order("car-5", 3, ["sport"]) fails :unknown_option("sport")
+  expect plant.move_order("car-7", 3) fails :unknown_order("car-7")
+}
+
 test "a day can be closed once its last order has gone, even one that needs no parts" {
   var plant = four_cars()
   expect plant.close_day(2) fails DayHasOrders { day: 2 }
@@ -57,6 +85,7 @@ test "a day can be closed once its last order has gone, even one that needs no p
 
   plant.remove_order("car-3")
   plant.close_day(2)
+  expect plant.move_order("car-2", 2) fails :closed_day(2)
   expect plant.closed_days(1, 9) == [2]
 }
 
@@ -77,6 +106,7 @@ test "a day stays closed whatever happens to rules and orders" {
   plant.remove_family("rack")
   for number in 1..=4 { plant.remove_order("car-{number}") }
   expect plant.closed_days(lowest, highest) == [3]
+  expect plant.add_order("car-1", 3, ["tow"]) fails :closed_day(3)
   plant.add_order("car-1", 4, ["tow"])
 }
 
@@ -118,9 +148,14 @@ test "an order is never ready if every day is closed once its parts have come" {
 test "the most distant days can be closed" {
   var plant = closed_on([highest, lowest, -1])
   expect plant.closed_days(lowest, highest) == [lowest, -1, highest]
+  for day in [lowest, -1, highest] {
+    expect plant.move_order("car-1", day) fails OrderError.closed_day(day)
+  }
+
   plant.move_order("car-1", 0)
 }
 
 test "each error's message names the day" {
   expect "{DayHasOrders { day: 2 }}" == "day 2 has orders, so it can't be closed"
+  expect "{OrderError.closed_day(3)}" == "day 3 is closed"
 }
