@@ -14,6 +14,7 @@ pub data Schedule {
   families: Map<Text, List<Rule>> = Map(),
   orders: Map<Text, Order> = Map(),
   supplies: Map<Text, List<(Int, Int)>> = Map(),  // Each delivery is a day and a quantity.
+  closed: Set<Int> = Set(),
 }
 
 pub fn Order.passes(self, test: Test) -> Bool {
@@ -117,7 +118,8 @@ pub fn Schedule.held_up(self) -> List<HeldUp> {
     }
 
     if arrivals.is_empty() { continue }
-    ready_day = if arrivals.has(none) { none } else { arrivals.filter_map(it => it).max() }
+    var ready_day = if arrivals.has(none) { none } else { arrivals.filter_map(it => it).max() }
+    while ready_day is some(ready) and @closed.has(ready) { ready_day = ready.checked_add(1) }
     held_up.push((id, day, lacking.sorted(), ready_day))
   }
 

@@ -1,5 +1,5 @@
 // Runs a Plant and the plain version through the same steps, and compares all that they report.
-import demand { Delivery, Demand, Need, Plant }
+import demand { DayHasOrders, Delivery, Demand, Need, Plant }
 import random { Rng }
 import ../reference/made_up { Range }
 import ../reference/plain { Order, Schedule, Test }
@@ -20,6 +20,7 @@ type FamilyNumber = Int where 0 <= it < 8
 type PartNumber = Int where 0 <= it < 12
 type Width = Int where 0 <= it < 8
 type DayNumber = Int where 0 <= it < day_count
+type DeliveryDay = Int where first_delivery_day <= it <= last_delivery_day
 
 type Step =
   | add(OrderNumber, DayNumber)
@@ -34,6 +35,8 @@ type Step =
   | declare_options
   | set_supply(PartNumber)
   | clear_supply(PartNumber)
+  | close(DeliveryDay)
+  | open(DeliveryDay)
 
 type Steps = List<Step> where it.size <= 20
 
@@ -121,6 +124,16 @@ fn Both.apply(edit self, step: Step) {
     } else {
       @plant.clear_supply("P{number}")
     }
+    :close(day) => if @schedule.orders.any((_, order) => order.day == day) {
+      expect @plant.close_day(day) fails DayHasOrders { day }
+    } else {
+      @plant.close_day(day)
+      @schedule.closed.add(day)
+    }
+    :open(day) => {
+      @plant.open_day(day)
+      @schedule.closed.swap_remove(day)
+    }
   }
 
   @note_new_rules()
@@ -151,6 +164,8 @@ fn Both.add(edit self, id: Str, order: Order) {
   names = order.option_names()
   if @schedule.orders.has(id) {
     expect @plant.add_order(id, order.day, names) fails :duplicate_order(_)
+  } else if @schedule.closed.has(order.day) {
+    expect @plant.add_order(id, order.day, names) fails :closed_day(_)
   } else {
     @plant.add_order(id, order.day, names)
     @schedule.orders[id] = order
@@ -162,11 +177,13 @@ fn Both.move(edit self, id: Str, day: Int) {
   total = @plant.total_demand()
   total_of_days = @parts_day_by_day()
   families = @plant.families()
-  if edit @schedule.orders.get(id) is some(order) {
-    order.day = day
-    @plant.move_order(id, day)
-  } else {
+  if not @schedule.orders.has(id) {
     expect @plant.move_order(id, day) fails :unknown_order(_)
+  } else if @schedule.closed.has(day) {
+    expect @plant.move_order(id, day) fails :closed_day(_)
+  } else {
+    @schedule.orders[id].day = day
+    @plant.move_order(id, day)
   }
 
   expect @plant.total_demand() == total and @parts_day_by_day() == total_of_days
@@ -252,6 +269,18 @@ fn Both.expect_same_held_up(self, first: Int, last: Int) {
   ) == @schedule.held_up().filter(it => first <= it.1 <= last)
 }
 
+fn Both.expect_same_closed_days(self, first: Int, last: Int) {
+  var expected = List<Int>()
+  for day in first..=last {
+    if @schedule.closed.has(day) { expected.push(day) }
+  }
+
+  expect @plant.closed_days(first, last) == expected
+  for id, order in @schedule.orders {
+    expect @plant.day_of(id) == order.day and not expected.has(order.day)
+  }
+}
+
 // These two rules have to hold whatever the plain version says.
 fn expect_waiting_ends_shortages(take plant: Plant) {
   (lowest, highest) = (Int.min_value(), Int.max_value())
@@ -276,6 +305,7 @@ fn Both.expect_same_answers(edit self) {
     @expect_same_needs(first, last)
     @expect_same_shortages(first, last)
     @expect_same_held_up(first, last)
+    @expect_same_closed_days(first, last)
   }
 
   expect_waiting_ends_shortages(@plant)
@@ -417,6 +447,29 @@ test "a plant whose fields and car numbers are used again and again agrees" {
 
     if round % 10 == 0 { both.apply(:declare_options) }
     both.apply(:set_supply(both.rng.below(12)))
+    both.expect_same_demand()
+    both.expect_same_answers()
+    both.expect_same_evaluations()
+    both.expect_same_gaps()
+  }
+}
+
+// With so few orders, days are often empty, and so can be closed.
+test "a plant whose days are closed and opened again and again agrees" {
+  var both = Both.new(each(1, 2, 3))
+  for number in 3..6 { both.apply(:remove(number)) }
+  for _ in 0..100 {
+    (number, day) = (both.rng.below(3), both.rng.below(day_count))
+    any_day = both.rng.between(first_delivery_day, last_delivery_day)
+    both.apply(match both.rng.below(8) {
+      0 | 1 => :add(number, day)
+      2 => :move(number, day)
+      3 => :remove(number)
+      4 => :set_supply(both.rng.below(12))
+      5 => :open(any_day)
+      else => :close(any_day)
+    })
+
     both.expect_same_demand()
     both.expect_same_answers()
     both.expect_same_evaluations()
