@@ -15,6 +15,9 @@ const rounds_per_day = 20
 const days_per_week = 5
 const late_part_count = 40
 
+// The year has orders on every day, so the shutdown comes after it.
+const shutdown_days = 300
+
 data Mismatch { day: Int }
 data BrokenRule { rule: Text }
 
@@ -62,6 +65,19 @@ fn Checksum.add_gaps(edit self, gaps: [Gap]) {
     @add(gap.fitted.size)
     for id in gap.orders { @add(id[id.size - 1]) }
   }
+}
+
+fn shut_down(edit plant: Plant, first: Int, edit meter: Meter) {
+  meter.time("close a day", shutdown_days, () => {
+    for day in first..first + shutdown_days { plant.close_day(day) }
+  })
+
+  var listed = 0
+  meter.time("list the closed days", 1, () => {
+    listed = plant.closed_days(Int.min_value(), Int.max_value()).size
+  })
+
+  if listed != shutdown_days { fail BrokenRule { rule: "every closed day is listed" } }
 }
 
 fn add_orders(edit plant: Plant, year: Year, edit meter: Meter) {
@@ -213,6 +229,7 @@ fn main() -> u8 {
   var year = Year.new(day_count), meter = Meter {}, sum = Checksum {}, plant = Plant.new("")
   text = year.rules_text()
   meter.time("read the rules", 1, () => plant.edit_rules(text))
+  shut_down(edit plant, day_count, edit meter)
   add_orders(edit plant, year, edit meter)
   for round in 1..=day_count * rounds_per_day {
     move_orders(edit plant, edit year, edit meter)
