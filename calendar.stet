@@ -374,7 +374,10 @@ pub fn Calendar.count_on(self, day: Int, slot: Slot, choices: Choices) -> Int {
   @days[number].ledger.count_in(slot, choices)
 }
 
-pub fn Calendar.has_cars(self, day: Int) -> Bool {
+pub fn Calendar.has_cars(self, day: Int, choices: ProofOnly<Choices>) -> Bool {
+  proved require @is_right(choices)
+  claim result == any car: Int { @day_of(car) == day }
+
   @numbers.get(day) is some(number) and @days[number].ledger.cars > 0
 }
 

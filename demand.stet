@@ -139,6 +139,8 @@ pub type Plant {
   claim every id, order in @orders {
     every other_id, other in @orders { id == other_id or order.car != other.car }
   }
+  // No order is ever on a closed day.
+  claim every _, order in @orders { not @closed.has(order.day) }
   // The cars' records and the bills follow the families' present rules.
   claim are_classified(@catalog.plans(), @tally.choices, @fittings),
     @bills.are_for(@catalog.plans())
@@ -168,12 +170,13 @@ spec fn Plant.has_rules(self, name: Text, rules: [Rule]) -> Bool {
   has_rules(@catalog, name, rules)
 }
 
-// Says whether the options, rules and supplies are as they were, and so is every order but this
-// one.
+// Says whether the options, rules, supplies and closed days are as they were, and so is every order
+// but this one.
 spec fn Plant.differs_only_in(self, earlier: Plant, id: Text) -> Bool {
   identical(@options, earlier.options)
     and identical(@texts, earlier.texts)
     and identical(@supplies, earlier.supplies)
+    and identical(@closed, earlier.closed)
     and identical(@catalog.plans(), earlier.catalog.plans())
     and every other: Text {
       other == id or identical(@orders.get(other), earlier.orders.get(other))
@@ -202,6 +205,13 @@ spec fn Plant.differs_only_in_supply_of(self, earlier: Plant, part: Text) -> Boo
   }
 }
 
+// Says whether nothing has changed but whether this day is closed.
+spec fn Plant.differs_only_in_closing_of(self, earlier: Plant, day: Day) -> Bool {
+  identical(self, Plant { ..earlier, closed: @closed }) and every other: Day {
+    other == day or @closed.has(other) == earlier.closed.has(other)
+  }
+}
+
 // So a Family's list of the keys that it has evaluated is complete.
 claim never uses Decision.choose except [Family.evaluate, Family.choose]
 
@@ -215,6 +225,7 @@ pub fn Plant.new(rules_text: Str) -> Plant fails RulesError {
     succeeds
       and result.orders.is_empty()
       and result.supplies.is_empty()
+      and result.closed.is_empty()
       and identical(result.options.entry_list(), book.options.entry_list())
       and every name: Text {
         if book.families.get(name) is some(rules) {
@@ -237,7 +248,7 @@ pub fn Plant.edit_rules(edit self, rules_text: Str) fails RulesError {
   claim if rules.parse(rules_text, old @options, old @texts) fails _ { fails }
   claim if fails { identical(self, old self) }
   claim identical(@orders, old @orders), rules.are_extended(@options, old @options)
-  claim identical(@supplies, old @supplies)
+  claim identical(@supplies, old @supplies), identical(@closed, old @closed)
   claim if rules.parse(rules_text, old @options, old @texts) returns book {
     succeeds and identical(@options.entry_list(), book.options.entry_list()) and every name: Text {
       if book.families.get(name) is some(rules) {
@@ -276,7 +287,7 @@ pub fn Plant.remove_family(edit self, name: Str) fails UnknownFamily {
   claim fails == (not (old @catalog).families.has(name))
   claim if fails { identical(self, old self) } else { not @catalog.families.has(name) }
   claim identical(@orders, old @orders), identical(@options, old @options)
-  claim identical(@supplies, old @supplies)
+  claim identical(@supplies, old @supplies), identical(@closed, old @closed)
   claim every other: Text { other == name or @catalog.spares(old @catalog, other) }
   claim every other: Text {
     other == name or @texts.get(other) == (old @texts).get(other)
@@ -289,7 +300,10 @@ pub fn Plant.remove_family(edit self, name: Str) fails UnknownFamily {
 
 // Schedules a car that has these options and no others.
 pub fn Plant.add_order(edit self, id: Str, day: Day, options: [Str]) fails OrderError {
-  claim fails == ((old self).day_of(id) is not none or options.any(name => not @options.has(name)))
+  spec has_mistake =
+    (old self).day_of(id) is not none or options.any(name => not (old @options).has(name))
+  claim fails == (has_mistake or @closed.has(day))
+  claim (fails OrderError.closed_day(day)) == (@closed.has(day) and not has_mistake)
   claim if fails { identical(self, old self) } else { @day_of(id) == day }
   claim @differs_only_in(old self, id)
   claim if succeeds {
@@ -314,10 +328,12 @@ pub fn Plant.add_order(edit self, id: Str, day: Day, options: [Str]) fails Order
 
 // Evaluates no rules, and on average takes the same time however many orders there are.
 pub fn Plant.move_order(edit self, id: Str, day: Day) fails OrderError {
-  claim fails == ((old self).day_of(id) is none)
+  claim fails == ((old self).day_of(id) is none or @closed.has(day))
+  claim (fails OrderError.closed_day(day))
+    == (@closed.has(day) and (old self).day_of(id) is not none)
   claim if fails { identical(self, old self) } else { @day_of(id) == day }
   claim @differs_only_in(old self, id), identical(@catalog, old @catalog)
-  claim if (old @orders).get(id) is some(was) {
+  claim if succeeds and (old @orders).get(id) is some(was) {
     @orders[id].options == was.options and @has_shifted(old self, was.options, was.day, day)
   }
 
@@ -375,15 +391,31 @@ pub fn Plant.clear_supply(edit self, part: Str) fails SupplyError {
 
 // Closes a day that has no orders. It may be closed already.
 pub fn Plant.close_day(edit self, day: Day) fails DayHasOrders {
-  if @tally.calendar.has_cars(day) { fail DayHasOrders { day } }
+  claim fails == any _, order in @orders { order.day == day }
+  claim if fails { identical(self, old self) } else { @closed.has(day) }
+  claim @differs_only_in_closing_of(old self, day)
+
+  if @tally.has_cars_on(day) { fail DayHasOrders { day } }
   @closed.add(day)
 }
 
 // Opens a day, which may be open already.
-pub fn Plant.open_day(edit self, day: Day) { @closed.swap_remove(day) }
+pub fn Plant.open_day(edit self, day: Day) {
+  claim not @closed.has(day), @differs_only_in_closing_of(old self, day)
+
+  @closed.swap_remove(day)
+}
 
 // Lists the closed days from the first day to the last, including both, earliest first.
 pub fn Plant.closed_days(self, first: Day, last: Day) -> List<Day> {
+  claim every day: Day {
+    result.has(day) == (@closed.has(day) and first <= day <= last)
+  }
+
+  claim every j in 0..result.size {
+    every i in 0..j { result[i] < result[j] }
+  }
+
   @closed.keys().filter(day => first <= day <= last).sorted()
 }
 

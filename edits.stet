@@ -23,7 +23,8 @@ fn Plant.replace_families(edit self, dropped: [Text], added: Map<Text, List<Rule
   claim identical(@orders, old @orders),
     identical(@options, old @options),
     identical(@texts, old @texts),
-    identical(@supplies, old @supplies)
+    identical(@supplies, old @supplies),
+    identical(@closed, old @closed)
   claim every name: Text {
     if added.get(name) is some(rules) {
       @has_rules(name, rules)

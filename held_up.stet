@@ -34,7 +34,8 @@ spec fn HeldUpOrder.is_ready_by(self, day: Day) -> Bool {
   @ready_day is some(ready) and ready <= day
 }
 
-// Says whether this has just the parts that an order lacks, and the first day that it has them all.
+// Says whether this has just the parts that an order lacks, and is ready by just those open days on
+// which it has them all.
 spec fn Plant.is_held_up(self, held: HeldUpOrder) -> Bool {
   order = @orders.get(held.id) else return false
   held.day == order.day
@@ -48,7 +49,9 @@ spec fn Plant.is_held_up(self, held: HeldUpOrder) -> Bool {
     and (every j, b in held.lacking {
       every i, a in held.lacking { i >= j or a.part < b.part }
     })
-    and every day: Day { held.is_ready_by(day) == @has_all(held.id, order, day) }
+    and every day: Day {
+      @closed.has(day) or held.is_ready_by(day) == @has_all(held.id, order, day)
+    }
 }
 
 // Says whether these are just the held-up orders in the range, in the queue's order.
@@ -68,6 +71,9 @@ spec fn Plant.are_held_up(self, orders: [HeldUpOrder], first: Day, last: Day) ->
 // then by id. Each keeps its place in the queue for all its parts, even if it's never ready.
 pub fn Plant.held_up_orders(self, first: Day, last: Day) -> List<HeldUpOrder> {
   claim @are_held_up(result, first, last)
+  claim every held in result {
+    if held.ready_day is some(day) { not @closed.has(day) }
+  }
 
   // A part can only hold an order up on a day when it's short.
   parts = @short_parts(first, last)
@@ -102,12 +108,16 @@ pub fn Plant.held_up_orders(self, first: Day, last: Day) -> List<HeldUpOrder> {
   spec all = orders
   orders.retain(order => not order.lacking.is_empty())
   proof lists_the_held_up(self, orders, all, queue, first, last)
+  spec unskipped = orders
   @skip_closed_days(edit orders)
+  proof skipping_keeps_held_up(self, orders, unskipped, first, last)
   orders
 }
 
 // Parts can come on a closed day, but an order can't be moved there.
 fn Plant.skip_closed_days(self, edit orders: [HeldUpOrder]) {
+  claim every at, order in orders { has_skipped(order, (old orders)[at], @closed) }
+
   next_open = next_open_days(@closed)
   for edit order in orders {
     if order.ready_day is some(day) and @closed.has(day) { order.ready_day = next_open[day] }
@@ -117,8 +127,17 @@ fn Plant.skip_closed_days(self, edit orders: [HeldUpOrder]) {
 // Returns the first open day after each closed one, or none if every later day is closed too. An
 // order then takes one lookup, however long the shutdown is.
 fn next_open_days(closed: Set<Day>) -> Map<Day, Day?> {
+  claim every day in closed {
+    result.get(day) is some(next) and is_first_open(next, day, closed)
+  }
+
   var next_open = Map<Day, Day?>()
-  for day in reverse closed.keys().sorted() {
+  days = closed.keys().sorted()
+  for at, day in reverse days {
+    invariant every i in at..days.size {
+      next_open.get(days[i]) is some(next) and is_first_open(next, days[i], closed)
+    }
+
     after = day.checked_add(1)
     next_open[day] = if after is some(next) and closed.has(next) { next_open[next] } else { after }
   }

@@ -167,6 +167,12 @@ pub fn Tally.rewrite(edit self, field: Field, by_car: [Choice]) {
   @all_days.rewrite(field, by_car, totals, @choices, earlier)
 }
 
+pub fn Tally.has_cars_on(self, day: Int) -> Bool {
+  claim result == any car: Int { @day_of(car) == day }
+
+  @calendar.has_cars(day, proof_only(@choices))
+}
+
 // Returns how many of a day's cars are counted in one slot.
 pub fn Tally.count_on(self, day: Int, slot: Slot) -> Int {
   claim result == @true_count(day, day, slot)

@@ -176,3 +176,32 @@ proof fn lists_the_held_up(
     every i, a in orders { i >= j or is_ahead(a.day, a.id, b.day, b.id) }
   }
 }
+
+// Says whether `found` is the first open day from `start` on, or is none if there's no such day.
+spec fn is_first_open(found: Day?, start: Day, closed: Set<Day>) -> Bool {
+  (if found is some(day) { start <= day and not closed.has(day) }) and every day: Day {
+    day < start or closed.has(day) or (found is some(first) and first <= day)
+  }
+}
+
+// Says whether the only change is that the ready day has become the first open one from then on.
+spec fn has_skipped(now: HeldUpOrder, was: HeldUpOrder, closed: Set<Day>) -> Bool {
+  now == HeldUpOrder { ..was, ready_day: now.ready_day }
+    and if was.ready_day is some(day) {
+      is_first_open(now.ready_day, day, closed)
+    } else {
+      now.ready_day is none
+    }
+}
+
+proof fn skipping_keeps_held_up(
+  plant: Plant,
+  orders: [HeldUpOrder],
+  unskipped: [HeldUpOrder],
+  first: Day,
+  last: Day,
+) {
+  require plant.are_held_up(unskipped, first, last), orders.size == unskipped.size
+  require every at, held in orders { has_skipped(held, unskipped[at], plant.closed) }
+  claim plant.are_held_up(orders, first, last)
+}

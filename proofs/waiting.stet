@@ -24,7 +24,7 @@ fn waiting_ends_shortages(take plant: Plant, first: Day, last: Day) -> List<Shor
   spec before = plant
   held_up = plant.held_up_orders(Int.min_value(), Int.max_value())
   for next, held in held_up {
-    invariant plant.is_rescheduled_from(before)
+    invariant plant.is_rescheduled_from(before), identical(plant.closed, before.closed)
     invariant every at in next..held_up.size { plant.orders.has(held_up[at].id) }
     invariant every id, order in plant.orders {
       before.has_all(id, before.orders[id], order.day)
