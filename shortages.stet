@@ -141,6 +141,7 @@ fn Plant.check_run(
 
   at_risk = @at_risk(watches, days[0], at_end, proof_only(days[days.size - 1]))
   for next, day in days {
+    // Every part has been checked up to the previous day that has cars.
     invariant every watch in watches { @is_checked(watch, first, day_before(days, next, checked)) }
 
     spec before = day_before(days, next, checked)

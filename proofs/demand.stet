@@ -149,6 +149,7 @@ proof fn none_are_missing(plant: Plant, name: Text) {
       entry.value.needs(:missing(name), Int.min_value(), Int.max_value(), plans)
         >= Int(has_no_part(member.rules, entry.value.options))
     } by {
+      // No other family can take away from what this one adds.
       is_counted_as_missing(plans, plan_of(name, member), entry.value.options)
     }
   }

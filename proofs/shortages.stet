@@ -75,8 +75,10 @@ proof fn enough_at_the_start(plant: Plant, part: Text, first: Day, last: Day) {
   claim every day: Day {
     if first <= day <= last { plant.shortfall(part, day) <= 0 }
   } by {
-    // No day has more demand than the last, or fewer deliveries than the first.
+    // No day has more demand than the last.
     demand_grows(plant, part, day, last)
+
+    // Nor does any have fewer deliveries than the first.
     supply.deliveries_grow(plant.supplies[part], first, day)
   }
 }
