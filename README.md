@@ -38,9 +38,11 @@ demo/ is a longer example, with its rules in a file. To try it: `stet build demo
 | Call | What it does |
 |-|-|
 | `Plant.new(rules)` | Reads the rules. A mistake fails with its line and column. |
-| `add_order(id, day, options)` | Schedules a car. A day is any Int. It fails if the id is in use or an option isn't declared. |
-| `move_order(id, day)`, `remove_order(id)` | Moves or removes a car, and fails if there's no such order. |
+| `add_order(id, day, options)` | Schedules a car. A day is any Int. It fails if the id is in use, an option isn't declared or the day is closed. |
+| `move_order(id, day)`, `remove_order(id)` | Moves or removes a car, and fails if there's no such order. A move also fails if the day is closed. |
 | `day_of(id)` | Returns the order's day, or none. |
+| `close_day(day)`, `open_day(day)` | Closes or opens a day, which may be that way already. Every day starts open. Closing fails if the day has orders. |
+| `closed_days(first, last)` | Lists the closed days, earliest first. |
 | `demand_on(day)`, `demand_between(first, last)`, `total_demand()` | Return `parts`, the quantity of each part, and `missing`, the number of cars with no valid part in each family. |
 | `quantity_on(day, part)` | Returns one part's quantity, or none if no rule names that part. |
 | `gaps()` | Lists each combination of options that has no valid part, with its family and its orders. |
@@ -48,7 +50,7 @@ demo/ is a longer example, with its rules in a file. To try it: `stet build demo
 | `set_supply(part, deliveries)` | Replaces a part's deliveries. It fails if no rule names the part, or a quantity isn't from 0 to 4,294,967,295. |
 | `clear_supply(part)` | Makes a part unlimited again, and fails if its supply isn't set. |
 | `shortages(first, last)` | Lists each `part` that's short, with its `first_day` and `largest_shortfall` in that range, by that day and then by name. |
-| `held_up_orders(first, last)` | Lists each order that has to wait, with its `id` and `day`, the parts that it's `lacking` on that day, and its `ready_day`, which is none if a part never comes. |
+| `held_up_orders(first, last)` | Lists each order that has to wait, with its `id` and `day`, the parts that it's `lacking` on that day, and its `ready_day`, the first open day on which it has them all. That's none if a part never comes, or no open day is left. |
 | `edit_rules(rules)` | Declares more options, and adds or replaces whole families. The text can be one family or the whole file. Only the families that changed lose their answers. |
 | `remove_family(name)` | Removes a family. Leaving it out of an edit doesn't. |
 | `families()` | Says which options each family examines, which kind of table it has, and how often its rules were evaluated. |
@@ -86,6 +88,8 @@ A part is short on a day if its demand up to and including that day is more than
 
 **A held-up order keeps its place in the queue for all its parts, even if it's never ready.** So an order behind it may be told to wait for parts that the first can't use yet. The ready days are safe, but may not be the earliest possible, so ask again once you've moved or removed some orders.
 
+**A delivery can come on a closed day, but a ready day is always open,** so that the order can be moved there. If the parts come on a Saturday and the weekend is closed, the order is ready on Monday.
+
 ## Rules
 ```text
 options sport, leather, tow  # Declare an option before it's used.
@@ -101,7 +105,7 @@ In each family, a car gets the parts of the first rule that it matches. `nothing
 A `#` starts a comment, which runs to the end of its line and may contain anything. But a `#` that comes straight after a character that a name can have is a mistake. **So a code can't have a `#`, and has to be written another way, such as `SCREW-10`.** `1 SCREW#10` is refused, and `1 SCREW #10, 2 NUT` is just `1 SCREW` and a comment.
 
 ## Speed
-bench/ makes up a year at a large plant, with 2,000 families, 1,000 options, 10,000 parts and 250,000 orders, and then mixes a scheduler's moves, reads and edits. To run it: `stet build bench/main.stet -o tmp/bench && tmp/bench`. On four cores of a server with AVX-512:
+bench/ makes up a year at a large plant, with 2,000 families, 1,000 options, 10,000 parts and 250,000 orders, closes the 300 days after it, and then mixes a scheduler's moves, reads and edits. To run it: `stet build bench/main.stet -o tmp/bench && tmp/bench`. On four cores of a server with AVX-512:
 
 | Job | Calls | Each | In all |
 |-|-:|-:|-:|
@@ -128,6 +132,7 @@ The benchmark then gives every part weekly deliveries, and makes 32 parts run sh
 
 - **Held-up orders take a pass over the range for each part that's short in it,** and a pass takes longer if many families name the part, up to 0.4 s for one that all 2,000 do. A huge answer takes longer too: if every order lacks 40 parts, it takes 2.5 s and nearly 1 GB. Ask about fewer days in that case.
 - **Shortages and held-up orders take longer if days are numbered very finely.** With a day for each of the 250,000 cars they take 4 to 5 s, or about 20 s if every part is short.
+- **Closed days add one lookup to an add or a move,** which is too little to measure here. Listing them looks at them all, and so does listing held-up orders. That takes microseconds for a few hundred, and 0.2 s and 1.5 s for five million.
 - **A move is quick because each car's choices are stored.** It only notes the car in two days, and the notes are counted in batches. So the times are averages, and now and then a call counts many days' batches.
 - **Those batches, edits, gaps and the lists of orders use `parallel` loops,** so a program that imports the package starts threads. `STET_CORES=1` keeps it to one.
 - **Memory peaks at about 330 MB,** of which 35 MB is for listing the gaps, or at 400 MB with the supplies and their questions. Each car takes 1 bit for each option, and in each family the bits that it takes to number the rules, which comes to about 800 bytes here. A day that has had 48 cars at once can also take 4 to 8 bytes for each rule, until its last car leaves. Any other day just lists its cars.
@@ -143,10 +148,12 @@ Proved, for calls that return:
 - **An edit gives each changed family its new rules,** and no answer from the old ones is used again. Every other family keeps its rules and its remembered answers. The same goes for removing a family.
 - **Every scheduled car with no valid part in a family is in one of that family's gaps, and no other car is.** A gap names just the options that the family's rules name, as fitted or absent as they are on each of its cars.
 - **A family's rules are evaluated at most once for each combination** of the options that they examine, until they change, and never for a move or a removal.
-- **An order is refused just when its id is in use or it names an undeclared option.** A move or a removal is refused just when the id is unknown, `remove_family` when the name is, and an edit or `Plant.new` when its text can't be read. A call that's refused changes nothing.
+- **An order is refused just when its id is in use, it names an undeclared option or its day is closed.** A move is refused just when the id is unknown or the day is closed, a removal when the id is unknown, `remove_family` when the name is, and an edit or `Plant.new` when its text can't be read. The error is for the closed day just when there's no other mistake. A call that's refused changes nothing.
+- **No order is ever on a closed day.** Closing a day is refused just when it has an order.
+- **Closing or opening a day changes just whether that day is closed,** so it never moves an order, or changes demand or gaps. Every day starts open, and no other call closes or opens one. `closed_days` lists just the closed days in its range, once each and in order.
 - **The orders that need a part are just those that do when each is evaluated separately,** in queue order and with the right quantities, which add up to the part's demand for those days.
 - **Every part that's short in a range is listed once, and no other is,** in order, with the first short day and the largest shortfall that trying every day would give.
-- **Every held-up order in a range is listed once, and no other is,** in queue order, with just the parts that it lacks, how many of each, and the first day on which it has them all.
+- **Every held-up order in a range is listed once, and no other is,** in queue order, with just the parts that it lacks, how many of each, and the first open day on which it has them all.
 - **Over all days, some order is held up just when some part is short. Once each is moved to its ready day, or removed if it has none, no part is short on any day.** proofs/waiting.stet makes those calls.
 - **Setting or clearing a supply changes just that part's supply,** and no other call changes any. So a supply never changes demand or gaps, or refuses an order or a move. A supply with a quantity that's out of range is refused, clearing is refused just when none is set, and a refusal changes nothing.
 - **Rules in which a `#` cuts a name short are refused,** for a new plant and in an edit, and that check refuses no other text. Which characters a name can have is only tested, and so are the mistake's place and message.
@@ -156,8 +163,8 @@ The proofs stop at these, which are only tested:
 - **Whether any rule names a part.** That decides when `set_supply` refuses a part as unknown, and when `orders_needing` gives none and not an empty list.
 - **That a call returns.** No proof rules out a panic or an endless loop.
 - **Memory.** It's proved that a day is given counts only when it has at least 48 cars. tests/memory.tests makes every kind of call under a limit, with thousands of days and a very large family.
-- **The form of an answer:** the order of names in demand and gaps, that a combination has only one gap and an order is listed in it only once, which error a refusal gives, when `quantity_on` gives none and not 0, and what `families()` reports.
+- **The form of an answer:** the order of names in demand and gaps, that a combination has only one gap and an order is listed in it only once, each error's message, which of the other errors a refusal gives if it isn't for a closed day, when `quantity_on` gives none and not 0, and what `families()` reports.
 
-Those tests include a comparison with a plain version in reference/, which evaluates every order separately. It runs generated rules and sequences of orders, moves, edits, new options and supplies, with keys of 0 to 130 bits, and compares the demand, the gaps, the needs, the shortages, the held-up orders and the number of evaluations. test/full_year.sh runs the benchmark's year with real threads and vector instructions. It compares two days with the plain version, and a checksum of the answers with the one from before the package was tuned. It then moves every held-up order, and checks that nothing is short.
+Those tests include a comparison with a plain version in reference/, which evaluates every order separately. It runs generated rules and sequences of orders, moves, edits, new options, supplies and closed days, with keys of 0 to 130 bits, and compares the demand, the gaps, the needs, the shortages, the held-up orders, the closed days and the number of evaluations. test/full_year.sh runs the benchmark's year with real threads and vector instructions. It compares two days with the plain version, and a checksum of the answers with the one from before the package was tuned. It then moves every held-up order, and checks that nothing is short.
 
 Checked at run time, with a panic if it fails: a choice fits its field, a key fits its table, a batch fits its counters, each scheduled car's key has an answer when the gaps are listed, a rule names each part that's short, and no index or sum goes out of range. A total beyond 2^63 would panic, and not wrap.
