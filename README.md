@@ -142,28 +142,35 @@ The benchmark then gives every part weekly deliveries, and makes 32 parts run sh
 The proofs are about the tuned code itself, after any sequence of calls. meaning.stet says what rules mean for one car, and the claims in demand.stet, gaps.stet, queue.stet, shortages.stet and held_up.stet compare the package with that. The lemmas are in proofs/.
 
 Proved, for calls that return:
-- **Demand is what evaluating every order separately gives.** That covers each part's quantity and each family's missing cars in `demand_on`, `demand_between` and `total_demand`, and the number from `quantity_on`. So it covers finding options by name, the keys, every kind of table, the compiled rules and the counts, also when a field, a lane or a car's number is used again.
+- **Demand is what evaluating every order separately gives.** That covers each part's quantity and each family's missing cars in `demand_on`, `demand_between` and `total_demand`, and the number from `quantity_on`.
 - **An add, a move or a removal changes the demand of just its own days,** by just that car's parts, and changes no other order. An added car has just the options that it named, and keeps them.
-- **A move never changes the overall total,** or what the counts that are kept for each day add up to.
-- **An edit gives each changed family its new rules,** and no answer from the old ones is used again. Every other family keeps its rules and its remembered answers. The same goes for removing a family.
+- **A move never changes the overall total** of any part.
+- **An edit gives each changed family its new rules,** and no answer from the old ones is used again. A removed family's answers aren't used again either. In both cases, every other family keeps its rules and its remembered answers. Telling which families have changed is only tested.
 - **Every scheduled car with no valid part in a family is in one of that family's gaps, and no other car is.** A gap names just the options that the family's rules name, as fitted or absent as they are on each of its cars.
-- **A family's rules are evaluated at most once for each combination** of the options that they examine, until they change, and never for a move or a removal.
-- **An order is refused just when its id is in use, it names an undeclared option or its day is closed.** A move is refused just when the id is unknown or the day is closed, a removal when the id is unknown, `remove_family` when the name is, and an edit or `Plant.new` when its text can't be read. The error is for the closed day just when there's no other mistake. A call that's refused changes nothing.
-- **No order is ever on a closed day.** Closing a day is refused just when it has an order.
+- **A family never evaluates its rules again for an answer that it has kept,** and a move or a removal evaluates none. The full rule is just one evaluation for each combination of the options that the rules examine, until they change. That also needs every new answer to be kept, which is only tested.
+- **A call that's refused changes nothing.** These calls are refused for just these reasons:
+  - `add_order`: the id is in use, an option isn't declared or the day is closed.
+  - `move_order`: the id is unknown or the day is closed.
+  - `remove_order` and `remove_family`: there's no such order or family.
+  - `close_day`: the day has an order.
+  - `clear_supply`: the part's supply isn't set.
+  - `Plant.new` and `edit_rules`: the text can't be read.
+- **No order is ever on a closed day.** An add or a move to one fails with an error that names the closed day, unless the call has another mistake too.
 - **Closing or opening a day changes just whether that day is closed,** so it never moves an order, or changes demand or gaps. Every day starts open, and no other call closes or opens one. `closed_days` lists just the closed days in its range, once each and in order.
 - **The orders that need a part are just those that do when each is evaluated separately,** in queue order and with the right quantities, which add up to the part's demand for those days.
 - **Every part that's short in a range is listed once, and no other is,** in order, with the first short day and the largest shortfall that trying every day would give.
 - **Every held-up order in a range is listed once, and no other is,** in queue order, with just the parts that it lacks, how many of each, and the first open day on which it has them all.
 - **Over all days, some order is held up just when some part is short. Once each is moved to its ready day, or removed if it has none, no part is short on any day.** proofs/waiting.stet makes those calls.
-- **Setting or clearing a supply changes just that part's supply,** and no other call changes any. So a supply never changes demand or gaps, or refuses an order or a move. A supply with a quantity that's out of range is refused, clearing is refused just when none is set, and a refusal changes nothing.
-- **Rules in which a `#` cuts a name short are refused,** for a new plant and in an edit, and that check refuses no other text. Which characters a name can have is only tested, and so are the mistake's place and message.
+- **Setting or clearing a supply changes just that part's supply,** and no other call changes any. So a supply never changes demand or gaps, or refuses an order or a move. A supply with a quantity that's out of range is refused.
+- **Rules in which a `#` comes straight after a name, outside a comment, are refused,** for a new plant and in an edit, and that check refuses no other text. Which characters a name can have is only tested, and so are the mistake's place and message.
 
 The proofs stop at these, which are only tested:
-- **Reading rules.** Apart from the check for a `#`, the proofs start from the rules that the parser returns, and from its word on which families have changed. It's proved that an edit stores the texts that the parser returns for the next comparison, but the comparison is only tested. The parser is tested on examples, on generated rules with any spacing and line endings, and on generated series of edits.
-- **Whether any rule names a part.** That decides when `set_supply` refuses a part as unknown, and when `orders_needing` gives none and not an empty list.
+- **Reading rules.** Apart from the check for a `#`, the proofs trust the parser for what a text means, whether it can be read, and which families it changes. The parser is tested on examples, on generated rules with any spacing and line endings, and on generated series of edits.
+- **Whether any rule names a part.** That decides when `set_supply` refuses a part as unknown, and when `quantity_on` and `orders_needing` give none in place of 0 or an empty list.
 - **That a call returns.** No proof rules out a panic or an endless loop.
-- **Memory.** It's proved that a day is given counts only when it has at least 48 cars. tests/memory.tests makes every kind of call under a limit, with thousands of days and a very large family.
-- **The form of an answer:** the order of names in demand and gaps, that a combination has only one gap and an order is listed in it only once, each error's message, which of the other errors a refusal gives if it isn't for a closed day, when `quantity_on` gives none and not 0, and what `families()` reports.
+- **Memory.** tests/memory.tests makes every kind of call under a limit, with thousands of days and a very large family. All that's proved is that a day doesn't take memory for each rule until it has had 48 cars at once.
+- **The form of an answer:** the order of names in demand and gaps, that a combination has only one gap and an order is listed in it only once, and what `families()` reports.
+- **What an error says:** its message, which mistake it reports, and the name or day in it, such as the day in `DayHasOrders`. The one exception is `closed_day`, whose case and day are proved.
 
 Those tests include a comparison with a plain version in reference/, which evaluates every order separately. It runs generated rules and sequences of orders, moves, edits, new options, supplies and closed days, with keys of 0 to 130 bits, and compares the demand, the gaps, the needs, the shortages, the held-up orders, the closed days and the number of evaluations. test/full_year.sh runs the benchmark's year with real threads and vector instructions. It compares two days with the plain version, and a checksum of the answers with the one from before the package was tuned. It then moves every held-up order, and checks that nothing is short.
 
