@@ -6,7 +6,7 @@
 ### What I tried
 All of it went through a separate program that imports the package, and isn't committed.
 - **5.5 million generated calls, each compared with a model written afresh in Python.** Every answer and count of evaluations agreed, with and without AVX-512. The calls had up to 2,200 options, keys of 0 to 130 bits, families of 0 to 300 rules, bursts of 47 to 65 cars on a day, edits, removed families, supplies, closed days, the lowest and highest days, empty and non-ASCII ids, and copies of a plant. Moving the held-up orders always ended every shortage.
-- **Reading rules:** 46 odd texts, a file cut at every byte, and 60,000 damaged files. None panicked, and each damaged file's line, column and offset agreed.
+- **Reading rules:** 47 odd texts, a file cut at every byte, and 60,000 damaged files. None panicked, and the line, column and offset agreed in each damaged file that was refused.
 - **The benchmark's year of 250,000 orders,** with a day for each car, all cars on one day, nearly every family edited at once, and every family and order removed. Also 250,000 orders in nearly as many gaps, with as many closed days and deliveries.
 - README.md's two examples and the demo, which print what they should.
 
