@@ -7,17 +7,12 @@ folder=$(mktemp -d)
 trap 'rm -r "$folder"' EXIT
 status=0
 
-# Releases the program whose source is on standard input, and runs it.
-release() {
+# Releases the program whose source is on standard input.
+release() (
   echo "$1"
   stet new "$folder/$1" tool empty > /dev/null && cd "$folder/$1" && cat > src/main.stet || return
-  if ! { stet add "$package" plant/demand && stet release; } > log 2>&1; then
-    cat log
-    return 1
-  fi
-
-  out/main > printed
-}
+  { stet add "$package" plant/demand && stet release; } > log 2>&1 || { cat log; return 1; }
+)
 
 # What an example should print is in its comments.
 for number in 1 2; do
@@ -25,15 +20,31 @@ for number in 1 2; do
     | release "example$number" || status=1
 done
 
-diff - "$folder/example1/printed" <<END || status=1
+"$folder/example1/out/main" > "$folder/printed"
+diff - "$folder/printed" <<END || status=1
 8 BOLT
 2 SEAT-SPORT
 no seats for car-2
 END
-diff - "$folder/example2/printed" <<END || status=1
+"$folder/example2/out/main" > "$folder/printed"
+diff - "$folder/printed" <<END || status=1
 HITCH is short from day 2, by at most 1
 car-2 waits until day 7
 0 parts are short
 END
+
+sed 's|^import demand|import plant/demand|' slow/every_call.stet > "$folder/all.stet"
+release all < "$folder/all.stet" && "$folder/all/out/main" > /dev/null || status=1
+
+# Which claims a release proves depends on the calls that the program makes, so try each alone too.
+for call in $(sed -En 's/^pub fn Plant\.([a-z_]+)\((edit )?self.*/\1/p' ./*.stet); do
+  if ! grep -q "plant\.$call(" slow/every_call.stet; then
+    echo "slow/every_call.stet doesn't call $call"
+    status=1
+  fi
+
+  awk -v call="plant.$call(" '!/plant\./ || index($0, call)' "$folder/all.stet" \
+    | release "$call" || status=1
+done
 
 exit $status
