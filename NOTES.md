@@ -18,6 +18,7 @@
 12. What I'm told about needs, shortages and held-up orders always follows the present orders, rules, supply and closed days.
 13. No order is ever on a closed day.
 14. Closing or opening a day never moves an order, and never changes demand or gaps.
+15. A program can be released whichever of the package's calls it makes.
 
 ## Other rules
 - A name can't have a `#`. Outside a comment, one that comes straight after any word or quantity is a mistake, and is reported at the `#`. A mistake on an earlier line is reported in its place, but another on the same line isn't.

@@ -174,4 +174,6 @@ The proofs stop at these, which are only tested:
 
 Those tests include a comparison with a plain version in reference/, which evaluates every order separately. It runs generated rules and sequences of orders, moves, edits, new options, supplies and closed days, with keys of 0 to 130 bits, and compares the demand, the gaps, the needs, the shortages, the held-up orders, the closed days and the number of evaluations. test/full_year.sh runs the benchmark's year with real threads and vector instructions. It compares two days with the plain version, and a checksum of the answers with the one from before the package was tuned. It then moves every held-up order, and checks that nothing is short.
 
+slow/release.sh adds the package to new programs and releases them: the two examples above, one that makes every call, and one for each call alone. It's too slow for `stet test --scripts`, so run it after any change to a claim or a proof.
+
 Checked at run time, with a panic if it fails: a choice fits its field, a key fits its table, a batch fits its counters, each scheduled car's key has an answer when the gaps are listed, a rule names each part that's short, and no index or sum goes out of range. A total beyond 2^63 would panic, and not wrap.

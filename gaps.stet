@@ -47,14 +47,19 @@ fn Plant.ids_by_car(self) -> List<Str> {
   ids
 }
 
+// This and `describe` are called through `parallel.map`, where an importing program may be unable
+// to prove a `proved require`. So what they rely on is a condition of their claims.
 fn Plant.gaps_in(self, name: Text, ids: [Str]) -> List<Gap> {
-  proved require @are_ids(ids)
-  claim every gap in result { @is_gap(gap) }
-  claim @is_reported(name, result)
+  claim if @are_ids(ids) {
+    @is_reported(name, result) and every gap in result { @is_gap(gap) }
+  }
 
   groups = @group_gaps(name)
   gaps = parallel.map(groups, group => @describe(name, group, ids))
-  prove @is_reported(name, gaps) by { groups_are_reported(self, name, groups, gaps, ids) }
+  prove if @are_ids(ids) { @is_reported(name, gaps) } by {
+    groups_are_reported(self, name, groups, gaps, ids)
+  }
+
   gaps.sorted_by(gap => gap.orders[0][..])
 }
 
@@ -125,9 +130,11 @@ fn Plant.group_gaps(self, name: Text) -> List<Group> {
 }
 
 fn Plant.describe(self, name: Text, group: Group, ids: [Str]) -> Gap {
-  proved require @are_ids(ids),
+  spec is_of_family =
     @catalog.families.get(name) is some(member) and is_group(group, member, @fittings)
-  claim @is_gap(result), result.family == name, lists_cars(result.orders, group.cars, ids)
+  claim if is_of_family and @are_ids(ids) {
+    @is_gap(result) and result.family == name and lists_cars(result.orders, group.cars, ids)
+  }
 
   member = @catalog.families[name]
   (fitted, absent) = keys.expand(group.key, member.decision.examined)
@@ -138,16 +145,17 @@ fn Plant.describe(self, name: Text, group: Group, ids: [Str]) -> Gap {
     orders: sorted_ids(group.cars, ids),
   }
 
-  prove every car in group.cars { @describes(gap, member.rules, @fittings.options[car]) } by {
-    key_describes(self, gap, member, group.key, fitted, absent, @fittings.options[car])
+  proof if is_of_family {
+    prove every car in group.cars { @describes(gap, member.rules, @fittings.options[car]) } by {
+      key_describes(self, gap, member, group.key, fitted, absent, @fittings.options[car])
+    }
   }
 
   gap
 }
 
 fn sorted_ids(cars: [Car], ids: [Str]) -> List<Text> {
-  proved require every car in cars { car < ids.size }
-  claim lists_cars(result, cars, ids)
+  claim if every car in cars { car < ids.size } { lists_cars(result, cars, ids) }
 
   parallel.map(cars.sorted_by(car => ids[car]), car => copy ids[car])
 }

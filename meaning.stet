@@ -36,7 +36,7 @@ pub spec fn examines(rules: [Rule], option: OptionId) -> Bool {
 }
 
 // Something that a schedule's cars are counted for: a part, or having no valid part in a family.
-pub type Item = part(Text) | missing(Text)
+pub spec type Item = part(Text) | missing(Text)
 
 // How many of an item one family calls for, when it makes this choice.
 pub spec fn amount(item: Item, family: Text, rules: [Rule], choice: Int) -> Int {
