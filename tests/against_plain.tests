@@ -22,6 +22,15 @@ type Width = Int where 0 <= it < 8
 type DayNumber = Int where 0 <= it < day_count
 type DeliveryDay = Int where first_delivery_day <= it <= last_delivery_day
 
+// A change to the file that has all the rules.
+type Revision =
+  | reorder
+  | rename_family(FamilyNumber, FamilyNumber)
+  | leave_out(FamilyNumber)
+  | rewrite(FamilyNumber, Width)
+  | restore(FamilyNumber)
+  | declare_option
+
 type Step =
   | add(OrderNumber, DayNumber)
   | add_near_twin(OrderNumber, OrderNumber)
@@ -33,6 +42,7 @@ type Step =
   | remove_family(FamilyNumber)
   | restore(FamilyNumber)
   | declare_options
+  | give_file(Revision)
   | set_supply(PartNumber)
   | clear_supply(PartNumber)
   | close(DeliveryDay)
@@ -114,9 +124,12 @@ fn Both.apply(edit self, step: Step) {
       @send_all_rules()
     }
     :declare_options => {
-      @range.option_count += 450
-      for _, edit order in @schedule.orders { order.has_option.grow_to(@range.option_count, false) }
+      @add_options(450)
       @plant.edit_rules(plain.options_text(@range.option_count))
+    }
+    :give_file(revision) => {
+      @revise(revision)
+      @give_file(@file())
     }
     :set_supply(number) => @set_supply("P{number}")
     :clear_supply(number) => if @schedule.supplies.swap_remove("P{number}") is none {
@@ -158,6 +171,49 @@ fn Both.send_all_rules(edit self) {
   @plant.edit_rules(
     @schedule.families.map((name, rules) => plain.family_text(name, rules)).join("")
   )
+}
+
+fn Both.add_options(edit self, count: Size) {
+  @range.option_count += count
+  for _, edit order in @schedule.orders { order.has_option.grow_to(@range.option_count, false) }
+}
+
+// Changes just the plain version's rules.
+fn Both.revise(edit self, revision: Revision) {
+  match revision {
+    :reorder => {}
+    :rename_family(from, to) => if @schedule.families.swap_remove("F{from}") is some(rules) {
+      @schedule.families["F{to}"] = rules
+    }
+    :leave_out(number) => _ = @schedule.families.swap_remove("F{number}")
+    :rewrite(number, width) =>
+      @schedule.families["F{number}"] = @range.family(edit @rng, widths[width], false)
+    :restore(number) => @schedule.families["F{number}"] = @first_rules["F{number}"]
+    :declare_option => @add_options(1)
+  }
+}
+
+// The file is in a new order each time, so a new plant would number the options differently.
+fn Both.file(edit self) -> Text {
+  var options = List.filled_by(@range.option_count, option => "O{option}")
+  var families = @schedule.families.map((name, rules) => plain.family_text(name, rules))
+  @rng.shuffle(edit options)
+  @rng.shuffle(edit families)
+  "options {options.join(", ")}\n{families.join("")}"
+}
+
+// Whatever the plant was told before, it has to agree with a new one that has the same orders.
+fn Both.give_file(edit self, text: Str) {
+  @plant.edit_rules(text)
+
+  var fresh = Plant.new(text)
+  for id, order in @schedule.orders {
+    names = order.option_names()
+    fresh.add_order(id, order.day, names)
+  }
+
+  for day in 0..day_count { expect @plant.demand_on(day) == fresh.demand_on(day) }
+  expect @plant.total_demand() == fresh.total_demand() and @plant.gaps() == fresh.gaps()
 }
 
 fn Both.add(edit self, id: Str, order: Order) {
@@ -447,6 +503,36 @@ test "a plant whose fields and car numbers are used again and again agrees" {
 
     if round % 10 == 0 { both.apply(:declare_options) }
     both.apply(:set_supply(both.rng.below(12)))
+    both.expect_same_demand()
+    both.expect_same_answers()
+    both.expect_same_evaluations()
+    both.expect_same_gaps()
+  }
+}
+
+test "a plant that's given one file after another agrees with a new plant each time" {
+  set_time_limit(120s)
+
+  var both = Both.new(each(1, 2, 3))
+  both.apply(:close(last_delivery_day))
+  for _ in 0..40 {
+    (family, other, width) = (both.rng.below(8), both.rng.below(8), both.rng.below(8))
+    both.apply(:give_file(match both.rng.below(6) {
+      0 => :reorder
+      1 => :rename_family(family, other)
+      2 => :leave_out(family)
+      3 => :rewrite(family, width)
+      4 => :restore(family)
+      else => :declare_option
+    }))
+
+    (number, day) = (both.rng.below(12), both.rng.below(day_count))
+    both.apply(match both.rng.below(4) {
+      0 | 1 => :add(number, day)
+      2 => :remove(number)
+      else => :rewrite(other, width, true)
+    })
+
     both.expect_same_demand()
     both.expect_same_answers()
     both.expect_same_evaluations()
