@@ -19,6 +19,7 @@
 13. No order is ever on a closed day.
 14. Closing or opening a day never moves an order, and never changes demand or gaps.
 15. A program can be released whichever of the package's calls it makes.
+16. Once I've given all my rules, demand and gaps are what a new plant would give with that text and the same orders.
 
 ## Other rules
 - A name can't have a `#`. Outside a comment, one that comes straight after any word or quantity is a mistake, and is reported at the `#`. A mistake on an earlier line is reported in its place, but another on the same line isn't.
@@ -30,6 +31,7 @@
 - `and`, `or`, `not` and `else` can't be names.
 - An option may be declared again, or listed twice in an order. A part that's listed twice is added up. A family that's defined twice in one text is refused.
 - An option can't be undeclared, and the cars that were ordered before it was declared don't have it.
+- A renamed family is a new one, and starts with no answers.
 - A family examines every option that its rules name, even one that can't change the answer.
 - A change to spacing or comments isn't an edit, but a change to just a quantity or a part is.
 - A range of days includes both ends, and is empty if the first is after the last.

@@ -51,7 +51,8 @@ demo/ is a longer example, with its rules in a file. To try it: `stet build demo
 | `clear_supply(part)` | Makes a part unlimited again, and fails if its supply isn't set. |
 | `shortages(first, last)` | Lists each `part` that's short, with its `first_day` and `largest_shortfall` in that range, by that day and then by name. |
 | `held_up_orders(first, last)` | Lists each order that has to wait, with its `id` and `day`, the parts that it's `lacking` on that day, and its `ready_day`, the first open day on which it has them all. That's none if a part never comes, or no open day is left. |
-| `edit_rules(rules)` | Declares more options, and adds or replaces whole families. The text can be one family or the whole file. Only the families that changed lose their answers. |
+| `replace_rules(rules)` | Takes your whole file, and reads it as for a new plant. The families that it leaves out are removed, and only those that changed lose their answers. Orders, supplies and closed days stay. |
+| `edit_rules(rules)` | Takes a piece of a file, which declares more options, and adds or replaces whole families. Only the families that changed lose their answers. |
 | `remove_family(name)` | Removes a family. Leaving it out of an edit doesn't. |
 | `families()` | Says which options each family examines, which kind of table it has, and how often its rules were evaluated. |
 
@@ -103,6 +104,9 @@ family hitch {
 In each family, a car gets the parts of the first rule that it matches. `nothing` is a valid answer, but matching no rule is a gap. `not` binds tightest, then `and`, then `or`, and parentheses nest up to 100 deep. A name is made of ASCII letters, digits and `_ - . /`, and case matters. A line ends with LF, CR LF or CR. A quantity is a whole number from 1 to 4,294,967,295.
 
 A `#` starts a comment, which runs to the end of its line and may contain anything. But a `#` that comes straight after a character that a name can have is a mistake. **So a code can't have a `#`, and has to be written another way, such as `SCREW-10`.** `1 SCREW#10` is refused, and `1 SCREW #10, 2 NUT` is just `1 SCREW` and a comment.
+
+### Changing the rules
+**Send a whole file to `replace_rules`.** Demand and gaps are then what a new plant would give with that text and the same orders. `edit_rules` can't tell a whole file from a piece of one, so it would keep a renamed family beside the new one, and count both.
 
 ## Speed
 bench/ makes up a year at a large plant, with 2,000 families, 1,000 options, 10,000 parts and 250,000 orders, closes the 300 days after it, and then mixes a scheduler's moves, reads and edits. To run it: `stet build bench/main.stet -o tmp/bench && tmp/bench`. On four cores of a server with AVX-512:

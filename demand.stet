@@ -29,7 +29,7 @@ import ./keys { OptionSet, is_key }
 import ./layout { Field, lane_count }
 import ./meaning { Item, amount, examines, first_match, has_option }
 import ./option_index { OptionIndex }
-import ./rules { OptionId, Options, Rule, Texts }
+import ./rules { OptionId, Options, Rule, Rulebook, Texts }
 import ./supply { Supply }
 import ./tally { Tally }
 
@@ -267,20 +267,28 @@ pub fn Plant.edit_rules(edit self, rules_text: Str) fails RulesError {
     }
   }
 
+  @adopt(rules.parse(rules_text, @options, @texts), [])
+}
+
+// Takes the text as all the rules, so it has to be one that would make a new plant. The families
+// that it leaves out are removed, and the rest are added or replaced as by an edit.
+pub fn Plant.replace_rules(edit self, rules_text: Str) fails RulesError {
+  claim if rules.parse(rules_text, Options(), Texts()) fails _ { fails }
+  claim if fails { identical(self, old self) }
+  claim identical(@orders, old @orders), rules.are_extended(@options, old @options)
+  claim identical(@supplies, old @supplies), identical(@closed, old @closed)
+  claim if succeeds and rules.parse(rules_text, old @options, old @texts) returns book {
+    identical(@options.entry_list(), book.options.entry_list()) and every name: Text {
+      @catalog.families.has(name) == book.defined.has(name)
+        and @has_adopted(book, old self, name, not book.defined.has(name))
+    }
+  }
+
+  _ = rules.parse(rules_text)
+
+  // A new plant might number the options differently, so the text is read again as an edit.
   book = rules.parse(rules_text, @options, @texts)
-  if book.options.size > @options.size {
-    @option_index = OptionIndex.new(book.options)
-    @options = book.options
-  }
-
-  if not book.families.is_empty() {
-    @replace_families(
-      book.families.keys().filter(name => @catalog.families.has(name)),
-      book.families,
-    )
-  }
-
-  for name, text in book.texts { @texts[name] = text }
+  @adopt(book, @catalog.families.keys().filter(name => not book.defined.has(name)))
 }
 
 pub fn Plant.remove_family(edit self, name: Str) fails UnknownFamily {

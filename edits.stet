@@ -18,6 +18,45 @@ spec fn is_classified(plan: Plan, choices: Choices, fittings: Fittings) -> Bool 
     }
 }
 
+// Says whether a family has the book's rules and text, or else is gone or is as it was.
+spec fn Plant.has_adopted(
+  self,
+  book: Rulebook,
+  earlier: Plant,
+  name: Text,
+  is_left_out: Bool,
+) -> Bool {
+  if is_left_out { return not @catalog.families.has(name) }
+  @texts.get(name) == (book.texts.get(name) else earlier.texts.get(name))
+    and if book.families.get(name) is some(rules) {
+      @has_rules(name, rules)
+    } else {
+      @catalog.spares(earlier.catalog, name)
+    }
+}
+
+// Takes on the book's options and families, and removes the families that are left out.
+fn Plant.adopt(edit self, book: Rulebook, left_out: [Text]) {
+  proved require rules.are_extended(book.options, @options), rules.has_new_families(book, @texts)
+  proved require every name in left_out { not book.defined.has(name) }
+  claim identical(@orders, old @orders), identical(@options.entry_list(), book.options.entry_list())
+  claim identical(@supplies, old @supplies), identical(@closed, old @closed)
+  claim every name: Text { @has_adopted(book, old self, name, left_out.has(name)) }
+
+  if book.options.size > @options.size {
+    @option_index = OptionIndex.new(book.options)
+    @options = book.options
+  }
+
+  for name in left_out { @texts.swap_remove(name) }
+  if not left_out.is_empty() or not book.families.is_empty() {
+    changed = book.families.keys().filter(name => @catalog.families.has(name))
+    @replace_families(changed + left_out, book.families)
+  }
+
+  for name, text in book.texts { @texts[name] = text }
+}
+
 fn Plant.replace_families(edit self, dropped: [Text], added: Map<Text, List<Rule>>) {
   proved require every name in dropped { added.has(name) or not @texts.has(name) }
   claim identical(@orders, old @orders),

@@ -30,13 +30,18 @@ pub data Rule { condition: Condition, parts: List<Usage> }
 // Each family's rules as they were written, from `{` to `}`.
 pub type Texts = Map<Text, Text>
 
-// `families` has only those whose rules are new or different, and `texts` those whose text is.
-pub data Rulebook { options: Options, families: Map<Text, List<Rule>>, texts: Texts }
+pub data Rulebook {
+  options: Options,
+  defined: Set<Text>,               // The name of every family in the text.
+  families: Map<Text, List<Rule>>,  // Only those whose rules are new or different.
+  texts: Texts,                     // Only those whose text is.
+}
 
-// Says whether the book has the rules of each family whose text it has for the first time, and the
-// text of each family whose rules it has.
+// Says whether the book has the rules of each family that it defines for the first time, and the
+// text of each family whose rules it has, and defines each one whose text it has.
 pub spec fn has_new_families(book: Rulebook, known: Texts) -> Bool {
-  (every name, _ in book.texts { known.has(name) or book.families.has(name) })
+  (every name in book.defined { known.has(name) or book.families.has(name) })
+    and (every name, _ in book.texts { book.defined.has(name) })
     and every name, _ in book.families { book.texts.has(name) }
 }
 
@@ -127,17 +132,16 @@ fn parse_book(text: Str, declared: Options, known: Texts) -> Rulebook fails Pars
   claim if succeeds { has_new_families(result, known) }
 
   var input = scanner(text)
-  var book = Rulebook { options: declared, families: Map(), texts: Map() }, defined = Set<Text>()
+  var book = Rulebook { options: declared, defined: Set(), families: Map(), texts: Map() }
   while input.skip_to_token() is not none {
     if input.eat_keyword("options", name_bytes) {
       parse_options(edit input, edit book.options)
     } else if input.eat_keyword("family", name_bytes) {
       (name, at) = parse_name(edit input, "a family's name")
-      if defined.has(name) {
+      if book.defined.has(name) {
         fail input.error_at(at, "the family {name} is defined twice")
       }
 
-      defined.add(name)
       parse_family(edit input, name, known, edit book)
     } else {
       fail input.error("expected `options` or `family`")
@@ -154,6 +158,8 @@ fn scanner(text: Str) -> Scanner { scan.new(text, scan.Comments { line: "#" }) }
 
 fn parse_family(edit input: Scanner, name: Str, known: Texts, edit book: Rulebook) {
   claim if succeeds and has_new_families(old book, known) { has_new_families(book, known) }
+
+  book.defined.add(name)
 
   // A whole file that's sent again is nearly all as it was, and options keep their numbers.
   _ = input.skip_to_token()

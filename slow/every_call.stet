@@ -22,6 +22,7 @@ fn main() {
   Console.print("{plant.shortages(1, 9).size}")
   Console.print("{plant.held_up_orders(1, 9).size}")
   plant.clear_supply("HITCH")
+  plant.replace_rules(rules)
   plant.edit_rules("options roof")
   Console.print("{plant.families().size}")
   plant.remove_family("hitch")

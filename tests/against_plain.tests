@@ -204,7 +204,7 @@ fn Both.file(edit self) -> Text {
 
 // Whatever the plant was told before, it has to agree with a new one that has the same orders.
 fn Both.give_file(edit self, text: Str) {
-  @plant.edit_rules(text)
+  @plant.replace_rules(text)
 
   var fresh = Plant.new(text)
   for id, order in @schedule.orders {

@@ -1,5 +1,5 @@
 // Examples of giving a plant all its rules at once.
-import demand { Plant }
+import demand { Plant, RulesError, Shortage }
 
 const options = "options tow, roof"
 const hitch = "family hitch \{ tow => 1 HITCH, 4 BOLT  else => nothing }"
@@ -21,9 +21,61 @@ fn evaluations(plant: Plant) -> List<(Text, Int)> {
   plant.families().map(info => (copy info.name, info.evaluations))
 }
 
+fn expect_unchanged(plant: Plant) {
+  expect total(plant) == "8 BOLT, 2 HITCH, 1 RACK" and plant.families() == two_cars().families()
+}
+
 test "a renamed family takes the place of the old one, and the others keep their answers" {
   var plant = two_cars()
-  plant.edit_rules(file.replace("hitch", "towbar"))
+  plant.replace_rules(file.replace("hitch", "towbar"))
   expect total(plant) == "8 BOLT, 2 HITCH, 1 RACK"
   expect evaluations(plant) == [("rack", 2), ("towbar", 1)]
+}
+
+test "an edit can't tell a whole file from a piece of one, and so keeps the old family" {
+  var plant = two_cars()
+  plant.edit_rules(file.replace("hitch", "towbar"))
+  expect total(plant) == "16 BOLT, 4 HITCH, 1 RACK"
+}
+
+test "a family that's left out is removed, and supplies and closed days stay" {
+  var plant = two_cars()
+  plant.set_supply("RACK", [])
+  plant.close_day(3)
+  plant.replace_rules("{options}\n{hitch}\n")
+  expect total(plant) == "8 BOLT, 2 HITCH"
+  expect plant.shortages(Int.min_value(), Int.max_value()).is_empty()
+
+  plant.replace_rules(file)
+  expect plant.shortages(1, 9) == [Shortage { part: "RACK", first_day: 1, largest_shortfall: 1 }]
+  expect plant.closed_days(1, 9) == [3]
+}
+
+test "a family keeps its answers if just the file's order, spacing or comments change" {
+  var plant = two_cars()
+  plant.remove_order("car-2")
+  plant.replace_rules("options roof, tow {rack.replace("else", "# No roof.\nelse")} {hitch}")
+  expect evaluations(plant) == [("hitch", 1), ("rack", 2)]
+  expect total(plant) == "4 BOLT, 1 HITCH, 1 RACK"
+}
+
+test "the text has to declare the options that it uses, even in a family that's unchanged" {
+  var plant = two_cars()
+  expect plant.replace_rules(hitch) fails RulesError {
+    message: "the option tow isn't declared",
+    line: 1,
+    column: 16,
+    ..,
+  }
+
+  expect_unchanged(plant)
+}
+
+test "a text may declare new options, and have no families" {
+  var plant = two_cars()
+  plant.replace_rules("options sport, roof, tow")
+  expect plant.families().is_empty() and plant.gaps().is_empty()
+  expect total(plant) == "" and plant.total_demand().missing.is_empty()
+  expect plant.day_of("car-1") == 1 and plant.day_of("car-2") == 1
+  plant.add_order("car-3", 1, ["sport"])
 }

@@ -56,6 +56,7 @@ type Call =
   | add_family
   | replace_family
   | remove_family
+  | replace_rules
   | declare_option
   | add_order
   | move_order
@@ -71,6 +72,10 @@ fn make(call: Call, step: Int, edit plant: Plant) {
     :add_family => plant.edit_rules("family F{step} \{ {"a => nothing ".repeat(rule_count)} }")
     :replace_family => plant.edit_rules(large_family("P{step}"))
     :remove_family => plant.remove_family(plant.families()[0].name)
+    :replace_rules => {
+      options = List.filled_by(step + 1, earlier => "O{earlier}").join(", ")
+      plant.replace_rules("options a, {options} {large_family("R").replace("large", "renamed")}")
+    }
     :declare_option => plant.edit_rules("options O{step}")
     :add_order => for day, id in ids { plant.add_order("new-{id}", day, ["a"]) }
     :move_order => for day, id in ids { plant.move_order(id, day) }
