@@ -79,3 +79,16 @@ test "a text may declare new options, and have no families" {
   expect plant.day_of("car-1") == 1 and plant.day_of("car-2") == 1
   plant.add_order("car-3", 1, ["sport"])
 }
+
+test "a renamed option is refused, so that its cars keep their parts" {
+  var plant = two_cars()
+  was_refused = {
+    plant.replace_rules(file.replace("tow", "towbar"))
+    false
+  } catch _ {
+    true
+  }
+
+  expect_unchanged(plant)
+  expect was_refused
+}
