@@ -284,6 +284,13 @@ pub fn Plant.replace_rules(edit self, rules_text: Str) fails RulesError {
     }
   }
 
+  // No order is left with an option that the rules no longer have.
+  claim if succeeds and rules.parse(rules_text, Options(), Texts()) returns whole {
+    every _, order in @orders {
+      every option in order.options { whole.options.has(@options.key_at(option)) }
+    }
+  }
+
   _ = rules.parse(rules_text)
 
   // A new plant might number the options differently, so the text is read again as an edit.
