@@ -51,7 +51,7 @@ demo/ is a longer example, with its rules in a file. To try it: `stet build demo
 | `clear_supply(part)` | Makes a part unlimited again, and fails if its supply isn't set. |
 | `shortages(first, last)` | Lists each `part` that's short, with its `first_day` and `largest_shortfall` in that range, by that day and then by name. |
 | `held_up_orders(first, last)` | Lists each order that has to wait, with its `id` and `day`, the parts that it's `lacking` on that day, and its `ready_day`, the first open day on which it has them all. That's none if a part never comes, or no open day is left. |
-| `replace_rules(rules)` | Takes your whole file, and reads it as for a new plant. The families that it leaves out are removed, and only those that changed lose their answers. Orders, supplies and closed days stay. |
+| `replace_rules(rules)` | Takes your whole file, and reads it as for a new plant. The families that it leaves out are removed, and only those that changed lose their answers. Orders, supplies and closed days stay. It fails if the text has a mistake, or else if it leaves out an option that's already declared. |
 | `edit_rules(rules)` | Takes a piece of a file, which declares more options, and adds or replaces whole families. Only the families that changed lose their answers. |
 | `remove_family(name)` | Removes a family. Leaving it out of an edit doesn't. |
 | `families()` | Says which options each family examines, which kind of table it has, and how often its rules were evaluated. |
@@ -107,6 +107,8 @@ A `#` starts a comment, which runs to the end of its line and may contain anythi
 
 ### Changing the rules
 **Send a whole file to `replace_rules`.** Demand and gaps are then what a new plant would give with that text and the same orders. `edit_rules` can't tell a whole file from a piece of one, so it would keep a renamed family beside the new one, and count both.
+
+**An option can't be renamed or removed,** since the orders that have it would lose their parts. `replace_rules` refuses a file that leaves one out, whether or not any order has it, and its `OptionLeftOut` has the first such `name` in byte order. To `edit_rules`, a renamed option is just a new one, which no order has yet.
 
 ## Speed
 bench/ makes up a year at a large plant, with 2,000 families, 1,000 options, 10,000 parts and 250,000 orders, closes the 300 days after it, and then mixes a scheduler's moves, reads and edits. To run it: `stet build bench/main.stet -o tmp/bench && tmp/bench`. On four cores of a server with AVX-512:

@@ -62,6 +62,14 @@ UnknownFamily is Shown {
   fn text(self) -> Text { "there's no family named {@name}" }
 }
 
+pub data OptionLeftOut { name: Text }
+
+OptionLeftOut is Shown {
+  fn text(self) -> Text {
+    "the option {@name} is already declared, so it can't be left out"
+  }
+}
+
 pub data DayHasOrders { day: Day }
 
 DayHasOrders is Shown {
@@ -212,6 +220,14 @@ spec fn Plant.differs_only_in_closing_of(self, earlier: Plant, day: Day) -> Bool
   }
 }
 
+// Says whether this is the first of the earlier options, in byte order, that a text doesn't
+// declare.
+spec fn is_first_left_out(name: Text, earlier: Options, declared: Options) -> Bool {
+  earlier.has(name)
+    and not declared.has(name)
+    and every other, _ in earlier { declared.has(other) or name <= other }
+}
+
 // So a Family's list of the keys that it has evaluated is complete.
 claim never uses Decision.choose except [Family.evaluate, Family.choose]
 
@@ -270,10 +286,19 @@ pub fn Plant.edit_rules(edit self, rules_text: Str) fails RulesError {
   @adopt(rules.parse(rules_text, @options, @texts), [])
 }
 
-// Takes the text as all the rules, so it has to be one that would make a new plant. The families
-// that it leaves out are removed, and the rest are added or replaced as by an edit.
-pub fn Plant.replace_rules(edit self, rules_text: Str) fails RulesError {
-  claim if rules.parse(rules_text, Options(), Texts()) fails _ { fails }
+// Takes the text as all the rules, so it has to be one that would make a new plant, and has to
+// declare every option that's declared already. The families that it leaves out are removed, and
+// the rest are added or replaced as by an edit.
+pub fn Plant.replace_rules(edit self, rules_text: Str) fails RulesError | OptionLeftOut {
+  claim if rules.parse(rules_text, Options(), Texts()) fails _ { fails RulesError }
+  claim if rules.parse(rules_text, Options(), Texts()) returns whole {
+    if any name, _ in old @options { not whole.options.has(name) } {
+      fails OptionLeftOut { name } and is_first_left_out(name, old @options, whole.options)
+    } else if rules.parse(rules_text, old @options, old @texts) returns _ {
+      succeeds
+    }
+  }
+
   claim if fails { identical(self, old self) }
   claim identical(@orders, old @orders), rules.are_extended(@options, old @options)
   claim identical(@supplies, old @supplies), identical(@closed, old @closed)
@@ -291,7 +316,10 @@ pub fn Plant.replace_rules(edit self, rules_text: Str) fails RulesError {
     }
   }
 
-  _ = rules.parse(rules_text)
+  declared = rules.parse(rules_text).options
+  if @options.keys().filter(name => not declared.has(name)).min() is some(name) {
+    fail OptionLeftOut { name }
+  }
 
   // A new plant might number the options differently, so the text is read again as an edit.
   book = rules.parse(rules_text, @options, @texts)

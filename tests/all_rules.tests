@@ -1,5 +1,5 @@
 // Examples of giving a plant all its rules at once.
-import demand { Plant, RulesError, Shortage }
+import demand { OptionLeftOut, Plant, RulesError, Shortage }
 
 const options = "options tow, roof"
 const hitch = "family hitch \{ tow => 1 HITCH, 4 BOLT  else => nothing }"
@@ -59,7 +59,7 @@ test "a family keeps its answers if just the file's order, spacing or comments c
   expect total(plant) == "4 BOLT, 1 HITCH, 1 RACK"
 }
 
-test "the text has to declare the options that it uses, even in a family that's unchanged" {
+test "a mistake is reported first, even an undeclared option in a family that's unchanged" {
   var plant = two_cars()
   expect plant.replace_rules(hitch) fails RulesError {
     message: "the option tow isn't declared",
@@ -82,13 +82,43 @@ test "a text may declare new options, and have no families" {
 
 test "a renamed option is refused, so that its cars keep their parts" {
   var plant = two_cars()
-  was_refused = {
-    plant.replace_rules(file.replace("tow", "towbar"))
-    false
-  } catch _ {
-    true
+  renamed = file.replace("tow", "towbar")
+  expect plant.replace_rules(renamed) fails OptionLeftOut { name: "tow" }
+  expect_unchanged(plant)
+  expect plant.add_order("car-3", 1, ["towbar"]) fails :unknown_option("towbar")
+
+  for id in ["car-1", "car-2"] { plant.remove_order(id) }
+  expect plant.replace_rules(renamed) fails OptionLeftOut { name: "tow" }
+  expect plant.replace_rules("") fails OptionLeftOut { name: "roof" }
+}
+
+test "the message names the option that was left out" {
+  expect "{OptionLeftOut { name: "tow" }}"
+    == "the option tow is already declared, so it can't be left out"
+}
+
+// These are in byte order.
+const names: List<Text> = ["10", "9", "B", "_", "a", "a-1", "a.1", "ab"]
+
+type Pick = Int where 0 <= it < 8
+
+fn declaring(picks: [Pick]) -> Text { picks.map(pick => "options {names[pick]}\n").join("") }
+
+test "a text is refused just when it leaves an option out, and the first one is named" (
+  earlier: List<Pick>,
+  later: List<Pick>,
+) {
+  var plant = Plant.new(declaring(earlier))
+  var declared = later
+  if earlier.filter(pick => not later.has(pick)).min() is some(first) {
+    expect plant.replace_rules(declaring(later)) fails OptionLeftOut { name }
+      and name == names[first]
+    declared = earlier
+  } else {
+    plant.replace_rules(declaring(later))
   }
 
-  expect_unchanged(plant)
-  expect was_refused
+  for pick, name in names {
+    expect (plant.add_order(name, 1, [name]) succeeds) == declared.any(other => other == pick)
+  }
 }
