@@ -60,6 +60,17 @@ demo/ is a longer example, with its rules in a file. To try it: `stet build demo
 ```stet
 import plant/demand { Delivery, Plant }
 
+fn reschedule(edit plant: Plant) {
+  for order in plant.held_up_orders(1, 9) {
+    if order.ready_day is some(day) {
+      Console.print("{order.id} waits until day {day}")  // car-2 waits until day 7
+      plant.move_order(order.id, day)
+    } else {
+      plant.remove_order(order.id)
+    }
+  }
+}
+
 fn main() {
   var plant = Plant.new("options tow  family hitch \{ tow => 1 HITCH  else => nothing }")
   plant.add_order("car-1", 1, ["tow"])
@@ -71,15 +82,7 @@ fn main() {
     Console.print("{it.part} is short from day {it.first_day}, by at most {it.largest_shortfall}")
   }
 
-  for order in plant.held_up_orders(1, 9) {
-    if order.ready_day is some(day) {
-      Console.print("{order.id} waits until day {day}")  // car-2 waits until day 7
-      plant.move_order(order.id, day)
-    } else {
-      plant.remove_order(order.id)
-    }
-  }
-
+  reschedule(edit plant)
   Console.print("{plant.shortages(1, 9).size} parts are short")  // 0 parts are short
 }
 ```

@@ -1,0 +1,49 @@
+import system { FakeLog, FakeStdout }
+
+const readme: Str = embed "../README.md"
+const source: Str = embed "waiting.stet"
+
+const rules = """
+  options tow, roof
+  family hitch \{ tow => 1 HITCH, 4 BOLT  else => nothing }
+  family rack \{ roof => 1 RACK  else => nothing }
+  """
+
+fn reschedule_quietly(edit plant: Plant) {
+  with Console = FakeStdout.new() { reschedule(edit plant) }
+}
+
+fn is_any_short(plant: Plant) -> Bool {
+  not plant.shortages(Int.min_value(), Int.max_value()).is_empty()
+}
+
+test "README.md has this example" {
+  (_, code) = source.cut_text("import demand")
+  expect code is some(rest) and readme.contains("```stet\nimport plant/demand{rest}```")
+}
+
+test "the example prints what its comments say" {
+  var stdout = FakeStdout.new()
+  code = with Console = edit stdout, Log = FakeLog.new() { main() }
+  expect code == 0
+  expect stdout.out.utf8_lossy().trim_end() == """
+    HITCH is short from day 2, by at most 1
+    car-2 waits until day 7
+    0 parts are short
+    """
+}
+
+test "an order gets the part that one ahead of it could never use" {
+  (delivery_day, build_day) = each((0, 1), (7, 7))
+  var plant = Plant.new(rules)
+  plant.add_order("car-1", 1, ["tow", "roof"])
+  plant.add_order("car-2", 1, ["tow"])
+  plant.set_supply("HITCH", [Delivery { day: delivery_day, quantity: 1 }])
+  plant.set_supply("RACK", [])
+  expect plant.held_up_orders(1, 9).map(order => order.ready_day) == [none, none]
+
+  reschedule_quietly(edit plant)
+  expect plant.day_of("car-1") is none
+  expect plant.day_of("car-2") == build_day
+  expect not is_any_short(plant)
+}
