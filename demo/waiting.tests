@@ -47,3 +47,39 @@ test "an order gets the part that one ahead of it could never use" {
   expect plant.day_of("car-2") == build_day
   expect not is_any_short(plant)
 }
+
+// There are few days, so that they often have several orders.
+type SomeDay = Int where -2 <= it <= 12
+
+data Car { day: SomeDay, has_tow: Bool, has_roof: Bool }
+
+fn Car.options(self) -> List<Text> {
+  var options = List<Text>()
+  if @has_tow { options.push("tow") }
+  if @has_roof { options.push("roof") }
+  options
+}
+
+test "nothing is left short, and no order is removed if there are parts left for it" (
+  cars: List<Car>,
+  hitches: List<SomeDay>,
+  racks: List<SomeDay>,
+  closed: List<SomeDay>,
+) {
+  var plant = Plant.new(rules)
+  for number, car in cars { plant.add_order("car-{number}", car.day, car.options()) }
+  plant.set_supply("HITCH", hitches.map(day => Delivery { day, quantity: 1 }))
+  plant.set_supply("RACK", racks.map(day => Delivery { day, quantity: 1 }))
+  for day in closed {
+    if cars.all(car => car.day != day) { plant.close_day(day) }
+  }
+
+  reschedule_quietly(edit plant)
+  expect not is_any_short(plant)
+  for number, car in cars {
+    if plant.day_of("car-{number}") is not none { continue }
+    plant.add_order("car-{number}", Int.max_value(), car.options())
+    expect is_any_short(plant)
+    plant.remove_order("car-{number}")
+  }
+}
