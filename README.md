@@ -60,14 +60,22 @@ demo/ is a longer example, with its rules in a file. To try it: `stet build demo
 ```stet
 import plant/demand { Delivery, Plant }
 
+// Removes the orders that can't be built, and moves the other held-up ones to their ready days.
 fn reschedule(edit plant: Plant) {
-  for order in plant.held_up_orders(1, 9) {
-    if order.ready_day is some(day) {
-      Console.print("{order.id} waits until day {day}")  // car-2 waits until day 7
-      plant.move_order(order.id, day)
-    } else {
-      plant.remove_order(order.id)
-    }
+  // Ready days are only safe if no held-up order is left out, so this asks about all days.
+  (first, last) = (Int.min_value(), Int.max_value())
+  var held_up = plant.held_up_orders(first, last)
+
+  // Removing an order frees its parts, which may be all that a later one needs.
+  while held_up.first_where(order => order.ready_day is none) is some(order) {
+    plant.remove_order(order.id)
+    held_up = plant.held_up_orders(first, last)
+  }
+
+  for order in held_up {
+    day = order.ready_day else panic("each order that's left has a ready day")
+    Console.print("{order.id} waits until day {day}")  // car-2 waits until day 7
+    plant.move_order(order.id, day)
   }
 }
 
@@ -90,7 +98,9 @@ Deliveries can be in any order, and can be used on the day that they come. Stock
 
 A part is short on a day if its demand up to and including that day is more than its deliveries. Each part is handed out along the *queue*, which is all the orders by day and then in byte order of id, so `car-10` is ahead of `car-9`. Orders are listed that way too. A range only picks what's listed: earlier orders still use up parts, and later deliveries still arrive.
 
-**A held-up order keeps its place in the queue for all its parts, even if it's never ready.** So an order behind it may be told to wait for parts that the first can't use yet. The ready days are safe, but may not be the earliest possible, so ask again once you've moved or removed some orders.
+**A held-up order keeps its place in the queue for all its parts, even if it's never ready.** So an order behind it may be told to wait for parts that the first can't use yet. It may even have no ready day until the first is removed, which is why the example removes one order at a time. A ready day may not be the earliest possible, so ask again once you've moved or removed some orders.
+
+**Ready days are safe only if you move or remove every held-up order,** including those outside the range that you asked about. Otherwise an order that you move can end up behind one that takes its parts.
 
 **A delivery can come on a closed day, but a ready day is always open,** so that the order can be moved there. If the parts come on a Saturday and the weekend is closed, the order is ready on Monday.
 
