@@ -2,6 +2,7 @@
 // fails if that's slow. The times go to standard error.
 import demand { Delivery, HeldUpOrder, Plant }
 import io
+import random { Rng }
 import ./year { Year }
 
 const last_day = 249
@@ -51,12 +52,32 @@ fn ask_about_year(question: Str, plant: Plant) {
   Console.print("{question}: {orders.size} orders, {orders.sum(it => it.lacking.size)} lacks")
 }
 
+// Most parts run short on one of the last days, and a few on any day. The days before the first
+// kind may add a few passes over the year, but not one for each part.
+fn ask_about_drawn_year(edit plant: Plant, edit rng: Rng) {
+  short_day = rng.between(last_day - 6, last_day)
+  var by_part = supplies(plant, short_day)
+  for part in rng.sample(by_part.keys(), rng.between(1, 5)) {
+    by_part[part][rng.below(by_part[part].size)].day += rng.between(1, 10)
+  }
+
+  for part, deliveries in by_part { plant.set_supply(part, deliveries) }
+  question = "short from day {short_day}"
+  one_pass = time("{question}, the shortages", () => { _ = plant.shortages(0, last_day) })
+  late = time("{question}, from then on", () => { _ = plant.held_up_orders(short_day, last_day) })
+  whole = time("{question}, all year", () => { _ = plant.held_up_orders(0, last_day) })
+  if whole > late + one_pass * 10 { fail TooSlow { question } }
+}
+
 fn main() {
   year = Year.new(last_day + 1)
   var plant = Plant.new(year.rules_text())
   for order in year.orders {
     plant.add_order(order.id(), order.day, year.option_names(order))
   }
+
+  var rng = random.new(1)
+  for _ in 0..3 { ask_about_drawn_year(edit plant, edit rng) }
 
   var by_part = supplies(plant, last_day)
   for part, deliveries in by_part { plant.set_supply(part, deliveries) }
