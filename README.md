@@ -149,7 +149,7 @@ The benchmark then gives every part weekly deliveries, and makes 32 parts run sh
 | The year's shortages | 90 ms |
 | The year's held-up orders | 0.4 s |
 
-- **Held-up orders take a pass over the range for each part that's short in it,** and a pass takes longer if many families name the part, up to 0.4 s for one that all 2,000 do. A huge answer takes longer too: if every order lacks 40 parts, it takes 2.5 s and nearly 1 GB. Ask about fewer days in that case.
+- **Held-up orders take a pass for each part that's short, from its first short day to the end of the range.** So the year takes 0.4 s if 7,300 parts run short on its last day, as in bench/late_parts.stet, but far longer if they do on its first. A pass takes longer if many families name the part, up to 0.4 s for one that all 2,000 do. A huge answer takes longer too: if every order lacks 40 parts, it takes 2.5 s and nearly 1 GB. Ask about fewer days in that case, unless you're going to move orders to their ready days.
 - **Shortages and held-up orders take longer if days are numbered very finely.** With a day for each of the 250,000 cars they take 4 to 5 s, or about 20 s if every part is short.
 - **Closed days add one lookup to an add or a move,** which is too little to measure here. Listing them looks at them all, and so does listing held-up orders. That takes microseconds for a few hundred, and 0.2 s and 1.5 s for five million.
 - **A move is quick because each car's choices are stored.** It only notes the car in two days, and the notes are counted in batches. So the times are averages, and now and then a call counts many days' batches.

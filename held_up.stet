@@ -76,26 +76,38 @@ pub fn Plant.held_up_orders(self, first: Day, last: Day) -> List<HeldUpOrder> {
   }
 
   // A part can only hold an order up on a day when it's short.
-  parts = @short_parts(first, last)
+  short = @shortages_by_part(first, last)
+  spec parts = short.map(shortage => shortage.part)
   proof only_short_parts_are_lacking(self, parts, first, last)
-  if parts.is_empty() { return [] }
+  if short.is_empty() { return [] }
 
   queue = @queue(first, last)
   totals = @demand_between(Int.min_value(), last).parts
   var orders =
     queue.map(it => HeldUpOrder { id: it.id, day: it.day, lacking: [], ready_day: it.day })
-  for next, part in parts {
+  for next, shortage in short {
     invariant @have_waited(orders, queue, parts[..next])
 
+    // No order lacks a part before its first short day, so the queue is only read from there on.
+    part = shortage.part
+    start = queue.partition_point(queued => queued.day < shortage.first_day)
     uses = @uses_of(part) else panic("a rule names each part that's short")
-    quantities = @quantities(uses, queue)
-    prove @are_shares(quantities, queue, part)
-    prove every at in 0..quantities.size { quantities[at] >= 0 and @orders.has(queue[at].id) }
+    quantities = @quantities(uses, queue[start..])
+    prove @is_queue(queue[start..], shortage.first_day, last)
+    prove @are_shares(quantities, queue[start..], part)
+    prove every at in 0..quantities.size {
+      quantities[at] >= 0 and @orders.has(queue[start + at].id)
+    }
+
     spec earlier = orders
-    hand_out(part, @supplies[part], totals[part], quantities, edit orders)
+    hand_out(part, @supplies[part], totals[part], quantities, edit orders[start..])
     prove every at, held in orders { @has_waited(held, queue[at], parts[..next + 1]) } by {
-      needed_up_to(self, queue, quantities, part, first, last, at)
-      waits_for_one_more(self, held, earlier[at], queue[at], parts[..next + 1])
+      if at < start {
+        has_part_before_shortage(self, held, queue[at], parts[..next + 1])
+      } else {
+        needed_up_to(self, queue[start..], quantities, part, shortage.first_day, last, at - start)
+        waits_for_one_more(self, held, earlier[at], queue[at], parts[..next + 1])
+      }
     }
   }
 
@@ -145,13 +157,17 @@ fn next_open_days(closed: Set<Day>) -> Map<Day, Day?> {
   next_open
 }
 
-fn Plant.short_parts(self, first: Day, last: Day) -> List<Text> {
-  claim every part: Text { result.has(part) or @is_never_short(part, first, last) }
-  claim every j in 0..result.size {
-    every i in 0..j { result[i] < result[j] }
+fn Plant.shortages_by_part(self, first: Day, last: Day) -> List<Shortage> {
+  claim every shortage in result { @is_shortage(shortage, first, last) }
+  claim every part: Text {
+    @is_never_short(part, first, last) or any shortage in result { shortage.part == part }
   }
 
-  @shortages(first, last).map(shortage => copy shortage.part).sorted()
+  claim every j in 0..result.size {
+    every i in 0..j { result[i].part < result[j].part }
+  }
+
+  @shortages(first, last).sorted_by(shortage => shortage.part[..])
 }
 
 // `total` is what these orders need, together with all those ahead of them in the queue.

@@ -133,6 +133,20 @@ proof fn waits_for_one_more(
   }
 }
 
+// An order doesn't wait for a part that isn't short on its day.
+proof fn has_part_before_shortage(plant: Plant, held: HeldUpOrder, queued: Queued, parts: [Text]) {
+  require parts.size > 0 and plant.has_waited(held, queued, parts[..parts.size - 1])
+  require plant.shortfall(parts[parts.size - 1], held.day) <= 0
+  claim plant.has_waited(held, queued, parts)
+
+  added = parts[parts.size - 1]
+  own = plant.orders[held.id]
+  lack_is_shortfall(plant, held.id, own, added)
+  prove every day: Day { day < own.day or plant.lack(held.id, own, added, day) == 0 } by {
+    lack_shrinks(plant, held.id, own, added, own.day, day)
+  }
+}
+
 proof fn has_waited_for_all(plant: Plant, held: HeldUpOrder, queued: Queued, parts: [Text]) {
   require plant.has_waited(held, queued, parts)
   require every part: Text {
