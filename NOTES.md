@@ -1,8 +1,5 @@
 # Notes
 
-## Open questions about the spec
-- Should a ready day skip closed days? The ticket for closed days doesn't say. But a delivery can come on a closed day, and an order can't be moved there, so rule 8 would break. For now, a ready day is the first *open* day on which the order has all its parts, and is none if there's no such day.
-
 ## Rules that must always hold
 1. The demand that I'm given for any day is what I'd get by working out each of that day's cars separately.
 2. Moving a car to another day never changes how many of any part I need overall.
@@ -11,7 +8,7 @@
 5. A family's rules are evaluated only once for each combination of the options that they examine.
 6. An order, an edit, a change of supply or the closing of a day changes nothing if it's refused.
 7. A name in my rules is never cut short in silence by a `#` that touches it.
-8. If I move every held-up order to its ready day, and remove those that have none, no part is short on any day.
+8. If I move every held-up order over all days to its ready day, and remove those that have none, no part is short on any day.
 9. Over all days, some order is held up just when some part is short.
 10. The orders listed as needing a part add up to its demand for those days.
 11. Supply never changes demand or gaps, and never refuses an order or a move.
@@ -38,7 +35,7 @@
 - Parts, families, options and orders are listed in byte order of their names. But the orders that need a part or are held up are listed by day first, and so are shortages.
 - A supply outlasts edits and removed families. While no rule names its part, it can be cleared but not set.
 - If a supply has both an unknown part and a quantity that's out of range, the error is for the part.
-- A rule names its parts even if no car can ever reach it.
+- A rule names its parts even if it can never apply.
 - A gap doesn't hold an order up, and the order still needs its other parts.
 - An order never waits for a part that it doesn't need, however short that part is.
 - A day can't be closed while it has an order, even one that needs no parts.

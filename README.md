@@ -94,7 +94,9 @@ fn main() {
   Console.print("{plant.shortages(1, 9).size} parts are short")  // 0 parts are short
 }
 ```
-Deliveries can be in any order, and can be used on the day that they come. Stock on hand is just an early delivery. An empty list means that none is coming, and a part whose supply isn't set is unlimited. A supply outlasts edits, even while no rule names its part.
+Deliveries can be in any order, and can be used on the day that they come. Stock on hand is just an early delivery. An empty list means that none is coming, and a part whose supply isn't set is unlimited. A supply outlasts edits, even while no rule names its part. **A renamed part is a new part,** so it's unlimited until you set its supply.
+
+**Removing an order frees its parts.** So when you remove a car that has been built, lower the supplies too, or its parts count as stock again and may hide a shortage.
 
 A part is short on a day if its demand up to and including that day is more than its deliveries. Each part is handed out along the *queue*, which is all the orders by day and then in byte order of id, so `car-10` is ahead of `car-9`. Orders are listed that way too. A range only picks what's listed: earlier orders still use up parts, and later deliveries still arrive.
 
@@ -114,7 +116,7 @@ family hitch {
   else                           => nothing
 }
 ```
-In each family, a car gets the parts of the first rule that it matches. `nothing` is a valid answer, but matching no rule is a gap. `not` binds tightest, then `and`, then `or`, and parentheses nest up to 100 deep. A name is made of ASCII letters, digits and `_ - . /`, and case matters. A line ends with LF, CR LF or CR. A quantity is a whole number from 1 to 4,294,967,295.
+In each family, a car gets the parts of the first rule that it matches. A rule that can never apply, such as one that an earlier rule covers, is accepted. `nothing` is a valid answer, but matching no rule is a gap. `not` binds tightest, then `and`, then `or`, and parentheses nest up to 100 deep. A name is made of ASCII letters, digits and `_ - . /`, and case matters. A line ends with LF, CR LF or CR. A quantity is a whole number from 1 to 4,294,967,295.
 
 A `#` starts a comment, which runs to the end of its line and may contain anything. But a `#` that comes straight after a character that a name can have is a mistake. **So a code can't have a `#`, and has to be written another way, such as `SCREW-10`.** `1 SCREW#10` is refused, and `1 SCREW #10, 2 NUT` is just `1 SCREW` and a comment.
 
@@ -151,6 +153,8 @@ The benchmark then gives every part weekly deliveries, and makes 32 parts run sh
 
 - **Held-up orders take a pass for each part that's short, from its first short day to the end of the range.** So the year takes 0.4 s if 7,300 parts run short on its last day, as in bench/late_parts.stet, but far longer if they do on its first. A pass takes longer if many families name the part, up to 0.4 s for one that all 2,000 do. A huge answer takes longer too: if every order lacks 40 parts, it takes 2.5 s and nearly 1 GB. Ask about fewer days in that case, unless you're going to move orders to their ready days.
 - **Shortages and held-up orders take longer if days are numbered very finely.** With a day for each of the 250,000 cars they take 4 to 5 s, or about 20 s if every part is short.
+- **Tens of thousands of rules in one family are slow, and so are tens of thousands of short parts.** With 65,536 rules in a family, adding the year's orders or editing that family takes over 40 s. With 40,000 short parts and 80,000 to 300,000 rules, one day's held-up orders take 9 to 23 s.
+- **Gaps take gigabytes if most families have them,** since each gap names its orders. Without the benchmark's `else` rules, listing the year's gaps takes 7.6 GB.
 - **Closed days add one lookup to an add or a move,** which is too little to measure here. Listing them looks at them all, and so does listing held-up orders. That takes microseconds for a few hundred, and 0.2 s and 1.5 s for five million.
 - **A move is quick because each car's choices are stored.** It only notes the car in two days, and the notes are counted in batches. So the times are averages, and now and then a call counts many days' batches.
 - **Those batches, edits, gaps and the lists of orders use `parallel` loops,** so a program that imports the package starts threads. `STET_CORES=1` keeps it to one.
