@@ -169,6 +169,7 @@ Proved, for calls that return:
 - **An add, a move or a removal changes the demand of just its own days,** by just that car's parts, and changes no other order. An added car has just the options that it named, and keeps them.
 - **A move never changes the overall total** of any part.
 - **An edit gives each changed family its new rules,** and no answer from the old ones is used again. A removed family's answers aren't used again either. In both cases, every other family keeps its rules and its remembered answers. Telling which families have changed is only tested.
+- **After `replace_rules`, the families are just those that the text defines,** and each is changed or kept as by an edit. No order changes, and none has an option that the text doesn't declare.
 - **Every scheduled car with no valid part in a family is in one of that family's gaps, and no other car is.** A gap names just the options that the family's rules name, as fitted or absent as they are on each of its cars.
 - **A family never evaluates its rules again for an answer that it has kept,** and a move or a removal evaluates none. The full rule is just one evaluation for each combination of the options that the rules examine, until they change. That also needs every new answer to be kept, which is only tested.
 - **A call that's refused changes nothing.** These calls are refused for just these reasons:
@@ -178,6 +179,7 @@ Proved, for calls that return:
   - `close_day`: the day has an order.
   - `clear_supply`: the part's supply isn't set.
   - `Plant.new` and `edit_rules`: the text can't be read.
+  - `replace_rules`: the text can't be read, or else it leaves out a declared option.
 - **No order is ever on a closed day.** An add or a move to one fails with an error that names the closed day, unless the call has another mistake too.
 - **Closing or opening a day changes just whether that day is closed,** so it never moves an order, or changes demand or gaps. Every day starts open, and no other call closes or opens one. `closed_days` lists just the closed days in its range, once each and in order.
 - **The orders that need a part are just those that do when each is evaluated separately,** in queue order and with the right quantities, which add up to the part's demand for those days.
@@ -188,14 +190,16 @@ Proved, for calls that return:
 - **Rules in which a `#` comes straight after a name, outside a comment, are refused,** for a new plant and in an edit, and that check refuses no other text. Which characters a name can have is only tested, and so are the mistake's place and message.
 
 The proofs stop at these, which are only tested:
-- **Reading rules.** Apart from the check for a `#`, the proofs trust the parser for what a text means, whether it can be read, and which families it changes. The parser is tested on examples, on generated rules with any spacing and line endings, and on generated series of edits.
+- **Reading rules.** Apart from the check for a `#`, the proofs trust the parser for what a text means, whether it can be read, and which families it defines and changes. The parser is tested on examples, on generated rules with any spacing and line endings, and on generated series of edits.
+- **That `replace_rules` agrees with a new plant.** It reads the text twice, as for a new plant and then as an edit. That the two readings agree, in what they accept and what they mean, is tested on generated series of files.
+- **That the example's `reschedule` removes only orders that can't be built,** and leaves nothing short. demo/waiting.tests runs that very code on generated orders and deliveries.
 - **Whether any rule names a part.** That decides when `set_supply` refuses a part as unknown, and when `quantity_on` and `orders_needing` give none in place of 0 or an empty list.
 - **That a call returns.** No proof rules out a panic or an endless loop.
 - **Memory.** tests/memory.tests makes every kind of call under a limit, with thousands of days and a very large family. All that's proved is that a day doesn't take memory for each rule until it has had 48 cars at once.
 - **The form of an answer:** the order of names in demand and gaps, that a combination has only one gap and an order is listed in it only once, and what `families()` reports.
-- **What an error says:** its message, which mistake it reports, and the name or day in it, such as the day in `DayHasOrders`. The one exception is `closed_day`, whose case and day are proved.
+- **What an error says:** its message, which mistake it reports, and the name or day in it, such as the day in `DayHasOrders`. The exceptions are `closed_day` and `OptionLeftOut`: when each is given, and its day or name, are proved.
 
-Those tests include a comparison with a plain version in reference/, which evaluates every order separately. It runs generated rules and sequences of orders, moves, edits, new options, supplies and closed days, with keys of 0 to 130 bits, and compares the demand, the gaps, the needs, the shortages, the held-up orders, the closed days and the number of evaluations. test/full_year.sh runs the benchmark's year with real threads and vector instructions. It compares two days with the plain version, and a checksum of the answers with the one from before the package was tuned. It then moves every held-up order, and checks that nothing is short.
+Those tests include a comparison with a plain version in reference/, which evaluates every order separately. It runs generated rules and sequences of orders, moves, edits, whole files, new options, supplies and closed days, with keys of 0 to 130 bits, and compares the demand, the gaps, the needs, the shortages, the held-up orders, the closed days and the number of evaluations. test/full_year.sh runs the benchmark's year with real threads and vector instructions. It compares two days with the plain version, and a checksum of the answers with the one from before the package was tuned. It then moves every held-up order, and checks that nothing is short. test/late_parts.sh checks the time that the year's held-up orders take when parts run short near its end.
 
 slow/release.sh adds the package to new programs and releases them: the two examples above, one that makes every call, and one for each call alone. It's too slow for `stet test --scripts`, so run it after any change to a claim or a proof.
 

@@ -296,6 +296,8 @@ pub fn Plant.replace_rules(edit self, rules_text: Str) fails RulesError | Option
       fails OptionLeftOut { name } and is_first_left_out(name, old @options, whole.options)
     } else if rules.parse(rules_text, old @options, old @texts) returns _ {
       succeeds
+    } else {
+      fails RulesError
     }
   }
 
@@ -323,7 +325,13 @@ pub fn Plant.replace_rules(edit self, rules_text: Str) fails RulesError | Option
 
   // A new plant might number the options differently, so the text is read again as an edit.
   book = rules.parse(rules_text, @options, @texts)
-  @adopt(book, @catalog.families.keys().filter(name => not book.defined.has(name)))
+  left_out = @catalog.families.keys().filter(name => not book.defined.has(name))
+  prove every name: Text {
+    left_out.has(name) == (@catalog.families.has(name) and not book.defined.has(name))
+  }
+
+  prove every name in book.defined { @catalog.families.has(name) or book.families.has(name) }
+  @adopt(book, left_out)
 }
 
 pub fn Plant.remove_family(edit self, name: Str) fails UnknownFamily {

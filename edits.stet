@@ -48,13 +48,33 @@ fn Plant.adopt(edit self, book: Rulebook, left_out: [Text]) {
     @options = book.options
   }
 
-  for name in left_out { @texts.swap_remove(name) }
+  for at, name in left_out {
+    invariant every other: Text {
+      @texts.get(other) == if left_out[..at].has(other) { none } else { (old @texts).get(other) }
+    }
+
+    @texts.swap_remove(name)
+  }
+
   if not left_out.is_empty() or not book.families.is_empty() {
     changed = book.families.keys().filter(name => @catalog.families.has(name))
     @replace_families(changed + left_out, book.families)
   }
 
-  for name, text in book.texts { @texts[name] = text }
+  spec middle = self
+  for name, text in book.texts {
+    invariant identical(self, Plant { ..middle, texts: @texts })
+    invariant every other: Text {
+      @texts.get(other)
+        == if book.texts.has(other) and not _rest.has(other) {
+          book.texts.get(other)
+        } else {
+          middle.texts.get(other)
+        }
+    }
+
+    @texts[name] = text
+  }
 }
 
 fn Plant.replace_families(edit self, dropped: [Text], added: Map<Text, List<Rule>>) {
