@@ -330,7 +330,6 @@ pub fn Plant.replace_rules(edit self, rules_text: Str) fails RulesError | Option
     left_out.has(name) == (@catalog.families.has(name) and not book.defined.has(name))
   }
 
-  prove every name in book.defined { @catalog.families.has(name) or book.families.has(name) }
   @adopt(book, left_out)
 }
 

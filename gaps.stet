@@ -56,10 +56,7 @@ fn Plant.gaps_in(self, name: Text, ids: [Str]) -> List<Gap> {
 
   groups = @group_gaps(name)
   gaps = parallel.map(groups, group => @describe(name, group, ids))
-  prove if @are_ids(ids) { @is_reported(name, gaps) } by {
-    groups_are_reported(self, name, groups, gaps, ids)
-  }
-
+  prove if @are_ids(ids) { @is_reported(name, gaps) }
   gaps.sorted_by(gap => gap.orders[0][..])
 }
 

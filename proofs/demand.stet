@@ -160,17 +160,6 @@ proof fn is_counted_as_missing(plans: [Plan], plan: Plan, options: [u32]) {
   claim car_needs(:missing(plan.name), options, plans) >= Int(has_no_part(plan.rules, options))
 }
 
-proof fn groups_are_reported(plant: Plant, name: Text, groups: [Group], gaps: [Gap], ids: [Str]) {
-  require plant.are_ids(ids), gaps.size == groups.size
-  require plant.catalog.families.get(name) is some(member)
-    and are_groups(groups, Int.max_value(), member, plant.fittings)
-  require every at, gap in gaps {
-    gap.family == name and lists_cars(gap.orders, groups[at].cars, ids)
-  }
-
-  claim plant.is_reported(name, gaps)
-}
-
 proof fn key_describes(
   plant: Plant,
   gap: Gap,

@@ -142,6 +142,8 @@ proof fn has_part_before_shortage(plant: Plant, held: HeldUpOrder, queued: Queue
   added = parts[parts.size - 1]
   own = plant.orders[held.id]
   lack_is_shortfall(plant, held.id, own, added)
+
+  // It lacks none on its own day, and later days only bring more.
   prove every day: Day { day < own.day or plant.lack(held.id, own, added, day) == 0 } by {
     lack_shrinks(plant, held.id, own, added, own.day, day)
   }
