@@ -155,6 +155,7 @@ The benchmark then gives every part weekly deliveries, and makes 32 parts run sh
 - **Shortages and held-up orders take longer if days are numbered very finely.** With a day for each of the 250,000 cars they take 4 to 5 s, or about 20 s if every part is short.
 - **Tens of thousands of rules in one family are slow, and so are tens of thousands of short parts.** With 65,536 rules in a family, adding the year's orders or editing that family takes over 40 s. With 40,000 short parts and 80,000 to 300,000 rules, one day's held-up orders take 9 to 23 s.
 - **Gaps take gigabytes if most families have them,** since each gap names its orders. Without the benchmark's `else` rules, listing the year's gaps takes 7.6 GB.
+- **`replace_rules` reads the whole text each time,** which adds about 10 ms to an edit here. A renamed family takes as long as a new one, so renaming all 2,000 takes about 4 s.
 - **Closed days add one lookup to an add or a move,** which is too little to measure here. Listing them looks at them all, and so does listing held-up orders. That takes microseconds for a few hundred, and 0.2 s and 1.5 s for five million.
 - **A move is quick because each car's choices are stored.** It only notes the car in two days, and the notes are counted in batches. So the times are averages, and now and then a call counts many days' batches.
 - **Those batches, edits, gaps and the lists of orders use `parallel` loops,** so a program that imports the package starts threads. `STET_CORES=1` keeps it to one.
