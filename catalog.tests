@@ -1,5 +1,6 @@
 import ./choices { Choices }
 import ./decision { Decision }
+import ./tests/helpers { seats_and_roof }
 
 fn catalog_of(text: Str) -> Catalog {
   var choices = Choices.new(), catalog = Catalog.new()
@@ -16,18 +17,6 @@ fn Catalog.first_two_choices(edit self, options: [u32]) -> List<u8> {
   @classify(OptionSet.of(options, 3))
   @record.lanes[0][..2].list()
 }
-
-const seats_and_roof = """
-  options sport, leather, sunroof
-  family seats \{
-    sport and leather => 2 SPORT-SEAT, 8 BOLT
-    not sport => 2 PLAIN-SEAT
-  }
-  family roof \{
-    sunroof => 1 GLASS, 4 BOLT
-    else => nothing
-  }
-  """
 
 test "a car gets one choice in each family" {
   var catalog = catalog_of(seats_and_roof)

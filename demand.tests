@@ -1,14 +1,4 @@
-const seats_and_roof = """
-  options sport, leather, sunroof
-  family seats \{
-    sport and leather => 2 SPORT-SEAT, 8 BOLT
-    not sport => 2 PLAIN-SEAT
-  }
-  family roof \{
-    sunroof => 1 GLASS, 4 BOLT
-    else => nothing
-  }
-  """
+import ./tests/helpers { listed, seats_and_roof }
 
 // Order D has no valid seats.
 fn small_plant() -> Plant {
@@ -18,10 +8,6 @@ fn small_plant() -> Plant {
   plant.add_order("C", 2, ["leather"])
   plant.add_order("D", 3, ["sunroof", "sport"])
   plant
-}
-
-fn listed(amounts: Map<Text, Int>) -> Text {
-  amounts.map((name, amount) => "{amount} {name}").join(", ")
 }
 
 // A Plant has values that only proofs can read, and so has no `==`.

@@ -1,21 +1,14 @@
 import system { FakeLog, FakeStdout }
+import ../tests/helpers { highest, hitch_and_rack, lowest }
 
 const readme: Str = embed "../README.md"
 const source: Str = embed "waiting.stet"
-
-const rules = """
-  options tow, roof
-  family hitch \{ tow => 1 HITCH, 4 BOLT  else => nothing }
-  family rack \{ roof => 1 RACK  else => nothing }
-  """
 
 fn reschedule_quietly(edit plant: Plant) {
   with Console = FakeStdout.new() { reschedule(edit plant) }
 }
 
-fn is_any_short(plant: Plant) -> Bool {
-  not plant.shortages(Int.min_value(), Int.max_value()).is_empty()
-}
+fn is_any_short(plant: Plant) -> Bool { not plant.shortages(lowest, highest).is_empty() }
 
 test "README.md has this example" {
   (_, code) = source.cut_text("import demand")
@@ -35,7 +28,7 @@ test "the example prints what its comments say" {
 
 test "an order gets the part that one ahead of it could never use" {
   (delivery_day, build_day) = each((0, 1), (7, 7))
-  var plant = Plant.new(rules)
+  var plant = Plant.new(hitch_and_rack)
   plant.add_order("car-1", 1, ["tow", "roof"])
   plant.add_order("car-2", 1, ["tow"])
   plant.set_supply("HITCH", [Delivery { day: delivery_day, quantity: 1 }])
@@ -66,7 +59,7 @@ test "nothing is left short, and no order is removed if there are parts left for
   racks: List<SomeDay>,
   closed: List<SomeDay>,
 ) {
-  var plant = Plant.new(rules)
+  var plant = Plant.new(hitch_and_rack)
   for number, car in cars { plant.add_order("car-{number}", car.day, car.options()) }
   plant.set_supply("HITCH", hitches.map(day => Delivery { day, quantity: 1 }))
   plant.set_supply("RACK", racks.map(day => Delivery { day, quantity: 1 }))
@@ -78,7 +71,7 @@ test "nothing is left short, and no order is removed if there are parts left for
   expect not is_any_short(plant)
   for number, car in cars {
     if plant.day_of("car-{number}") is not none { continue }
-    plant.add_order("car-{number}", Int.max_value(), car.options())
+    plant.add_order("car-{number}", highest, car.options())
     expect is_any_short(plant)
     plant.remove_order("car-{number}")
   }

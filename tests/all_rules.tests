@@ -1,24 +1,12 @@
 // Examples of giving a plant all its rules at once.
 import demand { OptionLeftOut, Plant, RulesError, Shortage }
-
-const options = "options tow, roof"
-const hitch = "family hitch \{ tow => 1 HITCH, 4 BOLT  else => nothing }"
-const rack = "family rack \{ roof => 1 RACK  else => nothing }"
-const file = "{options}\n{hitch}\n{rack}\n"
+import ./helpers { evaluations, hitch, hitch_and_rack, rack, total, tow_and_roof }
 
 fn two_cars() -> Plant {
-  var plant = Plant.new(file)
+  var plant = Plant.new(hitch_and_rack)
   plant.add_order("car-1", 1, ["tow", "roof"])
   plant.add_order("car-2", 1, ["tow"])
   plant
-}
-
-fn total(plant: Plant) -> Text {
-  plant.total_demand().parts.map((part, quantity) => "{quantity} {part}").join(", ")
-}
-
-fn evaluations(plant: Plant) -> List<(Text, Int)> {
-  plant.families().map(info => (copy info.name, info.evaluations))
 }
 
 fn expect_unchanged(plant: Plant) {
@@ -27,14 +15,14 @@ fn expect_unchanged(plant: Plant) {
 
 test "a renamed family takes the place of the old one, and the others keep their answers" {
   var plant = two_cars()
-  plant.replace_rules(file.replace("hitch", "towbar"))
+  plant.replace_rules(hitch_and_rack.replace("hitch", "towbar"))
   expect total(plant) == "8 BOLT, 2 HITCH, 1 RACK"
   expect evaluations(plant) == [("rack", 2), ("towbar", 1)]
 }
 
 test "an edit can't tell a whole file from a piece of one, and so keeps the old family" {
   var plant = two_cars()
-  plant.edit_rules(file.replace("hitch", "towbar"))
+  plant.edit_rules(hitch_and_rack.replace("hitch", "towbar"))
   expect total(plant) == "16 BOLT, 4 HITCH, 1 RACK"
 }
 
@@ -42,11 +30,11 @@ test "a family that's left out is removed, and supplies and closed days stay" {
   var plant = two_cars()
   plant.set_supply("RACK", [])
   plant.close_day(3)
-  plant.replace_rules("{options}\n{hitch}\n")
+  plant.replace_rules("{tow_and_roof}\n{hitch}\n")
   expect total(plant) == "8 BOLT, 2 HITCH"
   expect plant.shortages(Int.min_value(), Int.max_value()).is_empty()
 
-  plant.replace_rules(file)
+  plant.replace_rules(hitch_and_rack)
   expect plant.shortages(1, 9) == [Shortage { part: "RACK", first_day: 1, largest_shortfall: 1 }]
   expect plant.closed_days(1, 9) == [3]
 }
@@ -82,7 +70,7 @@ test "a text may declare new options, and have no families" {
 
 test "a renamed option is refused, so that its cars keep their parts" {
   var plant = two_cars()
-  renamed = file.replace("tow", "towbar")
+  renamed = hitch_and_rack.replace("tow", "towbar")
   expect plant.replace_rules(renamed) fails OptionLeftOut { name: "tow" }
   expect_unchanged(plant)
   expect plant.add_order("car-3", 1, ["towbar"]) fails :unknown_option("towbar")

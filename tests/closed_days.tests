@@ -1,14 +1,8 @@
 // Examples of closing the plant on some days.
-import demand { DayHasOrders, Delivery, Demand, HeldUpOrder, Lack, OrderError, Plant, Shortage }
+import demand { DayHasOrders, Demand, HeldUpOrder, OrderError, Plant, Shortage }
+import ./helpers { deliveries, held, highest, hitch, lowest, tow_and_roof }
 
-const lowest = Int.min_value()
-const highest = Int.max_value()
-
-const rules = """
-  options tow, roof
-  family hitch \{ tow => 1 HITCH, 4 BOLT  else => nothing }
-  family rack \{ roof => 1 RACK, 2 BOLT  else => nothing }
-  """
+const rules = "{tow_and_roof} {hitch} family rack \{ roof => 1 RACK, 2 BOLT  else => nothing }"
 
 fn four_cars() -> Plant {
   var plant = Plant.new(rules)
@@ -25,13 +19,8 @@ fn closed_on(days: [Int]) -> Plant {
   plant
 }
 
-// Each delivery is a day and a quantity.
-fn deliveries(pairs: [(Int, Int)]) -> List<Delivery> {
-  pairs.map(((day, quantity)) => Delivery { day, quantity })
-}
-
 fn car_4_waiting_until(ready_day: Int?) -> List<HeldUpOrder> {
-  [HeldUpOrder { id: "car-4", day: 4, lacking: [Lack { part: "HITCH", quantity: 1 }], ready_day }]
+  [held("car-4", 4, [("HITCH", 1)], ready_day)]
 }
 
 test "the closed days in a range are listed once each, earliest first" {

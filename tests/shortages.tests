@@ -1,26 +1,18 @@
 // Examples of which orders need a part, what runs short and who waits.
-import demand { Delivery, HeldUpOrder, Lack, Need, Plant, Shortage, SupplyError }
+import demand { Need, Plant, SupplyError }
+import ./helpers { deliveries, evaluations, held, highest, hitch, lowest, short, tow_and_roof }
 
-const lowest = Int.min_value()
-const highest = Int.max_value()
-
-const hitch = "family hitch \{ tow => 1 HITCH, 4 BOLT  else => nothing }"
-const rack = "family rack \{ roof => 1 RACK, 2 BOLT  not tow => nothing }"
+const rack_with_gap = "family rack \{ roof => 1 RACK, 2 BOLT  not tow => nothing }"
 
 // car-1 and car-5 have a gap in rack.
 fn five_cars() -> Plant {
-  var plant = Plant.new("options tow, roof {hitch} {rack}")
+  var plant = Plant.new("{tow_and_roof} {hitch} {rack_with_gap}")
   plant.add_order("car-1", 1, ["tow"])
   plant.add_order("car-9", 2, ["tow", "roof"])
   plant.add_order("car-10", 2, ["roof"])
   plant.add_order("car-4", 2, [])
   plant.add_order("car-5", 4, ["tow"])
   plant
-}
-
-// Each delivery is a day and a quantity.
-fn deliveries(pairs: [(Int, Int)]) -> List<Delivery> {
-  pairs.map(((day, quantity)) => Delivery { day, quantity })
 }
 
 fn supplied() -> Plant {
@@ -31,19 +23,6 @@ fn supplied() -> Plant {
 }
 
 fn need(id: Str, day: Int, quantity: Int) -> Need { Need { id, day, quantity } }
-
-fn short(part: Str, first_day: Int, largest_shortfall: Int) -> Shortage {
-  Shortage { part, first_day, largest_shortfall }
-}
-
-fn held(id: Str, day: Int, parts: [(Text, Int)], ready_day: Int?) -> HeldUpOrder {
-  HeldUpOrder {
-    id,
-    day,
-    lacking: parts.map(((part, quantity)) => Lack { part, quantity }),
-    ready_day,
-  }
-}
 
 fn expect_as_supplied(plant: Plant) {
   expect plant.shortages(1, 9) == [short("BOLT", 2, 5), short("HITCH", 2, 2)]
@@ -144,8 +123,7 @@ test "the range only picks which held-up orders are listed" {
 test "asking evaluates no rules" {
   plant = supplied()
   expect_as_supplied(plant)
-  expect plant.families().map(info => (copy info.name, info.evaluations))
-    == [("hitch", 2), ("rack", 4)]
+  expect evaluations(plant) == [("hitch", 2), ("rack", 4)]
 }
 
 test "moving each held-up order to its ready day, or removing it, ends every shortage" {
