@@ -11,6 +11,7 @@ part held_up
 part queue
 part shortages
 part proofs/demand
+part proofs/gaps
 part proofs/held_up
 part proofs/queue
 part proofs/shortages, proofs/waiting
@@ -97,10 +98,6 @@ pub data Demand {
   parts: Map<Text, Int>,    // How many of each part are needed.
   missing: Map<Text, Int>,  // How many cars have no valid part in each family.
 }
-
-// A combination of options for which none of a family's rules gives a part. Each option that the
-// family examines is either in `fitted` or in `absent`. All three lists are in order of name.
-pub data Gap { family: Text, fitted: List<Text>, absent: List<Text>, orders: List<Text> }
 
 pub type TableKind = direct | hashed
 
@@ -512,6 +509,21 @@ pub fn Plant.demand_between(self, first: Day, last: Day) -> Demand {
   claim every _, quantity in result.parts { quantity > 0 },
     every _, cars in result.missing { cars > 0 }
 
+  counts = @counts_between(first, last)
+  Demand { parts: @bills.parts.quantities(counts), missing: @bills.missing.quantities(counts) }
+}
+
+// Counts some days' cars by slot. Either bill can then turn those counts into demand.
+fn Plant.counts_between(self, first: Day, last: Day) -> List<u32> {
+  spec exact = result.map(count => Int(count))
+  claim every name: Text {
+    @bills.parts.total(name, exact) == @needed(:part(name), first, last)
+  }
+
+  claim every name: Text {
+    @bills.missing.total(name, exact) == @needed(:missing(name), first, last)
+  }
+
   counts = @tally.counts_between(first, last)
   prove every name: Text {
     @bills.parts.total(name, @true_counts(first, last)) == @needed(:part(name), first, last)
@@ -519,58 +531,10 @@ pub fn Plant.demand_between(self, first: Day, last: Day) -> Demand {
         == @needed(:missing(name), first, last)
   } by {
     counts_give_demand(self, :part(name), first, last)
-  }
-
-  Demand { parts: @bills.parts.quantities(counts), missing: @bills.missing.quantities(counts) }
-}
-
-// Lists the combinations with no valid part that scheduled cars have, in order of family and then
-// of their first order. If there are any, this looks at every order.
-pub fn Plant.gaps(self) -> List<Gap> {
-  claim every gap in result { @is_gap(gap) }
-  claim every name: Text { @is_reported(name, result) }
-
-  missing = @missing_between(Int.min_value(), Int.max_value())
-  prove every name: Text { missing.has(name) or @is_reported(name, []) } by {
-    none_are_missing(self, name)
-  }
-
-  if missing.is_empty() { return [] }
-
-  ids = @ids_by_car()
-  names = missing.keys()
-  var found = parallel.map(names, name => @gaps_in(name, ids))
-  spec by_family = found
-  var gaps = List<Gap>()
-  for at, some_gaps in take found {
-    invariant every gap in gaps { @is_gap(gap) }
-    invariant every i in 0..at {
-      every gap in by_family[i] { gaps.has(gap) }
-    }
-
-    gaps.append(some_gaps)
-  }
-
-  prove every at, name in names { @is_reported(name, gaps) } by {
-    prove @is_reported(name, by_family[at])
-  }
-
-  gaps
-}
-
-fn Plant.missing_between(self, first: Day, last: Day) -> Map<Text, Int> {
-  claim every name: Text {
-    (result.get(name) else 0) == @needed(:missing(name), first, last)
-  }
-
-  counts = @tally.counts_between(first, last)
-  prove every name: Text {
-    @bills.missing.total(name, @true_counts(first, last)) == @needed(:missing(name), first, last)
-  } by {
     counts_give_demand(self, :missing(name), first, last)
   }
 
-  @bills.missing.quantities(counts)
+  counts
 }
 
 // Describes each family, in order of name.

@@ -1,6 +1,10 @@
 // Finds the scheduled cars that have no valid part in a family, and groups them by their options.
 part of demand
 
+// A combination of options for which none of a family's rules gives a part. Each option that the
+// family examines is either in `fitted` or in `absent`. All three lists are in order of name.
+pub data Gap { family: Text, fitted: List<Text>, absent: List<Text>, orders: List<Text> }
+
 spec fn has_no_part(rules: [Rule], options: [u32]) -> Bool {
   first_match(rules, options) == rules.size
 }
@@ -36,6 +40,40 @@ spec fn Plant.is_reported(self, name: Text, gaps: [Gap]) -> Bool {
       any gap in gaps { gap.family == name and gap.orders.has(id) }
     }
   }
+}
+
+// Lists the combinations with no valid part that scheduled cars have, in order of family and then
+// of their first order. If there are any, this looks at every order.
+pub fn Plant.gaps(self) -> List<Gap> {
+  claim every gap in result { @is_gap(gap) }
+  claim every name: Text { @is_reported(name, result) }
+
+  missing = @bills.missing.quantities(@counts_between(Int.min_value(), Int.max_value()))
+  prove every name: Text { missing.has(name) or @is_reported(name, []) } by {
+    none_are_missing(self, name)
+  }
+
+  if missing.is_empty() { return [] }
+
+  ids = @ids_by_car()
+  names = missing.keys()
+  var found = parallel.map(names, name => @gaps_in(name, ids))
+  spec by_family = found
+  var gaps = List<Gap>()
+  for at, some_gaps in take found {
+    invariant every gap in gaps { @is_gap(gap) }
+    invariant every i in 0..at {
+      every gap in by_family[i] { gaps.has(gap) }
+    }
+
+    gaps.append(some_gaps)
+  }
+
+  prove every at, name in names { @is_reported(name, gaps) } by {
+    prove @is_reported(name, by_family[at])
+  }
+
+  gaps
 }
 
 // Returns each scheduled car's id, by its number.
