@@ -5,6 +5,8 @@
 
 pub module
 
+part closed_days
+part deliveries
 part edits
 part gaps
 part held_up
@@ -52,28 +54,6 @@ pub data OptionLeftOut { name: Text }
 OptionLeftOut is Shown {
   fn text(self) -> Text {
     "the option {@name} is already declared, so it can't be left out"
-  }
-}
-
-pub data DayHasOrders { day: Day }
-
-DayHasOrders is Shown {
-  fn text(self) -> Text { "day {@day} has orders, so it can't be closed" }
-}
-
-pub type Delivery = supply.Delivery
-
-// Each case has the part's name.
-pub type SupplyError = unknown_part(Text) | quantity_out_of_range(Text) | supply_not_set(Text)
-
-SupplyError is Shown {
-  fn text(self) -> Text {
-    match self {
-      :unknown_part(part) => "no rule names the part {part}"
-      :quantity_out_of_range(part) =>
-        "a delivery of {part} has a quantity that isn't from 0 to 4,294,967,295"
-      :supply_not_set(part) => "the supply of {part} isn't set"
-    }
   }
 }
 
@@ -157,20 +137,6 @@ spec fn Plant.is_demand(self, demand: Demand, first: Day, last: Day) -> Bool {
 
 spec fn Plant.has_rules(self, name: Text, rules: [Rule]) -> Bool {
   has_rules(@catalog, name, rules)
-}
-
-// Says whether nothing but this part's supply has changed.
-spec fn Plant.differs_only_in_supply_of(self, earlier: Plant, part: Text) -> Bool {
-  identical(self, Plant { ..earlier, supplies: @supplies }) and every other: Text {
-    other == part or identical(@supplies.get(other), earlier.supplies.get(other))
-  }
-}
-
-// Says whether nothing has changed but whether this day is closed.
-spec fn Plant.differs_only_in_closing_of(self, earlier: Plant, day: Day) -> Bool {
-  identical(self, Plant { ..earlier, closed: @closed }) and every other: Day {
-    other == day or @closed.has(other) == earlier.closed.has(other)
-  }
 }
 
 // Says whether this is the first of the earlier options, in byte order, that a text doesn't
@@ -299,62 +265,6 @@ pub fn Plant.remove_family(edit self, name: Str) fails UnknownFamily {
   if not @catalog.families.has(name) { fail UnknownFamily { name } }
   @texts.swap_remove(name)
   @replace_families([copy name], Map())
-}
-
-// Replaces a part's deliveries, which can be in any order. An empty list means that none is coming.
-pub fn Plant.set_supply(edit self, part: Str, deliveries: [Delivery]) fails SupplyError {
-  claim fails
-    == ((old @bills).parts.sources_of(part) is none or not supply.are_in_range(deliveries))
-  claim if fails {
-    identical(self, old self)
-  } else {
-    @supplies.get(part) is some(now)
-      and every day: Day { now.delivered(day) == supply.delivered(deliveries, day) }
-  }
-
-  claim @differs_only_in_supply_of(old self, part)
-
-  if @bills.parts.sources_of(part) is none { fail :unknown_part(part) }
-  @supplies[part] = Supply.of(deliveries) else fail :quantity_out_of_range(part)
-}
-
-// Makes a part unlimited again, even if no rule names it any more.
-pub fn Plant.clear_supply(edit self, part: Str) fails SupplyError {
-  claim fails == (not (old @supplies).has(part))
-  claim if fails { identical(self, old self) } else { not @supplies.has(part) }
-  claim @differs_only_in_supply_of(old self, part)
-
-  if @supplies.swap_remove(part) is none { fail :supply_not_set(part) }
-}
-
-// Closes a day that has no orders. It may be closed already.
-pub fn Plant.close_day(edit self, day: Day) fails DayHasOrders {
-  claim fails == any _, order in @orders { order.day == day }
-  claim if fails { identical(self, old self) } else { @closed.has(day) }
-  claim @differs_only_in_closing_of(old self, day)
-
-  if @tally.has_cars_on(day) { fail DayHasOrders { day } }
-  @closed.add(day)
-}
-
-// Opens a day, which may be open already.
-pub fn Plant.open_day(edit self, day: Day) {
-  claim not @closed.has(day), @differs_only_in_closing_of(old self, day)
-
-  @closed.swap_remove(day)
-}
-
-// Lists the closed days from the first day to the last, including both, earliest first.
-pub fn Plant.closed_days(self, first: Day, last: Day) -> List<Day> {
-  claim every day: Day {
-    result.has(day) == (@closed.has(day) and first <= day <= last)
-  }
-
-  claim every j in 0..result.size {
-    every i in 0..j { result[i] < result[j] }
-  }
-
-  @closed.keys().filter(day => first <= day <= last).sorted()
 }
 
 // Returns how many of one part a day needs, or none if no rule names that part. This is much

@@ -136,27 +136,6 @@ fn Plant.skip_closed_days(self, edit orders: [HeldUpOrder]) {
   }
 }
 
-// Returns the first open day after each closed one, or none if every later day is closed too. An
-// order then takes one lookup, however long the shutdown is.
-fn next_open_days(closed: Set<Day>) -> Map<Day, Day?> {
-  claim every day in closed {
-    result.get(day) is some(next) and is_first_open(next, day, closed)
-  }
-
-  var next_open = Map<Day, Day?>()
-  days = closed.keys().sorted()
-  for at, day in reverse days {
-    invariant every i in at..days.size {
-      next_open.get(days[i]) is some(next) and is_first_open(next, days[i], closed)
-    }
-
-    after = day.checked_add(1)
-    next_open[day] = if after is some(next) and closed.has(next) { next_open[next] } else { after }
-  }
-
-  next_open
-}
-
 fn Plant.shortages_by_part(self, first: Day, last: Day) -> List<Shortage> {
   claim every shortage in result { @is_shortage(shortage, first, last) }
   claim every part: Text {

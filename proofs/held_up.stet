@@ -193,13 +193,6 @@ proof fn lists_the_held_up(
   }
 }
 
-// Says whether `found` is the first open day from `start` on, or is none if there's no such day.
-spec fn is_first_open(found: Day?, start: Day, closed: Set<Day>) -> Bool {
-  (if found is some(day) { start <= day and not closed.has(day) }) and every day: Day {
-    day < start or closed.has(day) or (found is some(first) and first <= day)
-  }
-}
-
 // Says whether the only change is that the ready day has become the first open one from then on.
 spec fn has_skipped(now: HeldUpOrder, was: HeldUpOrder, closed: Set<Day>) -> Bool {
   now == HeldUpOrder { ..was, ready_day: now.ready_day }
