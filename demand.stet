@@ -12,6 +12,7 @@ part gaps
 part held_up
 part orders
 part queue
+part reclassify
 part shortages
 part proofs/demand
 part proofs/gaps
@@ -39,23 +40,6 @@ import ./tally { Tally }
 
 // Days are numbered however the caller likes, as long as a later day has a higher number.
 pub type Day = Int
-
-// Says what's wrong with a text of rules, and at which line and column.
-pub type RulesError = scan.ParseError
-
-pub data UnknownFamily { name: Text }
-
-UnknownFamily is Shown {
-  fn text(self) -> Text { "there's no family named {@name}" }
-}
-
-pub data OptionLeftOut { name: Text }
-
-OptionLeftOut is Shown {
-  fn text(self) -> Text {
-    "the option {@name} is already declared, so it can't be left out"
-  }
-}
 
 // Both Maps are in order of name, and leave out zeros.
 pub data Demand {
@@ -135,137 +119,11 @@ spec fn Plant.is_demand(self, demand: Demand, first: Day, last: Day) -> Bool {
   }
 }
 
-spec fn Plant.has_rules(self, name: Text, rules: [Rule]) -> Bool {
-  has_rules(@catalog, name, rules)
-}
-
-// Says whether this is the first of the earlier options, in byte order, that a text doesn't
-// declare.
-spec fn is_first_left_out(name: Text, earlier: Options, declared: Options) -> Bool {
-  earlier.has(name)
-    and not declared.has(name)
-    and every other, _ in earlier { declared.has(other) or name <= other }
-}
-
 // So a Family's list of the keys that it has evaluated is complete.
 claim never uses Decision.choose except [Family.evaluate, Family.choose]
 
 // With more sources than this, it's quicker to count a whole day than to count each one's slot.
 const max_sources_to_count = 64
-
-// Returns a plant with these rules and no orders.
-pub fn Plant.new(rules_text: Str) -> Plant fails RulesError {
-  claim if rules.parse(rules_text, Options(), Texts()) fails _ { fails }
-  claim if rules.parse(rules_text, Options(), Texts()) returns book {
-    succeeds
-      and result.orders.is_empty()
-      and result.supplies.is_empty()
-      and result.closed.is_empty()
-      and identical(result.options.entry_list(), book.options.entry_list())
-      and every name: Text {
-        if book.families.get(name) is some(rules) {
-          result.has_rules(name, rules)
-        } else {
-          not result.catalog.families.has(name)
-        }
-      }
-  }
-
-  var plant = Plant {}
-  plant.edit_rules(rules_text)
-  plant
-}
-
-// Declares the text's options, and gives each of its families the rules that it has there. A family
-// that's new or different starts with no answers, and every order is classified in it again. All
-// other families stay as they are, whether or not the text repeats them.
-pub fn Plant.edit_rules(edit self, rules_text: Str) fails RulesError {
-  claim if rules.parse(rules_text, old @options, old @texts) fails _ { fails }
-  claim if fails { identical(self, old self) }
-  claim identical(@orders, old @orders), rules.are_extended(@options, old @options)
-  claim identical(@supplies, old @supplies), identical(@closed, old @closed)
-  claim if rules.parse(rules_text, old @options, old @texts) returns book {
-    succeeds and identical(@options.entry_list(), book.options.entry_list()) and every name: Text {
-      if book.families.get(name) is some(rules) {
-        @has_rules(name, rules)
-      } else {
-        @catalog.spares(old @catalog, name)
-      }
-    }
-  }
-
-  // The next edit is compared with these texts, so an outdated one would have it skipped.
-  claim if rules.parse(rules_text, old @options, old @texts) returns book {
-    every name: Text {
-      @texts.get(name) == (book.texts.get(name) else (old @texts).get(name))
-        and if book.families.has(name) { book.texts.has(name) }
-    }
-  }
-
-  @adopt(rules.parse(rules_text, @options, @texts), [])
-}
-
-// Takes the text as all the rules, so it has to be one that would make a new plant, and has to
-// declare every option that's declared already. The families that it leaves out are removed, and
-// the rest are added or replaced as by an edit.
-pub fn Plant.replace_rules(edit self, rules_text: Str) fails RulesError | OptionLeftOut {
-  claim if rules.parse(rules_text, Options(), Texts()) fails _ { fails RulesError }
-  claim if rules.parse(rules_text, Options(), Texts()) returns whole {
-    if any name, _ in old @options { not whole.options.has(name) } {
-      fails OptionLeftOut { name } and is_first_left_out(name, old @options, whole.options)
-    } else if rules.parse(rules_text, old @options, old @texts) returns _ {
-      succeeds
-    } else {
-      fails RulesError
-    }
-  }
-
-  claim if fails { identical(self, old self) }
-  claim identical(@orders, old @orders), rules.are_extended(@options, old @options)
-  claim identical(@supplies, old @supplies), identical(@closed, old @closed)
-  claim if succeeds and rules.parse(rules_text, old @options, old @texts) returns book {
-    identical(@options.entry_list(), book.options.entry_list()) and every name: Text {
-      @catalog.families.has(name) == book.defined.has(name)
-        and @has_adopted(book, old self, name, not book.defined.has(name))
-    }
-  }
-
-  // No order is left with an option that the rules no longer have.
-  claim if succeeds and rules.parse(rules_text, Options(), Texts()) returns whole {
-    every _, order in @orders {
-      every option in order.options { whole.options.has(@options.key_at(option)) }
-    }
-  }
-
-  declared = rules.parse(rules_text).options
-  if @options.keys().filter(name => not declared.has(name)).min() is some(name) {
-    fail OptionLeftOut { name }
-  }
-
-  // A new plant might number the options differently, so the text is read again as an edit.
-  book = rules.parse(rules_text, @options, @texts)
-  left_out = @catalog.families.keys().filter(name => not book.defined.has(name))
-  prove every name: Text {
-    left_out.has(name) == (@catalog.families.has(name) and not book.defined.has(name))
-  }
-
-  @adopt(book, left_out)
-}
-
-pub fn Plant.remove_family(edit self, name: Str) fails UnknownFamily {
-  claim fails == (not (old @catalog).families.has(name))
-  claim if fails { identical(self, old self) } else { not @catalog.families.has(name) }
-  claim identical(@orders, old @orders), identical(@options, old @options)
-  claim identical(@supplies, old @supplies), identical(@closed, old @closed)
-  claim every other: Text { other == name or @catalog.spares(old @catalog, other) }
-  claim every other: Text {
-    other == name or @texts.get(other) == (old @texts).get(other)
-  }
-
-  if not @catalog.families.has(name) { fail UnknownFamily { name } }
-  @texts.swap_remove(name)
-  @replace_families([copy name], Map())
-}
 
 // Returns how many of one part a day needs, or none if no rule names that part. This is much
 // quicker than asking for the whole day's demand.

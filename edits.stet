@@ -1,21 +1,25 @@
-// Replaces whole families, and classifies the scheduled cars again in the new ones.
+// Gives a plant its rules, and changes them.
 part of demand
 
-// Says whether each family has a field, in which every car's record has the first rule it meets.
-spec fn are_classified(plans: [Plan], choices: Choices, fittings: Fittings) -> Bool {
-  every plan in plans { is_classified(plan, choices, fittings) }
+// Says what's wrong with a text of rules, and at which line and column.
+pub type RulesError = scan.ParseError
+
+pub data UnknownFamily { name: Text }
+
+UnknownFamily is Shown {
+  fn text(self) -> Text { "there's no family named {@name}" }
 }
 
-spec fn is_classified(plan: Plan, choices: Choices, fittings: Fittings) -> Bool {
-  bills.fits(plan, choices.layout)
-    and choices.layout.taken.has(plan.field.place)
-    and every car: Int {
-      if fittings.options.get(car) is some(options) {
-        0 <= car < choices.car_count
-          and choices.choice(car, plan.field.place) == first_match(plan.rules, options)
-          and first_match(plan.rules, options) < plan.choice_count
-      }
-    }
+pub data OptionLeftOut { name: Text }
+
+OptionLeftOut is Shown {
+  fn text(self) -> Text {
+    "the option {@name} is already declared, so it can't be left out"
+  }
+}
+
+spec fn Plant.has_rules(self, name: Text, rules: [Rule]) -> Bool {
+  has_rules(@catalog, name, rules)
 }
 
 // Says whether a family has the book's rules and text, or else is gone or is as it was.
@@ -33,6 +37,128 @@ spec fn Plant.has_adopted(
     } else {
       @catalog.spares(earlier.catalog, name)
     }
+}
+
+// Says whether this is the first of the earlier options, in byte order, that a text doesn't
+// declare.
+spec fn is_first_left_out(name: Text, earlier: Options, declared: Options) -> Bool {
+  earlier.has(name)
+    and not declared.has(name)
+    and every other, _ in earlier { declared.has(other) or name <= other }
+}
+
+// Returns a plant with these rules and no orders.
+pub fn Plant.new(rules_text: Str) -> Plant fails RulesError {
+  claim if rules.parse(rules_text, Options(), Texts()) fails _ { fails }
+  claim if rules.parse(rules_text, Options(), Texts()) returns book {
+    succeeds
+      and result.orders.is_empty()
+      and result.supplies.is_empty()
+      and result.closed.is_empty()
+      and identical(result.options.entry_list(), book.options.entry_list())
+      and every name: Text {
+        if book.families.get(name) is some(rules) {
+          result.has_rules(name, rules)
+        } else {
+          not result.catalog.families.has(name)
+        }
+      }
+  }
+
+  var plant = Plant {}
+  plant.edit_rules(rules_text)
+  plant
+}
+
+// Declares the text's options, and gives each of its families the rules that it has there. A family
+// that's new or different starts with no answers, and every order is classified in it again. All
+// other families stay as they are, whether or not the text repeats them.
+pub fn Plant.edit_rules(edit self, rules_text: Str) fails RulesError {
+  claim if rules.parse(rules_text, old @options, old @texts) fails _ { fails }
+  claim if fails { identical(self, old self) }
+  claim identical(@orders, old @orders), rules.are_extended(@options, old @options)
+  claim identical(@supplies, old @supplies), identical(@closed, old @closed)
+  claim if rules.parse(rules_text, old @options, old @texts) returns book {
+    succeeds and identical(@options.entry_list(), book.options.entry_list()) and every name: Text {
+      if book.families.get(name) is some(rules) {
+        @has_rules(name, rules)
+      } else {
+        @catalog.spares(old @catalog, name)
+      }
+    }
+  }
+
+  // The next edit is compared with these texts, so an outdated one would have it skipped.
+  claim if rules.parse(rules_text, old @options, old @texts) returns book {
+    every name: Text {
+      @texts.get(name) == (book.texts.get(name) else (old @texts).get(name))
+        and if book.families.has(name) { book.texts.has(name) }
+    }
+  }
+
+  @adopt(rules.parse(rules_text, @options, @texts), [])
+}
+
+// Takes the text as all the rules, so it has to be one that would make a new plant, and has to
+// declare every option that's declared already. The families that it leaves out are removed, and
+// the rest are added or replaced as by an edit.
+pub fn Plant.replace_rules(edit self, rules_text: Str) fails RulesError | OptionLeftOut {
+  claim if rules.parse(rules_text, Options(), Texts()) fails _ { fails RulesError }
+  claim if rules.parse(rules_text, Options(), Texts()) returns whole {
+    if any name, _ in old @options { not whole.options.has(name) } {
+      fails OptionLeftOut { name } and is_first_left_out(name, old @options, whole.options)
+    } else if rules.parse(rules_text, old @options, old @texts) returns _ {
+      succeeds
+    } else {
+      fails RulesError
+    }
+  }
+
+  claim if fails { identical(self, old self) }
+  claim identical(@orders, old @orders), rules.are_extended(@options, old @options)
+  claim identical(@supplies, old @supplies), identical(@closed, old @closed)
+  claim if succeeds and rules.parse(rules_text, old @options, old @texts) returns book {
+    identical(@options.entry_list(), book.options.entry_list()) and every name: Text {
+      @catalog.families.has(name) == book.defined.has(name)
+        and @has_adopted(book, old self, name, not book.defined.has(name))
+    }
+  }
+
+  // No order is left with an option that the rules no longer have.
+  claim if succeeds and rules.parse(rules_text, Options(), Texts()) returns whole {
+    every _, order in @orders {
+      every option in order.options { whole.options.has(@options.key_at(option)) }
+    }
+  }
+
+  declared = rules.parse(rules_text).options
+  if @options.keys().filter(name => not declared.has(name)).min() is some(name) {
+    fail OptionLeftOut { name }
+  }
+
+  // A new plant might number the options differently, so the text is read again as an edit.
+  book = rules.parse(rules_text, @options, @texts)
+  left_out = @catalog.families.keys().filter(name => not book.defined.has(name))
+  prove every name: Text {
+    left_out.has(name) == (@catalog.families.has(name) and not book.defined.has(name))
+  }
+
+  @adopt(book, left_out)
+}
+
+pub fn Plant.remove_family(edit self, name: Str) fails UnknownFamily {
+  claim fails == (not (old @catalog).families.has(name))
+  claim if fails { identical(self, old self) } else { not @catalog.families.has(name) }
+  claim identical(@orders, old @orders), identical(@options, old @options)
+  claim identical(@supplies, old @supplies), identical(@closed, old @closed)
+  claim every other: Text { other == name or @catalog.spares(old @catalog, other) }
+  claim every other: Text {
+    other == name or @texts.get(other) == (old @texts).get(other)
+  }
+
+  if not @catalog.families.has(name) { fail UnknownFamily { name } }
+  @texts.swap_remove(name)
+  @replace_families([copy name], Map())
 }
 
 // Takes on the book's options and families, and removes the families that are left out.
@@ -75,145 +201,4 @@ fn Plant.adopt(edit self, book: Rulebook, left_out: [Text]) {
 
     @texts[name] = text
   }
-}
-
-fn Plant.replace_families(edit self, dropped: [Text], added: Map<Text, List<Rule>>) {
-  proved require every name in dropped { added.has(name) or not @texts.has(name) }
-  claim identical(@orders, old @orders),
-    identical(@options, old @options),
-    identical(@texts, old @texts),
-    identical(@supplies, old @supplies),
-    identical(@closed, old @closed)
-  claim every name: Text {
-    if added.get(name) is some(rules) {
-      @has_rules(name, rules)
-    } else if dropped.has(name) {
-      not @catalog.families.has(name)
-    } else {
-      @catalog.spares(old @catalog, name)
-    }
-  }
-
-  var changes = @bills.no_changes(proof_only(@catalog.plans()))
-  for at, name in dropped {
-    invariant changes.lead_to(@bills, @catalog.plans()), changes.adds_nothing()
-    invariant are_classified(@catalog.plans(), @tally.choices, @fittings),
-      @tally.has_same_days(old @tally, -1)
-    invariant every other: Text {
-      if dropped[..at].has(other) {
-        not @catalog.families.has(other)
-      } else {
-        @catalog.spares(old @catalog, other)
-      }
-    }
-
-    drop_family(name, edit @catalog, edit @tally, edit changes, @bills, @fittings)
-  }
-
-  spec middle = @catalog
-  var compiled = compile(added)
-  spec all = compiled
-  for at, (name, decision) in take compiled {
-    invariant changes.lead_to(@bills, @catalog.plans())
-    invariant are_classified(@catalog.plans(), @tally.choices, @fittings),
-      @tally.has_same_days(old @tally, -1)
-    invariant every other: Text { added.has(other) or @catalog.spares(middle, other) }
-    invariant every i in 0..at { has_rules(@catalog, all[i].0, added[all[i].0]) }
-
-    add_family(
-      name,
-      decision,
-      added[name],
-      edit @catalog,
-      edit @tally,
-      edit changes,
-      @bills,
-      @fittings,
-    )
-  }
-
-  @bills.apply(changes, proof_only(@catalog.plans()))
-  @catalog.arrange(@tally.blank_record())
-}
-
-spec fn has_rules(catalog: Catalog, name: Text, rules: [Rule]) -> Bool {
-  catalog.families.get(name) is some(member) and identical(member.rules, rules)
-}
-
-// The widest fields go first, so that narrower ones fill the space that's left beside them.
-fn compile(families: Map<Text, List<Rule>>) -> List<(Text, Decision)> {
-  claim every pair in result { families.get(pair.0) is some(rules) and pair.1.is_for(rules) }
-  claim every name, _ in families {
-    any pair in result { pair.0 == name }
-  }
-
-  var compiled = List<(Text, Decision)>()
-  for name, rules in families { compiled.push((name, Decision.new(rules))) }
-  compiled.sort_by(((_, it)) => (-layout.bits_for(it.choice_count), -it.examined.size))
-  compiled
-}
-
-fn drop_family(
-  name: Text,
-  edit catalog: Catalog,
-  edit tally: Tally,
-  edit changes: Changes,
-  totals: Bills,
-  fittings: Fittings,
-) {
-  proved require changes.lead_to(totals, catalog.plans()),
-    changes.adds_nothing(),
-    are_classified(catalog.plans(), tally.choices, fittings)
-  claim changes.lead_to(totals, catalog.plans()),
-    changes.adds_nothing(),
-    are_classified(catalog.plans(), tally.choices, fittings)
-  claim tally.has_same_days(old tally, -1), not catalog.families.has(name)
-  claim every other: Text { other == name or catalog.spares(old catalog, other) }
-
-  spec plans = catalog.plans()
-  spec at = catalog.position_of(name)
-  removed = catalog.remove(name)
-  changes.drop(removed)
-  proof bills.drops_one_plan(old changes, changes, totals, plans, at, tally.choices.layout)
-  tally.give_back(removed.field)
-  prove every i, plan in plans { i == at or is_classified(plan, tally.choices, fittings) }
-}
-
-fn add_family(
-  name: Text,
-  take decision: Decision,
-  rules: [Rule],
-  edit catalog: Catalog,
-  edit tally: Tally,
-  edit changes: Changes,
-  totals: Bills,
-  fittings: Fittings,
-) {
-  proved require decision.is_for(rules)
-  proved require every car: Int {
-    if fittings.options.has(car) { tally.day_of(car) is not none }
-  }
-
-  proved require changes.lead_to(totals, catalog.plans()),
-    are_classified(catalog.plans(), tally.choices, fittings)
-  claim changes.lead_to(totals, catalog.plans()),
-    are_classified(catalog.plans(), tally.choices, fittings)
-  claim tally.has_same_days(old tally, -1),
-    has_rules(catalog, name, rules),
-    not (old catalog).families.has(name)
-  claim every other: Text { other == name or catalog.spares(old catalog, other) }
-
-  spec plans = catalog.plans()
-  field = tally.take_field(decision.choice_count)
-  prove every plan in plans {
-    is_classified(plan, tally.choices, fittings) and plan.field.place != field.place
-  }
-
-  var member = Family.new(decision, field, rules)
-  tally.rewrite(field, member.classify_all(fittings, tally.car_count()))
-  spec added = plan_of(name, member)
-  prove every plan in plans { is_classified(plan, tally.choices, fittings) }
-  prove is_classified(added, tally.choices, fittings)
-  changes.add(name, member, rules)
-  catalog.add(name, member)
 }
