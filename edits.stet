@@ -1,4 +1,5 @@
-// Gives a plant its rules, and changes them.
+// Gives a plant its rules, and changes them. Every change to the families goes through `adopt`, and
+// is described by `has_adopted`.
 part of demand
 
 // Says what's wrong with a text of rules, and at which line and column.
@@ -22,7 +23,15 @@ spec fn Plant.has_rules(self, name: Text, rules: [Rule]) -> Bool {
   has_rules(@catalog, name, rules)
 }
 
-// Says whether a family has the book's rules and text, or else is gone or is as it was.
+// Says whether the orders, supplies and closed days are as they were.
+spec fn Plant.differs_only_in_rules(self, earlier: Plant) -> Bool {
+  identical(@orders, earlier.orders)
+    and identical(@supplies, earlier.supplies)
+    and identical(@closed, earlier.closed)
+}
+
+// Says whether a family has the book's rules and text, or else is gone or is as it was. The next
+// edit is compared with the text, so an outdated one would have that edit skipped.
 spec fn Plant.has_adopted(
   self,
   book: Rulebook,
@@ -33,7 +42,7 @@ spec fn Plant.has_adopted(
   if is_left_out { return not @catalog.families.has(name) }
   @texts.get(name) == (book.texts.get(name) else earlier.texts.get(name))
     and if book.families.get(name) is some(rules) {
-      @has_rules(name, rules)
+      @has_rules(name, rules) and book.texts.has(name)
     } else {
       @catalog.spares(earlier.catalog, name)
     }
@@ -76,27 +85,16 @@ pub fn Plant.new(rules_text: Str) -> Plant fails RulesError {
 pub fn Plant.edit_rules(edit self, rules_text: Str) fails RulesError {
   claim if rules.parse(rules_text, old @options, old @texts) fails _ { fails }
   claim if fails { identical(self, old self) }
-  claim identical(@orders, old @orders), rules.are_extended(@options, old @options)
-  claim identical(@supplies, old @supplies), identical(@closed, old @closed)
+  claim @differs_only_in_rules(old self), rules.are_extended(@options, old @options)
   claim if rules.parse(rules_text, old @options, old @texts) returns book {
-    succeeds and identical(@options.entry_list(), book.options.entry_list()) and every name: Text {
-      if book.families.get(name) is some(rules) {
-        @has_rules(name, rules)
-      } else {
-        @catalog.spares(old @catalog, name)
-      }
-    }
+    succeeds
+      and identical(@options.entry_list(), book.options.entry_list())
+      and every name: Text { @has_adopted(book, old self, name, false) }
   }
 
-  // The next edit is compared with these texts, so an outdated one would have it skipped.
-  claim if rules.parse(rules_text, old @options, old @texts) returns book {
-    every name: Text {
-      @texts.get(name) == (book.texts.get(name) else (old @texts).get(name))
-        and if book.families.has(name) { book.texts.has(name) }
-    }
-  }
-
-  @adopt(rules.parse(rules_text, @options, @texts), [])
+  book = rules.parse(rules_text, @options, @texts)
+  @declare(book.options)
+  @adopt(book, [])
 }
 
 // Takes the text as all the rules, so it has to be one that would make a new plant, and has to
@@ -115,8 +113,7 @@ pub fn Plant.replace_rules(edit self, rules_text: Str) fails RulesError | Option
   }
 
   claim if fails { identical(self, old self) }
-  claim identical(@orders, old @orders), rules.are_extended(@options, old @options)
-  claim identical(@supplies, old @supplies), identical(@closed, old @closed)
+  claim @differs_only_in_rules(old self), rules.are_extended(@options, old @options)
   claim if succeeds and rules.parse(rules_text, old @options, old @texts) returns book {
     identical(@options.entry_list(), book.options.entry_list()) and every name: Text {
       @catalog.families.has(name) == book.defined.has(name)
@@ -143,36 +140,41 @@ pub fn Plant.replace_rules(edit self, rules_text: Str) fails RulesError | Option
     left_out.has(name) == (@catalog.families.has(name) and not book.defined.has(name))
   }
 
+  @declare(book.options)
   @adopt(book, left_out)
 }
 
 pub fn Plant.remove_family(edit self, name: Str) fails UnknownFamily {
   claim fails == (not (old @catalog).families.has(name))
-  claim if fails { identical(self, old self) } else { not @catalog.families.has(name) }
-  claim identical(@orders, old @orders), identical(@options, old @options)
-  claim identical(@supplies, old @supplies), identical(@closed, old @closed)
-  claim every other: Text { other == name or @catalog.spares(old @catalog, other) }
-  claim every other: Text {
-    other == name or @texts.get(other) == (old @texts).get(other)
+  claim @differs_only_in_rules(old self), identical(@options, old @options)
+  claim if fails {
+    identical(self, old self)
+  } else {
+    every other: Text { @has_adopted(Rulebook {}, old self, other, other == name) }
   }
 
   if not @catalog.families.has(name) { fail UnknownFamily { name } }
-  @texts.swap_remove(name)
-  @replace_families([copy name], Map())
+  @adopt(Rulebook {}, [copy name])
 }
 
-// Takes on the book's options and families, and removes the families that are left out.
-fn Plant.adopt(edit self, book: Rulebook, left_out: [Text]) {
-  proved require rules.are_extended(book.options, @options), rules.has_new_families(book, @texts)
-  proved require every name in left_out { not book.defined.has(name) }
-  claim identical(@orders, old @orders), identical(@options.entry_list(), book.options.entry_list())
-  claim identical(@supplies, old @supplies), identical(@closed, old @closed)
-  claim every name: Text { @has_adopted(book, old self, name, left_out.has(name)) }
+// Takes on some options, which begin with those that are declared already.
+fn Plant.declare(edit self, options: Options) {
+  proved require rules.are_extended(options, @options)
+  claim identical(@options.entry_list(), options.entry_list())
+  claim identical(self, Plant { ..old self, options: @options, option_index: @option_index })
 
-  if book.options.size > @options.size {
-    @option_index = OptionIndex.new(book.options)
-    @options = book.options
+  if options.size > @options.size {
+    @option_index = OptionIndex.new(options)
+    @options = options
   }
+}
+
+// Takes on the book's families, and removes those that are left out.
+fn Plant.adopt(edit self, book: Rulebook, left_out: [Text]) {
+  proved require rules.has_new_families(book, @texts)
+  proved require every name in left_out { not book.defined.has(name) }
+  claim @differs_only_in_rules(old self), identical(@options, old @options)
+  claim every name: Text { @has_adopted(book, old self, name, left_out.has(name)) }
 
   for at, name in left_out {
     invariant every other: Text {

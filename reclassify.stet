@@ -21,11 +21,8 @@ spec fn is_classified(plan: Plan, choices: Choices, fittings: Fittings) -> Bool 
 
 fn Plant.replace_families(edit self, dropped: [Text], added: Map<Text, List<Rule>>) {
   proved require every name in dropped { added.has(name) or not @texts.has(name) }
-  claim identical(@orders, old @orders),
-    identical(@options, old @options),
-    identical(@texts, old @texts),
-    identical(@supplies, old @supplies),
-    identical(@closed, old @closed)
+  claim @differs_only_in_rules(old self)
+  claim identical(@options, old @options), identical(@texts, old @texts)
   claim every name: Text {
     if added.get(name) is some(rules) {
       @has_rules(name, rules)

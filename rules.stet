@@ -31,10 +31,10 @@ pub data Rule { condition: Condition, parts: List<Usage> }
 pub type Texts = Map<Text, Text>
 
 pub data Rulebook {
-  options: Options,
-  defined: Set<Text>,               // The name of every family in the text.
-  families: Map<Text, List<Rule>>,  // Only those whose rules are new or different.
-  texts: Texts,                     // Only those whose text is.
+  options: Options = Map(),
+  defined: Set<Text> = Set(),               // The name of every family in the text.
+  families: Map<Text, List<Rule>> = Map(),  // Only those whose rules are new or different.
+  texts: Texts = Map(),                     // Only those whose text is.
 }
 
 // Says whether the book has the rules of each family that it defines for the first time, and the
@@ -132,7 +132,7 @@ fn parse_book(text: Str, declared: Options, known: Texts) -> Rulebook fails Pars
   claim if succeeds { has_new_families(result, known) }
 
   var input = scanner(text)
-  var book = Rulebook { options: declared, defined: Set(), families: Map(), texts: Map() }
+  var book = Rulebook { options: declared }
   while input.skip_to_token() is not none {
     if input.eat_keyword("options", name_bytes) {
       parse_options(edit input, edit book.options)
