@@ -1,10 +1,41 @@
 part of demand
 
+// Says whether these are the range's shortages, in order of part.
+spec fn Plant.are_short_parts(self, short: [Shortage], first: Day, last: Day) -> Bool {
+  (every shortage in short { @is_shortage(shortage, first, last) })
+    and (every part: Text { @is_never_short(part, first, last) or is_among(part, short) })
+    and every j in 0..short.size {
+      every i in 0..j { short[i].part < short[j].part }
+    }
+}
+
+spec fn is_among(part: Text, short: [Shortage]) -> Bool {
+  any shortage in short { shortage.part == part }
+}
+
+spec fn Wait.has_parts_by(self, day: Day) -> Bool { @parts_day is some(first) and first <= day }
+
+// Says whether there's one Wait for each order in the queue.
+spec fn are_for(waits: [Wait], queue: [Queued]) -> Bool {
+  waits.size == queue.size
+    and every at, wait in waits { wait.id == queue[at].id and wait.day == queue[at].day }
+}
+
+// Says whether the only change is that the order lacks this many of one more part.
+spec fn Wait.also_lacks(self, was: Wait, part: Text, quantity: Int) -> Bool {
+  @id == was.id
+    and @day == was.day
+    and @lacking.size == was.lacking.size + 1
+    and was.lacking.is_prefix_of(@lacking)
+    and @lacking[was.lacking.size].part == part
+    and @lacking[was.lacking.size].quantity == quantity
+}
+
 // Says whether an order has been told of one more part, of which it needs `quantity`. With the
 // orders ahead of it, it needs `needed`.
-spec fn is_served(
-  now: HeldUpOrder,
-  was: HeldUpOrder,
+spec fn is_noted(
+  now: Wait,
+  was: Wait,
   part: Text,
   known: Supply,
   quantity: Int,
@@ -12,44 +43,91 @@ spec fn is_served(
 ) -> Bool {
   lacking = min(quantity, needed - known.delivered(was.day))
   if lacking <= 0 { return now == was }
-  now.id == was.id
-    and now.day == was.day
-    and now.lacking.size == was.lacking.size + 1
-    and was.lacking.is_prefix_of(now.lacking)
-    and now.lacking[was.lacking.size].part == part
-    and now.lacking[was.lacking.size].quantity == lacking
-    and every day: Day {
-      now.is_ready_by(day) == (was.is_ready_by(day) and known.delivered(day) >= needed)
-    }
+  now.also_lacks(was, part, lacking) and every day: Day {
+    now.has_parts_by(day) == (was.has_parts_by(day) and known.delivered(day) >= needed)
+  }
+}
+
+spec fn are_noted(
+  waits: [Wait],
+  earlier: [Wait],
+  part: Text,
+  known: Supply,
+  total: Int,
+  quantities: [Int],
+) -> Bool {
+  waits.size == earlier.size == quantities.size and every at, wait in waits {
+    is_noted(wait, earlier[at], part, known, quantities[at], total - quantities[at + 1..].sum())
+  }
+}
+
+// The same as `is_noted`, with the quantities that evaluating every order separately gives.
+spec fn Plant.is_served(self, now: Wait, was: Wait, part: Text) -> Bool {
+  order = @orders.get(was.id) else return false
+  lacking = @lack(was.id, order, part, order.day)
+  if lacking == 0 { return now == was }
+  now.also_lacks(was, part, lacking) and every day: Day {
+    now.has_parts_by(day) == (was.has_parts_by(day) and @lack(was.id, order, part, day) == 0)
+  }
 }
 
 // Says whether an order is described as if these were the only parts.
-spec fn Plant.has_waited(self, held: HeldUpOrder, queued: Queued, parts: [Text]) -> Bool {
-  order = @orders.get(held.id) else return false
-  held.id == queued.id
-    and held.day == order.day
-    and (every lack in held.lacking {
-      parts.has(lack.part) and lack.quantity == @lack(held.id, order, lack.part, order.day) > 0
+spec fn Plant.has_waited(self, wait: Wait, short: [Shortage]) -> Bool {
+  order = @orders.get(wait.id) else return false
+  wait.day == order.day
+    and (every lack in wait.lacking {
+      is_among(lack.part, short)
+        and lack.quantity == @lack(wait.id, order, lack.part, order.day) > 0
     })
-    and (every part in parts {
-      @lack(held.id, order, part, order.day) == 0 or any lack in held.lacking { lack.part == part }
+    and (every it in short {
+      @lack(wait.id, order, it.part, order.day) == 0
+        or any lack in wait.lacking { lack.part == it.part }
     })
-    and (every j, b in held.lacking {
-      every i, a in held.lacking { i >= j or a.part < b.part }
+    and (every j, b in wait.lacking {
+      every i, a in wait.lacking { i >= j or a.part < b.part }
     })
     and every day: Day {
-      held.is_ready_by(day)
-        == (order.day <= day and every part in parts { @lack(held.id, order, part, day) == 0 })
+      wait.has_parts_by(day)
+        == (order.day <= day and every it in short { @lack(wait.id, order, it.part, day) == 0 })
     }
 }
 
-spec fn Plant.have_waited(self, orders: [HeldUpOrder], queue: [Queued], parts: [Text]) -> Bool {
-  orders.size == queue.size and every at, held in orders { @has_waited(held, queue[at], parts) }
+spec fn Plant.have_waited(self, waits: [Wait], queue: [Queued], short: [Shortage]) -> Bool {
+  are_for(waits, queue) and every wait in waits { @has_waited(wait, short) }
 }
 
-spec fn Plant.is_settled(self, held: HeldUpOrder) -> Bool {
-  order = @orders.get(held.id) else return false
-  if held.lacking.is_empty() { @has_all(held.id, order, order.day) } else { @is_held_up(held) }
+// Says whether an order is described with every part taken into account.
+spec fn Plant.is_complete(self, wait: Wait) -> Bool {
+  order = @orders.get(wait.id) else return false
+  wait.day == order.day
+    and @are_lacks(wait.lacking, wait.id, order)
+    and (wait.lacking.is_empty()
+      or every day: Day { wait.has_parts_by(day) == @has_all(wait.id, order, day) })
+}
+
+// Says whether these describe just the orders in the range, in the queue's order.
+spec fn Plant.are_waits(self, waits: [Wait], first: Day, last: Day) -> Bool {
+  (every wait in waits { @is_complete(wait) and first <= wait.day <= last })
+    and (every id, order in @orders {
+      if first <= order.day <= last {
+        any wait in waits { wait.id == id }
+      }
+    })
+    and every j, b in waits {
+      every i, a in waits { i >= j or is_ahead(a.day, a.id, b.day, b.id) }
+    }
+}
+
+// Says whether this is the same order, and is ready on the first open day once its parts have come.
+spec fn is_report_of(held: HeldUpOrder, wait: Wait, closed: Set<Day>) -> Bool {
+  held.id == wait.id
+    and held.day == wait.day
+    and held.lacking == wait.lacking
+    and if wait.parts_day is some(day) {
+      is_first_open(held.ready_day, day, closed)
+    } else {
+      held.ready_day is none
+    }
 }
 
 proof fn lack_shrinks(plant: Plant, id: Text, order: Order, part: Text, day: Day, later: Day) {
@@ -65,11 +143,11 @@ proof fn lack_is_shortfall(plant: Plant, id: Text, order: Order, part: Text) {
     <= plant.needed(:part(part), Int.min_value(), order.day)
 }
 
-proof fn only_short_parts_are_lacking(plant: Plant, parts: [Text], first: Day, last: Day) {
-  require every part: Text { parts.has(part) or plant.is_never_short(part, first, last) }
+proof fn only_short_parts_are_lacking(plant: Plant, short: [Shortage], first: Day, last: Day) {
+  require plant.are_short_parts(short, first, last)
   claim every id, order in plant.orders {
     every part: Text {
-      if first <= order.day <= last and not parts.has(part) {
+      if first <= order.day <= last and not is_among(part, short) {
         plant.lack(id, order, part, order.day) == 0
       }
     }
@@ -104,113 +182,153 @@ proof fn needed_up_to(
   )
 }
 
-proof fn waits_for_one_more(
+proof fn needs_from_shortage(
   plant: Plant,
-  now: HeldUpOrder,
-  was: HeldUpOrder,
-  queued: Queued,
-  parts: [Text],
+  shortage: Shortage,
+  queue: [Queued],
+  start: Int,
+  quantities: [Int],
+  first: Day,
+  last: Day,
 ) {
-  require parts.size > 0 and plant.has_waited(was, queued, parts[..parts.size - 1])
-  require every i in 0..parts.size - 1 { parts[i] < parts[parts.size - 1] }
-  require parts.last() is some(part)
-    and plant.supplies.get(part) is some(known)
-    and plant.orders.get(queued.id) is some(order)
-    and is_served(
+  require plant.is_queue(queue, first, last), first <= shortage.first_day, 0 <= start <= queue.size
+  require every at, queued in queue { (at < start) == (queued.day < shortage.first_day) }
+  require plant.are_shares(quantities, queue[start..], shortage.part)
+  claim plant.is_queue(queue[start..], shortage.first_day, last)
+  claim every quantity in quantities { quantity >= 0 }
+}
+
+proof fn all_are_served(
+  plant: Plant,
+  shortage: Shortage,
+  queue: [Queued],
+  start: Int,
+  quantities: [Int],
+  waits: [Wait],
+  earlier: [Wait],
+  first: Day,
+  last: Day,
+) {
+  require plant.is_shortage(shortage, first, last), plant.is_queue(queue, first, last)
+  require are_for(earlier, queue), waits.size == queue.size, 0 <= start <= queue.size
+  require every at in 0..start {
+    queue[at].day < shortage.first_day and waits[at] == earlier[at]
+  }
+
+  require plant.is_queue(queue[start..], shortage.first_day, last)
+  require plant.are_shares(quantities, queue[start..], shortage.part)
+  require plant.supplies.get(shortage.part) is some(known)
+    and are_noted(
+      waits[start..],
+      earlier[start..],
+      shortage.part,
+      known,
+      plant.needed(:part(shortage.part), Int.min_value(), last),
+      quantities,
+    )
+  claim every at, wait in waits { plant.is_served(wait, earlier[at], shortage.part) } by {
+    if at < start {
+      lack_is_shortfall(plant, queue[at].id, plant.orders[queue[at].id], shortage.part)
+    } else {
+      needed_up_to(
+        plant,
+        queue[start..],
+        quantities,
+        shortage.part,
+        shortage.first_day,
+        last,
+        at - start,
+      )
+      noted_is_served(plant, wait, earlier[at], shortage.part)
+    }
+  }
+}
+
+proof fn noted_is_served(plant: Plant, now: Wait, was: Wait, part: Text) {
+  require plant.supplies.get(part) is some(known)
+    and plant.orders.get(was.id) is some(order)
+    and was.day == order.day
+    and is_noted(
       now,
       was,
       part,
       known,
       plant.share(order, part),
-      plant.needed_through(queued.id, order, part),
+      plant.needed_through(was.id, order, part),
     )
-  claim plant.has_waited(now, queued, parts)
+  claim plant.is_served(now, was, part)
+}
 
-  added = parts[parts.size - 1]
-  own = plant.orders[queued.id]
+proof fn wait_for_one_more(
+  plant: Plant,
+  waits: [Wait],
+  earlier: [Wait],
+  queue: [Queued],
+  short: [Shortage],
+) {
+  require short.size > 0 and plant.have_waited(earlier, queue, short[..short.size - 1])
+  require every i in 0..short.size - 1 { short[i].part < short[short.size - 1].part }
+  require waits.size == earlier.size and every at, wait in waits {
+    plant.is_served(wait, earlier[at], short[short.size - 1].part)
+  }
+
+  claim plant.have_waited(waits, queue, short)
+
+  prove every at, wait in waits { plant.has_waited(wait, short) } by {
+    waits_for_one_more(plant, wait, earlier[at], short)
+  }
+}
+
+proof fn waits_for_one_more(plant: Plant, now: Wait, was: Wait, short: [Shortage]) {
+  require short.size > 0 and plant.has_waited(was, short[..short.size - 1])
+  require every i in 0..short.size - 1 { short[i].part < short[short.size - 1].part }
+  require plant.is_served(now, was, short[short.size - 1].part)
+  claim plant.has_waited(now, short)
+
+  added = short[short.size - 1].part
+  own = plant.orders[was.id]
+
+  // If it lacks none on its own day, later days only bring more.
   prove every day: Day {
-    now.is_ready_by(day) == (was.is_ready_by(day) and plant.lack(queued.id, own, added, day) == 0)
+    now.has_parts_by(day) == (was.has_parts_by(day) and plant.lack(was.id, own, added, day) == 0)
+  } by {
+    lack_shrinks(plant, was.id, own, added, own.day, day)
   }
 }
 
-// An order doesn't wait for a part that isn't short on its day.
-proof fn has_part_before_shortage(plant: Plant, held: HeldUpOrder, queued: Queued, parts: [Text]) {
-  require parts.size > 0 and plant.has_waited(held, queued, parts[..parts.size - 1])
-  require plant.shortfall(parts[parts.size - 1], held.day) <= 0
-  claim plant.has_waited(held, queued, parts)
+proof fn have_waited_for_all(
+  plant: Plant,
+  waits: [Wait],
+  queue: [Queued],
+  short: [Shortage],
+  first: Day,
+  last: Day,
+) {
+  require plant.are_short_parts(short, first, last), plant.is_queue(queue, first, last)
+  require plant.have_waited(waits, queue, short)
+  claim plant.are_waits(waits, first, last)
 
-  added = parts[parts.size - 1]
-  own = plant.orders[held.id]
-  lack_is_shortfall(plant, held.id, own, added)
-
-  // It lacks none on its own day, and later days only bring more.
-  prove every day: Day { day < own.day or plant.lack(held.id, own, added, day) == 0 } by {
-    lack_shrinks(plant, held.id, own, added, own.day, day)
+  only_short_parts_are_lacking(plant, short, first, last)
+  prove every wait in waits { plant.is_complete(wait) } by {
+    has_waited_for_all(plant, wait, short)
   }
 }
 
-proof fn has_waited_for_all(plant: Plant, held: HeldUpOrder, queued: Queued, parts: [Text]) {
-  require plant.has_waited(held, queued, parts)
+proof fn has_waited_for_all(plant: Plant, wait: Wait, short: [Shortage]) {
+  require plant.has_waited(wait, short)
   require every part: Text {
-    parts.has(part) or plant.lack(held.id, plant.orders[held.id], part, held.day) == 0
+    is_among(part, short) or plant.lack(wait.id, plant.orders[wait.id], part, wait.day) == 0
   }
 
-  claim plant.is_settled(held)
+  claim plant.is_complete(wait)
 
-  order = plant.orders[held.id]
-  if held.lacking.first() is some(lack) {
-    prove every day: Day { held.is_ready_by(day) == plant.has_all(held.id, order, day) } by {
-      lack_shrinks(plant, held.id, order, lack.part, day, order.day)
+  order = plant.orders[wait.id]
+  if wait.lacking.first() is some(lack) {
+    prove every day: Day { wait.has_parts_by(day) == plant.has_all(wait.id, order, day) } by {
+      lack_shrinks(plant, wait.id, order, lack.part, day, order.day)
       prove every part: Text {
-        parts.has(part) or day < order.day or plant.lack(held.id, order, part, day) == 0
+        is_among(part, short) or day < order.day or plant.lack(wait.id, order, part, day) == 0
       }
     }
   }
-}
-
-proof fn lists_the_held_up(
-  plant: Plant,
-  orders: [HeldUpOrder],
-  all: [HeldUpOrder],
-  queue: [Queued],
-  first: Day,
-  last: Day,
-) {
-  require plant.is_queue(queue, first, last), all.size == queue.size
-  require every at, held in all {
-    plant.is_settled(held) and held.id == queue[at].id and held.day == queue[at].day
-  }
-
-  require identical(orders, all.filter(order => not order.lacking.is_empty()))
-  claim plant.are_held_up(orders, first, last)
-
-  prove every j, b in all {
-    every i, a in all { i >= j or is_ahead(a.day, a.id, b.day, b.id) }
-  }
-
-  prove every j, b in orders {
-    every i, a in orders { i >= j or is_ahead(a.day, a.id, b.day, b.id) }
-  }
-}
-
-// Says whether the only change is that the ready day has become the first open one from then on.
-spec fn has_skipped(now: HeldUpOrder, was: HeldUpOrder, closed: Set<Day>) -> Bool {
-  now == HeldUpOrder { ..was, ready_day: now.ready_day }
-    and if was.ready_day is some(day) {
-      is_first_open(now.ready_day, day, closed)
-    } else {
-      now.ready_day is none
-    }
-}
-
-proof fn skipping_keeps_held_up(
-  plant: Plant,
-  orders: [HeldUpOrder],
-  unskipped: [HeldUpOrder],
-  first: Day,
-  last: Day,
-) {
-  require plant.are_held_up(unskipped, first, last), orders.size == unskipped.size
-  require every at, held in orders { has_skipped(held, unskipped[at], plant.closed) }
-  claim plant.are_held_up(orders, first, last)
 }
