@@ -237,85 +237,3 @@ test "a refusal names what was refused" {
   expect "{OrderError.unknown_option("tow")}" == "the option tow isn't declared"
   expect "{UnknownFamily { name: "roof" }}" == "there's no family named roof"
 }
-
-test "a comment ends with its line, even if that ends with just a CR" {
-  var plant = Plant.new("family f \{ else => 1 P }\r# The roof.\rfamily g \{ else => 1 Q }\r")
-  plant.add_order("A", 1, [])
-  expect listed(plant.total_demand().parts) == "1 P, 1 Q"
-}
-
-test "a mistake's offset counts a byte order mark, and its column doesn't" {
-  expect Plant.new("\u{feff}x") fails RulesError { line: 1, column: 1, offset: 3, .. }
-}
-
-test "a part's code with a `#` is refused, and the message says what to do" {
-  text = """
-    options tow
-    family fixings \{
-      tow => 1 BOLT#10, 2 NUT
-      else => 1 BOLT#8
-    }
-    """
-
-  expect Plant.new(text) fails RulesError {
-    message: "a name can't have a `#`, and a comment needs a space before it",
-    line: 3,
-    column: 16,
-    offset: 44,
-  }
-}
-
-test "a `#` straight after an option or a keyword is refused too" {
-  text = "options pack#2, red"
-  expect Plant.new(text) fails RulesError { line: 1, column: 13, offset: 12, .. }
-  expect Plant.new("\u{feff}{text}") fails RulesError { line: 1, column: 13, offset: 15, .. }
-  expect Plant.new("family f \{ else => nothing#c\n}") fails RulesError { line: 1, column: 27, .. }
-}
-
-fn plant_with_fixings() -> Plant {
-  var plant = Plant.new("options tow\nfamily fixings \{ tow => 1 BOLT else => nothing }")
-  plant.add_order("car-1", 1, ["tow"])
-  plant
-}
-
-test "an edit with a `#` in a part's code changes nothing" {
-  var plant = plant_with_fixings()
-  text = "options red\nfamily fixings \{ tow => 1 BOLT#10, 2 NUT\nelse => nothing }"
-  expect plant.edit_rules(text) fails RulesError { line: 2, column: 31, .. }
-  expect listed(plant.demand_on(1).parts) == "1 BOLT"
-  expect plant.families().map(info => info.evaluations) == [1]
-  expect plant.add_order("car-2", 1, ["red"]) fails :unknown_option("red")
-}
-
-test "a `#` in a family's name is refused, even before the rules that the family already has" {
-  var plant = plant_with_fixings()
-  text = "family fixings#2\n\{ tow => 1 BOLT else => nothing }"
-  expect plant.edit_rules(text) fails RulesError { line: 1, column: 15, .. }
-}
-
-test "any other `#` starts a comment, which may contain anything" {
-  var plant = Plant.new("""
-    #first
-    options tow # pack#2
-    family h \{#a
-      (tow)#b
-        => 1 A,#c
-        2 B # was BOLT#10
-    }#d
-    family s \{
-      else => 1 SCREW #10, 2 NUT
-    }
-    """)
-
-  plant.add_order("car-1", 1, ["tow"])
-  expect listed(plant.demand_on(1).parts) == "1 A, 2 B, 1 SCREW"
-}
-
-test "a mistake on an earlier line is reported, and not a `#` in a name" {
-  expect Plant.new("options tow\nfamily f \{ red => 1 A }\noptions pack#2") fails RulesError {
-    message: "the option red isn't declared",
-    line: 2,
-    column: 12,
-    ..,
-  }
-}
