@@ -1,8 +1,9 @@
 // Runs a Plant and the plain version through the same steps, and compares all that they report.
-import demand { DayHasOrders, Delivery, Demand, Need, Plant }
+import demand { DayHasOrders, Demand, Need, Plant }
 import random { Rng }
 import ../reference/made_up { Range }
 import ../reference/plain { Order, Schedule, Test }
+import ./helpers { deliveries, evaluations, highest, lowest }
 
 const first_range = Range { option_count: 150, part_count: 12 }
 const day_count = 3
@@ -22,33 +23,34 @@ type Width = Int where 0 <= it < 8
 type DayNumber = Int where 0 <= it < day_count
 type DeliveryDay = Int where first_delivery_day <= it <= last_delivery_day
 
-// A change to the file that has all the rules.
+// A change to the plain version's rules.
 type Revision =
-  | reorder
+  | nothing
+  | rewrite(FamilyNumber, Width, Bool)
+  | rewrite_two(FamilyNumber, FamilyNumber)
+  | reverse_rules(FamilyNumber)
+  | restore(FamilyNumber)
   | rename_family(FamilyNumber, FamilyNumber)
   | leave_out(FamilyNumber)
-  | rewrite(FamilyNumber, Width)
-  | restore(FamilyNumber)
   | declare_option
+  | declare_many_options
 
+// There are three ways to tell the plant of a revision, and each is a step.
 type Step =
   | add(OrderNumber, DayNumber)
   | add_near_twin(OrderNumber, OrderNumber)
   | move(OrderNumber, DayNumber)
   | remove(OrderNumber)
-  | rewrite(FamilyNumber, Width, Bool)
-  | rewrite_two(FamilyNumber, FamilyNumber)
-  | reverse_rules(FamilyNumber)
+  | edit_changed_families(Revision)
+  | edit_every_family(Revision)
+  | replace_rules(Revision)
   | remove_family(FamilyNumber)
-  | restore(FamilyNumber)
-  | declare_options
-  | give_file(Revision)
   | set_supply(PartNumber)
   | clear_supply(PartNumber)
   | close(DeliveryDay)
   | open(DeliveryDay)
 
-type Steps = List<Step> where it.size <= 20
+type Steps = List<Step> where it.size <= 30
 
 // The names of the options that a car has, and of those that it lacks.
 type Combination = (List<Text>, List<Text>)
@@ -71,7 +73,10 @@ fn Both.empty(range: Range, seed: Int) -> Both {
 
 fn Both.new(seed: Int) -> Both {
   var both = Both.empty(first_range, seed)
-  for number in 0..8 { both.apply(:rewrite(number, number, number == 3)) }
+  for number in 0..8 {
+    both.apply(:edit_changed_families(:rewrite(number, number, number == 3)))
+  }
+
   for number in 0..6 { both.apply(:add(number, number % day_count)) }
   for number in 0..6 { both.apply(:set_supply(number)) }
   both.first_rules = both.schedule.families
@@ -96,40 +101,27 @@ fn Both.apply(edit self, step: Step) {
     } else {
       @plant.remove_order("car{number}")
     }
-    :rewrite(number, width, has_else) => {
-      @schedule.families["F{number}"] = @range.family(edit @rng, widths[width], has_else)
-      @plant.edit_rules(plain.family_text("F{number}", @schedule.families["F{number}"]))
+    :edit_changed_families(revision) => {
+      (earlier, option_count) = (@schedule.families, @range.option_count)
+      @revise(revision)
+      @edit_rules(
+        @schedule.families.keys().filter(name => earlier.get(name) != @schedule.families[name]),
+        @range.option_count > option_count,
+      )
     }
-    :rewrite_two(a, b) => {
-      for number in [a, b] {
-        @schedule.families["F{number}"] = @range.family(edit @rng, 5, false)
-      }
-
-      @send_all_rules()
+    :edit_every_family(revision) => {
+      option_count = @range.option_count
+      @revise(revision)
+      @edit_rules(@schedule.families.keys(), @range.option_count > option_count)
     }
-    // This keeps the keys and changes their answers, so it shows any answer that wasn't discarded.
-    :reverse_rules(number) => if edit @schedule.families.get("F{number}") is some(rules) {
-      rules.retain(rule => rule.test is not none)
-      rules.reverse()
-      @send_all_rules()
+    :replace_rules(revision) => {
+      @revise(revision)
+      @replace_rules(@shuffled_file())
     }
     :remove_family(number) => if @schedule.families.swap_remove("F{number}") is none {
       expect @plant.remove_family("F{number}") fails demand.UnknownFamily { .. }
     } else {
       @plant.remove_family("F{number}")
-    }
-    // The plant has seen this very text before, and mustn't take it for the present one.
-    :restore(number) => {
-      @schedule.families["F{number}"] = @first_rules["F{number}"]
-      @send_all_rules()
-    }
-    :declare_options => {
-      @add_options(450)
-      @plant.edit_rules(plain.options_text(@range.option_count))
-    }
-    :give_file(revision) => {
-      @revise(revision)
-      @give_file(@file())
     }
     :set_supply(number) => @set_supply("P{number}")
     :clear_supply(number) => if @schedule.supplies.swap_remove("P{number}") is none {
@@ -164,13 +156,33 @@ fn Both.note_new_rules(edit self) {
 
 fn Both.expect_same_evaluations(self) {
   expected = @asked.map((name, asked) => (copy name, asked.combinations.size)).sorted()
-  expect @plant.families().map(info => (copy info.name, info.evaluations)) == expected
+  expect evaluations(@plant) == expected
 }
 
-fn Both.send_all_rules(edit self) {
-  @plant.edit_rules(
-    @schedule.families.map((name, rules) => plain.family_text(name, rules)).join("")
-  )
+// Changes just the plain version's rules.
+fn Both.revise(edit self, revision: Revision) {
+  match revision {
+    :nothing => {}
+    :rewrite(number, width, has_else) => @rewrite(number, widths[width], has_else)
+    :rewrite_two(a, b) => for number in [a, b] { @rewrite(number, 5, false) }
+    // This keeps the keys and changes their answers, so it shows any answer that wasn't discarded.
+    :reverse_rules(number) => if edit @schedule.families.get("F{number}") is some(rules) {
+      rules.retain(rule => rule.test is not none)
+      rules.reverse()
+    }
+    // The plant has seen this very text before, and mustn't take it for the present one.
+    :restore(number) => @schedule.families["F{number}"] = @first_rules["F{number}"]
+    :rename_family(from, to) => if @schedule.families.swap_remove("F{from}") is some(rules) {
+      @schedule.families["F{to}"] = rules
+    }
+    :leave_out(number) => _ = @schedule.families.swap_remove("F{number}")
+    :declare_option => @add_options(1)
+    :declare_many_options => @add_options(450)
+  }
+}
+
+fn Both.rewrite(edit self, number: Int, width: Size, has_else: Bool) {
+  @schedule.families["F{number}"] = @range.family(edit @rng, width, has_else)
 }
 
 fn Both.add_options(edit self, count: Size) {
@@ -178,23 +190,20 @@ fn Both.add_options(edit self, count: Size) {
   for _, edit order in @schedule.orders { order.has_option.grow_to(@range.option_count, false) }
 }
 
-// Changes just the plain version's rules.
-fn Both.revise(edit self, revision: Revision) {
-  match revision {
-    :reorder => {}
-    :rename_family(from, to) => if @schedule.families.swap_remove("F{from}") is some(rules) {
-      @schedule.families["F{to}"] = rules
-    }
-    :leave_out(number) => _ = @schedule.families.swap_remove("F{number}")
-    :rewrite(number, width) =>
-      @schedule.families["F{number}"] = @range.family(edit @rng, widths[width], false)
-    :restore(number) => @schedule.families["F{number}"] = @first_rules["F{number}"]
-    :declare_option => @add_options(1)
+// Sends these families as an edit. That can't remove one, so those that have gone take a call each.
+fn Both.edit_rules(edit self, names: [Text], has_new_options: Bool) {
+  options = if has_new_options { plain.options_text(@range.option_count) } else { "" }
+  families = names.map(name => plain.family_text(name, @schedule.families[name]))
+  @plant.edit_rules(options + families.join(""))
+
+  // `asked` still has the families from before the revision.
+  for name in @asked.keys() {
+    if not @schedule.families.has(name) { @plant.remove_family(name) }
   }
 }
 
 // The file is in a new order each time, so a new plant would number the options differently.
-fn Both.file(edit self) -> Text {
+fn Both.shuffled_file(edit self) -> Text {
   var options = List.filled_by(@range.option_count, option => "O{option}")
   var families = @schedule.families.map((name, rules) => plain.family_text(name, rules))
   @rng.shuffle(edit options)
@@ -203,7 +212,7 @@ fn Both.file(edit self) -> Text {
 }
 
 // Whatever the plant was told before, it has to agree with a new one that has the same orders.
-fn Both.give_file(edit self, text: Str) {
+fn Both.replace_rules(edit self, text: Str) {
   @plant.replace_rules(text)
 
   var fresh = Plant.new(text)
@@ -253,12 +262,11 @@ fn Both.set_supply(edit self, part: Str) {
     (@rng.between(first_delivery_day, last_delivery_day), @rng.between(0, largest))
   })
 
-  deliveries = supply.map(((day, quantity)) => Delivery { day, quantity })
   if @schedule.named_parts().has(part) {
-    @plant.set_supply(part, deliveries)
+    @plant.set_supply(part, deliveries(supply))
     @schedule.supplies[part] = supply
   } else {
-    expect @plant.set_supply(part, deliveries) fails :unknown_part(_)
+    expect @plant.set_supply(part, deliveries(supply)) fails :unknown_part(_)
   }
 }
 
@@ -339,7 +347,6 @@ fn Both.expect_same_closed_days(self, first: Int, last: Int) {
 
 // These two rules have to hold whatever the plain version says.
 fn expect_waiting_ends_shortages(take plant: Plant) {
-  (lowest, highest) = (Int.min_value(), Int.max_value())
   held_up = plant.held_up_orders(lowest, highest)
   expect held_up.is_empty() == plant.shortages(lowest, highest).is_empty()
 
@@ -399,16 +406,20 @@ fn Both.expect_same_gaps(self) {
   expect gaps.map(gap => (copy gap.family, copy gap.orders[0])).is_sorted()
 }
 
+fn Both.expect_same(edit self) {
+  @expect_same_demand()
+  @expect_same_answers()
+  @expect_same_evaluations()
+  @expect_same_gaps()
+}
+
 test "demand and gaps are those of evaluating every order separately" (seed: Int, steps: Steps) {
   var both = Both.new(seed)
+  both.expect_same()
   for step in steps {
     both.apply(step)
-    both.expect_same_demand()
-    both.expect_same_answers()
-    both.expect_same_evaluations()
+    both.expect_same()
   }
-
-  both.expect_same_gaps()
 }
 
 test "a long run, in which the hash tables grow, agrees too" {
@@ -426,7 +437,7 @@ test "a long run, in which the hash tables grow, agrees too" {
   }
 
   for family in 0..8 {
-    both.apply(:reverse_rules(family))
+    both.apply(:edit_every_family(:reverse_rules(family)))
     for _ in 0..10 {
       both.move("extra{both.rng.below(150)}", both.rng.below(day_count))
     }
@@ -454,7 +465,7 @@ test "a plant with many families of every shape agrees as it's changed" {
       both.schedule.families["F{number}"] = rules
     }
 
-    both.send_all_rules()
+    both.apply(:edit_every_family(:nothing))
     both.apply(:remove_family(round))
     for _ in 0..30 { both.set_supply("P{both.rng.below(wide_range.part_count)}") }
     for _ in 0..250 {
@@ -470,12 +481,8 @@ test "a plant with many families of every shape agrees as it's changed" {
       }
     }
 
-    both.expect_same_demand()
-    both.expect_same_answers()
-    both.expect_same_evaluations()
+    both.expect_same()
   }
-
-  both.expect_same_gaps()
 }
 
 // Families change between a lane, a loose field and none, and are removed and restored, while cars
@@ -497,16 +504,13 @@ test "a plant whose fields and car numbers are used again and again agrees" {
     family = both.rng.below(8)
     both.apply(match round % 5 {
       0 => :remove_family(family)
-      1 => :restore(family)
-      else => :rewrite(family, both.rng.below(8), both.rng.chance(0.5))
+      1 => :edit_every_family(:restore(family))
+      else => :edit_changed_families(:rewrite(family, both.rng.below(8), both.rng.chance(0.5)))
     })
 
-    if round % 10 == 0 { both.apply(:declare_options) }
+    if round % 10 == 0 { both.apply(:edit_changed_families(:declare_many_options)) }
     both.apply(:set_supply(both.rng.below(12)))
-    both.expect_same_demand()
-    both.expect_same_answers()
-    both.expect_same_evaluations()
-    both.expect_same_gaps()
+    both.expect_same()
   }
 }
 
@@ -517,11 +521,11 @@ test "a plant that's given one file after another agrees with a new plant each t
   both.apply(:close(last_delivery_day))
   for _ in 0..40 {
     (family, other, width) = (both.rng.below(8), both.rng.below(8), both.rng.below(8))
-    both.apply(:give_file(match both.rng.below(6) {
-      0 => :reorder
+    both.apply(:replace_rules(match both.rng.below(6) {
+      0 => :nothing
       1 => :rename_family(family, other)
       2 => :leave_out(family)
-      3 => :rewrite(family, width)
+      3 => :rewrite(family, width, false)
       4 => :restore(family)
       else => :declare_option
     }))
@@ -530,13 +534,10 @@ test "a plant that's given one file after another agrees with a new plant each t
     both.apply(match both.rng.below(4) {
       0 | 1 => :add(number, day)
       2 => :remove(number)
-      else => :rewrite(other, width, true)
+      else => :edit_changed_families(:rewrite(other, width, true))
     })
 
-    both.expect_same_demand()
-    both.expect_same_answers()
-    both.expect_same_evaluations()
-    both.expect_same_gaps()
+    both.expect_same()
   }
 }
 
@@ -556,10 +557,7 @@ test "a plant whose days are closed and opened again and again agrees" {
       else => :close(any_day)
     })
 
-    both.expect_same_demand()
-    both.expect_same_answers()
-    both.expect_same_evaluations()
-    both.expect_same_gaps()
+    both.expect_same()
   }
 }
 
@@ -570,10 +568,7 @@ test "a shortage of one day is found on any of many days" {
   for day in 0..200 { plant.add_order("car{day}", day, []) }
 
   for late in 0..200 {
-    plant.set_supply("P", [
-      Delivery { day: 0, quantity: late },
-      Delivery { day: late + 1, quantity: 200 },
-    ])
+    plant.set_supply("P", deliveries([(0, late), (late + 1, 200)]))
     expect plant.shortages(0, 200).map(it => (it.first_day, it.largest_shortfall)) == [(late, 1)]
     expect plant.held_up_orders(0, 200).map(it => (it.day, it.ready_day)) == [(late, late + 1)]
   }
@@ -587,7 +582,7 @@ test "shortages and held-up orders agree when most days have one car or none" {
 
   for part, total in both.plant.total_demand().parts {
     supply = List.filled_by(10, at => (at * 30 - both.rng.below(40), total.ceil_div(10)))
-    both.plant.set_supply(part, supply.map(((day, quantity)) => Delivery { day, quantity }))
+    both.plant.set_supply(part, deliveries(supply))
     both.schedule.supplies[part] = supply
   }
 
