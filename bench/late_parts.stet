@@ -3,22 +3,20 @@
 import demand { Delivery, HeldUpOrder, Plant }
 import io
 import random { Rng }
+import ./weekly
 import ./year { Year }
 
 const last_day = 249
-const days_per_week = 5
 
 data TooSlow { question: Text }
 
 // Each week's parts come on its first day, except that one of each part that `short_day` needs
 // comes after the year's end.
 fn supplies(plant: Plant, short_day: Int) -> Map<Text, List<Delivery>> {
-  var by_part = Map<Text, List<Delivery>>()
-  for day in 0..=last_day by days_per_week {
-    for part, quantity in plant.demand_between(day, day + days_per_week - 1).parts {
-      by_part.get_or_insert(part, []).push(Delivery { day, quantity })
-    }
-  }
+  var by_part = weekly.deliveries(plant, last_day + 1)
+
+  // A delivery of none would make nothing short by coming late.
+  for _, edit deliveries in by_part { deliveries.retain(it => it.quantity > 0) }
 
   for part, _ in plant.demand_on(short_day).parts {
     edit deliveries = by_part[part]

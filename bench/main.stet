@@ -4,6 +4,7 @@
 import demand { Delivery, Demand, Gap, Plant }
 import io
 import ../reference/plain { Schedule }
+import ./weekly
 import ./year { Year, family_count, part_count }
 
 // The plain version keeps only the cars that are on the days before this one.
@@ -12,7 +13,6 @@ const checked_days = 2
 // A round of the scheduler's work is 100 moves, and whatever else is due.
 const rounds_per_day = 20
 
-const days_per_week = 5
 const late_part_count = 40
 
 // The year has orders on every day, so the shutdown comes after it.
@@ -147,20 +147,13 @@ type Supplies = Map<Text, List<(Int, Int)>>
 // Each week's parts come on its first day, but those of a few suppliers come a day later. Returns
 // just the supplies that are late.
 fn set_supplies(edit plant: Plant, day_count: Int, edit meter: Meter) -> Supplies {
-  weeks = List.filled_by(day_count.ceil_div(days_per_week), week => {
-    plant.demand_between(week * days_per_week, (week + 1) * days_per_week - 1).parts
-  })
-
+  on_time = weekly.deliveries(plant, day_count)
   var late = Supplies()
   for number in 0..part_count {
     part = "P{number}"
     if plant.quantity_on(0, part) is none { continue }
     delay = Int((number + 1) % (part_count / late_part_count) == 0)
-    deliveries = List.filled_by(weeks.size, week => Delivery {
-      day: week * days_per_week + delay,
-      quantity: weeks[week].get(part) else 0,
-    })
-
+    deliveries = (on_time.get(part) else []).map(it => Delivery { ..it, day: it.day + delay })
     meter.time("set a part's supply", 1, () => plant.set_supply(part, deliveries))
     if delay > 0 { late[part] = deliveries.map(it => (it.day, it.quantity)) }
   }
