@@ -3,6 +3,7 @@ part proofs/bill
 
 import bitset { BitSet }
 import ./layout { Slot }
+import ./ordering { is_ordered, is_rising }
 import ./rules { Quantity }
 
 // Each car that's counted in this slot needs this many of the named thing.
@@ -13,13 +14,9 @@ pub data Source { name: u32, slot: Slot, quantity: Quantity }
 
 // The names are in order, and each has the sources from its start up to the next one's.
 pub type Bill { names: List<Text> = [], starts: List<u32> = [0], sources: List<Source> = [] }
-  claim every j in 0..@names.size {
-    every i in 0..j { @names[i] < @names[j] }
-  }
+  claim is_rising(@names)
   claim @starts.size == @names.size + 1, @starts[0] == 0, @starts[@names.size] == @sources.size
-  claim every j in 0..@starts.size {
-    every i in 0..j { @starts[i] < @starts[j] }
-  }
+  claim is_rising(@starts)
   claim every at, source in @sources {
     source.name < @names.size and @starts[source.name] <= at < @starts[source.name + 1]
   }

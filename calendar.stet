@@ -5,6 +5,7 @@ import ./choices { Car, Choices, max_batch }
 import ./decision { Choice }
 import ./layout { Field, Slot }
 import ./ledger { Ledger, choosers, true_count }
+import ./ordering { is_distinct, is_rising }
 
 // The position of a day's ledger. A car that isn't scheduled is on `no_day`.
 type DayNumber = u32
@@ -40,9 +41,7 @@ pub type Calendar {
   claim every number in @spare_numbers {
     no_day < number < @days.size and @numbers.get(@days[number].day) != number
   }
-  claim every j in 0..@spare_numbers.size {
-    every i in 0..j { @spare_numbers[i] != @spare_numbers[j] }
-  }
+  claim is_distinct(@spare_numbers)
 
 // Returns none if the car isn't scheduled.
 pub spec fn Calendar.day_of(self, car: Int) -> Int? {
@@ -197,10 +196,7 @@ spec fn has_same_cars(day: Day, earlier: Day) -> Bool {
 // The ledgers are taken out of the list for the while, so that each core gets a share of them.
 fn settle_some(edit days: [Day], numbers: [DayNumber], choices: Choices) {
   proved require every day in days { day.ledger.is_right(choices) }
-  proved require every j in 0..numbers.size {
-    every i in 0..j { numbers[i] != numbers[j] }
-  }
-
+  proved require is_distinct(numbers)
   claim every number, day in days {
     day.ledger.is_right(choices) and has_same_cars(day, (old days)[number])
   }
@@ -439,10 +435,7 @@ pub fn Calendar.add_day(self, day: Int, edit totals: [u32], choices: Choices) {
 // Returns the days that have cars, after one day and up to and including another, in order.
 pub fn Calendar.days_after(self, start: Int, last: Int) -> List<Int> {
   claim every day in result { start < day <= last }
-  claim every j in 0..result.size {
-    every i in 0..j { result[i] < result[j] }
-  }
-
+  claim is_rising(result)
   claim every car: Int {
     if @day_of(car) is some(day) and start < day <= last { result.has(day) }
   }

@@ -12,6 +12,7 @@ import ./family { Family, is_some_key }
 import ./keys { OptionSet, WideSqueezer, is_key, words_for }
 import ./layout { Field, Lanes, Place, lane_count }
 import ./meaning { first_match }
+import ./ordering { is_distinct_by }
 import ./rules { OptionId, Rule }
 
 type Families = Map<Text, Family>

@@ -37,9 +37,7 @@ pub fn Plant.closed_days(self, first: Day, last: Day) -> List<Day> {
     result.has(day) == (@closed.has(day) and first <= day <= last)
   }
 
-  claim every j in 0..result.size {
-    every i in 0..j { result[i] < result[j] }
-  }
+  claim is_rising(result)
 
   @closed.keys().filter(day => first <= day <= last).sorted()
 }

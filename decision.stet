@@ -5,6 +5,7 @@ part proofs/decision
 
 import ./keys { is_key, key_has }
 import ./meaning { examines, first_match, is_met, names }
+import ./ordering { is_rising }
 import ./rules { Condition, OptionId, Rule }
 
 // The position of the first rule that matches. One past the last rule means that none does.

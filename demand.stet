@@ -34,6 +34,7 @@ import ./keys { OptionSet, is_key }
 import ./layout { Field, lane_count }
 import ./meaning { Item, amount, examines, first_match, has_option }
 import ./option_index { OptionIndex }
+import ./ordering { is_distinct_by, is_ordered, is_rising, is_rising_by }
 import ./rules { OptionId, Options, Rule, Rulebook, Texts }
 import ./supply { Supply }
 import ./tally { Tally }

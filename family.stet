@@ -6,6 +6,7 @@ import ./fittings { Fittings, TileKeys, tile_size }
 import ./keys { is_key }
 import ./layout { Field }
 import ./meaning { first_match }
+import ./ordering { is_distinct }
 import ./rules { OptionId, Rule }
 
 // A family's rules never change, so its answers can't go stale. An edit makes a new Family.
@@ -21,9 +22,7 @@ pub type Family {
   // The rules are evaluated only for cars' keys, and never twice for the same one.
   claim @evaluations == @evaluated.size,
     every key in @evaluated { is_some_key(key, @decision.examined) }
-  claim every j in 0..@evaluated.size {
-    every i in 0..j { @evaluated[i] != @evaluated[j] }
-  }
+  claim is_distinct(@evaluated)
   claim if @answers is some(known) {
     every key in @evaluated { known.answer(key) is not none }
   }

@@ -44,9 +44,7 @@ spec fn Plant.are_lacks(self, lacking: [Lack], id: Text, order: Order) -> Bool {
     and (every part: Text {
       @lack(id, order, part, order.day) == 0 or any lack in lacking { lack.part == part }
     })
-    and every j, b in lacking {
-      every i, a in lacking { i >= j or a.part < b.part }
-    }
+    and is_rising_by(lacking, it => it.part)
 }
 
 // Says whether this has just the parts that an order lacks, and is ready by just those open days on
@@ -69,9 +67,7 @@ spec fn Plant.are_held_up(self, orders: [HeldUpOrder], first: Day, last: Day) ->
         any held in orders { held.id == id }
       }
     })
-    and every j, b in orders {
-      every i, a in orders { i >= j or is_ahead(a.day, a.id, b.day, b.id) }
-    }
+    and is_ordered(orders, (a, b) => is_ahead(a.day, a.id, b.day, b.id))
 }
 
 // Lists the orders from the first day to the last that need a part that comes too late, by day and

@@ -7,6 +7,7 @@
 part proofs/layout
 
 import ./decision { Choice }
+import ./ordering { is_distinct_by, is_ordered }
 
 // Each value of each field has a slot, in which cars are counted.
 pub type Slot = u32
@@ -99,19 +100,11 @@ pub type Layout {
   claim every group in @groups {
     group.stripe < @stripe_bits.size and group.shift + group.bits <= @stripe_bits[group.stripe]
   }
-  claim every j, b in @groups {
-    every i, a in @groups {
-      i >= j or a.stripe != b.stripe or a.shift + a.bits <= b.shift
-    }
-  }
+  claim is_ordered(@groups, (a, b) => a.stripe != b.stripe or a.shift + a.bits <= b.shift)
   claim every loose in @loose {
     loose.column < @column_bits.size and loose.shift + loose.bits <= @column_bits[loose.column]
   }
-  claim every j, b in @loose {
-    every i, a in @loose {
-      i >= j or a.column != b.column or a.shift + a.bits <= b.shift
-    }
-  }
+  claim is_ordered(@loose, (a, b) => a.column != b.column or a.shift + a.bits <= b.shift)
   claim every used in @stripe_bits { used <= 8 }, every used in @column_bits { used <= 64 }
   // A row describes a field just if it has that field's slots.
   claim every at, row in @rows { is_row_of(row, at, @groups, @loose) }
@@ -124,11 +117,7 @@ pub type Layout {
       field.bits == bits and is_field(field, @groups, @loose) and not @taken.has(field.place)
     }
   }
-  claim every fields in @vacant {
-    every j in 0..fields.size {
-      every i in 0..j { fields[i].place != fields[j].place }
-    }
-  }
+  claim every fields in @vacant { is_distinct_by(fields, it => it.place) }
   claim every place: Place {
     if @taken.has(place) { is_place(place, @groups, @loose) }
   }

@@ -7,6 +7,7 @@ part proofs/ledger
 import ./choices { Car, Choices, max_batch }
 import ./decision { Choice }
 import ./layout { Field, Slot }
+import ./ordering { is_distinct }
 
 // With this many cars, the counts take about as much memory as the cars' records do.
 pub const busy_cars = max_batch * 3 / 4
@@ -29,10 +30,7 @@ pub type Ledger {
 spec fn is_list_of(members: SpecSet<Int>, cars: [Car]) -> Bool {
   (every car: Int {
     members.has(car) == any listed in cars { listed == car }
-  })
-    and every j in 0..cars.size {
-      every i in 0..j { cars[i] != cars[j] }
-    }
+  }) and is_distinct(cars)
 }
 
 // The count that the ledger keeps for a slot.

@@ -30,9 +30,7 @@ spec fn Plant.are_needs(self, needs: [Need], part: Text, first: Day, last: Day) 
         any need in needs { need.id == id }
       }
     })
-    and every j, b in needs {
-      every i, a in needs { i >= j or is_ahead(a.day, a.id, b.day, b.id) }
-    }
+    and is_ordered(needs, (a, b) => is_ahead(a.day, a.id, b.day, b.id))
 }
 
 // Lists the orders from the first day to the last that need a part, by day and then by id. Returns
@@ -64,10 +62,7 @@ fn Plant.queue(self, first: Day, last: Day) -> List<Queued> {
   var queue = List<Queued>()
   for id, order in @orders {
     invariant every queued in queue { @is_queued(queued, first, last) and not _rest.has(queued.id) }
-    invariant every j, b in queue {
-      every i, a in queue { i >= j or a.id != b.id }
-    }
-
+    invariant is_distinct_by(queue, it => it.id)
     invariant every other_id, other in @orders {
       if first <= other.day <= last and not _rest.has(other_id) {
         any queued in queue { queued.id == other_id }

@@ -43,11 +43,10 @@ pub fn Plant.shortages(self, first: Day, last: Day) -> List<Shortage> {
     }
   }
 
-  claim every j, b in result {
-    every i, a in result {
-      i >= j or (a.part != b.part and is_ahead(a.first_day, a.part, b.first_day, b.part))
-    }
-  }
+  claim is_ordered(
+    result,
+    (a, b) => a.part != b.part and is_ahead(a.first_day, a.part, b.first_day, b.part),
+  )
 
   if first > last or @supplies.is_empty() { return [] }
 
@@ -79,14 +78,8 @@ pub fn Plant.shortages(self, first: Day, last: Day) -> List<Shortage> {
   }
 
   var found = watches.filter_map(watch => watch.shortage)
-  prove every j, b in watches {
-    every i, a in watches { i >= j or a.part != b.part }
-  }
-
-  prove every j, b in found {
-    every i, a in found { i >= j or a.part != b.part }
-  }
-
+  prove is_distinct_by(watches, it => it.part)
+  prove is_distinct_by(found, it => it.part)
   found.sort_by(shortage => (shortage.first_day, shortage.part[..]))
   found
 }
@@ -94,10 +87,7 @@ pub fn Plant.shortages(self, first: Day, last: Day) -> List<Shortage> {
 // A part that no rule names has no demand, and is left out.
 fn Plant.watches(self) -> List<Watch> {
   claim every watch in result { @is_watch(watch) and watch.shortage is none }
-  claim every j, b in result {
-    every i, a in result { i >= j or a.part != b.part }
-  }
-
+  claim is_distinct_by(result, it => it.part)
   claim every part, _ in @supplies { @is_watched(part, result) }
 
   var watches = List<Watch>()
@@ -171,10 +161,7 @@ fn Plant.at_risk(
   last: ProofOnly<Day>,
 ) -> List<Size> {
   proved require @are_counts(counts, last), every watch in watches { @is_watch(watch) }
-  claim every j in 0..result.size {
-    every i in 0..j { result[i] < result[j] }
-  }
-
+  claim is_rising(result)
   claim every at, watch in watches { result.has(at) or @is_never_short(watch.part, first, last) }
 
   var positions = List<Size>()
@@ -204,10 +191,7 @@ fn Plant.check_some(
   first: ProofOnly<Day>,
 ) {
   proved require first <= day, @are_counts(counts, day)
-  proved require every j in 0..positions.size {
-    every i in 0..j { positions[i] < positions[j] }
-  }
-
+  proved require is_rising(positions)
   proved require every at, watch in watches {
     @is_checked(watch, first, day - 1) and (positions.has(at) or @shortfall(watch.part, day) <= 0)
   }

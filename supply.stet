@@ -1,6 +1,8 @@
 // One part's deliveries, as running totals.
 part proofs/supply
 
+import ./ordering { never_falls }
+
 // These parts can be used on the day that they arrive.
 pub data Delivery { day: Int, quantity: Int }
 
@@ -9,9 +11,7 @@ pub type Supply { days: List<Int>, totals: List<Int>, sorted: ProofOnly<List<Del
   claim @days.size == @sorted.size, @totals.size == @sorted.size + 1
   claim every at, delivery in @sorted { @days[at] == delivery.day and delivery.quantity >= 0 }
   claim every count, total in @totals { total == @sorted[..count].sum(it => it.quantity) }
-  claim every j in 0..@days.size {
-    every i in 0..j { @days[i] <= @days[j] }
-  }
+  claim never_falls(@days)
 
 // How many these deliveries bring, up to and including a day.
 pub spec fn delivered(deliveries: [Delivery], day: Int) -> Int {

@@ -5,6 +5,7 @@ import ./choices { Car, Choices, Record, max_batch }
 import ./decision { Choice }
 import ./layout { Field, Place, Slot, lane_count }
 import ./ledger { Ledger }
+import ./ordering { is_distinct }
 
 pub type Tally {
   pub readonly choices: Choices = Choices.new(),
@@ -30,12 +31,6 @@ pub type Tally {
       and not @all_days.notes(car)
   }
   claim is_distinct(@retired), is_distinct(@spare_cars)
-
-spec fn is_distinct(cars: [Car]) -> Bool {
-  every j in 0..cars.size {
-    every i in 0..j { cars[i] != cars[j] }
-  }
-}
 
 // Returns none if the car isn't scheduled.
 pub spec fn Tally.day_of(self, car: Int) -> Int? { @calendar.day_of(car) }

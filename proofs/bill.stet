@@ -14,11 +14,7 @@ pub spec fn slot_weight(sources: [Source], slot: Int) -> Int {
   sources.sum(source => if source.slot == slot { Int(source.quantity) } else { 0 })
 }
 
-spec fn is_falling(lines: [Line]) -> Bool {
-  every j in 0..lines.size {
-    every i in 0..j { lines[i].name >= lines[j].name }
-  }
-}
+spec fn is_falling(lines: [Line]) -> Bool { is_ordered(lines, (a, b) => a.name >= b.name) }
 
 spec fn Bill.is_before(self, lines: [Line]) -> Bool {
   every name in @names {

@@ -1,9 +1,7 @@
 part of catalog
 
 spec fn are_apart(families: Families) -> Bool {
-  every j, b in families.entry_list() {
-    every i, a in families.entry_list() { i == j or a.value.field.place != b.value.field.place }
-  }
+  is_distinct_by(families.entry_list(), it => it.value.field.place)
 }
 
 spec fn is_in_bank(member: Family, banks: [Bank?]) -> Bool {

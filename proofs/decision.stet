@@ -1,11 +1,5 @@
 part of decision
 
-spec fn is_rising(options: [OptionId]) -> Bool {
-  every j in 0..options.size {
-    every i in 0..j { options[i] < options[j] }
-  }
-}
-
 // The choice that a key leads to from one step.
 spec fn outcome(branches: [Branch], no_match: Int, step: Step, key: [u32]) -> Int {
   decreases step

@@ -119,10 +119,7 @@ spec fn has_car(orders: [MapEntry<Text, Order>], car: Int) -> Bool {
 // Adding up over the orders is the same as over their cars' numbers.
 proof fn sum_by_orders(orders: [MapEntry<Text, Order>], values: [Int]) {
   require every entry in orders { entry.value.car < values.size }
-  require every j in 0..orders.size {
-    every i in 0..j { orders[i].value.car != orders[j].value.car }
-  }
-
+  require is_distinct_by(orders, it => it.value.car)
   claim orders.sum(entry => values.get(entry.value.car) else 0)
     == range_list(0, values.size).sum(car => if has_car(orders, car) { values[car] } else { 0 })
   decreases orders.size

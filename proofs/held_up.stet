@@ -4,9 +4,7 @@ part of demand
 spec fn Plant.are_short_parts(self, short: [Shortage], first: Day, last: Day) -> Bool {
   (every shortage in short { @is_shortage(shortage, first, last) })
     and (every part: Text { @is_never_short(part, first, last) or is_among(part, short) })
-    and every j in 0..short.size {
-      every i in 0..j { short[i].part < short[j].part }
-    }
+    and is_rising_by(short, it => it.part)
 }
 
 spec fn is_among(part: Text, short: [Shortage]) -> Bool {
@@ -83,9 +81,7 @@ spec fn Plant.has_waited(self, wait: Wait, short: [Shortage]) -> Bool {
       @lack(wait.id, order, it.part, order.day) == 0
         or any lack in wait.lacking { lack.part == it.part }
     })
-    and (every j, b in wait.lacking {
-      every i, a in wait.lacking { i >= j or a.part < b.part }
-    })
+    and is_rising_by(wait.lacking, it => it.part)
     and every day: Day {
       wait.has_parts_by(day)
         == (order.day <= day and every it in short { @lack(wait.id, order, it.part, day) == 0 })
@@ -113,9 +109,7 @@ spec fn Plant.are_waits(self, waits: [Wait], first: Day, last: Day) -> Bool {
         any wait in waits { wait.id == id }
       }
     })
-    and every j, b in waits {
-      every i, a in waits { i >= j or is_ahead(a.day, a.id, b.day, b.id) }
-    }
+    and is_ordered(waits, (a, b) => is_ahead(a.day, a.id, b.day, b.id))
 }
 
 // Says whether this is the same order, and is ready on the first open day once its parts have come.

@@ -14,9 +14,7 @@ spec fn Plant.is_queue(self, queue: [Queued], first: Day, last: Day) -> Bool {
         any queued in queue { queued.id == id }
       }
     })
-    and every j, b in queue {
-      every i, a in queue { i >= j or is_ahead(a.day, a.id, b.day, b.id) }
-    }
+    and is_ordered(queue, (a, b) => is_ahead(a.day, a.id, b.day, b.id))
 }
 
 spec fn looked_up(fields: [Field], by_slot: [Int], car: Int, choices: Choices) -> Int {
@@ -82,10 +80,7 @@ proof fn weights_are_amounts(plant: Plant, part: Text, by_slot: [Int]) {
 // If each amount in one list is under its own id in another, the second adds up to at least as
 // much.
 proof fn sum_within(some_of: [(Text, Int)], all: [(Text, Int)]) {
-  require every j, b in some_of {
-    every i, a in some_of { i >= j or a.0 != b.0 }
-  }
-
+  require is_distinct_by(some_of, it => it.0)
   require every other in all { other.1 >= 0 }
   require every own in some_of {
     own.1 <= 0 or any other in all { other.0 == own.0 and own.1 <= other.1 }
@@ -113,10 +108,7 @@ proof fn sum_of_queued(
   is_listed: fn(Int, Text) -> Bool,
 ) {
   require plant.are_shares(quantities, queue, part)
-  require every j, b in queue {
-    every i, a in queue { i >= j or a.id != b.id }
-  }
-
+  require is_distinct_by(queue, it => it.id)
   require every id, order in plant.orders {
     is_listed(order.day, id) == any queued in queue { queued.id == id }
   }

@@ -17,12 +17,9 @@ spec fn day_before(days: [Day], at: Int, start: Day) -> Day { days.get(at - 1) e
 
 // Says whether these days are in order, and skip no day after `start` that has cars.
 spec fn Plant.are_next_days(self, days: [Day], start: Day) -> Bool {
-  (every j in 0..days.size {
-    every i in 0..j { days[i] < days[j] }
-  })
-    and every at, day in days {
-      start < day and @is_quiet(day_before(days, at, start), day - 1)
-    }
+  is_rising(days) and every at, day in days {
+    start < day and @is_quiet(day_before(days, at, start), day - 1)
+  }
 }
 
 spec fn Plant.is_never_short(self, part: Text, first: Day, last: Day) -> Bool {

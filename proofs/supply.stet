@@ -8,11 +8,7 @@ proof fn splits_at(supply: Supply, count: Int, day: Int) {
   prove delivered(supply.sorted[..count], day) == supply.totals[count]
 }
 
-proof fn totals_grow(supply: Supply) {
-  claim every j in 0..supply.totals.size {
-    every i in 0..j { supply.totals[i] <= supply.totals[j] }
-  }
-}
+proof fn totals_grow(supply: Supply) { claim never_falls(supply.totals) }
 
 pub proof fn deliveries_grow(supply: Supply, day: Int, later: Int) {
   require day <= later
