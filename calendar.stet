@@ -388,7 +388,7 @@ pub fn Calendar.is_within(self, first: Int, last: Int) -> Bool {
 // Adds up the counts from the first day to the last, including both.
 pub fn Calendar.counts_between(self, first: Int, last: Int, choices: Choices) -> List<u32> {
   proved require @is_right(choices)
-  claim result.size == choices.layout.rows.size * layout.lane_count
+  claim result.size == choices.layout.slot_total()
   claim every slot, count in result { count == @true_count(first, last, slot, choices) }
 
   var totals = List.filled(choices.slot_count(), u32(0))

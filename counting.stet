@@ -25,7 +25,7 @@ pub fn Choices.extend_counts(self, edit counts: List<u32>, cars: u32) {
 // Returns how many of these cars are counted in a slot.
 pub fn Choices.count_in(self, slot: Slot, cars: [Car]) -> Int {
   proved require every car in cars { car < @car_count }
-  claim result == @shares(cars, slot), slot < @layout.rows.size * lane_count
+  claim result == @shares(cars, slot), slot < @layout.slot_total()
 
   match @layout.rows[slot / lane_count] {
     :group(number, choice) => {

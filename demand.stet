@@ -31,7 +31,7 @@ import ./decision { Decision }
 import ./family { Family }
 import ./fittings { Fittings, TileKeys, tile_size }
 import ./keys { OptionSet, is_key }
-import ./layout { Field, lane_count }
+import ./layout { Field }
 import ./meaning { Item, amount, examines, first_match, has_option }
 import ./option_index { OptionIndex }
 import ./ordering { is_distinct_by, is_ordered, is_rising, is_rising_by }

@@ -180,7 +180,14 @@ pub spec fn Layout.extends(self, earlier: Layout) -> Bool {
 
 pub fn Layout.new() -> Layout { Layout {} }
 
-pub fn Layout.slot_count(self) -> Size { @rows.size * lane_count }
+pub fn Layout.slot_count(self) -> Size {
+  claim result == @slot_total()
+
+  @rows.size * lane_count
+}
+
+// The same as `slot_count`, for claims, so that they don't rest on the code that they check.
+pub spec fn Layout.slot_total(self) -> Int { @rows.size * lane_count }
 
 // A slot counts the cars that have this choice in the field at `place_of`.
 pub fn Layout.choice_of(self, slot: Size) -> Int {

@@ -54,7 +54,7 @@ spec fn size_of(members: SpecSet<Int>, car_count: Size) -> Int {
 pub spec fn Ledger.is_right(self, choices: Choices) -> Bool {
   opaque
 
-  slot_count = choices.layout.rows.size * layout.lane_count
+  slot_count = choices.layout.slot_total()
   (if @settled is some(counts) { counts.size == slot_count })
     and (every car in @added { car < choices.car_count })
     and (every car in @removed { car < choices.car_count })

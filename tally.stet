@@ -3,7 +3,7 @@
 import ./calendar { Calendar }
 import ./choices { Car, Choices, Record, max_batch }
 import ./decision { Choice }
-import ./layout { Field, Place, Slot, lane_count }
+import ./layout { Field, Place, Slot }
 import ./ledger { Ledger }
 import ./ordering { is_distinct }
 
@@ -46,7 +46,7 @@ pub spec fn Tally.has_same_days(self, earlier: Tally, except: Int) -> Bool {
 
 // Says whether the counts that the days keep add up to the same in both.
 pub spec fn Tally.has_same_total(self, other: Tally) -> Bool {
-  identical(@choices, other.choices) and every slot in 0..@choices.layout.rows.size * lane_count {
+  identical(@choices, other.choices) and every slot in 0..@choices.layout.slot_total() {
     @calendar.sum_of_days(slot, @choices) == other.calendar.sum_of_days(slot, other.choices)
   }
 }
@@ -86,7 +86,7 @@ pub fn Tally.move_car(edit self, car: Car, day: Int) {
 
   @calendar.leave(car, @choices)
   @calendar.enter(car, day, @choices)
-  prove every slot in 0..@choices.layout.rows.size * lane_count {
+  prove every slot in 0..@choices.layout.slot_total() {
     @calendar.sum_of_days(slot, @choices) == (old @calendar).sum_of_days(slot, @choices)
   } by {
     calendar.days_add_up(@calendar, slot, @choices)
@@ -177,7 +177,7 @@ pub fn Tally.count_on(self, day: Int, slot: Slot) -> Int {
 
 // Adds up the counts from the first day to the last, including both.
 pub fn Tally.counts_between(self, first: Int, last: Int) -> List<u32> {
-  claim result.size == @choices.layout.rows.size * lane_count
+  claim result.size == @choices.layout.slot_total()
   claim every slot, count in result { count == @true_count(first, last, slot) }
 
   if first == last or not @calendar.is_within(first, last) {

@@ -27,7 +27,7 @@ pub spec fn fits(plan: Plan, fields: Layout) -> Bool {
 
 proof fn slot_of_plan(plan: Plan, fields: Layout, slot: Int) {
   require fits(plan, fields), 0 <= choice_for(plan.field, slot) < plan.choice_count
-  claim 0 <= slot < fields.rows.size * lane_count
+  claim 0 <= slot < fields.slot_total()
   claim fields.place_at(slot) == plan.field.place,
     fields.choice_at(slot) == choice_for(plan.field, slot)
 
@@ -76,7 +76,7 @@ pub proof fn drops_one_plan(
 
 // What the lines in a car's slots add up to.
 pub spec fn car_weight(plans: [Plan], item: Item, car: Int, choices: Choices) -> Int {
-  range_list(0, choices.layout.rows.size * lane_count)
+  range_list(0, choices.layout.slot_total())
     .sum(slot => if choices.share(car, slot) == 1 { plans_weight(plans, item, slot) } else { 0 })
 }
 
@@ -95,7 +95,7 @@ pub proof fn weight_of_car(plans: [Plan], item: Item, car: Int, choices: Choices
     weight_of_car(rest, item, car, choices)
     own = last.field.slot_for(choices.choice(car, last.field.place))
     slot_of_plan(last, choices.layout, own)
-    slots = range_list(0, choices.layout.rows.size * lane_count)
+    slots = range_list(0, choices.layout.slot_total())
 
     prove every slot in slots {
       slot == own or choices.share(car, slot) == 0 or plan_weight(last, item, slot) == 0
@@ -119,7 +119,7 @@ pub proof fn weight_of_choice(plans: [Plan], at: Int, item: Item, choice: Int, f
   require 0 <= at < plans.size and 0 <= choice < plans[at].choice_count
   require every plan in plans { fits(plan, fields) }
   require every i, plan in plans { i == at or plan.field.place != plans[at].field.place }
-  claim 0 <= plans[at].field.slot_for(choice) < fields.rows.size * lane_count
+  claim 0 <= plans[at].field.slot_for(choice) < fields.slot_total()
   claim plans_weight(plans, item, plans[at].field.slot_for(choice))
     == amount(item, plans[at].name, plans[at].rules, choice)
 

@@ -37,7 +37,7 @@ proof fn one_more_day(
 
 // The days' counts add up to those of all the scheduled cars, whichever days they're on.
 pub proof fn days_add_up(calendar: Calendar, slot: Size, choices: Choices) {
-  require calendar.is_right(choices), slot < choices.layout.rows.size * layout.lane_count
+  require calendar.is_right(choices), slot < choices.layout.slot_total()
   claim calendar.sum_of_days(slot, choices)
     == calendar.true_count(Int.min_value(), Int.max_value(), slot, choices)
 
@@ -46,7 +46,7 @@ pub proof fn days_add_up(calendar: Calendar, slot: Size, choices: Choices) {
 
 proof fn first_days_add_up(calendar: Calendar, count: Size, slot: Size, choices: Choices) {
   require calendar.is_right(choices),
-    slot < choices.layout.rows.size * layout.lane_count,
+    slot < choices.layout.slot_total(),
     count <= calendar.days.size
   claim calendar.days[..count].sum(day => day.ledger.count(slot, choices))
     == calendar.count_before(count, Int.min_value(), Int.max_value(), slot, choices)

@@ -31,7 +31,7 @@ proof fn writes_byte(fields: Layout, number: Int, was: u8, value: u8) {
 
 proof fn group_shares(choices: Choices, number: Int, cars: [Car]) {
   require 0 <= number < choices.layout.groups.size, every car in cars { car < choices.car_count }
-  claim every slot in 0..choices.layout.rows.size * lane_count {
+  claim every slot in 0..choices.layout.slot_total() {
     group = choices.layout.groups[number]
     cars_in_group(group, choices.stripes[group.stripe], cars, slot)
       == if choices.layout.rows[slot / lane_count] is :group(owner, _) and owner == number {
@@ -44,7 +44,7 @@ proof fn group_shares(choices: Choices, number: Int, cars: [Car]) {
 
 proof fn loose_shares(choices: Choices, number: Int, cars: [Car]) {
   require 0 <= number < choices.layout.loose.size, every car in cars { car < choices.car_count }
-  claim every slot in 0..choices.layout.rows.size * lane_count {
+  claim every slot in 0..choices.layout.slot_total() {
     loose = choices.layout.loose[number]
     cars_in_loose(loose, choices.columns[loose.column], cars, slot)
       == if choices.layout.rows[slot / lane_count] is :loose(owner) and owner == number {

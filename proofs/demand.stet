@@ -2,7 +2,7 @@ part of demand
 
 // The counts that `counts_between` returns.
 spec fn Plant.true_counts(self, first: Int, last: Int) -> List<Int> {
-  range_list(0, @tally.choices.layout.rows.size * lane_count)
+  range_list(0, @tally.choices.layout.slot_total())
     .map(slot => @tally.true_count(first, last, slot))
 }
 
@@ -18,7 +18,7 @@ proof fn counts_give_demand(plant: Plant, item: Item, first: Int, last: Int) {
   claim plant.bill_total(item, plant.true_counts(first, last)) == plant.needed(item, first, last)
 
   cars = plant.tally.choices.car_count
-  prove every slot in 0..plant.tally.choices.layout.rows.size * lane_count {
+  prove every slot in 0..plant.tally.choices.layout.slot_total() {
     plant.bills.weight(item, slot) == plans_weight(plant.catalog.plans(), item, slot)
   }
 
@@ -54,7 +54,7 @@ spec fn Plant.count_of_first(self, cars: Int, first: Int, last: Int, slot: Int) 
 }
 
 spec fn Plant.weight_of_first(self, cars: Int, item: Item, first: Int, last: Int) -> Int {
-  range_list(0, @tally.choices.layout.rows.size * lane_count).sum(
+  range_list(0, @tally.choices.layout.slot_total()).sum(
     slot => @count_of_first(cars, first, last, slot) * plans_weight(@catalog.plans(), item, slot)
   )
 }
@@ -71,7 +71,7 @@ proof fn weight_by_cars(plant: Plant, cars: Size, item: Item, first: Int, last: 
       weight_is_need(plant, cars - 1, item)
     }
   } else {
-    prove every slot in 0..plant.tally.choices.layout.rows.size * lane_count {
+    prove every slot in 0..plant.tally.choices.layout.slot_total() {
       plant.count_of_first(0, first, last, slot) == 0
     }
   }
@@ -99,7 +99,7 @@ proof fn weight_of_one_more(plant: Plant, car: Size, item: Item, first: Int, las
         0
       }
 
-  prove every slot in 0..plant.tally.choices.layout.rows.size * lane_count {
+  prove every slot in 0..plant.tally.choices.layout.slot_total() {
     weight = plans_weight(plant.catalog.plans(), item, slot)
     plant.count_of_first(car + 1, first, last, slot) * weight
       == plant.count_of_first(car, first, last, slot) * weight

@@ -64,12 +64,12 @@ pub proof fn slots_of_field(layout: Layout, field: Field) {
   require layout.has(field)
   claim every choice in 0..1 << field.bits {
     slot = field.slot_for(choice)
-    0 <= slot < layout.rows.size * lane_count
+    0 <= slot < layout.slot_total()
       and layout.place_at(slot) == field.place
       and layout.choice_at(slot) == choice
   }
 
-  claim every slot in 0..layout.rows.size * lane_count {
+  claim every slot in 0..layout.slot_total() {
     if layout.place_at(slot) == field.place {
       0 <= layout.choice_at(slot) < 1 << field.bits
         and field.slot_for(layout.choice_at(slot)) == slot

@@ -4,7 +4,7 @@ proof fn one_more_member(fewer: SpecSet<Int>, more: SpecSet<Int>, car: Car, choi
   require car < choices.car_count, not fewer.has(car)
   require every other: Int { more.has(other) == (other == car or fewer.has(other)) }
   claim size_of(more, choices.car_count) == size_of(fewer, choices.car_count) + 1
-  claim every slot in 0..choices.layout.rows.size * layout.lane_count {
+  claim every slot in 0..choices.layout.slot_total() {
     true_count(more, slot, choices) == true_count(fewer, slot, choices) + choices.share(car, slot)
   }
 }
@@ -24,7 +24,7 @@ pub proof fn what_right_means(ledger: Ledger, choices: Choices) {
     if ledger.notes(car) { car < choices.car_count }
   }
 
-  claim every slot in 0..choices.layout.rows.size * layout.lane_count {
+  claim every slot in 0..choices.layout.slot_total() {
     ledger.count(slot, choices) == true_count(ledger.members, slot, choices)
   }
 }
@@ -35,7 +35,7 @@ pub proof fn survives_store(ledger: Ledger, earlier: Choices, choices: Choices, 
   require not ledger.members.has(car), not ledger.notes(car)
   claim ledger.is_right(choices)
 
-  prove every slot in 0..choices.layout.rows.size * layout.lane_count {
+  prove every slot in 0..choices.layout.slot_total() {
     ledger.count(slot, choices) == ledger.count(slot, earlier)
       and true_count(ledger.members, slot, choices) == true_count(ledger.members, slot, earlier)
   } by {
@@ -49,7 +49,7 @@ pub proof fn survives_give_back(ledger: Ledger, earlier: Choices, choices: Choic
     choices.layout.has_same_fields(earlier.layout)
   claim ledger.is_right(choices)
 
-  prove every slot in 0..choices.layout.rows.size * layout.lane_count {
+  prove every slot in 0..choices.layout.slot_total() {
     ledger.count(slot, choices) == ledger.count(slot, earlier)
       and true_count(ledger.members, slot, choices) == true_count(ledger.members, slot, earlier)
   } by {
@@ -81,14 +81,13 @@ proof fn counts_after_new_field(ledger: Ledger, earlier: Choices, choices: Choic
   require ledger.is_right(earlier),
     choices.layout.extends(earlier.layout),
     choices.has_same_choices(earlier)
-  claim every slot in 0..earlier.layout.rows.size * layout.lane_count {
+  claim every slot in 0..earlier.layout.slot_total() {
     ledger.count(slot, choices) == true_count(ledger.members, slot, choices)
   } by {
     same_shares(ledger, earlier, choices, slot)
   }
 
-  claim every slot in earlier.layout.rows.size * layout.lane_count
-      ..choices.layout.rows.size * layout.lane_count {
+  claim every slot in earlier.layout.slot_total()..choices.layout.slot_total() {
     is_zero = choices.layout.choice_at(slot) == 0
     choices.shares(ledger.added, slot) == (if is_zero { ledger.added.size } else { 0 })
       and choices.shares(ledger.removed, slot) == (if is_zero { ledger.removed.size } else { 0 })
@@ -109,7 +108,7 @@ proof fn counts_after_rewrite(
   by_car: [Choice],
 ) {
   require ledger.is_right(earlier), choices.is_rewrite_of(earlier, field.place, by_car)
-  claim every slot in 0..choices.layout.rows.size * layout.lane_count {
+  claim every slot in 0..choices.layout.slot_total() {
     if choices.layout.place_at(slot) != field.place {
       ledger.count(slot, choices) == true_count(ledger.members, slot, choices)
     }
@@ -117,7 +116,7 @@ proof fn counts_after_rewrite(
     same_shares(ledger, earlier, choices, slot)
   }
 
-  claim every slot in 0..choices.layout.rows.size * layout.lane_count {
+  claim every slot in 0..choices.layout.slot_total() {
     if choices.layout.place_at(slot) == field.place {
       choice = choices.layout.choice_at(slot)
       choices.shares(ledger.added, slot) == notes_with(ledger.added, by_car, choice)
@@ -135,7 +134,7 @@ proof fn counts_after_rewrite(
 proof fn list_is_right(ledger: Ledger, choices: Choices) {
   require ledger.settled is none, every car in ledger.added { car < choices.car_count }
   claim ledger.added.size == size_of(ledger.members, choices.car_count)
-  claim every slot in 0..choices.layout.rows.size * layout.lane_count {
+  claim every slot in 0..choices.layout.slot_total() {
     ledger.count(slot, choices) == true_count(ledger.members, slot, choices)
   }
 
@@ -145,7 +144,7 @@ proof fn list_is_right(ledger: Ledger, choices: Choices) {
 proof fn list_adds_up(members: SpecSet<Int>, cars: [Car], choices: Choices) {
   require is_list_of(members, cars), every car in cars { car < choices.car_count }
   claim cars.size == size_of(members, choices.car_count)
-  claim every slot in 0..choices.layout.rows.size * layout.lane_count {
+  claim every slot in 0..choices.layout.slot_total() {
     choices.shares(cars, slot) == true_count(members, slot, choices)
   }
 

@@ -41,7 +41,7 @@ proof fn weight_of_order(plant: Plant, part: Text, order: Order, at: Int) {
     plan = plant.catalog.plans()[at]
     choice = plant.tally.choices.choice(order.car, plan.field.place)
     0 <= choice < plan.choice_count
-      and 0 <= plan.field.slot_for(choice) < plant.tally.choices.layout.rows.size * lane_count
+      and 0 <= plan.field.slot_for(choice) < plant.tally.choices.layout.slot_total()
       and plant.bills.weight(:part(part), plan.field.slot_for(choice))
         == amount(:part(part), plan.name, plan.rules, first_match(plan.rules, order.options))
   }
@@ -63,7 +63,7 @@ proof fn no_sources_no_share(plant: Plant, part: Text) {
 }
 
 proof fn weights_are_amounts(plant: Plant, part: Text, by_slot: [Int]) {
-  require by_slot.size == plant.tally.choices.layout.rows.size * lane_count
+  require by_slot.size == plant.tally.choices.layout.slot_total()
   require every slot, weight in by_slot { weight == plant.bills.parts.weight(part, slot) }
   claim every _, order in plant.orders {
     every at, plan in plant.catalog.plans() {

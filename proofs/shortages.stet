@@ -2,7 +2,7 @@ part of demand
 
 // Says whether these count all the cars up to and including a day.
 spec fn Plant.are_counts(self, counts: [u32], last: Day) -> Bool {
-  counts.size == @tally.choices.layout.rows.size * lane_count
+  counts.size == @tally.choices.layout.slot_total()
     and every slot, count in counts { count == @tally.true_count(Int.min_value(), last, slot) }
 }
 
