@@ -72,8 +72,8 @@ pub spec fn Calendar.notes(self, car: Car) -> Bool {
   any day in @days { day.ledger.notes(car) }
 }
 
-// Says whether no other car has changed its day, or has gained a note.
-pub spec fn Calendar.differs_only_in(self, earlier: Calendar, car: Int) -> Bool {
+// Says whether no car has changed its day or gained a note, apart from this one if it's given.
+pub spec fn Calendar.differs_only_in(self, earlier: Calendar, car: Int?) -> Bool {
   @day_of_car.size == earlier.day_of_car.size
     and (every other: Int { other == car or @day_of(other) == earlier.day_of(other) })
     and every other: Car {
@@ -82,7 +82,7 @@ pub spec fn Calendar.differs_only_in(self, earlier: Calendar, car: Int) -> Bool 
 }
 
 pub spec fn Calendar.has_same_cars(self, earlier: Calendar) -> Bool {
-  @differs_only_in(earlier, -1)
+  @differs_only_in(earlier, none)
 }
 
 pub fn Calendar.new() -> Calendar {

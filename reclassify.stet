@@ -37,7 +37,7 @@ fn Plant.replace_families(edit self, dropped: [Text], added: Map<Text, List<Rule
   for at, name in dropped {
     invariant changes.lead_to(@bills, @catalog.plans()), changes.adds_nothing()
     invariant are_classified(@catalog.plans(), @tally.choices, @fittings),
-      @tally.has_same_days(old @tally, -1)
+      @tally.has_same_days(old @tally)
     invariant every other: Text {
       if dropped[..at].has(other) {
         not @catalog.families.has(other)
@@ -55,7 +55,7 @@ fn Plant.replace_families(edit self, dropped: [Text], added: Map<Text, List<Rule
   for at, (name, decision) in take compiled {
     invariant changes.lead_to(@bills, @catalog.plans())
     invariant are_classified(@catalog.plans(), @tally.choices, @fittings),
-      @tally.has_same_days(old @tally, -1)
+      @tally.has_same_days(old @tally)
     invariant every other: Text { added.has(other) or @catalog.spares(middle, other) }
     invariant every i in 0..at { has_rules(@catalog, all[i].0, added[all[i].0]) }
 
@@ -106,7 +106,7 @@ fn drop_family(
   claim changes.lead_to(totals, catalog.plans()),
     changes.adds_nothing(),
     are_classified(catalog.plans(), tally.choices, fittings)
-  claim tally.has_same_days(old tally, -1), not catalog.families.has(name)
+  claim tally.has_same_days(old tally), not catalog.families.has(name)
   claim every other: Text { other == name or catalog.spares(old catalog, other) }
 
   spec plans = catalog.plans()
@@ -137,7 +137,7 @@ fn add_family(
     are_classified(catalog.plans(), tally.choices, fittings)
   claim changes.lead_to(totals, catalog.plans()),
     are_classified(catalog.plans(), tally.choices, fittings)
-  claim tally.has_same_days(old tally, -1),
+  claim tally.has_same_days(old tally),
     has_rules(catalog, name, rules),
     not (old catalog).families.has(name)
   claim every other: Text { other == name or catalog.spares(old catalog, other) }

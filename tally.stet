@@ -40,8 +40,12 @@ pub spec fn Tally.true_count(self, first: Int, last: Int, slot: Int) -> Int {
   @calendar.true_count(first, last, slot, @choices)
 }
 
-pub spec fn Tally.has_same_days(self, earlier: Tally, except: Int) -> Bool {
-  every car: Int { car == except or @day_of(car) == earlier.day_of(car) }
+pub spec fn Tally.has_same_days(self, earlier: Tally) -> Bool {
+  every car: Int { @day_of(car) == earlier.day_of(car) }
+}
+
+pub spec fn Tally.has_same_days_except(self, earlier: Tally, car: Car) -> Bool {
+  every other: Int { other == car or @day_of(other) == earlier.day_of(other) }
 }
 
 // Says whether the counts that the days keep add up to the same in both.
@@ -65,7 +69,9 @@ pub fn Tally.car_count(self) -> Size { @choices.car_count }
 pub fn Tally.blank_record(self) -> Record { @choices.blank_record() }
 
 pub fn Tally.add_car(edit self, day: Int, record: Record) -> Car {
-  claim (old self).day_of(result) is none, @day_of(result) == day, @has_same_days(old self, result)
+  claim (old self).day_of(result) is none,
+    @day_of(result) == day,
+    @has_same_days_except(old self, result)
   claim @choices.differs_only_in(old @choices, result)
   claim every place: Place { @choices.choice(result, place) == record.choice(place) }
 
@@ -81,7 +87,7 @@ pub fn Tally.add_car(edit self, day: Int, record: Record) -> Car {
 
 pub fn Tally.move_car(edit self, car: Car, day: Int) {
   proved require @day_of(car) is not none
-  claim @day_of(car) == day, @has_same_days(old self, car)
+  claim @day_of(car) == day, @has_same_days_except(old self, car)
   claim @has_same_total(old self)
 
   @calendar.leave(car, @choices)
@@ -96,7 +102,9 @@ pub fn Tally.move_car(edit self, car: Car, day: Int) {
 
 pub fn Tally.remove_car(edit self, car: Car) {
   proved require @day_of(car) is not none
-  claim @day_of(car) is none, @has_same_days(old self, car), identical(@choices, old @choices)
+  claim @day_of(car) is none,
+    @has_same_days_except(old self, car),
+    identical(@choices, old @choices)
 
   @calendar.leave(car, @choices)
   @all_days.remove(car, @choices)
@@ -108,7 +116,7 @@ pub fn Tally.remove_car(edit self, car: Car) {
 }
 
 fn Tally.release_retired(edit self) {
-  claim @has_same_days(old self, -1), identical(@choices, old @choices)
+  claim @has_same_days(old self), identical(@choices, old @choices)
 
   @calendar.settle_all(@choices)
   @all_days.settle(@choices)
@@ -126,7 +134,7 @@ pub fn Tally.take_field(edit self, choice_count: Size) -> Field {
       == (place == result.place or (old @choices).layout.taken.has(place))
   }
 
-  claim @choices.has_same_choices(old @choices), @has_same_days(old self, -1)
+  claim @choices.has_same_choices(old @choices), @has_same_days(old self)
 
   earlier: ProofOnly<Choices> = proof_only(@choices)
   field = @choices.take_field(choice_count)
@@ -153,7 +161,7 @@ pub fn Tally.give_back(edit self, field: Field) {
 pub fn Tally.rewrite(edit self, field: Field, by_car: [Choice]) {
   require by_car.size == @car_count()
   proved require @choices.layout.has(field)
-  claim @choices.is_rewrite_of(old @choices, field.place, by_car), @has_same_days(old self, -1)
+  claim @choices.is_rewrite_of(old @choices, field.place, by_car), @has_same_days(old self)
 
   earlier: ProofOnly<Choices> = proof_only(@choices)
   @choices.rewrite(field, by_car)
