@@ -16,10 +16,10 @@ const no_day: DayNumber = 0
 const nearly_full = ledger.busy_cars
 const max_due = 64
 
-type Day { day: Int = 0, ledger: Ledger = Ledger.new() }
+type DayLedger { day: Int = 0, ledger: Ledger = Ledger.new() }
 
 pub type Calendar {
-  days: List<Day> = [Day {}],
+  days: List<DayLedger> = [DayLedger {}],
   numbers: Map<Int, DayNumber> = Map(),  // Only days that have cars are kept.
   spare_numbers: List<DayNumber> = [],
   due: List<DayNumber> = [],  // Days that have had a nearly full batch.
@@ -110,7 +110,7 @@ pub fn Calendar.enter(edit self, car: Car, day: Int, choices: Choices) {
   proved require @is_right(choices), car < choices.car_count, @day_of(car) is none
   claim @is_right(choices), @day_of(car) == day, @differs_only_in(old self, car)
 
-  number = @numbers.get(day) else @open(day, choices)
+  number = @numbers.get(day) else @add_ledger(day, choices)
   @note_arrival(car, number, choices)
   @keep_room(number, choices)
 }
@@ -124,12 +124,12 @@ inline fn Calendar.note_arrival(edit self, car: Car, number: DayNumber, choices:
   @day_of_car[car] = number
 }
 
-fn Calendar.open(edit self, day: Int, choices: Choices) -> DayNumber {
+fn Calendar.add_ledger(edit self, day: Int, choices: Choices) -> DayNumber {
   proved require @is_right(choices), not @numbers.has(day)
   claim @is_right(choices), @numbers.get(day) == result, @has_same_cars(old self)
 
   number = @spare_numbers.pop() else {
-    @days.push(Day {})
+    @days.push(DayLedger {})
     u32(@days.size - 1)
   }
 
@@ -143,7 +143,11 @@ pub fn Calendar.leave(edit self, car: Car, choices: Choices) {
   claim @is_right(choices), @day_of(car) is none, @differs_only_in(old self, car)
 
   number = @note_departure(car, choices)
-  if @days[number].ledger.cars > 0 { @keep_room(number, choices) } else { @close(number, choices) }
+  if @days[number].ledger.cars > 0 {
+    @keep_room(number, choices)
+  } else {
+    @drop_ledger(number, choices)
+  }
 }
 
 inline fn Calendar.note_departure(edit self, car: Car, choices: Choices) -> DayNumber {
@@ -156,7 +160,7 @@ inline fn Calendar.note_departure(edit self, car: Car, choices: Choices) -> DayN
   number
 }
 
-fn Calendar.close(edit self, number: DayNumber, choices: Choices) {
+fn Calendar.drop_ledger(edit self, number: DayNumber, choices: Choices) {
   proved require @is_right(choices)
   proved require number < @days.size
     and @numbers.get(@days[number].day) == number
@@ -189,19 +193,19 @@ fn Calendar.settle_due(edit self, choices: Choices) {
   settle_some(edit @days, numbers, choices)
 }
 
-spec fn has_same_cars(day: Day, earlier: Day) -> Bool {
+spec fn has_same_cars(day: DayLedger, earlier: DayLedger) -> Bool {
   day.day == earlier.day and day.ledger.has_same_cars(earlier.ledger)
 }
 
 // The ledgers are taken out of the list for the while, so that each core gets a share of them.
-fn settle_some(edit days: [Day], numbers: [DayNumber], choices: Choices) {
+fn settle_some(edit days: [DayLedger], numbers: [DayNumber], choices: Choices) {
   proved require every day in days { day.ledger.is_right(choices) }
   proved require is_distinct(numbers)
   claim every number, day in days {
     day.ledger.is_right(choices) and has_same_cars(day, (old days)[number])
   }
 
-  var due = List<Day>()
+  var due = List<DayLedger>()
   for at, number in numbers {
     invariant due.size == at and every i, day in due {
       numbers[i] < days.size and identical(day, (old days)[numbers[i]])
@@ -211,7 +215,7 @@ fn settle_some(edit days: [Day], numbers: [DayNumber], choices: Choices) {
       identical(day, (old days)[other]) or any i in 0..at { numbers[i] == other }
     }
 
-    due.push(replace(edit days[number], Day {}))
+    due.push(replace(edit days[number], DayLedger {}))
   }
 
   settle_each(edit due, choices)
@@ -221,11 +225,11 @@ fn settle_some(edit days: [Day], numbers: [DayNumber], choices: Choices) {
         or any i in at..numbers.size { numbers[i] == other }
     }
 
-    days[number] = replace(edit due[at], Day {})
+    days[number] = replace(edit due[at], DayLedger {})
   }
 }
 
-fn settle_each(edit days: [Day], choices: Choices) {
+fn settle_each(edit days: [DayLedger], choices: Choices) {
   proved require every day in days { day.ledger.is_right(choices) }
   claim every at, day in days {
     day.ledger.is_right(choices)

@@ -1,4 +1,4 @@
-// Finds the scheduled cars that have no valid part in a family, and groups them by their options.
+// Finds the scheduled cars that have no valid part in a family, and clusters them by options.
 part of demand
 
 // A combination of options for which none of a family's rules gives a part. Each option that the
@@ -92,60 +92,60 @@ fn Plant.gaps_in(self, name: Text, ids: [Str]) -> List<Gap> {
     @is_reported(name, result) and every gap in result { @is_gap(gap) }
   }
 
-  groups = @group_gaps(name)
-  gaps = parallel.map(groups, group => @describe(name, group, ids))
+  clusters = @cluster_gaps(name)
+  gaps = parallel.map(clusters, cluster => @describe(name, cluster, ids))
   prove if @are_ids(ids) { @is_reported(name, gaps) }
   gaps.sorted_by(gap => gap.orders[0][..])
 }
 
 // Some cars that have the same key.
-type Group { key: List<u32>, cars: List<Car> }
+type Cluster { key: List<u32>, cars: List<Car> }
 
-// A table of answers also serves to number the groups' keys.
-type Grouping { numbers: Answers, groups: List<Group> = [] }
+// A table of answers also serves to number the clusters' keys.
+type Clustering { numbers: Answers, clusters: List<Cluster> = [] }
   claim every key: List<u32> {
     if @numbers.answer(key) is some(number) {
-      @groups.get(number) is some(group) and group.key == key
+      @clusters.get(number) is some(cluster) and cluster.key == key
     }
   }
 
-fn Grouping.add(edit self, car: Car, key: [u32]) {
+fn Clustering.add(edit self, car: Car, key: [u32]) {
   proved require key.size == @numbers.key_words()
   claim @numbers.key_words() == (old @numbers).key_words()
   claim every other: Int {
-    if other == car or is_in_group(other, old @groups) { is_in_group(other, @groups) }
+    if other == car or is_in_cluster(other, old @clusters) { is_in_cluster(other, @clusters) }
   }
 
-  claim every at, group in @groups {
-    was = (old @groups).get(at)
-    group == was
-      or (group.key == key
+  claim every at, cluster in @clusters {
+    was = (old @clusters).get(at)
+    cluster == was
+      or (cluster.key == key
         and if was is some(earlier) {
-          earlier.key == key and group.cars == earlier.cars + [car]
+          earlier.key == key and cluster.cars == earlier.cars + [car]
         } else {
-          group.cars == [car]
+          cluster.cars == [car]
         })
   }
 
-  if @numbers.get(key) is some(number) { return @groups[number].cars.push(car) }
-  @numbers.put(key, u32(@groups.size))
-  @groups.push(Group { key: key.list(), cars: [car] })
+  if @numbers.get(key) is some(number) { return @clusters[number].cars.push(car) }
+  @numbers.put(key, u32(@clusters.size))
+  @clusters.push(Cluster { key: key.list(), cars: [car] })
 }
 
-fn Plant.group_gaps(self, name: Text) -> List<Group> {
+fn Plant.cluster_gaps(self, name: Text) -> List<Cluster> {
   claim @catalog.families.get(name) is some(member)
-    and are_groups(result, Int.max_value(), member, @fittings)
+    and are_clusters(result, Int.max_value(), member, @fittings)
 
   member = @catalog.families[name]
   examined = member.decision.examined
-  var grouping = Grouping { numbers: Answers.new(examined.size, @tally.car_count()) }
+  var clustering = Clustering { numbers: Answers.new(examined.size, @tally.car_count()) }
   var found = TileKeys.new(examined.size)
   for tile in 0..@fittings.tile_count() {
-    invariant grouping.numbers.key_words() == max(1, examined.size.ceil_div(32))
+    invariant clustering.numbers.key_words() == max(1, examined.size.ceil_div(32))
 
     @fittings.squeeze(tile, examined, edit found)
     for k in 0..tile_size {
-      invariant are_groups(grouping.groups, tile * tile_size + k, member, @fittings)
+      invariant are_clusters(clustering.clusters, tile * tile_size + k, member, @fittings)
 
       if not found.has(k) { continue }
       key = found.key(k)
@@ -156,33 +156,33 @@ fn Plant.group_gaps(self, name: Text) -> List<Group> {
         @fittings.options[tile * tile_size + k],
       )
       if @catalog.recall(member, key) == member.decision.no_match {
-        grouping.add(u32(tile * tile_size + k), key)
+        clustering.add(u32(tile * tile_size + k), key)
       }
     }
   }
 
-  take grouping.groups
+  take clustering.clusters
 }
 
-fn Plant.describe(self, name: Text, group: Group, ids: [Str]) -> Gap {
+fn Plant.describe(self, name: Text, cluster: Cluster, ids: [Str]) -> Gap {
   spec is_of_family =
-    @catalog.families.get(name) is some(member) and is_group(group, member, @fittings)
+    @catalog.families.get(name) is some(member) and is_cluster(cluster, member, @fittings)
   claim if is_of_family and @are_ids(ids) {
-    @is_gap(result) and result.family == name and lists_cars(result.orders, group.cars, ids)
+    @is_gap(result) and result.family == name and lists_cars(result.orders, cluster.cars, ids)
   }
 
   member = @catalog.families[name]
-  (fitted, absent) = keys.expand(group.key, member.decision.examined)
+  (fitted, absent) = keys.expand(cluster.key, member.decision.examined)
   gap = Gap {
     family: name,
     fitted: @names_of(fitted),
     absent: @names_of(absent),
-    orders: sorted_ids(group.cars, ids),
+    orders: sorted_ids(cluster.cars, ids),
   }
 
   proof if is_of_family {
-    prove every car in group.cars { @describes(gap, member.rules, @fittings.options[car]) } by {
-      key_describes(self, gap, member, group.key, fitted, absent, @fittings.options[car])
+    prove every car in cluster.cars { @describes(gap, member.rules, @fittings.options[car]) } by {
+      key_describes(self, gap, member, cluster.key, fitted, absent, @fittings.options[car])
     }
   }
 

@@ -1,7 +1,7 @@
 // Hands out each short part along the queue, to find the orders that have to wait for it.
 part of demand
 
-// How many of an order's own share of a part haven't come by its day.
+// How many of a part an order needs that haven't come for it by its day.
 pub data Lack { part: Text, quantity: Int }
 
 pub data HeldUpOrder {
@@ -20,14 +20,14 @@ spec fn Plant.needed_through(self, id: Text, order: Order, part: Text) -> Int {
   @orders.entry_list().sum(entry => if is_ahead(order.day, id, entry.value.day, entry.key) {
     0
   } else {
-    @share(entry.value, part)
+    @quantity_for(entry.value, part)
   })
 }
 
-// How many of an order's own share of a part haven't come by some day.
+// How many of a part an order needs that haven't come for it by some day.
 spec fn Plant.lack(self, id: Text, order: Order, part: Text, day: Day) -> Int {
   known = @supplies.get(part) else return 0
-  max(0, min(@share(order, part), @needed_through(id, order, part) - known.delivered(day)))
+  max(0, min(@quantity_for(order, part), @needed_through(id, order, part) - known.delivered(day)))
 }
 
 spec fn Plant.has_all(self, id: Text, order: Order, day: Day) -> Bool {

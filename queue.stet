@@ -12,7 +12,7 @@ spec fn is_ahead(day: Day, id: Str, other_day: Day, other_id: Str) -> Bool {
 }
 
 // How many of a part an order needs, if it's evaluated separately.
-spec fn Plant.share(self, order: Order, part: Text) -> Int {
+spec fn Plant.quantity_for(self, order: Order, part: Text) -> Int {
   car_needs(:part(part), order.options, @catalog.plans())
 }
 
@@ -22,11 +22,11 @@ spec fn Plant.are_needs(self, needs: [Need], part: Text, first: Day, last: Day) 
     @orders.get(need.id) is some(order)
       and need.day == order.day
       and first <= need.day <= last
-      and need.quantity == @share(order, part)
+      and need.quantity == @quantity_for(order, part)
       and need.quantity > 0
   })
     and (every id, order in @orders {
-      if first <= order.day <= last and @share(order, part) > 0 {
+      if first <= order.day <= last and @quantity_for(order, part) > 0 {
         any need in needs { need.id == id }
       }
     })
@@ -85,7 +85,7 @@ fn Plant.uses_of(self, part: Str) -> Uses? {
   claim @are_uses(result else Uses { fields: [], by_slot: [] }, part)
 
   sources = @bills.parts.sources_of(part) else {
-    proof no_sources_no_share(self, part)
+    proof no_sources_no_need(self, part)
     return none
   }
 

@@ -53,27 +53,32 @@ spec fn Plant.are_ids(self, ids: [Str]) -> Bool {
   every id, order in @orders { order.car < ids.size and ids[order.car] == id }
 }
 
-spec fn is_group(group: Group, member: Family, fittings: Fittings) -> Bool {
-  group.cars.size > 0 and every car in group.cars {
+spec fn is_cluster(cluster: Cluster, member: Family, fittings: Fittings) -> Bool {
+  cluster.cars.size > 0 and every car in cluster.cars {
     fittings.options.get(car) is some(options)
       and has_no_part(member.rules, options)
-      and is_key(group.key, member.decision.examined, options)
+      and is_key(cluster.key, member.decision.examined, options)
   }
 }
 
-spec fn is_in_group(car: Int, groups: [Group]) -> Bool {
-  any group in groups {
-    any own in group.cars { own == car }
+spec fn is_in_cluster(car: Int, clusters: [Cluster]) -> Bool {
+  any cluster in clusters {
+    any own in cluster.cars { own == car }
   }
 }
 
-// Says whether the groups have just the cars below this number that have no valid part.
-spec fn are_groups(groups: [Group], car_count: Int, member: Family, fittings: Fittings) -> Bool {
-  (every group in groups { is_group(group, member, fittings) }) and every car: Int {
+// Says whether the clusters have just the cars below this number that have no valid part.
+spec fn are_clusters(
+  clusters: [Cluster],
+  car_count: Int,
+  member: Family,
+  fittings: Fittings,
+) -> Bool {
+  (every cluster in clusters { is_cluster(cluster, member, fittings) }) and every car: Int {
     if car < car_count
         and fittings.options.get(car) is some(options)
         and has_no_part(member.rules, options) {
-      is_in_group(car, groups)
+      is_in_cluster(car, clusters)
     }
   }
 }

@@ -161,7 +161,7 @@ proof fn needed_up_to(
   at: Int,
 ) {
   require plant.is_queue(queue, first, last),
-    plant.are_shares(quantities, queue, part),
+    plant.are_quantities(quantities, queue, part),
     0 <= at < queue.size
   claim plant.needed(:part(part), Int.min_value(), last) - quantities[at + 1..].sum()
     == plant.needed_through(queue[at].id, plant.orders[queue[at].id], part)
@@ -187,7 +187,7 @@ proof fn needs_from_shortage(
 ) {
   require plant.is_queue(queue, first, last), first <= shortage.first_day, 0 <= start <= queue.size
   require every at, queued in queue { (at < start) == (queued.day < shortage.first_day) }
-  require plant.are_shares(quantities, queue[start..], shortage.part)
+  require plant.are_quantities(quantities, queue[start..], shortage.part)
   claim plant.is_queue(queue[start..], shortage.first_day, last)
   claim every quantity in quantities { quantity >= 0 }
 }
@@ -210,7 +210,7 @@ proof fn all_are_served(
   }
 
   require plant.is_queue(queue[start..], shortage.first_day, last)
-  require plant.are_shares(quantities, queue[start..], shortage.part)
+  require plant.are_quantities(quantities, queue[start..], shortage.part)
   require plant.supplies.get(shortage.part) is some(known)
     and are_noted(
       waits[start..],
@@ -247,7 +247,7 @@ proof fn noted_is_served(plant: Plant, now: Wait, was: Wait, part: Text) {
       was,
       part,
       known,
-      plant.share(order, part),
+      plant.quantity_for(order, part),
       plant.needed_through(was.id, order, part),
     )
   claim plant.is_served(now, was, part)

@@ -23,13 +23,13 @@ spec fn looked_up(fields: [Field], by_slot: [Int], car: Int, choices: Choices) -
 
 spec fn Plant.are_uses(self, uses: Uses, part: Text) -> Bool {
   every _, order in @orders {
-    looked_up(uses.fields, uses.by_slot, order.car, @tally.choices) == @share(order, part)
+    looked_up(uses.fields, uses.by_slot, order.car, @tally.choices) == @quantity_for(order, part)
   }
 }
 
-spec fn Plant.are_shares(self, quantities: [Int], queue: [Queued], part: Text) -> Bool {
+spec fn Plant.are_quantities(self, quantities: [Int], queue: [Queued], part: Text) -> Bool {
   quantities.size == queue.size and every at, queued in queue {
-    @orders.get(queued.id) is some(order) and quantities[at] == @share(order, part)
+    @orders.get(queued.id) is some(order) and quantities[at] == @quantity_for(order, part)
   }
 }
 
@@ -51,9 +51,9 @@ proof fn weight_of_order(plant: Plant, part: Text, order: Order, at: Int) {
   bills.weight_of_choice(plans, at, :part(part), choice, plant.tally.choices.layout)
 }
 
-proof fn no_sources_no_share(plant: Plant, part: Text) {
+proof fn no_sources_no_need(plant: Plant, part: Text) {
   require plant.bills.parts.has_sources(part, [])
-  claim every _, order in plant.orders { plant.share(order, part) == 0 } by {
+  claim every _, order in plant.orders { plant.quantity_for(order, part) == 0 } by {
     prove every at, plan in plant.catalog.plans() {
       amount(:part(part), plan.name, plan.rules, first_match(plan.rules, order.options)) == 0
     } by {
@@ -107,7 +107,7 @@ proof fn sum_of_queued(
   part: Text,
   is_listed: fn(Int, Text) -> Bool,
 ) {
-  require plant.are_shares(quantities, queue, part)
+  require plant.are_quantities(quantities, queue, part)
   require is_distinct_by(queue, it => it.id)
   require every id, order in plant.orders {
     is_listed(order.day, id) == any queued in queue { queued.id == id }
@@ -115,7 +115,7 @@ proof fn sum_of_queued(
 
   claim quantities.sum()
     == plant.orders.entry_list().sum(entry => if is_listed(entry.value.day, entry.key) {
-      plant.share(entry.value, part)
+      plant.quantity_for(entry.value, part)
     } else {
       0
     })
@@ -124,7 +124,7 @@ proof fn sum_of_queued(
   all = plant.orders.entry_list().map(
     entry => (
       entry.key,
-      if is_listed(entry.value.day, entry.key) { plant.share(entry.value, part) } else { 0 },
+      if is_listed(entry.value.day, entry.key) { plant.quantity_for(entry.value, part) } else { 0 },
     )
   )
   sum_within(listed, all)
@@ -139,7 +139,7 @@ proof fn queue_adds_up(
   first: Day,
   last: Day,
 ) {
-  require plant.is_queue(queue, first, last), plant.are_shares(quantities, queue, part)
+  require plant.is_queue(queue, first, last), plant.are_quantities(quantities, queue, part)
   claim quantities.sum() == plant.needed(:part(part), first, last)
 
   sum_of_queued(plant, queue, quantities, part, (day, _) => first <= day <= last)

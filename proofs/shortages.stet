@@ -55,7 +55,7 @@ spec fn have_same_parts(watches: [Watch], earlier: [Watch]) -> Bool {
 proof fn unnamed_is_never_short(plant: Plant, part: Text) {
   require plant.bills.parts.has_sources(part, [])
   claim every day: Day { plant.shortfall(part, day) <= 0 } by {
-    no_sources_no_share(plant, part)
+    no_sources_no_need(plant, part)
     prove plant.needed(:part(part), Int.min_value(), day) == 0
   }
 }

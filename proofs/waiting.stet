@@ -57,7 +57,7 @@ spec fn Plant.is_rescheduled_from(self, before: Plant) -> Bool {
 
 // How many of a part an order needs, if all of them have come by this day.
 spec fn Plant.served(self, entry: MapEntry<Text, Order>, part: Text, day: Day) -> Int {
-  if @lack(entry.key, entry.value, part, day) == 0 { @share(entry.value, part) } else { 0 }
+  if @lack(entry.key, entry.value, part, day) == 0 { @quantity_for(entry.value, part) } else { 0 }
 }
 
 // The position of the order that's furthest back in the queue, of those that have been served.
