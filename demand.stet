@@ -48,15 +48,6 @@ pub data Demand {
   missing: Map<Text, Int>,  // How many cars have no valid part in each family.
 }
 
-pub type TableKind = direct | hashed
-
-pub data FamilyInfo {
-  name: Text,
-  examined: List<Text>,  // The options that make up its key, in order of name.
-  table_kind: TableKind,
-  evaluations: Int,  // How often its rules have been evaluated since they last changed.
-}
-
 type Order { day: Day, car: Car, options: ProofOnly<List<u32>> }
 
 pub type Plant {
@@ -99,6 +90,10 @@ pub type Plant {
   claim are_classified(@catalog.plans(), @tally.choices, @fittings),
     @bills.are_for(@catalog.plans())
 
+// Only these two methods evaluate rules. Each adds the key to its Family's list of those that have
+// been evaluated, so that list is complete, and the claims about it cover every evaluation.
+claim never uses Decision.choose except [Family.evaluate, Family.choose]
+
 // How many of an item one car needs, going by the first rule that it meets in each family.
 spec fn car_needs(item: Item, options: [u32], plans: [Plan]) -> Int {
   plans.sum(plan => amount(item, plan.name, plan.rules, first_match(plan.rules, options)))
@@ -119,9 +114,6 @@ spec fn Plant.is_demand(self, demand: Demand, first: Day, last: Day) -> Bool {
       and (demand.missing.get(name) else 0) == @needed(:missing(name), first, last)
   }
 }
-
-// So a Family's list of the keys that it has evaluated is complete.
-claim never uses Decision.choose except [Family.evaluate, Family.choose]
 
 // With more sources than this, it's quicker to count a whole day than to count each one's slot.
 const max_sources_to_count = 64
@@ -192,6 +184,15 @@ fn Plant.counts_between(self, first: Day, last: Day) -> List<u32> {
   }
 
   counts
+}
+
+pub type TableKind = direct | hashed
+
+pub data FamilyInfo {
+  name: Text,
+  examined: List<Text>,  // The options that make up its key, in order of name.
+  table_kind: TableKind,
+  evaluations: Int,  // How often its rules have been evaluated since they last changed.
 }
 
 // Describes each family, in order of name.

@@ -189,7 +189,7 @@ pub fn Layout.slot_count(self) -> Size {
 // The same as `slot_count`, for claims, so that they don't rest on the code that they check.
 pub spec fn Layout.slot_total(self) -> Int { @rows.size * lane_count }
 
-// A slot counts the cars that have this choice in the field at `place_of`.
+// A slot counts the cars that have this choice in the field at `place_at(slot)`.
 pub fn Layout.choice_of(self, slot: Size) -> Int {
   require slot < @slot_count()
   claim result == @choice_at(slot)

@@ -57,27 +57,6 @@ proof fn first_days_add_up(calendar: Calendar, count: Size, slot: Size, choices:
   }
 }
 
-pub proof fn survives_store(calendar: Calendar, earlier: Choices, choices: Choices, car: Car) {
-  require calendar.is_right(earlier), choices.differs_only_in(earlier, car)
-  require calendar.day_of(car) is none, not calendar.notes(car)
-  claim calendar.is_right(choices)
-
-  prove every day in calendar.days { day.ledger.is_right(choices) } by {
-    ledger.survives_store(day.ledger, earlier, choices, car)
-  }
-}
-
-pub proof fn survives_give_back(calendar: Calendar, earlier: Choices, choices: Choices) {
-  require calendar.is_right(earlier),
-    choices.has_same_choices(earlier),
-    choices.layout.has_same_fields(earlier.layout)
-  claim calendar.is_right(choices)
-
-  prove every day in calendar.days { day.ledger.is_right(choices) } by {
-    ledger.survives_give_back(day.ledger, earlier, choices)
-  }
-}
-
 pub proof fn notes_are_of_cars(calendar: Calendar, choices: Choices, car: Car) {
   require calendar.is_right(choices), car >= choices.car_count
   claim not calendar.notes(car)

@@ -68,6 +68,9 @@ pub proof fn word_is_short(word: u32, examined: [OptionId], car: [u32]) {
 }
 
 // Cars that have the same combination of the examined options have the same key.
+//
+// Nothing calls this, but keep it. A Family only claims that it evaluates its rules once for each
+// key, and this is what makes that once for each combination, as NOTES.md requires.
 pub proof fn one_key_for_each_combination(
   examined: [OptionId],
   key: [u32],

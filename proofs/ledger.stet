@@ -43,20 +43,6 @@ pub proof fn survives_store(ledger: Ledger, earlier: Choices, choices: Choices, 
   }
 }
 
-pub proof fn survives_give_back(ledger: Ledger, earlier: Choices, choices: Choices) {
-  require ledger.is_right(earlier),
-    choices.has_same_choices(earlier),
-    choices.layout.has_same_fields(earlier.layout)
-  claim ledger.is_right(choices)
-
-  prove every slot in 0..choices.layout.slot_total() {
-    ledger.count(slot, choices) == ledger.count(slot, earlier)
-      and true_count(ledger.members, slot, choices) == true_count(ledger.members, slot, earlier)
-  } by {
-    same_shares(ledger, earlier, choices, slot)
-  }
-}
-
 proof fn same_shares(ledger: Ledger, earlier: Choices, choices: Choices, slot: Int) {
   require earlier.car_count <= choices.car_count
   require every car in ledger.added { choices.share(car, slot) == earlier.share(car, slot) }
