@@ -68,7 +68,6 @@ pub fn Bill.replace(edit self, dropped: BitSet, take added: List<Line>) {
   added.sort_with((a, b) => a.name > b.name)
   for position, name in take names {
     invariant is_falling(added), @is_before(added)
-    invariant position == was.names.size or every own in @names { own < was.names[position] }
     invariant @has_merged(was, position, dropped, lines, added)
 
     while added.last() is some(line) and line.name < name {

@@ -304,10 +304,6 @@ pub fn Calendar.rewrite(
 
   (by_day, totals) = @count_choices(by_car, field.value_count())
   for number, counts in by_day {
-    prove every choice, count in counts {
-      count == choosers(@days[number].ledger.members, by_car, choice)
-    }
-
     @days[number].ledger.rewrite(field, by_car, counts, choices, earlier)
   }
 

@@ -179,12 +179,6 @@ fn list_lanes(families: Families, group_count: Size) -> List<u32?> {
       }
     }
 
-    invariant every lane, position in family_in_lane {
-      if position is some(at) {
-        at < next and families.entry_list()[at].value.bank_lane() is some(own) and own == lane
-      }
-    }
-
     if families.value_at(next).bank_lane() is some(lane) { family_in_lane[lane] = u32(next) }
   }
 
@@ -275,10 +269,6 @@ fn list_loners(families: Families) -> (List<Loner>, List<List<OptionId>>) {
   var loners = List<Loner>(), words = List<List<OptionId>>()
   for next in 0..families.size {
     invariant every loner in loners { is_loner(loner, families, words) }
-    invariant every at in 0..next {
-      families.entry_list()[at].value.bank_lane() is not none
-        or any loner in loners { loner.family == at }
-    }
 
     member = families.value_at(next)
     if member.bank_lane() is not none { continue }
@@ -358,7 +348,6 @@ simd fn Catalog.choose_in_banks(edit self, car: OptionSet) {
   // A hash table's slot is seldom in the cache. Asking for a few before each bank hides the waits.
   share = @loners.size.ceil_div(max(1, @banks.size))
   for group in 0..@banks.size {
-    invariant @is_like(old self)
     invariant every entry in @families.entry_list() {
       if entry.value.bank_lane() is some(lane) and lane / lane_count < group {
         is_chosen(@record, entry.value, car.car)

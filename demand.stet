@@ -180,7 +180,6 @@ fn Plant.counts_between(self, first: Day, last: Day) -> List<u32> {
         == @needed(:missing(name), first, last)
   } by {
     counts_give_demand(self, :part(name), first, last)
-    counts_give_demand(self, :missing(name), first, last)
   }
 
   counts

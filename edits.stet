@@ -191,7 +191,6 @@ fn Plant.adopt(edit self, book: Rulebook, left_out: [Text]) {
 
   spec middle = self
   for name, text in book.texts {
-    invariant identical(self, Plant { ..middle, texts: @texts })
     invariant every other: Text {
       @texts.get(other)
         == if book.texts.has(other) and not _rest.has(other) {

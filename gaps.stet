@@ -61,7 +61,6 @@ pub fn Plant.gaps(self) -> List<Gap> {
   spec by_family = found
   var gaps = List<Gap>()
   for at, some_gaps in take found {
-    invariant every gap in gaps { @is_gap(gap) }
     invariant every i in 0..at {
       every gap in by_family[i] { gaps.has(gap) }
     }

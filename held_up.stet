@@ -103,6 +103,7 @@ fn Plant.hand_out_all(self, short: [Shortage], first: Day, last: Day) -> List<Wa
   totals = @demand_between(Int.min_value(), last)
   var waits = queue.map(it => Wait { id: it.id, day: it.day, lacking: [], parts_day: it.day })
   for next, shortage in short {
+    // Each Wait is right for the parts that have been handed out so far.
     invariant @have_waited(waits, queue, short[..next])
 
     spec earlier = waits

@@ -35,7 +35,10 @@ fn Plant.replace_families(edit self, dropped: [Text], added: Map<Text, List<Rule
 
   var changes = @bills.no_changes(proof_only(@catalog.plans()))
   for at, name in dropped {
+    // The bills are out of date until the end, and the changes make up the difference.
     invariant changes.lead_to(@bills, @catalog.plans()), changes.adds_nothing()
+
+    // The families that are left are undisturbed, and no car has moved.
     invariant are_classified(@catalog.plans(), @tally.choices, @fittings),
       @tally.has_same_days(old @tally)
     invariant every other: Text {

@@ -166,8 +166,6 @@ fn Plant.at_risk(
 
   var positions = List<Size>()
   for next, watch in watches {
-    invariant every at in positions { at < next }
-
     invariant every at in 0..next {
       positions.has(at) or @is_never_short(watches[at].part, first, last)
     }

@@ -28,7 +28,6 @@ proof fn counts_give_demand(plant: Plant, item: Item, first: Int, last: Int) {
   needs = range_list(0, cars).map(car => plant.need_of(car, item, first, last))
   orders = plant.orders.entry_list()
   sum_by_orders(orders, needs)
-  prove every car in 0..cars { needs[car] == 0 or has_car(orders, car) }
   prove range_list(0, cars).sum(car => if has_car(orders, car) { needs[car] } else { 0 })
     == range_list(0, cars).sum(car => plant.need_of(car, item, first, last))
   prove every entry in orders {

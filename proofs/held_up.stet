@@ -233,24 +233,8 @@ proof fn all_are_served(
         last,
         at - start,
       )
-      noted_is_served(plant, wait, earlier[at], shortage.part)
     }
   }
-}
-
-proof fn noted_is_served(plant: Plant, now: Wait, was: Wait, part: Text) {
-  require plant.supplies.get(part) is some(known)
-    and plant.orders.get(was.id) is some(order)
-    and was.day == order.day
-    and is_noted(
-      now,
-      was,
-      part,
-      known,
-      plant.quantity_for(order, part),
-      plant.needed_through(was.id, order, part),
-    )
-  claim plant.is_served(now, was, part)
 }
 
 proof fn wait_for_one_more(
@@ -320,9 +304,6 @@ proof fn has_waited_for_all(plant: Plant, wait: Wait, short: [Shortage]) {
   if wait.lacking.first() is some(lack) {
     prove every day: Day { wait.has_parts_by(day) == plant.has_all(wait.id, order, day) } by {
       lack_shrinks(plant, wait.id, order, lack.part, day, order.day)
-      prove every part: Text {
-        is_among(part, short) or day < order.day or plant.lack(wait.id, order, part, day) == 0
-      }
     }
   }
 }
