@@ -1,8 +1,6 @@
 // Sets and clears the supply of each part.
 part of demand
 
-pub type Delivery = supply.Delivery
-
 // Each case has the part's name.
 pub type SupplyError = unknown_part(Text) | quantity_out_of_range(Text) | supply_not_set(Text)
 

@@ -42,6 +42,9 @@ import ./tally { Tally }
 // Days are numbered however the caller likes, as long as a later day has a higher number.
 pub type Day = Int
 
+// This is here, and not in deliveries.stet, so that `stet doc` shows its fields.
+pub type Delivery = supply.Delivery
+
 // Both Maps are in order of name, and leave out zeros.
 pub data Demand {
   parts: Map<Text, Int>,    // How many of each part are needed.
