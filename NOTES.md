@@ -26,7 +26,6 @@
 - A change to spacing or comments isn't an edit, but a change to just a quantity or a part is. A renamed family is a new one, and starts with no answers.
 - A car with no valid part in one family is still scheduled, and still needs its other parts. The gap doesn't hold it up.
 - An order never waits for a part that it doesn't need, however short that part is.
-- A range of days includes both ends, and is empty if the first is after the last.
 - A closed day is like any day with no orders when it's asked about, so a shortage's first day can be closed.
 - Where README.md gives no other order, parts, families, options and orders are listed in byte order of their names.
 - If a call has two mistakes, an unknown part is reported in place of a quantity that's out of range. An id that's in use or unknown, or an option that isn't declared, is reported in place of a closed day.
